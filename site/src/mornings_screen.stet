@@ -1,0 +1,49 @@
+// The first screen lists the mornings that this person may see.
+import icons { Icon }
+import locale
+import ../../src/account
+import ../../src/mornings { ListedMorning }
+import ./layout { Shell }
+import ./morning_forms { NewMorningDialog }
+
+view MorningsScreen() at "/" in Shell {
+  live listed = await Server.mornings.list()
+  live is_leader = await Server.account.is_leader()
+  var is_planning = false
+
+  <title>"Mornings"</title>
+  <header>
+    <h1>"Mornings"</h1>
+    if @is_leader {
+      <button class="primary" on.click={@is_planning = true}>
+        <Icon name={icons.plus}/>"Plan a morning"
+      </button>
+    }
+  </header>
+  if @listed.is_empty() { <NoMornings is_leader={@is_leader}/> }
+  <ul class="list mornings">
+    for morning in @listed { <MorningRow morning={morning}/> }
+  </ul>
+  if @is_planning { <NewMorningDialog on.close={@is_planning = false}/> }
+}
+
+view NoMornings(is_leader: Bool) {
+  <div class="empty">
+    <Icon name={icons.sunrise}/>
+    <h2>"No mornings yet"</h2>
+    if is_leader {
+      <p>"Plan one, enter its listening posts, and give each post a listener."</p>
+    } else {
+      <p>"A morning appears here as soon as your leader gives you a post in it."</p>
+    }
+  </div>
+}
+
+view MorningRow(morning: ListedMorning) {
+  <li>
+    <div>
+      {morning.details.site}
+      <small><time>{locale.date(morning.details.date)}</time></small>
+    </div>
+  </li>
+}
