@@ -1,0 +1,24 @@
+// The survey's units and thresholds. The server applies them, and the page explains them.
+
+pub const max_minutes_apart = 2
+pub const min_crossing_angle = 15  // Rays that are closer to parallel than this never cross.
+pub const max_support_miss = 10  // How many degrees a third post's bearing may be off a crossing.
+
+// Whole meters east or north of camp. West and south are negative.
+pub type Offset = Int where -50_000 <= it <= 50_000, "Enter whole meters, from -50,000 to 50,000."
+
+// Where a post is. It's closer to camp than a crossing may be.
+pub data Position { east: Offset, north: Offset }
+
+// No two rays meet this far from camp, unless they're nearly parallel.
+pub type Coordinate = Int where -2_000_000 <= it <= 2_000_000
+
+pub data Point { east: Coordinate, north: Coordinate }
+
+pub fn Position.point(self) -> Point { Point { east: @east, north: @north } }
+
+// Whole degrees clockwise from the grid's north.
+pub type Heading = Int where 0 <= it < 360
+
+// Minutes since midnight, by the team's own watches.
+pub type Minute = Int where 0 <= it < 24 * 60
