@@ -2,7 +2,10 @@
 
 pub const max_minutes_apart = 2
 pub const min_crossing_angle = 15  // Rays that are closer to parallel than this never cross.
-pub const max_support_miss = 10  // How many degrees a third post's bearing may be off a crossing.
+pub const max_support_miss = 10    // How many degrees a third post's bearing may be off a crossing.
+
+// Crossing takes time by the square of the bearings, so a morning has limits.
+pub const max_posts = 12
 
 // Whole meters east or north of camp. West and south are negative.
 pub type Offset = Int where -50_000 <= it <= 50_000, "Enter whole meters, from -50,000 to 50,000."

@@ -1,12 +1,31 @@
 // Who may see and do what. Queries and mutations get their rows from these functions, and don't
 // test the user themselves. An export that's only for leaders takes `Staff` in place of `User`.
-import server/backend { User }
+import calls
+import server/backend { Staff, User }
 import ./roles { Role }
-import ./state { State }
+import ./state { Morning, Post, PostKey, State }
 
 pub fn is_leader(user: User) -> Bool { user.role >= Role.leader.rank() }
 
 // The ids of the mornings that `user` may see.
 pub fn visible_mornings(db: State, user: User) -> List<Text> {
-  if is_leader(user) { db.mornings.all().keys() } else { [] }
+  if is_leader(user) { return db.mornings.all().keys() }
+  db.posts.all_by(it => it.listener).under(user.id).map(row => row.key().0)
+}
+
+// A stranger gets the same answer for a morning that exists as for one that doesn't.
+pub fn morning(db: State, user: User, id: Str) -> Morning {
+  claim if succeeds { is_leader(user) or db.post_of(user.id, id) is not none }
+
+  may_see = is_leader(user) or db.post_of(user.id, id) is not none
+  if may_see and db.mornings.get(id) is some(found) { return found }
+  fail calls.not_found("That morning has been deleted, or you have no post in it.")
+}
+
+pub fn morning_to_lead(db: State, _leader: Staff, id: Str) -> Morning {
+  db.mornings.get(id) else fail calls.not_found("That morning has been deleted.")
+}
+
+pub fn post_to_lead(db: State, _leader: Staff, key: PostKey) -> Post {
+  db.posts.get(key) else fail calls.not_found("That post has been removed.")
 }

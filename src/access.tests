@@ -1,9 +1,13 @@
+import calls { Edit, Seen }
 import server/access_test { Customer }
-import server/scenarios { anonymous }
+import server/scenarios { TestClient, anonymous }
 import server/two_worlds
 import ./account { joined, signed_in }
 import ./main { play }
-import ./people { invited }
+import ./people { id_of, invited }
+import ./team { morning_details, post_at }
+import ./mornings
+import ./posts
 
 // This fails if a user can see or change what's another's, or use what's only for leaders. It finds
 // each export by itself.
@@ -43,11 +47,25 @@ fn set_up_users(name: Str) -> Customer {
   expect signed_out.post("/_calls/sign_out", "").status() == 204
   ((clerk, _), (leaver, leaver_id)) =
     (invited("clerk-{name}", :leader), invited("left-{name}", :leader))
+  admin.send(Server.people.invite(name, "late-{name}@example.com", :listener))
+  admin.send(Server.people.withdraw(id_of(admin, "late-{name}")))
+  set_up_morning(admin, name)
   Customer {
     people: [user],
     staff: [copy admin, copy clerk],  // They may see every user's data.
-    staff_only: ["/_calls/people/*", "/_calls/mornings/plan"],
+    staff_only: ["/_calls/people/*", "/_calls/mornings/plan", "/_calls/posts/*"],
     refused: [(signed_out, "/_calls/account/my_name"), (clerk, only_for_admins)],
     leavers: [(leaver, admin.new_call(Server.people.set_disabled(leaver_id, true)))],
   }
+}
+
+// This sends one working request to each export that the test couldn't find one for.
+fn set_up_morning(leader: TestClient, name: Str) {
+  id = leader.send(Server.mornings.plan(morning_details(name)))
+  leader.send(Server.posts.add(id, post_at(name, 0, 0)))
+  leader.send(Server.posts.add(id, post_at("spare", 400, 0)))
+  [own, spare] = leader.send(Server.mornings.overview(id)).posts else panic("two were added")
+  staffed = post_at(name, 0, 0, id_of(leader, name))
+  _ = leader.send(Server.posts.change(id, own.id, Edit.of(own.details, staffed)))
+  leader.send(Server.posts.remove(id, spare.id, Seen.of(spare.details)))
 }

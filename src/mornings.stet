@@ -2,12 +2,15 @@
 import time
 import server/backend { Staff, Tx, User }
 import ./access
+import ./posts { ShownPost }
 import ./state { Declination, Morning, SiteName, State }
 
 // What a leader enters about a morning.
 pub data Details { date: time.Date, site: SiteName, declination: Declination = 0 }
 
-pub data ListedMorning { key id: Text, details: Details }
+pub data ListedMorning { key id: Text, details: Details, post_count: Int, my_post: Text? }
+
+pub data Overview { id: Text, details: Details, posts: List<ShownPost>, may_lead: Bool }
 
 fn Details.new(morning: Morning) -> Details {
   Details { date: morning.date, site: morning.site, declination: morning.declination }
@@ -15,11 +18,24 @@ fn Details.new(morning: Morning) -> Details {
 
 // Gives the latest date first.
 export query list(user: User, db: State) -> List<ListedMorning> {
-  listed = access.visible_mornings(db, user).filter_map(id => {
-    some(ListedMorning { id, details: Details(try db.mornings.get(id)) })
+  listed = access.visible_mornings(db, user).map(id => ListedMorning {
+    id,
+    details: Details(access.morning(db, user, id)),
+    post_count: db.posts.count_under(id),
+    my_post: db.post_of(user.id, id).map(((_, post)) => Text(post.name)),
   })
 
   listed.sorted_by(it => it.details.date).reversed()
+}
+
+export query overview(user: User, db: State, id: Text) -> Overview {
+  morning = access.morning(db, user, id)
+  Overview {
+    id,
+    details: Details(morning),
+    posts: posts.shown_posts(db, id),
+    may_lead: access.is_leader(user),
+  }
 }
 
 // Returns the new morning's id.

@@ -4,6 +4,7 @@ import time
 import server/members
 import server/saved_state
 import server/store
+import ../share/survey { Position }
 import ./roles { Role }
 
 // A form shows the message that follows each `where`.
@@ -13,15 +14,33 @@ pub type UserName = Text
 pub type SiteName = Text
   where not it.is_blank() and it.char_count() <= 60, "Name the site, in up to 60 characters."
 
+pub type PostName = Text
+  where not it.is_blank() and it.char_count() <= 24, "Name the post, in up to 24 characters."
+
 // How many degrees magnetic north lies east of the grid's north.
 pub type Declination = Int where -90 <= it <= 90, "Enter whole degrees from -90 to 90."
 
 pub data Morning { date: time.Date, site: SiteName, declination: Declination = 0 }
 
+// Each morning has posts of its own, so moving one never changes an earlier morning's map.
+pub data Post { name: PostName, position: Position, listener_id: Text? = none }
+
+pub type PostKey = (Text, Text)  // the ids of the morning and the post
+
+pub data PostIndexes { listener: store.Index<(Text, Text)> }  // by user id and morning id
+
+pub PostIndexes is store.Indexes<PostKey, Post> {
+  fn add_keys(edit self, key: PostKey, post: Post) {
+    // Since this is unique, nobody can listen at two posts in one morning.
+    if post.listener_id is some(user_id) { @listener.add_unique((user_id, key.0)) }
+  }
+}
+
 pub type State {
   // By user id. Listeners are shown these, and not email addresses.
   pub names: store.Table<Text, UserName> = store.Table(),
   pub mornings: store.Table<Text, Morning> = store.Table(),
+  pub posts: store.Table<PostKey, Post, store.InMemory, PostIndexes> = store.Table(),
 }
 
 pub State is store.Tables
@@ -46,7 +65,7 @@ pub State is saved_state.Stored {
   // This runs after every change, whichever mutation, job or sign-up made it. If a rule is broken,
   // nothing is saved.
   fn rules(before: State, after: State, edit tx: saved_state.Tx) {
-    State { names, mornings } = after  // A new table won't compile until it's listed here.
+    State { names, mornings, posts } = after  // A new table won't compile until it's listed here.
     is_leader = tx.role >= Role.leader.rank()
 
     only_own_name = names.all_changes(before.names, (member_id, _, _) => member_id == tx.user_id)
@@ -54,5 +73,13 @@ pub State is saved_state.Stored {
 
     no_morning_changed = mornings.all_changes(before.mornings, (_, _, _) => false)
     tx.guard_rule("only a leader can change a morning", is_leader or no_morning_changed)
+
+    no_post_changed = posts.all_changes(before.posts, (_, _, _) => false)
+    tx.guard_rule("only a leader can change a post", is_leader or no_post_changed)
   }
+}
+
+// The post at which someone listens in this morning, if they have one.
+pub fn State.post_of(self, user_id: Str, morning_id: Str) -> (PostKey, Post)? {
+  @posts.find(it => it.listener, (user_id, morning_id))
 }

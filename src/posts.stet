@@ -1,0 +1,114 @@
+// A leader enters a morning's listening posts, and chooses who listens at each.
+import calls { Edit, Seen }
+import unicode
+import server/backend { Staff, Tx }
+import ../share/survey { Position, max_posts }
+import ./access
+import ./account
+import ./state { Post, PostKey, PostName, State }
+
+pub data PostDetails { name: PostName, position: Position, listener_id: Text? = none }
+
+// `number` is its place among the morning's posts, from 0, by which the page gives it a color.
+pub data ShownPost { key id: Text, number: Int, details: PostDetails, listener: Text? }
+
+fn PostDetails.new(post: Post) -> PostDetails {
+  PostDetails { name: post.name, position: post.position, listener_id: post.listener_id }
+}
+
+// A morning's posts, in the order that they were added.
+pub fn shown_posts(db: State, morning_id: Str) -> List<ShownPost> {
+  var shown = List<ShownPost>()
+  for row in db.posts.all().under(morning_id) {
+    post = row.value()
+    listener = post.listener_id.map(id => account.name_of(db, id))
+    shown.push(ShownPost {
+      id: row.key().1,
+      number: shown.size,
+      details: PostDetails(post),
+      listener,
+    })
+  }
+
+  shown
+}
+
+export mutation add(
+  leader: Staff,
+  edit db: State,
+  edit tx: Tx,
+  morning_id: Text,
+  details: PostDetails,
+) {
+  _ = access.morning_to_lead(db, leader, morning_id)
+  if db.posts.count_under(morning_id) >= max_posts {
+    fail calls.invalid("A morning can have up to {max_posts} posts.")
+  }
+
+  key: PostKey = (morning_id, tx.new_id())
+  check_distinct(db, key, details)
+  check_can_listen(tx, details.listener_id)
+  PostDetails { name, position, listener_id } = details
+  db.posts.insert(key, Post { name, position, listener_id })
+}
+
+export mutation change(
+  leader: Staff,
+  edit db: State,
+  edit tx: Tx,
+  morning_id: Text,
+  post_id: Text,
+  change: Edit<PostDetails>,
+) -> PostDetails {
+  key: PostKey = (morning_id, post_id)
+  var post = access.post_to_lead(db, leader, key)
+  details = change.over(PostDetails(post))
+  check_distinct(db, key, details)
+  if details.listener_id != post.listener_id {
+    check_can_listen(tx, details.listener_id)
+    post.listener_id = details.listener_id
+  }
+
+  post.name = details.name
+  post.position = details.position
+  db.posts.put(key, post)
+  details
+}
+
+export mutation remove(
+  leader: Staff,
+  edit db: State,
+  morning_id: Text,
+  post_id: Text,
+  seen: Seen<PostDetails>,
+) {
+  key: PostKey = (morning_id, post_id)
+  seen.check_unchanged(PostDetails(access.post_to_lead(db, leader, key)))
+  db.posts.remove(key)
+}
+
+// No two of a morning's posts share a name, a spot or a listener.
+fn check_distinct(db: State, key: PostKey, details: PostDetails) {
+  for row in db.posts.all().under(key.0) {
+    if row.key() == key { continue }
+    other = row.value()
+    if unicode.name_key(other.name) == unicode.name_key(details.name) {
+      fail calls.invalid("Another post already has that name.", field: "name")
+    }
+
+    if other.position == details.position {
+      fail calls.invalid("{other.name} is already at that spot.", field: "position.north")
+    }
+
+    if details.listener_id is some(id) and other.listener_id == id {
+      name = account.name_of(db, id)
+      fail calls.invalid("{name} is already listening at {other.name}.", field: "listener_id")
+    }
+  }
+}
+
+fn check_can_listen(tx: Tx, listener_id: Text?) {
+  if listener_id is some(id) and tx.members.get(id)?.disabled != false {
+    fail calls.invalid("That person's account has been disabled or removed.", field: "listener_id")
+  }
+}

@@ -1,0 +1,96 @@
+import tasks
+import server/scenarios
+import ./account { joined }
+import ./main { play }
+import ./people { id_of, invited }
+import ./team { Team, post_at }
+import ./mornings
+
+with scenarios
+
+test "a listener sees a morning only while they have a post in it" {
+  play(() => {
+    (team, stranger) = (Team(), joined("mal"))
+    overview = Server.mornings.overview(team.morning_id)
+    expect team.ann.send(overview).posts.map(it => it.listener else "") == ["ann", "bo", "cy"]
+    expect team.ann.send(Server.mornings.list())[0].my_post == "West"
+    expect stranger.send(Server.mornings.list()).is_empty()
+    expect stranger.send(overview) fails e and e.kind is :not_found
+
+    west = team.post("West")
+    team.leader.send(Server.posts.remove(team.morning_id, west.id, Seen.of(west.details)))
+    expect team.ann.send(overview) fails e and e.kind is :not_found
+  })
+}
+
+test "no two posts share a name, a spot or a listener, whether one is added or changed" {
+  play(() => {
+    team = Team()
+    north = team.post("North")
+    clashes = [
+      (post_at(" WEST", 9, 9), "Another post already has that name."),
+      (post_at("South", 400, 0), "East is already at that spot."),
+      (post_at("South", 9, 9, id_of(team.leader, "ann")), "ann is already listening at West."),
+    ]
+
+    for (details, message) in clashes {
+      changing = Server.posts.change(team.morning_id, north.id, Edit.of(north.details, details))
+      expect team.leader.send(changing) fails e and e.message == message
+      expect team.leader.send(Server.posts.add(team.morning_id, details)) fails e
+        and e.message == message
+    }
+  })
+}
+
+test "a post can't be given to someone who has been disabled, or doesn't exist" {
+  play(() => {
+    (team, (_, leaver_id)) = (Team(), invited("di"))
+    team.leader.send(Server.people.set_disabled(leaver_id, true))
+    for id in [leaver_id, "nobody"] {
+      expect team.leader.send(Server.posts.add(team.morning_id, post_at("South", 9, 9, id))) fails e
+        and e.message.contains("disabled or removed")
+    }
+  })
+}
+
+test "a morning takes twelve posts, and no more" {
+  play(() => {
+    team = Team()
+    for n in 4..=12 {
+      team.leader.send(Server.posts.add(team.morning_id, post_at("{n}", n, n)))
+    }
+
+    expect team.leader.send(Server.posts.add(team.morning_id, post_at("13", 13, 13))) fails e
+      and e.message == "A morning can have up to 12 posts."
+  })
+}
+
+test "of three posts that are given to one listener at once, just one is" {
+  play(() => {
+    simulate(only: [], () => {
+      (team, (_, di_id)) = (Team(), invited("di"))
+      replies = tasks.map_index(3, n => {
+        team.leader.post_call(Server.posts.add(team.morning_id, post_at("{n}", n, 9, di_id)))
+      })
+
+      expect replies.count(reply => reply.status() == 200) == 1
+      expect replies.count(reply => reply.contains("di is already listening")) == 2
+    })
+  })
+}
+
+test "a post that another leader has changed isn't changed or removed from an old screen" {
+  play(() => {
+    team = Team()
+    west = team.post("West")
+    moving =
+      Server.posts.change(team.morning_id, west.id, Edit.of(west.details, post_at("W", 1, 1)))
+    _ = team.leader.send(moving)
+    stale = Edit.of(west.details, post_at("West", 2, 2))
+    expect team.leader.send(Server.posts.change(team.morning_id, west.id, stale)) fails e
+      and e.code == "changed_elsewhere"
+    expect team.leader.send(
+      Server.posts.remove(team.morning_id, west.id, Seen.of(west.details))
+    ) fails e and e.code == "changed_elsewhere"
+  })
+}

@@ -1,0 +1,42 @@
+// The team that most scenes start from.
+import time
+import server/scenarios { TestClient }
+import ../share/survey { Offset, Position }
+import ./account { joined, signed_in }
+import ./mornings { Details, Overview }
+import ./people { id_of }
+import ./posts { PostDetails, ShownPost }
+
+// Ann listens at West, Bo at East and Cy at North. They'd hear a group that's 200 m east and 200 m
+// north of camp at 45°, 315° and 180°.
+pub data Team {
+  leader: TestClient,
+  ann: TestClient,
+  bo: TestClient,
+  cy: TestClient,
+  morning_id: Text,
+}
+
+pub fn Team.new() -> Team {
+  (leader, ann, bo, cy) = (signed_in("admin"), joined("ann"), joined("bo"), joined("cy"))
+  morning_id = leader.send(Server.mornings.plan(morning_details("Maromizaha")))
+  leader.send(Server.posts.add(morning_id, post_at("West", 0, 0, id_of(leader, "ann"))))
+  leader.send(Server.posts.add(morning_id, post_at("East", 400, 0, id_of(leader, "bo"))))
+  leader.send(Server.posts.add(morning_id, post_at("North", 200, 600, id_of(leader, "cy"))))
+  Team { leader, ann, bo, cy, morning_id }
+}
+
+pub fn Team.overview(self) -> Overview { @leader.send(Server.mornings.overview(@morning_id)) }
+
+pub fn Team.post(self, name: Str) -> ShownPost {
+  copy (@overview().posts.first_where(post => post.details.name == name) else panic("no such post"))
+}
+
+// The date is the one on which scenes start.
+pub fn morning_details(site: Str) -> Details {
+  Details { date: time.Date { year: 2027, month: 3, day: 1 }, site }
+}
+
+pub fn post_at(name: Str, east: Offset, north: Offset, listener_id: Text? = none) -> PostDetails {
+  PostDetails { name, position: Position { east, north }, listener_id }
+}
