@@ -8,6 +8,30 @@
 .account-link { display: flex; align-items: center; gap: .5rem; margin-inline-start: auto; color: inherit; text-decoration: none }
 .short-form { max-width: 28rem }
 .hint { margin-top: -.5rem; color: var(--muted-foreground) }
+.field-pair { display: grid; grid-template-columns: 1fr 1fr; gap: 1rem }
+footer > .apart { margin-inline-end: auto }
+
+/* The whole of a morning's row is its link. */
+.mornings > li { position: relative }
+.mornings a { font: 600 1.15rem var(--font-heading); color: inherit; text-decoration: none }
+.mornings a::after { content: ""; position: absolute; inset: 0 }
+.mornings > li:hover a { color: var(--primary-text); text-decoration: underline }
+
+/* Each of a morning's posts has a color. None is green, which is kept for supported crossings. */
+.post-0 { --post: light-dark(#c2410c, #fb923c) }
+.post-1 { --post: light-dark(#1d63d8, #6cabfb) }
+.post-2 { --post: light-dark(#a21caf, #e879f9) }
+.post-3 { --post: light-dark(#96700a, #facc15) }
+.post-4 { --post: light-dark(#0e7490, #22d3ee) }
+.post-5 { --post: light-dark(#be123c, #fb7185) }
+.post-6 { --post: light-dark(#5b3fd0, #a78bfa) }
+.post-7 { --post: light-dark(#78431b, #d6a77a) }
+.post-8 { --post: light-dark(#475569, #a8b5c7) }
+.post-9 { --post: light-dark(#d1418f, #f9a8d4) }
+.post-10 { --post: light-dark(#1e3a8a, #c7d2fe) }
+.post-11 { --post: light-dark(#7f1d1d, #fecaca) }
+.post-name { white-space: nowrap }
+.post-name::before { content: ""; display: inline-block; width: .65em; height: .65em; margin-inline-end: .4em; border-radius: 2px; background: var(--post) }
 
 /* Signing in */
 .entrance { max-width: 28rem; padding-top: 8vh }

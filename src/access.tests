@@ -47,9 +47,9 @@ fn set_up_users(name: Str) -> Customer {
   expect signed_out.post("/_calls/sign_out", "").status() == 204
   ((clerk, _), (leaver, leaver_id)) =
     (invited("clerk-{name}", :leader), invited("left-{name}", :leader))
+  set_up_morning(admin, name)
   admin.send(Server.people.invite(name, "late-{name}@example.com", :listener))
   admin.send(Server.people.withdraw(id_of(admin, "late-{name}")))
-  set_up_morning(admin, name)
   Customer {
     people: [user],
     staff: [copy admin, copy clerk],  // They may see every user's data.

@@ -14,6 +14,8 @@ test "a leader plans mornings, which are listed with the latest first" with test
       tab.type("Date", date)
       tab.type("Site", "Maromizaha")
       tab.click("Create morning")
+      expect tab.texts(css("h1")) == ["Maromizaha"]
+      tab.click("Mornings")
     }
 
     expect tab.texts(css(".mornings time")) == ["Mar 4, 2027", "Mar 3, 2027", "Mar 2, 2027"]

@@ -1,4 +1,5 @@
 import tasks
+import test_tabs { css }
 import server/scenarios
 import ./account { joined }
 import ./main { play }
@@ -92,5 +93,66 @@ test "a post that another leader has changed isn't changed or removed from an ol
     expect team.leader.send(
       Server.posts.remove(team.morning_id, west.id, Seen.of(west.details))
     ) fails e and e.code == "changed_elsewhere"
+  })
+}
+
+// ## Through the page
+
+test "a leader adds a post, corrects it and removes it" with test_tabs {
+  play(() => {
+    (team, _) = (Team(), joined("di"))
+    tab = team.leader.open_tab("/mornings/{team.morning_id}")
+    tab.click("Add a post")
+    tab.type("Name", "South")
+    tab.type("East of camp (m)", "-1250")
+    tab.type("North of camp (m)", "30")
+    tab.click("Add post")
+    last_row = css(".posts tbody tr:nth-child(4 of :has(.post-name)) td")
+    expect tab.texts(last_row)[..4] == ["South", "Nobody yet", "-1,250 m", "30 m"]
+
+    tab.click("Edit South")
+    tab.type("North of camp (m)", "-30")
+    tab.type("Listener", "di (di@example.com)")
+    tab.click("Save")
+    expect tab.texts(last_row)[..4] == ["South", "di", "-1,250 m", "-30 m"]
+
+    tab.click("Edit South")
+    tab.click("Remove post")
+    expect tab.texts(css(".posts .post-name")) == ["West", "East", "North"]
+  })
+}
+
+test "a mistake in a post is explained, and what was typed stays" with test_tabs {
+  play(() => {
+    team = Team()
+    tab = team.leader.open_tab("/mornings/{team.morning_id}")
+    tab.click("Edit North")
+    tab.type("East of camp (m)", "60000")
+    tab.click("Save")
+    expect tab.is_visible("Enter whole meters, from -50,000 to 50,000.")
+    tab.type("East of camp (m)", "600")
+    tab.type("Listener", "ann (ann@example.com)")
+    tab.click("Save")
+    expect tab.is_visible("ann is already listening at West.")
+    expect tab.value("East of camp (m)") == "600"
+  })
+}
+
+test "a listener finds their morning, and can't edit its posts" with test_tabs {
+  play(() => {
+    team = Team()
+    tab = team.bo.open_tab("/")
+    expect tab.is_visible("Mar 1, 2027 · 3 posts · Yours is East")
+    tab.click("Maromizaha")
+    expect tab.texts(css(".posts .post-name")) == ["West", "East", "North"]
+    expect not tab.is_visible("Add a post") and not tab.is_visible("Edit East")
+
+    (id, east) = (team.morning_id, team.post("East"))
+    moved = post_at("East", 9, 9)
+    expect team.bo.send(Server.posts.add(id, moved)) fails e and e.kind is :forbidden
+    expect team.bo.send(Server.posts.change(id, east.id, Edit.of(east.details, moved))) fails e
+      and e.kind is :forbidden
+    expect team.bo.send(Server.posts.remove(id, east.id, Seen.of(east.details))) fails e
+      and e.kind is :forbidden
   })
 }

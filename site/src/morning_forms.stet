@@ -1,5 +1,6 @@
 // The form in which a leader plans a morning.
 import editing { Draft }
+import router
 import widgets/dialog
 import ../../src/mornings { Details }
 import ./layout { Field }
@@ -12,8 +13,8 @@ pub view NewMorningDialog(on.close) {
       edits={edit @draft}
       key={1}
       on.submit={
-        _ = await Server.mornings.plan(form)
-        on.close()
+        id = await Server.mornings.plan(form)
+        router.push("/mornings/{id}")
       }
     >
       <h2>"Plan a morning"</h2>

@@ -42,8 +42,12 @@ view NoMornings(is_leader: Bool) {
 view MorningRow(morning: ListedMorning) {
   <li>
     <div>
-      {morning.details.site}
-      <small><time>{locale.date(morning.details.date)}</time></small>
+      <a href="/mornings/{morning.id}">{morning.details.site}</a>
+      <small>
+        <time>{locale.date(morning.details.date)}</time>
+        " · {morning.post_count.with_noun("post", "posts")}"
+        if morning.my_post is some(name) { " · Yours is {name}" }
+      </small>
     </div>
   </li>
 }

@@ -1,0 +1,83 @@
+// The forms in which a leader adds a post, and changes or removes one.
+import calls
+import editing { Draft }
+import widgets/dialog
+import ../../src/mornings { Overview }
+import ../../src/people
+import ../../src/posts { PostDetails, ShownPost }
+import ./layout { Field }
+
+pub view NewPostDialog(morning: Overview, on.close) {
+  var draft = Draft<PostDetails>.blank()
+
+  <dialog.Dialog aria-label="Add a post" on.close={on.close()}>
+    <form
+      edits={edit @draft}
+      key={morning.id}
+      on.submit={
+        await Server.posts.add(morning.id, form)
+        on.close()
+      }
+    >
+      <h2>"Add a post"</h2>
+      <PostFields post={edit @draft}/>
+      <footer>
+        <button type="button" on.click={on.close()}>"Cancel"</button>
+        <button class="primary">"Add post"</button>
+      </footer>
+    </form>
+  </dialog.Dialog>
+}
+
+pub view EditPostDialog(morning: Overview, post: ShownPost, on.close) {
+  var draft = Draft.of(post.details)
+  live decision = calls.deciding_on(post.details)
+
+  <dialog.Dialog aria-label="Edit a post" on.close={on.close()}>
+    <form
+      edits={edit @draft}
+      key={post.id}
+      on.submit={
+        await Server.posts.change(morning.id, post.id, form)
+        on.close()
+      }
+    >
+      <h2>"Edit {post.details.name}"</h2>
+      <PostFields post={edit @draft}/>
+      <footer>
+        <button
+          type="button"
+          class="ghost danger apart"
+          on.click={await Server.posts.remove(morning.id, post.id, @decision.seen)}
+        >
+          "Remove post"
+        </button>
+        <button type="button" on.click={on.close()}>"Cancel"</button>
+        <button class="primary">"Save"</button>
+      </footer>
+    </form>
+  </dialog.Dialog>
+}
+
+view PostFields(edit post: Draft<PostDetails>) {
+  live everyone = Server.people.list()
+
+  <Field label="Name" value={edit @post.name} required autofocus autocomplete="off"/>
+  <div class="field-pair">
+    <Field label="East of camp (m)" type="number" value={edit @post.position.east} required/>
+    <Field label="North of camp (m)" type="number" value={edit @post.position.north} required/>
+  </div>
+  <small class="hint">"For a post that's west or south of camp, enter a negative distance."</small>
+  if @everyone is some(everyone) {
+    <label>
+      "Listener"
+      <select value={edit @post.listener_id}>
+        <option value="">"Nobody yet"</option>
+        // Anyone can join under any name, so only the address says who this is.
+        for person in everyone if not person.is_disabled or person.id == @post.listener_id.text() {
+          <option value={person.id}>"{person.name} ({person.email})"</option>
+        }
+      </select>
+    </label>
+  }
+}

@@ -1,0 +1,90 @@
+// A morning's posts and their listeners, which a leader can edit.
+import fields
+import icons { Icon }
+import extra/data_table
+import ../../src/mornings { Overview }
+import ../../src/posts { ShownPost }
+import ./post_form { EditPostDialog, NewPostDialog }
+import ./words
+
+data PostRow { id: Text, number: Int, name: Text, listener: Text?, east: Int, north: Int }
+
+PostRow is fields.Fields
+
+fn PostRow.new(post: ShownPost) -> PostRow {
+  PostRow {
+    id: post.id,
+    number: post.number,
+    name: post.details.name,
+    listener: post.listener,
+    east: post.details.position.east,
+    north: post.details.position.north,
+  }
+}
+
+fn columns_for(morning: Overview) -> List<data_table.Column> {
+  var columns: List<data_table.Column> = [
+    data_table.column("name", "Post"),
+    data_table.column("listener", "Listener"),
+    data_table.column("east", "East"),
+    data_table.column("north", "North"),
+  ]
+
+  if morning.may_lead { columns.push(data_table.actions_column("Edit")) }
+  columns
+}
+
+pub view PostsPanel(morning: Overview) {
+  var is_adding = false
+  var edited_id: Text? = none
+  live rows = morning.posts.map(post => PostRow(post))
+  live columns = columns_for(morning)
+  live table = data_table.table(@rows, row => row.id, @columns, is_paged: false)
+
+  <div class="stack posts">
+    <div class="row">
+      <h2>"Listening posts"</h2>
+      if morning.may_lead {
+        <button class="end" on.click={@is_adding = true}>
+          <Icon name={icons.plus}/>"Add a post"
+        </button>
+      }
+    </div>
+    <data_table.Table
+      table={@table}
+      label="Listening posts"
+      empty="No posts yet. It takes two to make a crossing, and a third to support it."
+    >
+      view cell(row, field) {
+        match field {
+          "name" => <PostName name={row.name} number={row.number}/>
+          "listener" => if row.listener is some(name) {
+            {name}
+          } else {
+            <span class="warning">"Nobody yet"</span>
+          }
+          "east" => "{words.meters(row.east)}"
+          "north" => "{words.meters(row.north)}"
+          else => <button
+            class="ghost icon"
+            aria-label="Edit {row.name}"
+            on.click={@edited_id = row.id}
+          >
+            <Icon name={icons.pencil}/>
+          </button>
+        }
+      }
+    </data_table.Table>
+  </div>
+  if @is_adding {
+    <NewPostDialog morning={morning} on.close={@is_adding = false}/>
+  }
+  if morning.posts.first_where(it => it.id == @edited_id) is some(post) {
+    <EditPostDialog morning={morning} post={post} on.close={@edited_id = none}/>
+  }
+}
+
+// A post's name, after a dot in the color that its rays have.
+pub view PostName(name: Str, number: Int) {
+  <span class="post-name post-{number}">{name}</span>
+}
