@@ -8,6 +8,8 @@
 .account-link { display: flex; align-items: center; gap: .5rem; margin-inline-start: auto; color: inherit; text-decoration: none }
 .short-form { max-width: 28rem }
 .hint { margin-top: -.5rem; color: var(--muted-foreground) }
+.halves { display: grid; grid-template-columns: minmax(0, 1fr); gap: 1.5rem 2rem; align-items: start }
+@media (width >= 60rem) { .halves { grid-template-columns: repeat(2, minmax(0, 1fr)) } }
 .field-pair { display: grid; grid-template-columns: 1fr 1fr; gap: 1rem }
 footer > .apart { margin-inline-end: auto }
 

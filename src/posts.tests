@@ -122,6 +122,19 @@ test "a leader adds a post, corrects it and removes it" with test_tabs {
   })
 }
 
+// The posts span 600 m from south to north, which is drawn as 440 units around (360, 300).
+test "the plan draws each post where it is, and camp" with test_tabs {
+  play(() => {
+    team = Team()
+    tab = team.leader.open_tab("/mornings/{team.morning_id}")
+    place = "transform"
+    expect tab.attribute(css(".grid-map .camp"), place) == "translate(213.33 520)"
+    expect tab.attribute(css(".grid-map .post", text: "East"), place) == "translate(506.67 520)"
+    expect tab.attribute(css(".grid-map .post", text: "North"), place) == "translate(360 80)"
+    expect tab.is_visible("North is up. Each square is 100 m.")
+  })
+}
+
 test "a mistake in a post is explained, and what was typed stays" with test_tabs {
   play(() => {
     team = Team()

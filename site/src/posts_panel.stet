@@ -2,8 +2,11 @@
 import fields
 import icons { Icon }
 import extra/data_table
+import ../../share/survey { Point }
 import ../../src/mornings { Overview }
 import ../../src/posts { ShownPost }
+import ./frame { Frame }
+import ./grid { Grid }
 import ./post_form { EditPostDialog, NewPostDialog }
 import ./words
 
@@ -35,6 +38,15 @@ fn columns_for(morning: Overview) -> List<data_table.Column> {
 }
 
 pub view PostsPanel(morning: Overview) {
+  live frame = Frame.around(grid.post_points(morning.posts) + [Point { east: 0, north: 0 }])
+
+  <div class="halves">
+    <PostsTable morning={morning}/>
+    <Grid label="Plan of the posts" frame={@frame} posts={morning.posts}/>
+  </div>
+}
+
+view PostsTable(morning: Overview) {
   var is_adding = false
   var edited_id: Text? = none
   live rows = morning.posts.map(post => PostRow(post))

@@ -1,0 +1,63 @@
+// The plain grid on which posts, rays and crossings are drawn.
+import extra/zoomable { Zoom, Zoomable }
+import ../../share/survey { Point }
+import ../../src/posts { ShownPost }
+import ./frame { Frame, height, width }
+import ./words
+
+// The children are drawn over the lines and under the posts. `legend` says what they mean.
+pub view Grid(label: Str, frame: Frame, posts: [ShownPost], children: view(), legend: view()) {
+  var zoom = Zoom.new()
+
+  <figure class="grid-figure">
+    <Zoomable label={label} zoom={edit @zoom}>
+      <svg class="grid-map" viewBox="0 0 {width} {height}" style.--zoom={@zoom.scale}>
+        <Lines frame={frame}/>
+        children()
+        <Mark frame={frame} at={Point { east: 0, north: 0 }} class="camp">
+          <path d="M-8 6 0-8 8 6Z"/>
+          <text y="20">"Camp"</text>
+        </Mark>
+        for post in posts {
+          <Mark frame={frame} at={post.details.position.point()} class="post post-{post.number}">
+            <rect x="-6" y="-6" width="12" height="12" rx="2"/>
+            <text y="-12">{post.details.name}</text>
+          </Mark>
+        }
+      </svg>
+    </Zoomable>
+    <figcaption>
+      legend()
+      <span class="end">"North is up. Each square is {words.meters(frame.step())}."</span>
+    </figcaption>
+  </figure>
+}
+
+// A line that's too near a corner has no label, since it would be cut off or overlap another.
+view Lines(frame: Frame) {
+  <g class="lines" aria-hidden="true">
+    for east in frame.east_lines() {
+      x = frame.x(east)
+      <line x1={x} x2={x} y1="0" y2={height} class.axis={east == 0}/>
+      if 40.0 < x < width - 40.0 {
+        <text x={x} y="0" dy="1.4em" text-anchor="middle">{east.with_commas()}</text>
+      }
+    }
+    for north in frame.north_lines() {
+      y = frame.y(north)
+      <line x1="0" x2={width} y1={y} y2={y} class.axis={north == 0}/>
+      if 60.0 < y < height - 10.0 { <text x="6" y={y - 4.0}>{north.with_commas()}</text> }
+    }
+  </g>
+}
+
+// Draws its children around a point, at a size that stays the same as the grid is zoomed.
+pub view Mark(frame: Frame, at: Point, children: view(), ...g) {
+  live spot = frame.spot(at)
+
+  <g transform="translate({@spot.x} {@spot.y})" ...><g class="steady">children()</g></g>
+}
+
+pub fn post_points(posts: [ShownPost]) -> List<Point> {
+  posts.map(post => post.details.position.point())
+}
