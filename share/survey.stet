@@ -6,6 +6,7 @@ pub const max_support_miss = 10    // How many degrees a third post's bearing ma
 
 // Crossing takes time by the square of the bearings, so a morning has limits.
 pub const max_posts = 12
+pub const max_bearings_per_post = 100
 
 // Whole meters east or north of camp. West and south are negative.
 pub type Offset = Int where -50_000 <= it <= 50_000, "Enter whole meters, from -50,000 to 50,000."

@@ -2,8 +2,10 @@
 // test the user themselves. An export that's only for leaders takes `Staff` in place of `User`.
 import calls
 import server/backend { Staff, User }
+import server/private_rows
+import ../share/bearing { Bearing }
 import ./roles { Role }
-import ./state { Morning, Post, PostKey, State }
+import ./state { BearingKey, Morning, Post, PostKey, State }
 
 pub fn is_leader(user: User) -> Bool { user.role >= Role.leader.rank() }
 
@@ -28,4 +30,18 @@ pub fn morning_to_lead(db: State, _leader: Staff, id: Str) -> Morning {
 
 pub fn post_to_lead(db: State, _leader: Staff, key: PostKey) -> Post {
   db.posts.get(key) else fail calls.not_found("That post has been removed.")
+}
+
+// The post at which `user` listens. A call never names a post, so it can't name someone else's.
+pub fn own_post(db: State, user: User, morning_id: Str) -> (PostKey, Post) {
+  db.post_of(user.id, morning_id) else fail calls.forbidden("You have no post in that morning.")
+}
+
+// Returns none if there's no such bearing, or if `user` may not see it.
+pub fn bearing(db: State, user: User, key: BearingKey) -> Bearing? {
+  claim if result is not none { db.bearings.row(key)?.owner == user.id }
+
+  stored = try db.bearings.get(key)
+  saved = try stored.read(private_rows.read_as(user.id))
+  Bearing { began: saved.began, degrees: saved.degrees, note: saved.note }
 }

@@ -2,12 +2,14 @@ import calls { Edit, Seen }
 import server/access_test { Customer }
 import server/scenarios { TestClient, anonymous }
 import server/two_worlds
+import ../share/bearing { heard }
 import ./account { joined, signed_in }
 import ./main { play }
 import ./people { id_of, invited }
-import ./team { morning_details, post_at }
+import ./team { Team, morning_details, post_at }
 import ./mornings
 import ./posts
+import ./bearings
 
 // This fails if a user can see or change what's another's, or use what's only for leaders. It finds
 // each export by itself.
@@ -24,13 +26,35 @@ test "each route keeps users apart" with scenarios {
 test "only leaders can tell what a listener's email address is" with scenarios {
   set_time_limit(5m)
   two_worlds.run(play, worlds => {
-    (admin, (bo, _)) = (signed_in("admin"), invited("bo"))
+    team = Team()
     _ = worlds.secretly_either(
-      owner: admin,
-      outsiders: [bo, anonymous()],
-      () => admin.post_call(Server.people.invite("Ann", "ann@example.com", :listener)),
-      () => admin.post_call(Server.people.invite("Ann", "amy@example.com", :listener)),
+      owner: team.leader,
+      outsiders: [team.bo, anonymous()],
+      () => team.leader.post_call(Server.people.invite("Di", "di@example.com", :listener)),
+      () => team.leader.post_call(Server.people.invite("Di", "dee@example.com", :listener)),
     )
+
+    di = team.leader.send(Server.people.list()).first_where(it => it.name == "Di") else never
+    team.leader.send(Server.posts.add(team.morning_id, post_at("South", 9, 9, di.id)))
+    team.report(team.bo, heard(540, 315))
+  })
+}
+
+test "nobody else can tell what a listener has reported in an open morning" with scenarios {
+  set_time_limit(5m)
+  two_worlds.run(play, worlds => {
+    team = Team()
+    team.report(team.bo, heard(540, 315))
+    team.report(team.cy, heard(540, 180))
+    _ = worlds.secretly_either(
+      owner: team.ann,
+      outsiders: [team.bo, team.leader, joined("mal"), anonymous()],
+      () => team.ann.post_call(Server.bearings.report(team.morning_id, heard(540, 45, "close"))),
+      () => team.ann.post_call(Server.bearings.report(team.morning_id, heard(615, 200, "faint"))),
+    )
+
+    // Bo guesses, in case a refusal gives it away.
+    team.report(team.bo, heard(540, 45, "close"))
   })
 }
 
@@ -47,7 +71,7 @@ fn set_up_users(name: Str) -> Customer {
   expect signed_out.post("/_calls/sign_out", "").status() == 204
   ((clerk, _), (leaver, leaver_id)) =
     (invited("clerk-{name}", :leader), invited("left-{name}", :leader))
-  set_up_morning(admin, name)
+  set_up_morning(admin, user, name)
   admin.send(Server.people.invite(name, "late-{name}@example.com", :listener))
   admin.send(Server.people.withdraw(id_of(admin, "late-{name}")))
   Customer {
@@ -60,12 +84,19 @@ fn set_up_users(name: Str) -> Customer {
 }
 
 // This sends one working request to each export that the test couldn't find one for.
-fn set_up_morning(leader: TestClient, name: Str) {
+fn set_up_morning(leader: TestClient, listener: TestClient, name: Str) {
   id = leader.send(Server.mornings.plan(morning_details(name)))
   leader.send(Server.posts.add(id, post_at(name, 0, 0)))
   leader.send(Server.posts.add(id, post_at("spare", 400, 0)))
   [own, spare] = leader.send(Server.mornings.overview(id)).posts else panic("two were added")
   staffed = post_at(name, 0, 0, id_of(leader, name))
   _ = leader.send(Server.posts.change(id, own.id, Edit.of(own.details, staffed)))
+  listener.send(Server.bearings.report(id, heard(540, 45, name)))
+  listener.send(Server.bearings.report(id, heard(550, 90, name)))
+  [kept, withdrawn] = listener.send(Server.bearings.mine(id)) else panic("two were reported")
+  _ = listener.send(
+    Server.bearings.correct(id, kept.id, Edit.of(kept.bearing, heard(551, 9, name)))
+  )
+  listener.send(Server.bearings.withdraw(id, Seen.of(withdrawn)))
   leader.send(Server.posts.remove(id, spare.id, Seen.of(spare.details)))
 }

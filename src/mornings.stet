@@ -1,9 +1,10 @@
 // A morning is one session of listening, on one day and at one site.
 import time
 import server/backend { Staff, Tx, User }
+import ../share/bearing { Declination }
 import ./access
 import ./posts { ShownPost }
-import ./state { Declination, Morning, SiteName, State }
+import ./state { Morning, SiteName, State }
 
 // What a leader enters about a morning.
 pub data Details { date: time.Date, site: SiteName, declination: Declination = 0 }

@@ -65,6 +65,10 @@ export mutation change(
   details = change.over(PostDetails(post))
   check_distinct(db, key, details)
   if details.listener_id != post.listener_id {
+    if db.bearings.count_under(key) > 0 {
+      fail calls.invalid("This post has bearings, so it keeps its listener.", field: "listener_id")
+    }
+
     check_can_listen(tx, details.listener_id)
     post.listener_id = details.listener_id
   }
@@ -84,6 +88,10 @@ export mutation remove(
 ) {
   key: PostKey = (morning_id, post_id)
   seen.check_unchanged(PostDetails(access.post_to_lead(db, leader, key)))
+  if db.bearings.count_under(key) > 0 {
+    fail calls.invalid("This post has bearings, so it can't be removed.")
+  }
+
   db.posts.remove(key)
 }
 

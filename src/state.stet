@@ -2,8 +2,10 @@
 // synced to a log on disk before the reply is sent.
 import time
 import server/members
+import server/private_rows { Private }
 import server/saved_state
 import server/store
+import ../share/bearing { Bearing, Declination, Degrees, Note, StartTime }
 import ../share/survey { Position }
 import ./roles { Role }
 
@@ -17,15 +19,26 @@ pub type SiteName = Text
 pub type PostName = Text
   where not it.is_blank() and it.char_count() <= 24, "Name the post, in up to 24 characters."
 
-// How many degrees magnetic north lies east of the grid's north.
-pub type Declination = Int where -90 <= it <= 90, "Enter whole degrees from -90 to 90."
-
 pub data Morning { date: time.Date, site: SiteName, declination: Declination = 0 }
 
 // Each morning has posts of its own, so moving one never changes an earlier morning's map.
 pub data Post { name: PostName, position: Position, listener_id: Text? = none }
 
-pub type PostKey = (Text, Text)  // the ids of the morning and the post
+// This is apart from the page's Bearing, so that a field that's added later isn't sent by accident.
+pub data SavedBearing { began: StartTime, degrees: Degrees, note: Note }
+
+pub fn sealed(owner: Str, bearing: Bearing) -> Private<SavedBearing> {
+  claim result.owner == owner
+
+  Private(owner, SavedBearing {
+    began: bearing.began,
+    degrees: bearing.degrees,
+    note: bearing.note,
+  })
+}
+
+pub type PostKey = (Text, Text)           // the ids of the morning and the post
+pub type BearingKey = (Text, Text, Text)  // those, and then the bearing's
 
 pub data PostIndexes { listener: store.Index<(Text, Text)> }  // by user id and morning id
 
@@ -41,6 +54,9 @@ pub type State {
   pub names: store.Table<Text, UserName> = store.Table(),
   pub mornings: store.Table<Text, Morning> = store.Table(),
   pub posts: store.Table<PostKey, Post, store.InMemory, PostIndexes> = store.Table(),
+
+  // Each belongs to the listener who reported it, and only `access.bearing` can look inside.
+  pub bearings: store.Table<BearingKey, Private<SavedBearing>> = store.Table(),
 }
 
 pub State is store.Tables
@@ -65,7 +81,8 @@ pub State is saved_state.Stored {
   // This runs after every change, whichever mutation, job or sign-up made it. If a rule is broken,
   // nothing is saved.
   fn rules(before: State, after: State, edit tx: saved_state.Tx) {
-    State { names, mornings, posts } = after  // A new table won't compile until it's listed here.
+    // A new table won't compile until it's listed here.
+    State { names, mornings, posts, bearings } = after
     is_leader = tx.role >= Role.leader.rank()
 
     only_own_name = names.all_changes(before.names, (member_id, _, _) => member_id == tx.user_id)
@@ -76,6 +93,19 @@ pub State is saved_state.Stored {
 
     no_post_changed = posts.all_changes(before.posts, (_, _, _) => false)
     tx.guard_rule("only a leader can change a post", is_leader or no_post_changed)
+
+    by_own_listener = bearings.all_changes(before.bearings, (key, _, bearing) => {
+      before.posts.get((key.0, key.1))?.listener_id == tx.user_id
+        and (bearing is none or bearing?.owner == tx.user_id)
+    })
+
+    tx.guard_rule("only a post's listener can change its bearings", by_own_listener)
+
+    keeps_listener = posts.all_changes(before.posts, (key, old_post, post) => {
+      bearings.count_under(key) == 0 or post?.listener_id == old_post?.listener_id
+    })
+
+    tx.guard_rule("a post that has bearings keeps its listener", keeps_listener)
   }
 }
 

@@ -1,5 +1,6 @@
 // These tests break each rule in `State.rules` on purpose. The mutations never do, so nothing else
 // would notice if a rule were weakened or removed.
+import ../share/bearing { heard }
 
 const day = time.Date { year: 2027, month: 3, day: 1 }
 
@@ -7,6 +8,8 @@ fn sample_state() -> State {
   var sample = State {}
   sample.mornings.insert("open", Morning { date: day, site: "Maromizaha" })
   sample.posts.insert(("open", "ridge"), post_for("ann"))
+  sample.posts.insert(("open", "river"), post_for("bo"))
+  sample.bearings.insert(("open", "ridge", "1"), sealed("ann", heard(540, 45)))
   sample
 }
 
@@ -36,7 +39,22 @@ test "only a leader can change a morning" {
 }
 
 test "only a leader can change a post" {
-  key = ("open", each("ridge", "new"))
+  key = ("open", each("river", "new"))
   expect is_allowed("lea", db => db.posts.put(key, post_for("cy")))
-  expect not is_allowed(each("ann", "cy"), db => db.posts.put(key, post_for("cy")))
+  expect not is_allowed(each("bo", "cy"), db => db.posts.put(key, post_for("cy")))
+}
+
+test "only a post's listener can change its bearings" {
+  key = ("open", "ridge", each("1", "new"))
+  expect is_allowed("ann", db => db.bearings.put(key, sealed("ann", heard(541, 90))))
+  expect not is_allowed("ann", db => db.bearings.put(key, sealed("bo", heard(541, 90))))
+  (other, owner) = (each("bo", "lea"), each("ann", "bo", "lea"))
+  expect not is_allowed(other, db => db.bearings.put(key, sealed(owner, heard(541, 90))))
+  expect not is_allowed(other, db => db.bearings.remove(("open", "ridge", "1")))
+}
+
+test "a post that has bearings keeps its listener" {
+  expect is_allowed("lea", db => db.posts.remove(("open", "river")))
+  expect not is_allowed("lea", db => db.posts.remove(("open", "ridge")))
+  expect not is_allowed("lea", db => db.posts.put(("open", "ridge"), post_for("cy")))
 }

@@ -1,8 +1,10 @@
 // The team that most scenes start from.
 import time
 import server/scenarios { TestClient }
+import ../share/bearing { Bearing }
 import ../share/survey { Offset, Position }
 import ./account { joined, signed_in }
+import ./bearings { OwnBearing }
 import ./mornings { Details, Overview }
 import ./people { id_of }
 import ./posts { PostDetails, ShownPost }
@@ -30,6 +32,14 @@ pub fn Team.overview(self) -> Overview { @leader.send(Server.mornings.overview(@
 
 pub fn Team.post(self, name: Str) -> ShownPost {
   copy (@overview().posts.first_where(post => post.details.name == name) else panic("no such post"))
+}
+
+pub fn Team.report(self, listener: TestClient, bearing: Bearing) {
+  listener.send(Server.bearings.report(@morning_id, bearing))
+}
+
+pub fn Team.bearings_of(self, listener: TestClient) -> List<OwnBearing> {
+  listener.send(Server.bearings.mine(@morning_id))
 }
 
 // The date is the one on which scenes start.

@@ -1,0 +1,89 @@
+// A listener's own bearings. Nothing here depends on another post's, so no answer or refusal can
+// give one away.
+import calls { Edit, Seen }
+import server/backend { Tx, User }
+import ../share/bearing { Bearing }
+import ../share/survey { max_bearings_per_post }
+import ./access
+import ./state { BearingKey, Morning, PostKey, State }
+
+pub data OwnBearing { key id: Text, bearing: Bearing }
+
+// The server doesn't know the team's time zone, and no clock is further ahead of UTC than this.
+const earliest_zone = 14h
+
+// Gives the latest song first.
+export query mine(user: User, db: State, morning_id: Text) -> List<OwnBearing> {
+  (post_key, _) = access.own_post(db, user, morning_id)
+  bearings_at(db, user, post_key).sorted_by(it => it.bearing.minute()).reversed()
+}
+
+export mutation report(
+  user: User,
+  edit db: State,
+  edit tx: Tx,
+  morning_id: Text,
+  bearing: Bearing,
+) {
+  (post_key, _) = access.own_post(db, user, morning_id)
+  if db.bearings.count_under(post_key) >= max_bearings_per_post {
+    fail calls.invalid("A post can report up to {max_bearings_per_post} songs in a morning.")
+  }
+
+  key: BearingKey = (post_key.0, post_key.1, tx.new_id())
+  check_has_begun(access.morning(db, user, morning_id), bearing, tx.now)
+  check_is_new(db, user, key, bearing)
+  db.bearings.insert(key, state.sealed(tx.user_id, bearing))
+}
+
+export mutation correct(
+  user: User,
+  edit db: State,
+  edit tx: Tx,
+  morning_id: Text,
+  id: Text,
+  change: Edit<Bearing>,
+) -> Bearing {
+  (post_key, _) = access.own_post(db, user, morning_id)
+  key: BearingKey = (post_key.0, post_key.1, id)
+  bearing = change.over(saved_bearing(db, user, key))
+  check_has_begun(access.morning(db, user, morning_id), bearing, tx.now)
+  check_is_new(db, user, key, bearing)
+  db.bearings.put(key, state.sealed(tx.user_id, bearing))
+  bearing
+}
+
+export mutation withdraw(user: User, edit db: State, morning_id: Text, seen: Seen<OwnBearing>) {
+  (post_key, _) = access.own_post(db, user, morning_id)
+  key: BearingKey = (post_key.0, post_key.1, seen.value.id)
+  seen.check_unchanged(OwnBearing { id: key.2, bearing: saved_bearing(db, user, key) })
+  db.bearings.remove(key)
+}
+
+fn saved_bearing(db: State, user: User, key: BearingKey) -> Bearing {
+  access.bearing(db, user, key) else fail calls.not_found("That song has been withdrawn.")
+}
+
+fn bearings_at(db: State, user: User, post_key: PostKey) -> List<OwnBearing> {
+  db.bearings.all().under(post_key).keys().filter_map(key => {
+    some(OwnBearing { id: key.2, bearing: try access.bearing(db, user, key) })
+  })
+}
+
+// This stops today's songs from going into a morning that's planned for another day.
+fn check_has_begun(morning: Morning, bearing: Bearing, now: Moment) {
+  if morning.date.at(bearing.began) > now + earliest_zone {
+    fail calls.invalid("That time hasn't come yet. Check that you've opened today's morning.")
+  }
+}
+
+// A song that's entered twice would double each of its crossings.
+fn check_is_new(db: State, user: User, key: BearingKey, bearing: Bearing) {
+  for other in bearings_at(db, user, (key.0, key.1)) {
+    is_same =
+      other.bearing.began == bearing.began and other.bearing.heading(0) == bearing.heading(0)
+    if is_same and other.id != key.2 {
+      fail calls.invalid("You've already reported a song at that time and bearing.")
+    }
+  }
+}

@@ -1,0 +1,117 @@
+import time
+import server/scenarios { kill, start, wait }
+import ../share/bearing { heard }
+import ./account { joined }
+import ./main { play }
+import ./mornings { Details }
+import ./people { id_of }
+import ./posts
+import ./team { Team, post_at }
+
+with scenarios
+
+test "each listener gets just their own bearings, with the latest song first" {
+  play(() => {
+    team = Team()
+    for began in [559, 601, 540] { team.report(team.ann, heard(began, 45)) }
+    team.report(team.bo, heard(540, 315))
+    expect team.bearings_of(team.ann).map(it => it.bearing)
+      == [heard(601, 45), heard(559, 45), heard(540, 45)]
+    expect team.bearings_of(team.bo).map(it => it.bearing) == [heard(540, 315)]
+  })
+}
+
+test "nobody reports without a post, or touches another post's bearing" {
+  play(() => {
+    team = Team()
+    team.report(team.ann, heard(540, 45))
+    anns = copy team.bearings_of(team.ann)[0]
+    correcting =
+      Server.bearings.correct(team.morning_id, anns.id, Edit.of(anns.bearing, heard(540, 9)))
+    withdrawing = Server.bearings.withdraw(team.morning_id, Seen.of(anns))
+    expect team.bo.send(correcting) fails e and e.kind is :not_found
+    expect team.bo.send(withdrawing) fails e and e.kind is :not_found
+    for outsider in [copy team.leader, joined("mal")] {
+      expect team.report(outsider, heard(541, 9)) fails e and e.kind is :forbidden
+      expect outsider.send(correcting) fails e and e.kind is :forbidden
+      expect outsider.send(withdrawing) fails e and e.kind is :forbidden
+    }
+
+    expect team.bearings_of(team.ann) == [anns]
+  })
+}
+
+test "a leader can't take over or remove a post that has bearings" {
+  play(() => {
+    team = Team()
+    west = team.post("West")
+    team.report(team.ann, heard(540, 45))
+    taken = Edit.of(west.details, post_at("West", 0, 0, id_of(team.leader, "admin")))
+    expect team.leader.send(Server.posts.change(team.morning_id, west.id, taken)) fails e
+      and e.message == "This post has bearings, so it keeps its listener."
+    removing = Server.posts.remove(team.morning_id, west.id, Seen.of(west.details))
+    expect team.leader.send(removing) fails e
+      and e.message == "This post has bearings, so it can't be removed."
+  })
+}
+
+test "the same song isn't entered twice, whether north is written as 0 or 360" {
+  play(() => {
+    team = Team()
+    team.report(team.ann, heard(540, 0))
+    team.report(team.ann, heard(541, 0))
+    refusal = "You've already reported a song at that time and bearing."
+    expect team.report(team.ann, heard(540, 360)) fails e and e.message == refusal
+    latest = copy team.bearings_of(team.ann)[0]
+    doubled = Edit.of(latest.bearing, heard(540, 0))
+    expect team.ann.send(Server.bearings.correct(team.morning_id, latest.id, doubled)) fails e
+      and e.message == refusal
+  })
+}
+
+test "a post reports a hundred songs, and no more" {
+  play(() => {
+    team = Team()
+    for degrees in 1..=100 { team.report(team.ann, heard(540, degrees)) }
+    expect team.report(team.ann, heard(541, 0)) fails e
+      and e.message == "A post can report up to 100 songs in a morning."
+    team.report(team.bo, heard(541, 0))
+  })
+}
+
+test "tomorrow's songs are refused today, and yesterday's can be typed up from a notebook" {
+  play(() => {
+    team = Team()
+    details = Details { date: time.Date { year: 2027, month: 3, day: 2 }, site: "Mantadia" }
+    tomorrow = team.leader.send(Server.mornings.plan(details))
+    team.leader.send(Server.posts.add(tomorrow, team.post("West").details))
+    expect team.ann.send(Server.bearings.report(tomorrow, heard(540, 45))) fails e
+      and e.message.starts_with("That time hasn't come yet.")
+
+    wait(17h + 45m)  // It's now 05:45 in Madagascar, and 02:45 in UTC.
+    team.ann.send(Server.bearings.report(tomorrow, heard(540, 45)))
+    team.report(team.ann, heard(540, 45))
+  })
+}
+
+test "a bearing outlasts a restart, and sending it again doesn't add another" {
+  play(() => {
+    team = Team()
+    same_call = team.ann.with_header("idempotency-key", "k1")
+    team.report(same_call, heard(540, 45))
+    kill()
+    start([])
+    team.report(same_call, heard(540, 45))
+    expect team.bearings_of(team.ann).map(it => it.bearing) == [heard(540, 45)]
+  })
+}
+
+test "a bearing is saved once, even if the server crashes or its disk fails" {
+  play(() => {
+    team = Team()
+    same_call = team.ann.with_header("idempotency-key", "k1")
+    _ = simulate(() => same_call.post_call(Server.bearings.report(team.morning_id, heard(540, 45))))
+    team.report(same_call, heard(540, 45))
+    expect team.bearings_of(team.ann).map(it => it.bearing) == [heard(540, 45)]
+  })
+}
