@@ -13,6 +13,9 @@
 .field-pair { display: grid; grid-template-columns: 1fr 1fr; gap: 1rem }
 footer > .apart { margin-inline-end: auto }
 
+.sealed { display: flex; gap: .5rem; color: var(--muted-foreground) }
+.sealed svg { flex: none; margin-top: .15em }
+
 /* The whole of a morning's row is its link. */
 .mornings > li { position: relative }
 .mornings a { font: 600 1.15rem var(--font-heading); color: inherit; text-decoration: none }

@@ -11,7 +11,13 @@ pub data Details { date: time.Date, site: SiteName, declination: Declination = 0
 
 pub data ListedMorning { key id: Text, details: Details, post_count: Int, my_post: Text? }
 
-pub data Overview { id: Text, details: Details, posts: List<ShownPost>, may_lead: Bool }
+pub data Overview {
+  id: Text,
+  details: Details,
+  posts: List<ShownPost>,
+  my_post: ShownPost?,
+  may_lead: Bool,
+}
 
 fn Details.new(morning: Morning) -> Details {
   Details { date: morning.date, site: morning.site, declination: morning.declination }
@@ -31,10 +37,12 @@ export query list(user: User, db: State) -> List<ListedMorning> {
 
 export query overview(user: User, db: State, id: Text) -> Overview {
   morning = access.morning(db, user, id)
+  shown = posts.shown_posts(db, id)
   Overview {
     id,
     details: Details(morning),
-    posts: posts.shown_posts(db, id),
+    my_post: shown.first_where(post => post.details.listener_id == user.id),
+    posts: shown,
     may_lead: access.is_leader(user),
   }
 }

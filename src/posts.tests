@@ -157,6 +157,7 @@ test "a listener finds their morning, and can't edit its posts" with test_tabs {
     tab = team.bo.open_tab("/")
     expect tab.is_visible("Mar 1, 2027 · 3 posts · Yours is East")
     tab.click("Maromizaha")
+    tab.click("All posts")
     expect tab.texts(css(".posts .post-name")) == ["West", "East", "North"]
     expect not tab.is_visible("Add a post") and not tab.is_visible("Edit East")
 

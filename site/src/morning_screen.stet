@@ -1,11 +1,25 @@
-// One morning.
+// One morning, with a tab for each thing that this person can do in it.
 import locale
-import ../../src/mornings
+import widgets/tabs
+import ../../src/mornings { Overview }
 import ./layout { Shell }
+import ./listening_panel { ListeningPanel }
 import ./posts_panel { PostsPanel }
 
-view MorningScreen(id: Text) at "/mornings/{id}" in Shell {
+table Tab | label: Str {
+  listen  | "Your post"
+  posts   | "All posts"
+}
+
+// The first is the one that the screen opens on.
+fn tabs_for(morning: Overview) -> List<Tab> {
+  if morning.my_post is none { [:posts] } else { [:listen, :posts] }
+}
+
+view MorningScreen(id: Text, edit tab: Tab? = none) at "/mornings/{id}" in Shell {
   live morning = await Server.mornings.overview(id)
+  live offered = tabs_for(@morning)
+  live shown: Tab = if @tab is some(chosen) and @offered.has(chosen) { chosen } else { @offered[0] }
 
   <title>"{@morning.details.site}, {locale.date(@morning.details.date)}"</title>
   <header>
@@ -14,5 +28,27 @@ view MorningScreen(id: Text) at "/mornings/{id}" in Shell {
       <p>{locale.date(@morning.details.date, :full)}</p>
     </hgroup>
   </header>
-  <PostsPanel morning={@morning}/>
+  if @offered.size == 1 {
+    <Panel morning={@morning} tab={@shown}/>
+  } else {
+    <tabs.Tabs
+      id="parts"
+      aria-label="Parts of the morning"
+      items={@offered}
+      selected={@shown}
+      on.select={@tab = value}
+    >
+      view label(item) { {item.label} }
+    </tabs.Tabs>
+    <tabs.Panel id="parts"><Panel morning={@morning} tab={@shown}/></tabs.Panel>
+  }
+}
+
+view Panel(morning: Overview, tab: Tab) {
+  match tab {
+    :listen => if morning.my_post is some(post) {
+      <ListeningPanel morning={morning} post={post} key={post.id}/>
+    }
+    :posts => <PostsPanel morning={morning}/>
+  }
 }

@@ -1,0 +1,91 @@
+// The forms in which a listener reports a song, and corrects or withdraws one.
+import calls
+import editing { Draft }
+import icons { Icon }
+import locale
+import time
+import widgets/dialog
+import widgets/toasts
+import ../../share/bearing { Bearing, StartTime }
+import ../../src/bearings { OwnBearing }
+import ./layout { Field }
+
+pub view ReportForm(morning_id: Text) {
+  var draft = Draft<Bearing>.blank()
+
+  <form
+    class="report"
+    edits={edit @draft}
+    key={morning_id}
+    on.submit={
+      await Server.bearings.report(morning_id, form)
+      form.reset()
+      toasts.show("Song reported", kind: :success, duration: 2s)
+    }
+  >
+    // The time comes first, since finding the direction can take longer than the minute.
+    <div class="field-pair began">
+      <Field label="Song began at" type="time" value={edit @draft.began} required/>
+      <button type="button" on.click={if this_minute() is some(now) { @draft.began.set(now) }}>
+        <Icon name={icons.clock}/>"Just now"
+      </button>
+    </div>
+    <DirectionFields bearing={edit @draft}/>
+    <button class="primary">"Report song"</button>
+  </form>
+}
+
+// By the device's own clock and time zone.
+fn this_minute() -> StartTime? {
+  now = Clock.now()
+  local = time.time_of_day(now + try locale.utc_offset(now))
+  StartTime.of(time.TimeOfDay { ..local, second: 0, ms: 0 })
+}
+
+pub view CorrectionDialog(morning_id: Text, song: OwnBearing, on.close) {
+  var draft = Draft.of(song.bearing)
+  live decision = calls.deciding_on(song)
+
+  <dialog.Dialog aria-label="Correct a song" on.close={on.close()}>
+    <form
+      edits={edit @draft}
+      key={song.id}
+      on.submit={
+        await Server.bearings.correct(morning_id, song.id, form)
+        on.close()
+      }
+    >
+      <h2>"Correct a song"</h2>
+      <Field label="Song began at" type="time" value={edit @draft.began} required/>
+      <DirectionFields bearing={edit @draft}/>
+      <footer>
+        <button
+          type="button"
+          class="ghost danger apart"
+          on.click={await Server.bearings.withdraw(morning_id, @decision.seen)}
+        >
+          "Withdraw"
+        </button>
+        <button type="button" on.click={on.close()}>"Cancel"</button>
+        <button class="primary">"Save"</button>
+      </footer>
+    </form>
+  </dialog.Dialog>
+}
+
+view DirectionFields(edit bearing: Draft<Bearing>) {
+  <Field
+    label="Compass bearing (°)"
+    inputmode="numeric"
+    placeholder="0 to 360"
+    autocomplete="off"
+    value={edit @bearing.degrees}
+    required
+  />
+  <Field
+    label="Note"
+    placeholder="Optional, such as “faint duet”"
+    autocomplete="off"
+    value={edit @bearing.note}
+  />
+}

@@ -1,0 +1,55 @@
+// What a listener has in front of them at their post: a form, and the songs that they've reported.
+import icons { Icon }
+import ../../src/bearings { OwnBearing }
+import ../../src/mornings { Overview }
+import ../../src/posts { ShownPost }
+import ./bearing_form { CorrectionDialog, ReportForm }
+import ./posts_panel { PostName }
+import ./words
+
+pub view ListeningPanel(morning: Overview, post: ShownPost) {
+  live reported = Server.bearings.mine(morning.id)
+
+  <div class="halves listening">
+    <div class="card stack">
+      <hgroup>
+        <h2><PostName name={post.details.name} number={post.number}/></h2>
+        <p>"{words.place(post.details.position.point())} of camp"</p>
+      </hgroup>
+      <ReportForm morning_id={morning.id}/>
+    </div>
+    <div class="stack">
+      if @reported is some(reported) { <Songs morning_id={morning.id} reported={reported}/> }
+    </div>
+  </div>
+}
+
+view Songs(morning_id: Text, reported: [OwnBearing]) {
+  var edited_id: Text? = none
+
+  <h2>"{reported.size.with_noun("song", "songs")} reported"</h2>
+  <p class="sealed">
+    <Icon name={icons.lock}/>"Nobody else sees your bearings until the leader closes the morning."
+  </p>
+  <ul class="list songs" tabindex="-1">
+    for song in reported {
+      (began, degrees) = (words.clock(song.bearing.minute()), words.degrees(song.bearing.degrees))
+      <li>
+        <div>
+          <span class="reading"><time>{began}</time>" "<b>{degrees}</b></span>
+          if not song.bearing.note.is_blank() { <small>{song.bearing.note}</small> }
+        </div>
+        <button
+          class="ghost icon"
+          aria-label="Correct {began} at {degrees}"
+          on.click={@edited_id = song.id}
+        >
+          <Icon name={icons.pencil}/>
+        </button>
+      </li>
+    }
+  </ul>
+  if reported.first_where(it => it.id == @edited_id) is some(song) {
+    <CorrectionDialog morning_id={morning_id} song={song} on.close={@edited_id = none}/>
+  }
+}

@@ -1,0 +1,109 @@
+// A listener at their post, through the page.
+import calls { Edit }
+import test_tabs { BrowserTab, css, open_blank_tab, wait }
+import server/scenarios
+import ../share/bearing { heard }
+import ./account { sign_in_by_form }
+import ./bearings
+import ./main { play }
+import ./team { Team }
+
+with scenarios
+
+fn report_by_form(tab: BrowserTab, began: Str, degrees: Str) {
+  tab.type("Song began at", began)
+  tab.type("Compass bearing (°)", degrees)
+  tab.click("Report song")
+}
+
+test "a listener reports songs, corrects one and withdraws another" with test_tabs {
+  play(() => {
+    team = Team()
+    team.report(team.bo, heard(540, 315))
+    tab = team.ann.open_tab("/mornings/{team.morning_id}")
+    expect tab.is_visible("0 songs reported")
+    tab.type("Note", "faint duet")
+    report_by_form(tab, "05:40", "045")
+    report_by_form(tab, "06:02", "200")
+    expect tab.texts(css(".songs .reading")) == ["06:02 200°", "05:40 045°"]
+    expect tab.texts(css(".songs small")) == ["faint duet"]
+    expect tab.is_visible("2 songs reported") and tab.value("Compass bearing (°)") == ""
+
+    tab.click("Correct 05:40 at 045°")
+    tab.type(css("dialog [inputmode=numeric]"), "54")
+    tab.click("Save")
+    tab.click("Correct 06:02 at 200°")
+    tab.click("Withdraw")
+    expect tab.texts(css(".songs .reading")) == ["05:40 054°"]
+    expect team.bearings_of(team.ann).map(it => it.bearing) == [heard(540, 54, "faint duet")]
+  })
+}
+
+test "Just now enters the minute by the listener's own clock" with test_tabs {
+  play(() => {
+    (team, tab) = (Team(), open_blank_tab())
+    tab.set_time_zone("Indian/Antananarivo")
+    tab.visit("/mornings/{team.morning_id}")
+    sign_in_by_form(tab, "ann", "a-password")
+    wait(7m)
+    tab.click("Just now")
+    wait(3m)
+    tab.type("Compass bearing (°)", "45")
+    tab.click("Report song")
+    expect tab.texts(css(".songs .reading")) == ["12:07 045°"]
+  })
+}
+
+test "a bearing that no compass shows is explained, and the time stays" with test_tabs {
+  play(() => {
+    team = Team()
+    tab = team.ann.open_tab("/mornings/{team.morning_id}")
+    for degrees in ["361", "-1"] {
+      report_by_form(tab, "05:40", degrees)
+      expect tab.is_visible("Enter whole degrees from 0 to 360.")
+    }
+
+    expect tab.value("Song began at") == "05:40" and team.bearings_of(team.ann).is_empty()
+  })
+}
+
+test "a song is reported once, whatever the network does" with test_tabs {
+  play(() => {
+    team = Team()
+    tab = team.ann.open_tab("/mornings/{team.morning_id}")
+    tab.set_network(each(:lost_request(1), :lost_reply(1), :repeat(5s)))
+    report_by_form(tab, "05:40", "45")
+    wait(45s)
+    expect tab.texts(css(".songs .reading")) == ["05:40 045°"]
+    expect tab.value("Compass bearing (°)") == ""
+  })
+}
+
+test "with no signal, a listener is told, and can send the same song later" with test_tabs {
+  play(() => {
+    team = Team()
+    tab = team.ann.open_tab("/mornings/{team.morning_id}")
+    tab.set_network(:offline)
+    report_by_form(tab, "05:40", "45")
+    wait(1m)
+    expect tab.has_text(css("body"), "The server can't be reached")
+    tab.set_network(:ok)
+    tab.click("Report song")
+    expect team.bearings_of(team.ann).map(it => it.bearing) == [heard(540, 45)]
+  })
+}
+
+test "a correction doesn't silently undo one from another device" with test_tabs {
+  play(() => {
+    team = Team()
+    team.report(team.ann, heard(540, 45))
+    tab = team.ann.open_tab("/mornings/{team.morning_id}")
+    tab.click("Correct 05:40 at 045°")
+    tab.type(css("dialog [inputmode=numeric]"), "54")
+    (id, change) = (team.bearings_of(team.ann)[0].id, Edit.of(heard(540, 45), heard(540, 48)))
+    _ = team.ann.send(Server.bearings.correct(team.morning_id, id, change))
+    tab.click("Save")
+    expect tab.has_text(css("dialog"), "while you were editing")
+    expect team.bearings_of(team.ann)[0].bearing.degrees == 48
+  })
+}
