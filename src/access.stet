@@ -37,6 +37,21 @@ pub fn own_post(db: State, user: User, morning_id: Str) -> (PostKey, Post) {
   db.post_of(user.id, morning_id) else fail calls.forbidden("You have no post in that morning.")
 }
 
+// The same, to change what it has reported.
+pub fn own_open_post(db: State, user: User, morning_id: Str) -> (PostKey, Post) {
+  found = own_post(db, user, morning_id)
+  if db.is_closed(morning_id) {
+    fail calls.invalid("The leader has closed this morning, so its bearings can't be changed.")
+  }
+
+  found
+}
+
+// How many songs a post has reported. Until the morning is closed, that's only for leaders.
+pub fn song_count(db: State, user: User, key: PostKey) -> Int? {
+  if is_leader(user) or db.is_closed(key.0) { db.bearings.count_under(key) } else { none }
+}
+
 // Returns none if there's no such bearing, or if `user` may not see it.
 pub fn bearing(db: State, user: User, key: BearingKey) -> Bearing? {
   claim if result is not none { db.bearings.row(key)?.owner == user.id }

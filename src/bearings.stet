@@ -5,7 +5,7 @@ import server/backend { Tx, User }
 import ../share/bearing { Bearing }
 import ../share/survey { max_bearings_per_post }
 import ./access
-import ./state { BearingKey, Morning, PostKey, State }
+import ./state { BearingKey, Morning, Post, PostKey, State }
 
 pub data OwnBearing { key id: Text, bearing: Bearing }
 
@@ -25,7 +25,7 @@ export mutation report(
   morning_id: Text,
   bearing: Bearing,
 ) {
-  (post_key, _) = access.own_post(db, user, morning_id)
+  (post_key, post) = access.own_open_post(db, user, morning_id)
   if db.bearings.count_under(post_key) >= max_bearings_per_post {
     fail calls.invalid("A post can report up to {max_bearings_per_post} songs in a morning.")
   }
@@ -34,6 +34,7 @@ export mutation report(
   check_has_begun(access.morning(db, user, morning_id), bearing, tx.now)
   check_is_new(db, user, key, bearing)
   db.bearings.insert(key, state.sealed(tx.user_id, bearing))
+  db.posts.put(post_key, Post { ..post, is_finished: false })
 }
 
 export mutation correct(
@@ -44,7 +45,7 @@ export mutation correct(
   id: Text,
   change: Edit<Bearing>,
 ) -> Bearing {
-  (post_key, _) = access.own_post(db, user, morning_id)
+  (post_key, _) = access.own_open_post(db, user, morning_id)
   key: BearingKey = (post_key.0, post_key.1, id)
   bearing = change.over(saved_bearing(db, user, key))
   check_has_begun(access.morning(db, user, morning_id), bearing, tx.now)
@@ -54,10 +55,16 @@ export mutation correct(
 }
 
 export mutation withdraw(user: User, edit db: State, morning_id: Text, seen: Seen<OwnBearing>) {
-  (post_key, _) = access.own_post(db, user, morning_id)
+  (post_key, _) = access.own_open_post(db, user, morning_id)
   key: BearingKey = (post_key.0, post_key.1, seen.value.id)
   seen.check_unchanged(OwnBearing { id: key.2, bearing: saved_bearing(db, user, key) })
   db.bearings.remove(key)
+}
+
+// This tells the leader whether to wait for more. Reporting another song takes it back.
+export mutation set_finished(user: User, edit db: State, morning_id: Text, is_finished: Bool) {
+  (post_key, post) = access.own_open_post(db, user, morning_id)
+  db.posts.put(post_key, Post { ..post, is_finished })
 }
 
 fn saved_bearing(db: State, user: User, key: BearingKey) -> Bearing {

@@ -54,6 +54,33 @@ test "Just now enters the minute by the listener's own clock" with test_tabs {
   })
 }
 
+test "the dial follows what's typed, and a tap on it enters a bearing" with test_tabs {
+  play(() => {
+    team = Team()
+    tab = team.ann.open_tab("/mornings/{team.morning_id}")
+    tab.type("Compass bearing (°)", "200")
+    expect tab.attribute(css(".needle"), "transform") == "rotate(200)"
+    tab.point_at(css(".dial"), -50.0, 0.0)
+    tab.pointer_down()
+    tab.pointer_up()
+    expect tab.value("Compass bearing (°)") == "270"
+  })
+}
+
+test "a listener's grid has their own rays, and no other post's" with test_tabs {
+  play(() => {
+    team = Team()
+    team.report(team.ann, heard(540, 45))
+    team.report(team.bo, heard(540, 270))
+    tab = team.bo.open_tab("/mornings/{team.morning_id}")
+
+    // This starts at East, and goes 1,320 units to the left.
+    expect tab.count(css(".ray")) == 1
+    expect ["x1", "y1", "x2", "y2"].map(name => tab.attribute(css(".ray"), name) else "")
+      == ["506.67", "520", "-813.33", "520"]
+  })
+}
+
 test "a bearing that no compass shows is explained, and the time stays" with test_tabs {
   play(() => {
     team = Team()

@@ -1,4 +1,5 @@
 // A morning is one session of listening, on one day and at one site.
+import calls { Seen }
 import time
 import server/backend { Staff, Tx, User }
 import ../share/bearing { Declination }
@@ -9,12 +10,20 @@ import ./state { Morning, SiteName, State }
 // What a leader enters about a morning.
 pub data Details { date: time.Date, site: SiteName, declination: Declination = 0 }
 
-pub data ListedMorning { key id: Text, details: Details, post_count: Int, my_post: Text? }
+pub data ListedMorning {
+  key id: Text,
+  details: Details,
+  post_count: Int,
+  my_post: Text?,
+  is_closed: Bool,
+}
 
 pub data Overview {
   id: Text,
   details: Details,
+  closed_at: Moment?,
   posts: List<ShownPost>,
+  still_listening: List<Text>,  // the names of the posts that the leader is waiting for
   my_post: ShownPost?,
   may_lead: Bool,
 }
@@ -30,6 +39,7 @@ export query list(user: User, db: State) -> List<ListedMorning> {
     details: Details(access.morning(db, user, id)),
     post_count: db.posts.count_under(id),
     my_post: db.post_of(user.id, id).map(((_, post)) => Text(post.name)),
+    is_closed: db.is_closed(id),
   })
 
   listed.sorted_by(it => it.details.date).reversed()
@@ -37,12 +47,14 @@ export query list(user: User, db: State) -> List<ListedMorning> {
 
 export query overview(user: User, db: State, id: Text) -> Overview {
   morning = access.morning(db, user, id)
-  shown = posts.shown_posts(db, id)
+  shown = posts.shown_posts(db, user, id)
   Overview {
     id,
     details: Details(morning),
     my_post: shown.first_where(post => post.details.listener_id == user.id),
+    closed_at: morning.closed_at,
     posts: shown,
+    still_listening: still_listening(db, id),
     may_lead: access.is_leader(user),
   }
 }
@@ -53,4 +65,30 @@ export mutation plan(_: Staff, edit db: State, edit tx: Tx, details: Details) ->
   Details { date, site, declination } = details
   db.mornings.insert(id, Morning { date, site, declination })
   id
+}
+
+// Closing can't be undone, so it's refused if the leader was wrong about whom it would cut off.
+export mutation close(
+  leader: Staff,
+  edit db: State,
+  edit tx: Tx,
+  id: Text,
+  seen_listening: Seen<List<Text>>,
+) {
+  morning = access.morning_to_lead(db, leader, id)
+  if morning.is_closed() { fail calls.invalid("This morning has already been closed.") }
+  seen_listening.check_unchanged(
+    still_listening(db, id),
+    message: "A post has just finished or started again, so the morning is still open. Look again before you close it.",
+  )
+
+  db.mornings.put(id, Morning { ..morning, closed_at: tx.now })
+}
+
+fn still_listening(db: State, id: Str) -> List<Text> {
+  db.posts.all()
+    .under(id)
+    .values()
+    .filter(post => post.listener_id is not none and not post.is_finished)
+    .map(post => Text(post.name))
 }

@@ -1,7 +1,7 @@
 // A leader enters a morning's listening posts, and chooses who listens at each.
 import calls { Edit, Seen }
 import unicode
-import server/backend { Staff, Tx }
+import server/backend { Staff, Tx, User }
 import ../share/survey { Position, max_posts }
 import ./access
 import ./account
@@ -10,14 +10,21 @@ import ./state { Post, PostKey, PostName, State }
 pub data PostDetails { name: PostName, position: Position, listener_id: Text? = none }
 
 // `number` is its place among the morning's posts, from 0, by which the page gives it a color.
-pub data ShownPost { key id: Text, number: Int, details: PostDetails, listener: Text? }
+pub data ShownPost {
+  key id: Text,
+  number: Int,
+  details: PostDetails,
+  listener: Text?,
+  song_count: Int?,
+  is_finished: Bool,
+}
 
 fn PostDetails.new(post: Post) -> PostDetails {
   PostDetails { name: post.name, position: post.position, listener_id: post.listener_id }
 }
 
 // A morning's posts, in the order that they were added.
-pub fn shown_posts(db: State, morning_id: Str) -> List<ShownPost> {
+pub fn shown_posts(db: State, user: User, morning_id: Str) -> List<ShownPost> {
   var shown = List<ShownPost>()
   for row in db.posts.all().under(morning_id) {
     post = row.value()
@@ -27,6 +34,8 @@ pub fn shown_posts(db: State, morning_id: Str) -> List<ShownPost> {
       number: shown.size,
       details: PostDetails(post),
       listener,
+      song_count: access.song_count(db, user, row.key()),
+      is_finished: post.is_finished,
     })
   }
 
@@ -41,6 +50,7 @@ export mutation add(
   details: PostDetails,
 ) {
   _ = access.morning_to_lead(db, leader, morning_id)
+  check_is_open(db, morning_id)
   if db.posts.count_under(morning_id) >= max_posts {
     fail calls.invalid("A morning can have up to {max_posts} posts.")
   }
@@ -65,12 +75,14 @@ export mutation change(
   details = change.over(PostDetails(post))
   check_distinct(db, key, details)
   if details.listener_id != post.listener_id {
+    check_is_open(db, morning_id)
     if db.bearings.count_under(key) > 0 {
       fail calls.invalid("This post has bearings, so it keeps its listener.", field: "listener_id")
     }
 
     check_can_listen(tx, details.listener_id)
     post.listener_id = details.listener_id
+    post.is_finished = false
   }
 
   post.name = details.name
@@ -88,11 +100,18 @@ export mutation remove(
 ) {
   key: PostKey = (morning_id, post_id)
   seen.check_unchanged(PostDetails(access.post_to_lead(db, leader, key)))
+  check_is_open(db, morning_id)
   if db.bearings.count_under(key) > 0 {
     fail calls.invalid("This post has bearings, so it can't be removed.")
   }
 
   db.posts.remove(key)
+}
+
+fn check_is_open(db: State, morning_id: Str) {
+  if db.is_closed(morning_id) {
+    fail calls.invalid("This morning is closed, so it keeps its posts and their listeners.")
+  }
 }
 
 // No two of a morning's posts share a name, a spot or a listener.

@@ -8,6 +8,7 @@ import server/store
 import ../share/bearing { Bearing, Declination, Degrees, Note, StartTime }
 import ../share/survey { Position }
 import ./roles { Role }
+import ./rules
 
 // A form shows the message that follows each `where`.
 pub type UserName = Text
@@ -19,10 +20,22 @@ pub type SiteName = Text
 pub type PostName = Text
   where not it.is_blank() and it.char_count() <= 24, "Name the post, in up to 24 characters."
 
-pub data Morning { date: time.Date, site: SiteName, declination: Declination = 0 }
+pub data Morning {
+  date: time.Date,
+  site: SiteName,
+  declination: Declination = 0,
+  closed_at: Moment? = none,
+}
+
+pub fn Morning.is_closed(self) -> Bool { @closed_at is not none }
 
 // Each morning has posts of its own, so moving one never changes an earlier morning's map.
-pub data Post { name: PostName, position: Position, listener_id: Text? = none }
+pub data Post {
+  name: PostName,
+  position: Position,
+  listener_id: Text? = none,
+  is_finished: Bool = false,  // Its listener has said that they have no more to report.
+}
 
 // This is apart from the page's Bearing, so that a field that's added later isn't sent by accident.
 pub data SavedBearing { began: StartTime, degrees: Degrees, note: Note }
@@ -82,31 +95,47 @@ pub State is saved_state.Stored {
   // nothing is saved.
   fn rules(before: State, after: State, edit tx: saved_state.Tx) {
     // A new table won't compile until it's listed here.
-    State { names, mornings, posts, bearings } = after
-    is_leader = tx.role >= Role.leader.rank()
+    // A new table won't compile until it's listed here.
+    State { names: _, mornings: _, posts: _, bearings: _ } = after
+    (user_id, is_leader) = (copy tx.user_id, tx.role >= Role.leader.rank())
 
-    only_own_name = names.all_changes(before.names, (member_id, _, _) => member_id == tx.user_id)
-    tx.guard_rule("only a leader can set someone else's name", only_own_name or is_leader)
-
-    no_morning_changed = mornings.all_changes(before.mornings, (_, _, _) => false)
-    tx.guard_rule("only a leader can change a morning", is_leader or no_morning_changed)
-
-    no_post_changed = posts.all_changes(before.posts, (_, _, _) => false)
-    tx.guard_rule("only a leader can change a post", is_leader or no_post_changed)
-
-    by_own_listener = bearings.all_changes(before.bearings, (key, _, bearing) => {
-      before.posts.get((key.0, key.1))?.listener_id == tx.user_id
-        and (bearing is none or bearing?.owner == tx.user_id)
-    })
-
-    tx.guard_rule("only a post's listener can change its bearings", by_own_listener)
-
-    keeps_listener = posts.all_changes(before.posts, (key, old_post, post) => {
-      bearings.count_under(key) == 0 or post?.listener_id == old_post?.listener_id
-    })
-
-    tx.guard_rule("a post that has bearings keeps its listener", keeps_listener)
+    tx.guard_rule(
+      "only a leader can set someone else's name",
+      is_leader or rules.only_own_name(before, after, user_id),
+    )
+    tx.guard_rule(
+      "only a leader can change a morning",
+      is_leader or rules.no_morning_changed(before, after),
+    )
+    tx.guard_rule(
+      "only a leader can change a post, but its listener says when it has finished",
+      is_leader or rules.only_own_post_finished(before, after, user_id),
+    )
+    tx.guard_rule(
+      "only a post's listener can change its bearings",
+      rules.only_own_bearings(before, after, user_id),
+    )
+    tx.guard_rule(
+      "a post that has bearings keeps its listener",
+      rules.listeners_stay(before, after),
+    )
+    tx.guard_rule("a closed morning never reopens", rules.stays_closed(before, after))
+    tx.guard_rule(
+      "a closed morning's bearings never change",
+      rules.closed_bearings_stay(before, after),
+    )
+    tx.guard_rule(
+      "a closed morning keeps its posts and their listeners",
+      rules.closed_posts_stay(before, after),
+    )
   }
+}
+
+pub fn State.is_closed(self, morning_id: Str) -> Bool {
+  // The rules and the code both call this, so only this claim would notice a mistake in it.
+  claim result == (@mornings.row(morning_id) is some(morning) and morning.closed_at is not none)
+
+  @mornings.get(morning_id)?.is_closed() == true
 }
 
 // The post at which someone listens in this morning, if they have one.

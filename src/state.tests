@@ -10,6 +10,15 @@ fn sample_state() -> State {
   sample.posts.insert(("open", "ridge"), post_for("ann"))
   sample.posts.insert(("open", "river"), post_for("bo"))
   sample.bearings.insert(("open", "ridge", "1"), sealed("ann", heard(540, 45)))
+  sample.mornings.insert("closed", Morning {
+    date: day,
+    site: "Mantadia",
+    closed_at: Moment.epoch(),
+  })
+
+  sample.posts.insert(("closed", "ridge"), post_for("ann"))
+  sample.posts.insert(("closed", "river"), post_for("bo"))
+  sample.bearings.insert(("closed", "ridge", "1"), sealed("ann", heard(540, 45)))
   sample
 }
 
@@ -57,4 +66,28 @@ test "a post that has bearings keeps its listener" {
   expect is_allowed("lea", db => db.posts.remove(("open", "river")))
   expect not is_allowed("lea", db => db.posts.remove(("open", "ridge")))
   expect not is_allowed("lea", db => db.posts.put(("open", "ridge"), post_for("cy")))
+}
+
+test "all that a listener can do to a post is say that their own has finished" {
+  finished = Post { ..post_for("ann"), is_finished: true }
+  expect is_allowed("ann", db => db.posts.put(("open", "ridge"), finished))
+  expect not is_allowed("bo", db => db.posts.put(("open", "ridge"), finished))
+  moved = Post { ..finished, position: Position { east: 1, north: 0 } }
+  expect not is_allowed("ann", db => db.posts.put(("open", "ridge"), moved))
+}
+
+test "a closed morning never reopens" {
+  reopened = Morning { date: day, site: "Mantadia" }
+  expect not is_allowed("lea", db => db.mornings.put("closed", reopened))
+}
+
+test "a closed morning's bearings never change" {
+  key = ("closed", "ridge", each("1", "new"))
+  expect not is_allowed("ann", db => db.bearings.put(key, sealed("ann", heard(541, 90))))
+  expect not is_allowed("ann", db => db.bearings.remove(("closed", "ridge", "1")))
+}
+
+test "a closed morning keeps its posts and their listeners" {
+  expect not is_allowed("lea", db => db.posts.put(("closed", each("river", "new")), post_for("cy")))
+  expect not is_allowed("lea", db => db.posts.remove(("closed", "river")))
 }

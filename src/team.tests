@@ -1,4 +1,5 @@
 // The team that most scenes start from.
+import calls { Seen }
 import time
 import server/scenarios { TestClient }
 import ../share/bearing { Bearing }
@@ -40,6 +41,10 @@ pub fn Team.report(self, listener: TestClient, bearing: Bearing) {
 
 pub fn Team.bearings_of(self, listener: TestClient) -> List<OwnBearing> {
   listener.send(Server.bearings.mine(@morning_id))
+}
+
+pub fn Team.close(self) {
+  @leader.send(Server.mornings.close(@morning_id, Seen.of(@overview().still_listening)))
 }
 
 // The date is the one on which scenes start.

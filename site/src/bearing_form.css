@@ -3,3 +3,4 @@
 .report > .primary { width: 100% }
 .began { align-items: start }
 .began > button { margin-top: calc(1lh + .25rem) }
+.direction { align-items: center }

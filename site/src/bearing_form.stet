@@ -8,6 +8,7 @@ import widgets/dialog
 import widgets/toasts
 import ../../share/bearing { Bearing, StartTime }
 import ../../src/bearings { OwnBearing }
+import ./dial { Dial }
 import ./layout { Field }
 
 pub view ReportForm(morning_id: Text) {
@@ -74,18 +75,21 @@ pub view CorrectionDialog(morning_id: Text, song: OwnBearing, on.close) {
 }
 
 view DirectionFields(edit bearing: Draft<Bearing>) {
-  <Field
-    label="Compass bearing (°)"
-    inputmode="numeric"
-    placeholder="0 to 360"
-    autocomplete="off"
-    value={edit @bearing.degrees}
-    required
-  />
-  <Field
-    label="Note"
-    placeholder="Optional, such as “faint duet”"
-    autocomplete="off"
-    value={edit @bearing.note}
-  />
+  <div class="field-pair direction">
+    <div class="stack">
+      <Field
+        label="Compass bearing (°)"
+        inputmode="numeric"
+        placeholder="0 to 360"
+        autocomplete="off"
+        value={edit @bearing.degrees}
+        required
+      />
+      <Field label="Note" placeholder="Optional" autocomplete="off" value={edit @bearing.note}/>
+    </div>
+    <Dial
+      degrees={@bearing.degrees.value().map(it => Int(it))}
+      on.turn={@bearing.degrees.set(value)}
+    />
+  </div>
 }

@@ -51,6 +51,21 @@ view Lines(frame: Frame) {
   </g>
 }
 
+// A ray runs from its post to beyond the edge of the grid.
+pub view RayLine(frame: Frame, post: ShownPost, heading: Int, is_faint: Bool = false) {
+  live start = frame.spot(post.details.position.point())
+  live end = @start.toward(heading, width + height)
+
+  <line
+    class="ray post-{post.number}"
+    class.faint={is_faint}
+    x1={@start.x}
+    y1={@start.y}
+    x2={@end.x}
+    y2={@end.y}
+  />
+}
+
 // Draws its children around a point, at a size that stays the same as the grid is zoomed.
 pub view Mark(frame: Frame, at: Point, children: view(), ...g) {
   live spot = frame.spot(at)

@@ -4,13 +4,15 @@ import ../../src/bearings { OwnBearing }
 import ../../src/mornings { Overview }
 import ../../src/posts { ShownPost }
 import ./bearing_form { CorrectionDialog, ReportForm }
+import ./frame { Frame }
+import ./grid { Grid, RayLine }
 import ./posts_panel { PostName }
 import ./words
 
 pub view ListeningPanel(morning: Overview, post: ShownPost) {
   live reported = Server.bearings.mine(morning.id)
 
-  <div class="halves listening">
+  <div class="halves listening post-{post.number}">
     <div class="card stack">
       <hgroup>
         <h2><PostName name={post.details.name} number={post.number}/></h2>
@@ -19,7 +21,10 @@ pub view ListeningPanel(morning: Overview, post: ShownPost) {
       <ReportForm morning_id={morning.id}/>
     </div>
     <div class="stack">
-      if @reported is some(reported) { <Songs morning_id={morning.id} reported={reported}/> }
+      if @reported is some(reported) {
+        <Songs morning_id={morning.id} reported={reported}/>
+        <OwnRays morning={morning} post={post} reported={reported}/>
+      }
     </div>
   </div>
 }
@@ -52,4 +57,18 @@ view Songs(morning_id: Text, reported: [OwnBearing]) {
   if reported.first_where(it => it.id == @edited_id) is some(song) {
     <CorrectionDialog morning_id={morning_id} song={song} on.close={@edited_id = none}/>
   }
+}
+
+view OwnRays(morning: Overview, post: ShownPost, reported: [OwnBearing]) {
+  live frame = Frame.around(grid.post_points(morning.posts))
+
+  <Grid label="Your bearings" frame={@frame} posts={morning.posts}>
+    view legend() {
+      if not reported.is_empty() { <span>"The bold ray is your latest song."</span> }
+    }
+    for i, song in reported {
+      heading = song.bearing.heading(morning.details.declination)
+      <RayLine frame={@frame} post={post} heading={heading} is_faint={i > 0}/>
+    }
+  </Grid>
 }

@@ -1,0 +1,48 @@
+// The tests that `State.rules` makes of every change. Each looks only at the rows that changed, and
+// gets none for a row that's being added or removed.
+import ./state { Post, State }
+
+pub fn only_own_name(before: State, after: State, user_id: Str) -> Bool {
+  after.names.all_changes(before.names, (member_id, _, _) => member_id == user_id)
+}
+
+pub fn no_morning_changed(before: State, after: State) -> Bool {
+  after.mornings.all_changes(before.mornings, (_, _, _) => false)
+}
+
+pub fn only_own_post_finished(before: State, after: State, user_id: Str) -> Bool {
+  after.posts.all_changes(before.posts, (_, old_post, new_post) => {
+    (some(was), some(now)) = (old_post, new_post) else return false
+    was.listener_id == user_id and now == Post { ..was, is_finished: now.is_finished }
+  })
+}
+
+pub fn only_own_bearings(before: State, after: State, user_id: Str) -> Bool {
+  after.bearings.all_changes(before.bearings, (key, _, bearing) => {
+    before.posts.get((key.0, key.1))?.listener_id == user_id
+      and (bearing is none or bearing?.owner == user_id)
+  })
+}
+
+pub fn listeners_stay(before: State, after: State) -> Bool {
+  after.posts.all_changes(before.posts, (key, old_post, new_post) => {
+    after.bearings.count_under(key) == 0 or new_post?.listener_id == old_post?.listener_id
+  })
+}
+
+pub fn stays_closed(before: State, after: State) -> Bool {
+  after.mornings.all_changes(before.mornings, (_, old_morning, new_morning) => {
+    old_morning?.closed_at is none or new_morning?.closed_at == old_morning?.closed_at
+  })
+}
+
+pub fn closed_bearings_stay(before: State, after: State) -> Bool {
+  after.bearings.all_changes(before.bearings, (key, _, _) => not before.is_closed(key.0))
+}
+
+pub fn closed_posts_stay(before: State, after: State) -> Bool {
+  after.posts.all_changes(before.posts, (key, old_post, new_post) => {
+    not before.is_closed(key.0)
+      or (old_post is some(was) and new_post is some(now) and now.listener_id == was.listener_id)
+  })
+}
