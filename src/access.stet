@@ -9,6 +9,10 @@ import ./state { BearingKey, Morning, Post, PostKey, State }
 
 pub fn is_leader(user: User) -> Bool { user.role >= Role.leader.rank() }
 
+fn may_see(db: State, user: User, morning_id: Str) -> Bool {
+  is_leader(user) or db.post_of(user.id, morning_id) is not none
+}
+
 // The ids of the mornings that `user` may see.
 pub fn visible_mornings(db: State, user: User) -> List<Text> {
   if is_leader(user) { return db.mornings.all().keys() }
@@ -19,9 +23,14 @@ pub fn visible_mornings(db: State, user: User) -> List<Text> {
 pub fn morning(db: State, user: User, id: Str) -> Morning {
   claim if succeeds { is_leader(user) or db.post_of(user.id, id) is not none }
 
-  may_see = is_leader(user) or db.post_of(user.id, id) is not none
-  if may_see and db.mornings.get(id) is some(found) { return found }
+  if may_see(db, user, id) and db.mornings.get(id) is some(found) { return found }
   fail calls.not_found("That morning has been deleted, or you have no post in it.")
+}
+
+pub fn closed_morning(db: State, user: User, id: Str) -> Morning {
+  found = morning(db, user, id)
+  if found.is_closed() { return found }
+  fail calls.forbidden("The bearings are hidden until the leader closes the morning.")
 }
 
 pub fn morning_to_lead(db: State, _leader: Staff, id: Str) -> Morning {
@@ -54,9 +63,15 @@ pub fn song_count(db: State, user: User, key: PostKey) -> Int? {
 
 // Returns none if there's no such bearing, or if `user` may not see it.
 pub fn bearing(db: State, user: User, key: BearingKey) -> Bearing? {
-  claim if result is not none { db.bearings.row(key)?.owner == user.id }
+  // Until a morning is closed, nobody sees a bearing but the listener who reported it.
+  claim if result is not none and not db.is_closed(key.0) { db.bearings.row(key)?.owner == user.id }
 
+  // Someone who has no part in the morning never sees it.
+  claim if result is not none { is_leader(user) or db.post_of(user.id, key.0) is not none }
+
+  if not may_see(db, user, key.0) { return none }
   stored = try db.bearings.get(key)
-  saved = try stored.read(private_rows.read_as(user.id))
+  reader = private_rows.read_as(if db.is_closed(key.0) { stored.owner } else { user.id })
+  saved = try stored.read(reader)
   Bearing { began: saved.began, degrees: saved.degrees, note: saved.note }
 }

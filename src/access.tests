@@ -71,7 +71,9 @@ fn set_up_users(name: Str) -> Customer {
   expect signed_out.post("/_calls/sign_out", "").status() == 204
   ((clerk, _), (leaver, leaver_id)) =
     (invited("clerk-{name}", :leader), invited("left-{name}", :leader))
-  set_up_morning(admin, user, name)
+  closed_id = set_up_morning(admin, user, name)
+  admin.send(Server.mornings.close(closed_id, Seen.of([Text(name)])))
+  _ = set_up_morning(admin, user, name)
   admin.send(Server.people.invite(name, "late-{name}@example.com", :listener))
   admin.send(Server.people.withdraw(id_of(admin, "late-{name}")))
   Customer {
@@ -86,7 +88,7 @@ fn set_up_users(name: Str) -> Customer {
 }
 
 // This sends one working request to each export that the test couldn't find one for.
-fn set_up_morning(leader: TestClient, listener: TestClient, name: Str) {
+fn set_up_morning(leader: TestClient, listener: TestClient, name: Str) -> Text {
   id = leader.send(Server.mornings.plan(morning_details(name)))
   leader.send(Server.posts.add(id, post_at(name, 0, 0)))
   leader.send(Server.posts.add(id, post_at("spare", 400, 0)))
@@ -101,4 +103,5 @@ fn set_up_morning(leader: TestClient, listener: TestClient, name: Str) {
   )
   listener.send(Server.bearings.withdraw(id, Seen.of(withdrawn)))
   leader.send(Server.posts.remove(id, spare.id, Seen.of(spare.details)))
+  id
 }

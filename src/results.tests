@@ -1,0 +1,65 @@
+import server/scenarios
+import ../share/bearing { heard }
+import ./account { joined }
+import ./main { play }
+import ./mornings { Details }
+import ./team { Team, morning_details }
+
+with scenarios
+
+test "nobody gets the results until the morning is closed, and a stranger never does" {
+  play(() => {
+    (team, stranger) = (Team(), joined("mal"))
+    team.report(team.ann, heard(540, 45))
+    asking = Server.results.of(team.morning_id)
+    for person in [copy team.leader, copy team.ann, copy team.bo] {
+      expect person.send(asking) fails e
+        and e.message == "The bearings are hidden until the leader closes the morning."
+    }
+
+    expect stranger.send(asking) fails e and e.kind is :not_found
+    team.close()
+    expect stranger.send(asking) fails e and e.kind is :not_found
+    for person in [copy team.leader, copy team.ann, copy team.bo] {
+      expect person.send(asking).bearings.map(it => it.bearing) == [heard(540, 45)]
+    }
+  })
+}
+
+test "bearings are crossed from their own posts, across the turn of the hour" {
+  play(() => {
+    team = Team()
+    team.report(team.cy, heard(700, 180))
+    team.report(team.ann, heard(601, 0))
+    team.report(team.bo, heard(559, 315))
+    team.close()
+
+    results = team.cy.send(Server.results.of(team.morning_id))
+    expect results.bearings.map(it => results.posts[it.post].details.name)
+      == ["East", "West", "North"]
+    point = Point { east: 0, north: 400 }
+    expect results.crossings
+      == [PlottedCrossing { first: 0, second: 1, support: [], point, angle: 45 }]
+  })
+}
+
+test "a morning's declination turns its bearings, which never cross another morning's" {
+  play(() => {
+    first = Team()
+    first.report(first.cy, heard(540, 180))
+    first.close()
+
+    details = Details { ..morning_details("Mantadia"), declination: -15 }
+    second = Team { ..first, morning_id: first.leader.send(Server.mornings.plan(details)) }
+    for post in first.overview().posts {
+      first.leader.send(Server.posts.add(second.morning_id, post.details))
+    }
+
+    second.report(second.ann, heard(540, 60))
+    second.report(second.bo, heard(540, 330))
+    second.close()
+    point = Point { east: 200, north: 200 }
+    expect second.ann.send(Server.results.of(second.morning_id)).crossings
+      == [PlottedCrossing { first: 0, second: 1, support: [], point, angle: 90 }]
+  })
+}
