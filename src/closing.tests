@@ -1,6 +1,7 @@
 // Finishing at a post, and closing the morning.
 import calls { Edit, Seen }
 import tasks
+import test_tabs { becomes_true, css }
 import server/scenarios { kill, start }
 import ../share/bearing { heard }
 import ./bearings
@@ -100,5 +101,60 @@ test "a song that races the closing is either kept or refused, and its listener 
         expect is_kept or replies[n].contains("The leader has closed this morning")
       }
     })
+  })
+}
+
+// ## Through the page
+
+test "the leader watches the posts finish, and is warned of one that hasn't" with test_tabs {
+  play(() => {
+    team = Team()
+    address = "/mornings/{team.morning_id}"
+    (camp, west) = (team.leader.open_tab(address), team.ann.open_tab(address))
+    for began in [540, 550] { team.report(team.ann, heard(began, 45)) }
+    team.report(team.cy, heard(540, 180))
+    west.click("I've reported everything I heard")
+    team.bo.send(Server.bearings.set_finished(team.morning_id, true))
+    statuses = css(".posts .status")
+    expect becomes_true(15s, () => camp.texts(statuses) == ["Finished", "Finished", "Listening"])
+    expect camp.texts(css(".posts td:nth-child(5)")) == ["2", "0", "1"]
+    expect not west.is_visible("Close the morning")
+
+    camp.click("Close the morning")
+    expect camp.has_text(css("dialog"), "North hasn't finished.")
+    camp.click("Cancel")
+    expect team.overview().closed_at is none
+
+    camp.click("Close the morning")
+    camp.click("Close and reveal")
+    expect camp.is_visible("Closed") and not camp.is_visible("Close the morning")
+    expect becomes_true(15s, () => west.is_visible("Closed")) and not west.is_visible("Report song")
+  })
+}
+
+test "a listener whose song arrives after the closing is told that it wasn't kept" with test_tabs {
+  play(() => {
+    team = Team()
+    tab = team.ann.open_tab("/mornings/{team.morning_id}")
+    tab.type("Song began at", "05:40")
+    tab.type("Compass bearing (°)", "45")
+    tab.set_network(:late_request(2s))
+    tab.click("Report song")
+    team.close()
+    expect becomes_true(15s, () => tab.has_text(css("body"), "The leader has closed this morning"))
+    expect team.bearings_of(team.ann).is_empty()
+  })
+}
+
+test "a post that has bearings can still be moved, but not removed or handed over" with test_tabs {
+  play(() => {
+    team = Team()
+    team.report(team.ann, heard(540, 45))
+    tab = team.leader.open_tab("/mornings/{team.morning_id}")
+    tab.click("Edit West")
+    expect tab.is_disabled(css("dialog select")) and not tab.is_visible("Remove post")
+    tab.type("East of camp (m)", "-50")
+    tab.click("Save")
+    expect team.post("West").details.position.east == -50 and team.post("West").listener == "ann"
   })
 }

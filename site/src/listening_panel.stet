@@ -13,12 +13,15 @@ pub view ListeningPanel(morning: Overview, post: ShownPost) {
   live reported = Server.bearings.mine(morning.id)
 
   <div class="halves listening post-{post.number}">
-    <div class="card stack">
-      <hgroup>
-        <h2><PostName name={post.details.name} number={post.number}/></h2>
-        <p>"{words.place(post.details.position.point())} of camp"</p>
-      </hgroup>
-      <ReportForm morning_id={morning.id}/>
+    <div class="stack">
+      <div class="card stack">
+        <hgroup>
+          <h2><PostName name={post.details.name} number={post.number}/></h2>
+          <p>"{words.place(post.details.position.point())} of camp"</p>
+        </hgroup>
+        <ReportForm morning_id={morning.id}/>
+      </div>
+      <FinishedBox morning_id={morning.id} is_finished={post.is_finished}/>
     </div>
     <div class="stack">
       if @reported is some(reported) {
@@ -27,6 +30,22 @@ pub view ListeningPanel(morning: Overview, post: ShownPost) {
       }
     </div>
   </div>
+}
+
+view FinishedBox(morning_id: Text, is_finished: Bool) {
+  // The box shows what's being saved until the server replies.
+  live is_ticked =
+    Server.bearings.set_finished.pending_for(morning_id)?.is_finished else is_finished
+
+  <label class="card">
+    <input
+      type="checkbox"
+      role="switch"
+      checked={@is_ticked}
+      on.change={Server.bearings.set_finished(morning_id, checked)}
+    />
+    "I've reported everything I heard"
+  </label>
 }
 
 view Songs(morning_id: Text, reported: [OwnBearing]) {

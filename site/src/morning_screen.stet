@@ -3,7 +3,9 @@ import locale
 import widgets/tabs
 import ../../src/mornings { Overview }
 import ./layout { Shell }
+import ./leader_buttons { LeaderButtons }
 import ./listening_panel { ListeningPanel }
+import ./mornings_screen { StatusBadge }
 import ./posts_panel { PostsPanel }
 
 table Tab | label: Str {
@@ -13,7 +15,11 @@ table Tab | label: Str {
 
 // The first is the one that the screen opens on.
 fn tabs_for(morning: Overview) -> List<Tab> {
-  if morning.my_post is none { [:posts] } else { [:listen, :posts] }
+  if morning.my_post is none or morning.closed_at is not none {
+    [:posts]
+  } else {
+    [:listen, :posts]
+  }
 }
 
 view MorningScreen(id: Text, edit tab: Tab? = none) at "/mornings/{id}" in Shell {
@@ -25,8 +31,12 @@ view MorningScreen(id: Text, edit tab: Tab? = none) at "/mornings/{id}" in Shell
   <header>
     <hgroup>
       <h1>{@morning.details.site}</h1>
-      <p>{locale.date(@morning.details.date, :full)}</p>
+      <p>
+        "{locale.date(@morning.details.date, :full)} "
+        <StatusBadge is_closed={@morning.closed_at is not none}/>
+      </p>
     </hgroup>
+    if @morning.may_lead { <LeaderButtons morning={@morning}/> }
   </header>
   if @offered.size == 1 {
     <Panel morning={@morning} tab={@shown}/>

@@ -49,5 +49,14 @@ view MorningRow(morning: ListedMorning) {
         if morning.my_post is some(name) { " · Yours is {name}" }
       </small>
     </div>
+    <StatusBadge is_closed={morning.is_closed}/>
   </li>
+}
+
+pub view StatusBadge(is_closed: Bool) {
+  if is_closed {
+    <span class="badge">"Closed"</span>
+  } else {
+    <span class="badge success">"Open"</span>
+  }
 }

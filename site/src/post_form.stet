@@ -20,7 +20,7 @@ pub view NewPostDialog(morning: Overview, on.close) {
       }
     >
       <h2>"Add a post"</h2>
-      <PostFields post={edit @draft}/>
+      <PostFields post={edit @draft} is_settled={false}/>
       <footer>
         <button type="button" on.click={on.close()}>"Cancel"</button>
         <button class="primary">"Add post"</button>
@@ -32,6 +32,7 @@ pub view NewPostDialog(morning: Overview, on.close) {
 pub view EditPostDialog(morning: Overview, post: ShownPost, on.close) {
   var draft = Draft.of(post.details)
   live decision = calls.deciding_on(post.details)
+  live is_settled = morning.closed_at is not none or (post.song_count else 0) > 0
 
   <dialog.Dialog aria-label="Edit a post" on.close={on.close()}>
     <form
@@ -43,15 +44,17 @@ pub view EditPostDialog(morning: Overview, post: ShownPost, on.close) {
       }
     >
       <h2>"Edit {post.details.name}"</h2>
-      <PostFields post={edit @draft}/>
+      <PostFields post={edit @draft} is_settled={@is_settled}/>
       <footer>
-        <button
-          type="button"
-          class="ghost danger apart"
-          on.click={await Server.posts.remove(morning.id, post.id, @decision.seen)}
-        >
-          "Remove post"
-        </button>
+        if not @is_settled {
+          <button
+            type="button"
+            class="ghost danger apart"
+            on.click={await Server.posts.remove(morning.id, post.id, @decision.seen)}
+          >
+            "Remove post"
+          </button>
+        }
         <button type="button" on.click={on.close()}>"Cancel"</button>
         <button class="primary">"Save"</button>
       </footer>
@@ -59,7 +62,8 @@ pub view EditPostDialog(morning: Overview, post: ShownPost, on.close) {
   </dialog.Dialog>
 }
 
-view PostFields(edit post: Draft<PostDetails>) {
+// A post is settled once it has bearings or its morning is closed, and then it keeps its listener.
+view PostFields(edit post: Draft<PostDetails>, is_settled: Bool) {
   live everyone = Server.people.list()
 
   <Field label="Name" value={edit @post.name} required autofocus autocomplete="off"/>
@@ -71,13 +75,14 @@ view PostFields(edit post: Draft<PostDetails>) {
   if @everyone is some(everyone) {
     <label>
       "Listener"
-      <select value={edit @post.listener_id}>
+      <select value={edit @post.listener_id} disabled={is_settled}>
         <option value="">"Nobody yet"</option>
         // Anyone can join under any name, so only the address says who this is.
         for person in everyone if not person.is_disabled or person.id == @post.listener_id.text() {
           <option value={person.id}>"{person.name} ({person.email})"</option>
         }
       </select>
+      if is_settled { <small>"It's too late to change who listened here."</small> }
     </label>
   }
 }

@@ -10,7 +10,16 @@ import ./grid { Grid }
 import ./post_form { EditPostDialog, NewPostDialog }
 import ./words
 
-data PostRow { id: Text, number: Int, name: Text, listener: Text?, east: Int, north: Int }
+data PostRow {
+  id: Text,
+  number: Int,
+  name: Text,
+  listener: Text?,
+  east: Int,
+  north: Int,
+  songs: Int?,
+  is_finished: Bool,
+}
 
 PostRow is fields.Fields
 
@@ -22,6 +31,8 @@ fn PostRow.new(post: ShownPost) -> PostRow {
     listener: post.listener,
     east: post.details.position.east,
     north: post.details.position.north,
+    songs: post.song_count,
+    is_finished: post.is_finished,
   }
 }
 
@@ -33,6 +44,11 @@ fn columns_for(morning: Overview) -> List<data_table.Column> {
     data_table.column("north", "North"),
   ]
 
+  if morning.posts.any(post => post.song_count is not none) {
+    columns.push(data_table.column("songs", "Songs"))
+  }
+
+  if morning.closed_at is none { columns.push(data_table.column("is_finished", "Status")) }
   if morning.may_lead { columns.push(data_table.actions_column("Edit")) }
   columns
 }
@@ -56,7 +72,7 @@ view PostsTable(morning: Overview) {
   <div class="stack posts">
     <div class="row">
       <h2>"Listening posts"</h2>
-      if morning.may_lead {
+      if morning.may_lead and morning.closed_at is none {
         <button class="end" on.click={@is_adding = true}>
           <Icon name={icons.plus}/>"Add a post"
         </button>
@@ -77,6 +93,12 @@ view PostsTable(morning: Overview) {
           }
           "east" => "{words.meters(row.east)}"
           "north" => "{words.meters(row.north)}"
+          "songs" => "{row.songs else 0}"
+          "is_finished" => if row.is_finished {
+            <span class="status success">"Finished"</span>
+          } else if row.listener is not none {
+            <span class="status warning">"Listening"</span>
+          }
           else => <button
             class="ghost icon"
             aria-label="Edit {row.name}"
@@ -87,6 +109,12 @@ view PostsTable(morning: Overview) {
         }
       }
     </data_table.Table>
+    if morning.closed_at is none {
+      <p class="sealed">
+        <Icon name={icons.lock}/>
+        "Until the morning is closed, each post's bearings are seen only by its own listener."
+      </p>
+    }
   </div>
   if @is_adding {
     <NewPostDialog morning={morning} on.close={@is_adding = false}/>
