@@ -61,7 +61,7 @@ view Songs(morning_id: Text, reported: [OwnBearing]) {
       <li>
         <div>
           <span class="reading"><time>{began}</time>" "<b>{degrees}</b></span>
-          if not song.bearing.note.is_blank() { <small>{song.bearing.note}</small> }
+          if not song.bearing.note.is_blank() { <small class="note">{song.bearing.note}</small> }
         </div>
         <button
           class="ghost icon"

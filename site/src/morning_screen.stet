@@ -2,24 +2,24 @@
 import locale
 import widgets/tabs
 import ../../src/mornings { Overview }
+import ../../src/results
 import ./layout { Shell }
 import ./leader_buttons { LeaderButtons }
 import ./listening_panel { ListeningPanel }
+import ./map_panel { MapPanel }
 import ./mornings_screen { StatusBadge }
 import ./posts_panel { PostsPanel }
 
 table Tab | label: Str {
   listen  | "Your post"
+  map     | "Map"
   posts   | "All posts"
 }
 
 // The first is the one that the screen opens on.
 fn tabs_for(morning: Overview) -> List<Tab> {
-  if morning.my_post is none or morning.closed_at is not none {
-    [:posts]
-  } else {
-    [:listen, :posts]
-  }
+  if morning.closed_at is not none { return [:map, :posts] }
+  if morning.my_post is none { [:posts] } else { [:listen, :posts] }
 }
 
 view MorningScreen(id: Text, edit tab: Tab? = none) at "/mornings/{id}" in Shell {
@@ -59,6 +59,17 @@ view Panel(morning: Overview, tab: Tab) {
     :listen => if morning.my_post is some(post) {
       <ListeningPanel morning={morning} post={post} key={post.id}/>
     }
+    :map => <ResultsPanel morning={morning}/>
     :posts => <PostsPanel morning={morning}/>
+  }
+}
+
+view ResultsPanel(morning: Overview) {
+  live results = Server.results.of(morning.id)
+
+  if @results is some(results) {
+    <MapPanel results={results}/>
+  } else {
+    <p class="muted" role="status">"Crossing the bearings…"</p>
   }
 }

@@ -1,0 +1,9 @@
+.crossing { cursor: pointer }
+.dot { fill: var(--card); stroke: var(--muted-foreground); stroke-width: 1.5px }
+.supported .dot { fill: var(--success-mark); stroke: var(--card) }
+.halo { fill: transparent; stroke-width: 2px }
+.crossing:hover .halo { stroke: var(--input) }
+.crossing.chosen .halo { stroke: var(--foreground) }
+
+.key::before { content: ""; display: inline-block; box-sizing: border-box; width: .75em; height: .75em; margin-inline-end: .4em; border: 1.5px solid; border-radius: 50% }
+.key.supported::before { border: 0; background: var(--success-mark) }

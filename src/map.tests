@@ -1,0 +1,86 @@
+// A closed morning's map, through the page.
+import test_tabs { BrowserTab, becomes_true, css }
+import server/scenarios
+import ../share/bearing { heard }
+import ./main { play }
+import ./team { Team }
+
+with scenarios
+
+// Worked out by hand:
+// - From 05:40 to 05:42, all three hear one group. West and East cross at (200, 200). North is 4°
+//   out, so it crosses West at (170, 170) and East at (174, 226). All three are supported.
+// - At 06:10, West and East cross at (0, 400), and North faces away.
+// - At 06:30 and 06:33, West and East would cross, but they're three minutes apart.
+// - At 07:00, West and East are only 10° from parallel.
+pub fn closed_morning() -> Team {
+  team = Team()
+  for bearing in [heard(540, 45, "duet"), heard(610, 0), heard(630, 45), heard(700, 5)] {
+    team.report(team.ann, bearing)
+  }
+
+  for bearing in [heard(541, 315), heard(610, 315), heard(633, 315), heard(700, 355)] {
+    team.report(team.bo, bearing)
+  }
+
+  for bearing in [heard(542, 184), heard(611, 90)] { team.report(team.cy, bearing) }
+  team.close()
+  team
+}
+
+fn place_of(tab: BrowserTab, mark: Str) -> Text { tab.attribute(mark, "transform") else "" }
+
+// A meter is 440 / 600 units, and (200, 300) is drawn at (360, 300).
+test "the map has every ray, and marks the crossings with and without support" with test_tabs {
+  play(() => {
+    team = closed_morning()
+    tab = team.cy.open_tab("/mornings/{team.morning_id}")
+    expect tab.texts(css(".stats dd")) == ["10", "4", "3"]
+    expect [0, 1, 2].map(post => tab.count(css(".ray.post-{post}"))) == [4, 4, 2]
+    expect tab.count(css(".crossing.supported")) == 3
+    expect place_of(tab, css(".crossing:not(.supported)")) == "translate(213.33 226.67)"
+    expect place_of(tab, "Crossing at 200 m E, 200 m N") == "translate(360 373.33)"
+    expect place_of(tab, "Crossing at 170 m E, 170 m N") == "translate(338 395.33)"
+    expect place_of(tab, "Crossing at 174 m E, 226 m N") == "translate(340.93 354.27)"
+  })
+}
+
+test "choosing a crossing shows the bearings that made it and support it" with test_tabs {
+  play(() => {
+    team = closed_morning()
+    tab = team.ann.open_tab("/mornings/{team.morning_id}")
+    tab.click("Crossing at 200 m E, 200 m N")
+    expect tab.texts(css(".crossing-card li")) == [
+      "West at 05:40, 045° duet 283 m away",
+      "East at 05:41, 315° 283 m away",
+      "North at 05:42, 184° 4° off",
+    ]
+    expect tab.is_visible("The rays meet at 90°.") and tab.count(css(".ray:not(.faint)")) == 3
+
+    tab.click("Crossing at 0 m E, 400 m N")
+    expect tab.texts(css(".crossing-card li"))
+      == ["West at 06:10, 000° 400 m away", "East at 06:10, 315° 566 m away"]
+    expect tab.has_text(css(".crossing-card"), "No third post supports it")
+    expect tab.is_visible("The rays meet at 45°.") and tab.count(css(".ray:not(.faint)")) == 2
+  })
+}
+
+test "a listener's screen turns into the map when the leader closes the morning" with test_tabs {
+  play(() => {
+    team = Team()
+    team.report(team.ann, heard(540, 45))
+    team.report(team.bo, heard(540, 315))
+    tab = team.ann.open_tab("/mornings/{team.morning_id}?tab=map")
+    expect tab.count(css(".ray")) == 1 and tab.count(css(".crossing")) == 0
+    team.close()
+    expect becomes_true(15s, () => tab.count(css(".ray")) == 2 and tab.count(css(".crossing")) == 1)
+  })
+}
+
+test "a morning with no songs says so" with test_tabs {
+  play(() => {
+    team = Team()
+    team.close()
+    expect team.ann.open_tab("/mornings/{team.morning_id}").is_visible("A silent morning")
+  })
+}
