@@ -10,8 +10,9 @@ The brief leaves these open. Each says what the app does until the owner decides
 - **When does a third post support a crossing?** When it reported a song within two minutes of both
   of the crossing's, and its bearing points within 10° of the crossing.
 - **Is there a distance beyond which a song can't be heard?** No, so a far crossing is still marked.
-- **When are two songs from one group?** When they're located within 200 m of each other. That's a
-  guess at a territory's size, so the app only ever says "likely group".
+- **When are two songs from one group?** When the later one is located within 200 m of the middle
+  of that group's songs so far. That's a guess at a territory's size, so the app says "likely
+  group". Only a song that three posts heard counts, and no bearing counts toward two songs.
 
 ## Rules that must always hold
 ### Who may do what

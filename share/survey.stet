@@ -2,7 +2,8 @@
 
 pub const max_minutes_apart = 2
 pub const min_crossing_angle = 15  // Rays that are closer to parallel than this never cross.
-pub const max_support_miss = 10    // How many degrees a third post's bearing may be off a crossing.
+pub const max_support_miss = 10  // How many degrees a third post's bearing may be off a crossing.
+pub const group_radius = 200  // A song within this many meters of a group is taken to be its own.
 
 // Crossing takes time by the square of the bearings, so a morning has limits.
 pub const max_posts = 12
@@ -20,6 +21,11 @@ pub type Coordinate = Int where -2_000_000 <= it <= 2_000_000
 pub data Point { east: Coordinate, north: Coordinate }
 
 pub fn Position.point(self) -> Point { Point { east: @east, north: @north } }
+
+// To the nearest meter.
+pub fn Point.distance_to(self, other: Point) -> Int {
+  F64(other.east - @east).hypot(F64(other.north - @north)).round().to_int_clamped()
+}
 
 // Whole degrees clockwise from the grid's north.
 pub type Heading = Int where 0 <= it < 360

@@ -6,6 +6,7 @@ import ../share/survey { Heading, Point }
 import ./access
 import ./crossings { Crossing, Hearing, find_crossings }
 import ./geometry { Ray }
+import ./groups { Group }
 import ./posts { ShownPost }
 import ./state { Morning, State }
 
@@ -20,6 +21,7 @@ pub data Results {
   posts: List<ShownPost>,
   bearings: List<PlottedBearing>,
   crossings: List<PlottedCrossing>,
+  groups: List<Group>,
 }
 
 export query of(user: User, db: State, morning_id: Text) -> Results {
@@ -33,7 +35,12 @@ export query of(user: User, db: State, morning_id: Text) -> Results {
   })
 
   found = find_crossings(hearings).sorted_by(it => (it.first, it.second))
-  Results { posts: shown, bearings, crossings: found.map(it => plot_crossing(hearings, it)) }
+  Results {
+    posts: shown,
+    bearings,
+    crossings: found.map(it => plot_crossing(hearings, it)),
+    groups: groups.find_groups(hearings, found),
+  }
 }
 
 fn plot_bearings(

@@ -20,7 +20,7 @@ pub view CrossingCard(results: Results, crossing: PlottedCrossing, on.close) {
       for number in [crossing.first, crossing.second] {
         plotted = results.bearings[number]
         <BearingLine results={results} plotted={plotted}>
-          "{words.meters(distance(origin_of(results, plotted), crossing.point))} away"
+          "{words.meters(origin_of(results, plotted).distance_to(crossing.point))} away"
         </BearingLine>
       }
     </ul>
@@ -55,10 +55,6 @@ pub view BearingLine(results: Results, plotted: PlottedBearing, children: view()
 
 fn origin_of(results: Results, plotted: PlottedBearing) -> Point {
   results.posts[plotted.post].details.position.point()
-}
-
-fn distance(from: Point, to: Point) -> Int {
-  F64(to.east - from.east).hypot(F64(to.north - from.north)).round().to_int_clamped()
 }
 
 // By how many degrees a heading misses a point, to either side.
