@@ -65,6 +65,40 @@ test "choosing a crossing shows the bearings that made it and support it" with t
   })
 }
 
+test "the map steps through the morning, one chorus at a time" with test_tabs {
+  play(() => {
+    team = closed_morning()
+    tab = team.ann.open_tab("/mornings/{team.morning_id}")
+    expect tab.texts(css(".choruses button"))
+      == ["Whole morning", "05:40", "06:10", "06:30", "06:33", "07:00"]
+    expect tab.count(css(".choruses .heard")) == 3 + 3 + 1 + 1 + 2
+
+    tab.click("Crossing at 200 m E, 200 m N")
+    tab.click("Show 06:10–06:11")
+    expect tab.texts(css(".stats dd")) == ["3", "1", "0"]
+    expect tab.texts(css("section.heard li"))
+      == ["West at 06:10, 000°", "East at 06:10, 315°", "North at 06:11, 090°"]
+    expect [".ray", ".crossing", ".group"].map(mark => tab.count(css(mark))) == [3, 1, 0]
+
+    tab.click("Show 07:00")
+    expect [".ray", ".crossing"].map(mark => tab.count(css(mark))) == [2, 0]
+    tab.click("Whole morning")
+    expect [".ray", ".crossing", ".group"].map(mark => tab.count(css(mark))) == [10, 4, 1]
+  })
+}
+
+// groups.tests works out where this group is.
+test "a likely group is listed and ringed, and leads to its song" with test_tabs {
+  play(() => {
+    team = closed_morning()
+    tab = team.ann.open_tab("/mornings/{team.morning_id}")
+    expect tab.is_visible("1 likely group") and tab.texts(css(".groups b")) == ["186 m E, 201 m N"]
+    expect place_of(tab, css(".group")) == "translate(349.73 372.6)"
+    tab.click(css(".groups button", text: "05:40"))
+    expect tab.is_visible("Heard at 05:40–05:42") and tab.count(css(".crossing")) == 3
+  })
+}
+
 test "a listener's screen turns into the map when the leader closes the morning" with test_tabs {
   play(() => {
     team = Team()

@@ -27,7 +27,7 @@ pub view CrossingCard(results: Results, crossing: PlottedCrossing, on.close) {
     if crossing.support.is_empty() {
       <p class="muted">"No third post supports it, so the two may have heard different groups."</p>
     } else {
-      <p class="status success">"Supported by"</p>
+      <h3 class="success">"Supported by"</h3>
       <ul class="list">
         for number in crossing.support {
           plotted = results.bearings[number]

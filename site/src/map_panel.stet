@@ -1,11 +1,21 @@
 // A closed morning's map, with what it adds up to beside it.
 import icons { Icon }
+import ../../share/survey { Minute }
 import ../../src/results { Results }
-import ./crossing_card { CrossingCard }
+import ./chorus { Chorus, find_choruses, whole_morning }
+import ./chorus_picker { ChorusPicker }
+import ./crossing_card { BearingLine, CrossingCard }
+import ./group_list { GroupList }
 import ./song_map { SongMap, is_supported }
 
 pub view MapPanel(results: Results) {
-  var chosen: Int? = none  // a position in the list of crossings
+  var picked: Minute? = none  // a minute of the chorus that's shown
+  var chosen: Int? = none     // a position in the list of crossings
+  live choruses = find_choruses(results.bearings.map(it => it.bearing.minute()))
+  live shown =
+    @choruses.first_where(it => @picked is some(minute) and it.has(minute)) else whole_morning
+
+  fn show(minute: Minute?) { (@picked, @chosen) = (minute, none) }
 
   if results.bearings.is_empty() {
     <div class="empty">
@@ -16,21 +26,48 @@ pub view MapPanel(results: Results) {
     return
   }
 
-  <div class="halves map-panel">
-    <SongMap results={results} chosen={edit @chosen}/>
-    <div class="stack beside-map">
-      <Totals results={results}/>
-      if @chosen is some(number) and results.crossings.get(number) is some(crossing) {
-        <CrossingCard results={results} crossing={crossing} on.close={@chosen = none}/>
-      }
+  <div class="stack">
+    <ChorusPicker
+      results={results}
+      choruses={@choruses}
+      shown={@shown}
+      on.pick={show(if value == whole_morning { none } else { value.from })}
+    />
+    <div class="halves map-panel">
+      <SongMap results={results} shown={@shown} chosen={edit @chosen}/>
+      <div class="stack beside-map">
+        <Totals results={results} shown={@shown}/>
+        if @chosen is some(number) and results.crossings.get(number) is some(crossing) {
+          <CrossingCard results={results} crossing={crossing} on.close={@chosen = none}/>
+        } else if @shown == whole_morning {
+          <GroupList groups={results.groups} on.pick={show(value)}/>
+        } else {
+          <ChorusBearings results={results} shown={@shown}/>
+        }
+      </div>
     </div>
   </div>
 }
 
-view Totals(results: Results) {
+view Totals(results: Results, shown: Chorus) {
+  live crossings = results.crossings.filter(it => shown.has(song_map.minute_of(results, it)))
+
   <dl class="stats">
-    <div><dt>"Bearings"</dt><dd>"{results.bearings.size}"</dd></div>
-    <div><dt>"Crossings"</dt><dd>"{results.crossings.size}"</dd></div>
-    <div><dt>"Supported"</dt><dd>"{results.crossings.count(is_supported)}"</dd></div>
+    <div>
+      <dt>"Bearings"</dt><dd>"{results.bearings.count(it => shown.has(it.bearing.minute()))}"</dd>
+    </div>
+    <div><dt>"Crossings"</dt><dd>"{@crossings.size}"</dd></div>
+    <div><dt>"Supported"</dt><dd>"{@crossings.count(is_supported)}"</dd></div>
   </dl>
+}
+
+view ChorusBearings(results: Results, shown: Chorus) {
+  <section class="stack heard" aria-label="Bearings">
+    <h2>"Heard at {shown.label()}"</h2>
+    <ul class="list">
+      for plotted in results.bearings if shown.has(plotted.bearing.minute()) {
+        <BearingLine results={results} plotted={plotted}/>
+      }
+    </ul>
+  </section>
 }

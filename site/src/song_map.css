@@ -4,6 +4,10 @@
 .halo { fill: transparent; stroke-width: 2px }
 .crossing:hover .halo { stroke: var(--input) }
 .crossing.chosen .halo { stroke: var(--foreground) }
+.group { pointer-events: none }
+.ring { fill: var(--success-mark); fill-opacity: .1; stroke: var(--primary); stroke-width: 1.5px }
+.tag { fill: var(--primary) }
+.group text { font-size: 12px; font-weight: 700; text-anchor: middle; dominant-baseline: central; fill: var(--primary-foreground) }
 
 .key::before { content: ""; display: inline-block; box-sizing: border-box; width: .75em; height: .75em; margin-inline-end: .4em; border: 1.5px solid; border-radius: 50% }
 .key.supported::before { border: 0; background: var(--success-mark) }
