@@ -6,13 +6,11 @@ import widgets/dialog
 import ../../src/mornings { Overview }
 
 pub view LeaderButtons(morning: Overview) {
-  <div class="row">
-    if morning.closed_at is none {
-      <button class.primary={is_ready(morning)} on.click={await ask_and_close(morning)}>
-        <Icon name={icons.lock_open}/>"Close the morning"
-      </button>
-    }
-  </div>
+  if morning.closed_at is none {
+    <button class.primary={is_ready(morning)} on.click={await ask_and_close(morning)}>
+      <Icon name={icons.lock_open}/>"Close the morning"
+    </button>
+  }
 }
 
 fn is_ready(morning: Overview) -> Bool {

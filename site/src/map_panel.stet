@@ -8,9 +8,9 @@ import ./crossing_card { BearingLine, CrossingCard }
 import ./group_list { GroupList }
 import ./song_map { SongMap, is_supported }
 
-pub view MapPanel(results: Results) {
+// `chosen` is a position in the list of crossings.
+pub view MapPanel(results: Results, edit chosen: Int?) {
   var picked: Minute? = none  // a minute of the chorus that's shown
-  var chosen: Int? = none     // a position in the list of crossings
   live choruses = find_choruses(results.bearings.map(it => it.bearing.minute()))
   live shown =
     @choruses.first_where(it => @picked is some(minute) and it.has(minute)) else whole_morning

@@ -2,7 +2,10 @@
 import locale
 import widgets/tabs
 import ../../src/mornings { Overview }
-import ../../src/results
+import ../../src/results { Results }
+import ./bearings_table { BearingsTable }
+import ./crossings_table { CrossingsTable }
+import ./downloads { DownloadMenu }
 import ./layout { Shell }
 import ./leader_buttons { LeaderButtons }
 import ./listening_panel { ListeningPanel }
@@ -10,66 +13,96 @@ import ./map_panel { MapPanel }
 import ./mornings_screen { StatusBadge }
 import ./posts_panel { PostsPanel }
 
-table Tab | label: Str {
-  listen  | "Your post"
-  map     | "Map"
-  posts   | "All posts"
-}
-
-// The first is the one that the screen opens on.
-fn tabs_for(morning: Overview) -> List<Tab> {
-  if morning.closed_at is not none { return [:map, :posts] }
-  if morning.my_post is none { [:posts] } else { [:listen, :posts] }
+table Tab   | label: Str {
+  listen    | "Your post"
+  map       | "Map"
+  crossings | "Crossings"
+  bearings  | "Bearings"
+  posts     | "All posts"
 }
 
 view MorningScreen(id: Text, edit tab: Tab? = none) at "/mornings/{id}" in Shell {
   live morning = await Server.mornings.overview(id)
-  live offered = tabs_for(@morning)
-  live shown: Tab = if @tab is some(chosen) and @offered.has(chosen) { chosen } else { @offered[0] }
 
   <title>"{@morning.details.site}, {locale.date(@morning.details.date)}"</title>
+  if @morning.closed_at is none {
+    <OpenMorning morning={@morning} tab={edit @tab}/>
+  } else {
+    <ClosedMorning morning={@morning} tab={edit @tab}/>
+  }
+}
+
+view OpenMorning(morning: Overview, edit tab: Tab?) {
+  live shown: Tab = if @tab == :posts { :posts } else { :listen }
+
+  <Heading morning={morning}/>
+  if morning.my_post is some(post) {
+    <TabRow items={[Tab.listen, Tab.posts]} shown={@shown} on.select={@tab = value}>
+      if @shown is :listen {
+        <ListeningPanel morning={morning} post={post} key={post.id}/>
+      } else {
+        <PostsPanel morning={morning}/>
+      }
+    </TabRow>
+  } else {
+    <PostsPanel morning={morning}/>
+  }
+}
+
+view ClosedMorning(morning: Overview, edit tab: Tab?) {
+  live results = Server.results.of(morning.id)
+  live shown: Tab = if @tab == :listen { :map } else { @tab else :map }
+  var chosen: Int? = none  // a position in the list of crossings
+
+  <Heading morning={morning}>
+    if @results is some(results) {
+      <DownloadMenu details={morning.details} results={results}/>
+    }
+  </Heading>
+  <TabRow
+    items={[Tab.map, Tab.crossings, Tab.bearings, Tab.posts]}
+    shown={@shown}
+    on.select={@tab = value}
+  >
+    match (@shown, @results) {
+      (:posts, _) => <PostsPanel morning={morning}/>
+      (_, none) => <p class="muted" role="status">"Crossing the bearings…"</p>
+      (:crossings, some(results)) => <CrossingsTable
+        results={results}
+        on.choose={(@chosen, @tab) = (value, :map)}
+      />
+      (:bearings, some(results)) => <BearingsTable results={results}/>
+      (_, some(results)) => <MapPanel results={results} chosen={edit @chosen}/>
+    }
+  </TabRow>
+}
+
+// The children are buttons.
+view Heading(morning: Overview, children: view()) {
   <header>
     <hgroup>
-      <h1>{@morning.details.site}</h1>
+      <h1>{morning.details.site}</h1>
       <p>
-        "{locale.date(@morning.details.date, :full)} "
-        <StatusBadge is_closed={@morning.closed_at is not none}/>
+        "{locale.date(morning.details.date, :full)} "
+        <StatusBadge is_closed={morning.closed_at is not none}/>
       </p>
     </hgroup>
-    if @morning.may_lead { <LeaderButtons morning={@morning}/> }
+    <div class="row">
+      children()
+      if morning.may_lead { <LeaderButtons morning={morning}/> }
+    </div>
   </header>
-  if @offered.size == 1 {
-    <Panel morning={@morning} tab={@shown}/>
-  } else {
-    <tabs.Tabs
-      id="parts"
-      aria-label="Parts of the morning"
-      items={@offered}
-      selected={@shown}
-      on.select={@tab = value}
-    >
-      view label(item) { {item.label} }
-    </tabs.Tabs>
-    <tabs.Panel id="parts"><Panel morning={@morning} tab={@shown}/></tabs.Panel>
-  }
 }
 
-view Panel(morning: Overview, tab: Tab) {
-  match tab {
-    :listen => if morning.my_post is some(post) {
-      <ListeningPanel morning={morning} post={post} key={post.id}/>
-    }
-    :map => <ResultsPanel morning={morning}/>
-    :posts => <PostsPanel morning={morning}/>
-  }
-}
-
-view ResultsPanel(morning: Overview) {
-  live results = Server.results.of(morning.id)
-
-  if @results is some(results) {
-    <MapPanel results={results}/>
-  } else {
-    <p class="muted" role="status">"Crossing the bearings…"</p>
-  }
+view TabRow(items: [Tab], shown: Tab, on.select: Tab, children: view()) {
+  <tabs.Tabs
+    id="parts"
+    aria-label="Parts of the morning"
+    items={items}
+    selected={shown}
+    on.select={on.select(value)}
+  >
+    view label(item) { {item.label} }
+  </tabs.Tabs>
+  <tabs.Panel id="parts">children()</tabs.Panel>
 }

@@ -1,0 +1,75 @@
+// A closed morning's tables and downloads, through the page. map.tests works out their figures.
+import test_tabs { BrowserTab, css }
+import server/scenarios
+import ../share/bearing { heard }
+import ./main { play }
+import ./map { closed_morning }
+import ./team { Team }
+
+with scenarios
+
+fn column(tab: BrowserTab, number: Int) -> List<Text> {
+  tab.texts(css("tbody td:nth-child({number})"))
+}
+
+fn downloaded(tab: BrowserTab, label: Str) -> List<Text> {
+  tab.click("Download")
+  tab.click("{label} (CSV)")
+  file = copy (tab.downloads().last() else panic("nothing was downloaded"))
+  file.text().replace("\u{feff}", "").replace("\"", "").lines().map(line => Text(line))
+}
+
+test "the table of crossings has each one's figures, and leads to the map" with test_tabs {
+  play(() => {
+    team = closed_morning()
+    tab = team.ann.open_tab("/mornings/{team.morning_id}?tab=crossings")
+    expect column(tab, 1) == ["05:40", "05:40", "05:41", "06:10"]
+    expect column(tab, 2) == ["West × East", "West × North", "East × North", "West × East"]
+    expect column(tab, 3) == ["200 m", "170 m", "174 m", "0 m"]
+    expect column(tab, 4) == ["200 m", "170 m", "226 m", "400 m"]
+    expect column(tab, 5) == ["90°", "41°", "49°", "45°"]
+    expect column(tab, 6) == ["North", "East", "West", "None"]
+
+    tab.click("Show East × North at 05:41 on the map")
+    expect tab.texts(css(".crossing-card h2")) == ["174 m E, 226 m N"]
+    expect tab.attribute(css(".chosen"), "aria-label") == "Crossing at 174 m E, 226 m N"
+  })
+}
+
+test "the table of bearings counts each one's crossings" with test_tabs {
+  play(() => {
+    team = closed_morning()
+    tab = team.ann.open_tab("/mornings/{team.morning_id}")
+    tab.click("Bearings")
+    expect column(tab, 1)[..6] == ["05:40", "05:41", "05:42", "06:10", "06:10", "06:11"]
+    expect column(tab, 2)[..6] == ["West", "East", "North", "West", "East", "North"]
+    expect column(tab, 3)[..6] == ["045°", "315°", "184°", "000°", "315°", "090°"]
+    expect column(tab, 5) == ["2", "2", "2", "1", "1", "0", "0", "0", "0", "0"]
+  })
+}
+
+test "the downloads have what the screens show" with test_tabs {
+  play(() => {
+    team = closed_morning()
+    tab = team.bo.open_tab("/mornings/{team.morning_id}")
+    expect downloaded(tab, "Likely groups") == ["group,east_m,north_m,sang_at", "1,186,201,05:40"]
+    expect downloaded(tab, "Crossings")[3..]
+      == ["05:41,East × North,174,226,49,West", "06:10,West × East,0,400,45,"]
+    expect downloaded(tab, "Bearings")[1..3]
+      == ["05:40,West,0,0,45,45,duet", "05:41,East,400,0,315,315,"]
+    expect tab.downloads()[0].name == "Maromizaha 2027-03-01 groups.csv"
+  })
+}
+
+test "a download keeps a negative distance as a number, and a note from being a formula"
+    with test_tabs {
+  play(() => {
+    team = Team()
+    team.report(team.ann, heard(540, 270, "=1+1"))
+    team.report(team.cy, heard(540, 225))
+    team.close()
+    tab = team.bo.open_tab("/mornings/{team.morning_id}")
+    expect downloaded(tab, "Crossings")[1] == "05:40,West × North,-400,0,45,"
+    expect downloaded(tab, "Bearings")[1] == "05:40,West,0,0,270,270,'=1+1"
+  })
+}
