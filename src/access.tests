@@ -80,7 +80,8 @@ fn set_up_users(name: Str) -> Customer {
     people: [user],
     staff: [copy admin, copy clerk],  // They may see every user's data.
     staff_only: [
-      "/_calls/people/*", "/_calls/mornings/plan", "/_calls/mornings/close", "/_calls/posts/*",
+      "/_calls/people/*", "/_calls/mornings/plan", "/_calls/mornings/change",
+      "/_calls/mornings/delete", "/_calls/mornings/close", "/_calls/posts/*",
     ],
     refused: [(signed_out, "/_calls/account/my_name"), (clerk, only_for_admins)],
     leavers: [(leaver, admin.new_call(Server.people.set_disabled(leaver_id, true)))],

@@ -1,5 +1,5 @@
 // A morning is one session of listening, on one day and at one site.
-import calls { Seen }
+import calls { Edit, Seen }
 import time
 import server/backend { Staff, Tx, User }
 import ../share/bearing { Declination }
@@ -22,6 +22,7 @@ pub data Overview {
   id: Text,
   details: Details,
   closed_at: Moment?,
+  corrected_at: Moment?,
   posts: List<ShownPost>,
   still_listening: List<Text>,  // the names of the posts that the leader is waiting for
   my_post: ShownPost?,
@@ -53,18 +54,62 @@ export query overview(user: User, db: State, id: Text) -> Overview {
     details: Details(morning),
     my_post: shown.first_where(post => post.details.listener_id == user.id),
     closed_at: morning.closed_at,
+    corrected_at: morning.corrected_at,
     posts: shown,
     still_listening: still_listening(db, id),
     may_lead: access.is_leader(user),
   }
 }
 
-// Returns the new morning's id.
-export mutation plan(_: Staff, edit db: State, edit tx: Tx, details: Details) -> Text {
+// Returns the new morning's id. It starts with the posts of the morning `posts_from`, if any.
+export mutation plan(
+  leader: Staff,
+  edit db: State,
+  edit tx: Tx,
+  details: Details,
+  posts_from: Text? = none,
+) -> Text {
   id = tx.new_id()
   Details { date, site, declination } = details
   db.mornings.insert(id, Morning { date, site, declination })
+  if posts_from is some(earlier_id) {
+    _ = access.morning_to_lead(db, leader, earlier_id)
+    posts.copy_all(edit db, edit tx, earlier_id, id)
+  }
+
   id
+}
+
+// A closed morning can be corrected too, since a wrong declination may only show on its map.
+export mutation change(
+  leader: Staff,
+  edit db: State,
+  edit tx: Tx,
+  id: Text,
+  change: Edit<Details>,
+) -> Details {
+  morning = access.morning_to_lead(db, leader, id)
+  details = change.over(Details(morning))
+  if details == Details(morning) { return details }
+  Details { date, site, declination } = details
+  db.mornings.put(id, Morning { ..morning, date, site, declination })
+  db.note_correction(id, tx.now)
+  details
+}
+
+export mutation delete(leader: Staff, edit db: State, id: Text, seen: Seen<Details>) {
+  morning = access.morning_to_lead(db, leader, id)
+  seen.check_unchanged(Details(morning))
+  if morning.is_closed() {
+    fail calls.invalid("This morning is closed, so it can't be deleted.")
+  }
+
+  if db.bearings.count_under(id) > 0 {
+    fail calls.invalid("Songs have been reported in this morning, so it can't be deleted.")
+  }
+
+  for key in db.posts.all().under(id).keys() { db.posts.remove(key) }
+  db.mornings.remove(id)
 }
 
 // Closing can't be undone, so it's refused if the leader was wrong about whom it would cut off.

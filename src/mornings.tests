@@ -1,7 +1,12 @@
 import test_tabs { css }
 import server/scenarios { anonymous }
+import ../share/bearing { heard }
+import ../share/survey { Offset }
 import ./account { joined, signed_in }
 import ./main { play }
+import ./people { id_of }
+import ./team { Team }
+import ./bearings
 
 with scenarios
 
@@ -29,5 +34,91 @@ test "a listener or a visitor can't plan a morning" with test_tabs {
     details = Details { date: time.Date { year: 2027, month: 3, day: 1 }, site: "Mantadia" }
     expect ann.send(Server.mornings.plan(details)) fails e and e.kind is :forbidden
     expect anonymous().send(Server.mornings.plan(details)) fails e and e.kind is :signed_out
+  })
+}
+
+test "the next morning starts with the last one's posts, and none of its songs" with test_tabs {
+  play(() => {
+    team = Team()
+    team.report(team.ann, heard(540, 45))
+    team.ann.send(Server.bearings.set_finished(team.morning_id, true))
+    team.leader.send(Server.people.set_disabled(id_of(team.leader, "bo"), true))
+    tab = team.leader.open_tab("/")
+    tab.click("Plan a morning")
+    tab.type("Date", "2027-03-02")
+    tab.click("Create morning")
+    expect tab.texts(css("h1")) == ["Maromizaha"] and tab.address() != "/mornings/{team.morning_id}"
+    expect tab.texts(css(".posts td:nth-child(2)")) == ["ann", "Nobody yet", "cy"]
+    expect tab.texts(css(".posts td:nth-child(3)")) == ["0 m", "400 m", "200 m"]
+    expect tab.texts(css(".posts td:nth-child(5)")) == ["0", "0", "0"]
+    expect tab.texts(css(".posts .status")) == ["Listening", "Listening"]
+  })
+}
+
+test "correcting a closed morning's declination moves its crossings, and shows" with test_tabs {
+  play(() => {
+    team = Team()
+    team.report(team.ann, heard(540, 60))
+    team.report(team.bo, heard(540, 330))
+    team.close()
+    tab = team.leader.open_tab("/mornings/{team.morning_id}")
+    expect tab.is_visible("Crossing at 300 m E, 173 m N")
+    tab.click("Edit the morning")
+    expect not tab.is_visible("Delete morning")
+    tab.type("Compass declination (°)", "-15")
+    tab.click("Save")
+    expect tab.is_visible("Crossing at 200 m E, 200 m N")
+    expect tab.has_text(css(".badge"), "Corrected Mar 1, 2027")
+    tab.click("Bearings")
+    expect tab.texts(css("td:nth-child(3), td:nth-child(4)")) == ["060°", "045°", "330°", "315°"]
+  })
+}
+
+test "moving a post only counts as a correction once the morning is closed" {
+  play(() => {
+    team = Team()
+    move_west(team, 10)
+    team.close()
+    move_west(team, 10)
+    expect team.overview().corrected_at is none
+    move_west(team, 20)
+    expect team.overview().corrected_at is not none
+  })
+}
+
+fn move_west(team: Team, east: Offset) {
+  west = team.post("West")
+  var moved = copy west.details
+  moved.position.east = east
+  _ = team.leader.send(Server.posts.change(team.morning_id, west.id, Edit.of(west.details, moved)))
+}
+
+test "a leader deletes a morning that isn't needed" with test_tabs {
+  play(() => {
+    team = Team()
+    tab = team.leader.open_tab("/mornings/{team.morning_id}")
+    tab.click("Edit the morning")
+    tab.click("Delete morning")
+    tab.click("Delete")
+    expect tab.address() == "/" and tab.is_visible("No mornings yet")
+    expect team.ann.send(Server.mornings.list()).is_empty()
+    expect team.report(team.ann, heard(540, 45)) fails e
+      and e.message == "You have no post in that morning."
+  })
+}
+
+test "a morning isn't deleted or changed by a listener, or deleted once it has songs or is closed" {
+  play(() => {
+    team = Team()
+    (id, details) = (team.morning_id, team.overview().details)
+    deleting = Server.mornings.delete(id, Seen.of(details))
+    changing = Server.mornings.change(id, Edit.of(details, Details { ..details, declination: 5 }))
+    expect team.ann.send(deleting) fails e and e.kind is :forbidden
+    expect team.ann.send(changing) fails e and e.kind is :forbidden
+
+    team.report(team.ann, heard(540, 45))
+    expect team.leader.send(deleting) fails e and e.message.starts_with("Songs have been reported")
+    team.close()
+    expect team.leader.send(deleting) fails e and e.message.starts_with("This morning is closed")
   })
 }

@@ -73,6 +73,7 @@ export mutation change(
   key: PostKey = (morning_id, post_id)
   var post = access.post_to_lead(db, leader, key)
   details = change.over(PostDetails(post))
+  if details == PostDetails(post) { return details }
   check_distinct(db, key, details)
   if details.listener_id != post.listener_id {
     check_is_open(db, morning_id)
@@ -88,6 +89,7 @@ export mutation change(
   post.name = details.name
   post.position = details.position
   db.posts.put(key, post)
+  db.note_correction(morning_id, tx.now)
   details
 }
 
@@ -106,6 +108,18 @@ export mutation remove(
   }
 
   db.posts.remove(key)
+}
+
+// Gives a new morning the posts of another, with those of their listeners who can still sign in.
+pub fn copy_all(edit db: State, edit tx: Tx, from_id: Str, to_id: Str) {
+  for post in db.posts.all().under(from_id).values() {
+    listener_id = if can_listen(tx, post.listener_id) { post.listener_id } else { none }
+    db.posts.insert((to_id, tx.new_id()), Post {
+      name: post.name,
+      position: post.position,
+      listener_id,
+    })
+  }
 }
 
 fn check_is_open(db: State, morning_id: Str) {
@@ -135,7 +149,13 @@ fn check_distinct(db: State, key: PostKey, details: PostDetails) {
 }
 
 fn check_can_listen(tx: Tx, listener_id: Text?) {
-  if listener_id is some(id) and tx.members.get(id)?.disabled != false {
+  if not can_listen(tx, listener_id) {
     fail calls.invalid("That person's account has been disabled or removed.", field: "listener_id")
   }
+}
+
+// A post may also have no listener.
+fn can_listen(tx: Tx, listener_id: Text?) -> Bool {
+  id = listener_id else return true
+  tx.members.get(id)?.disabled == false
 }

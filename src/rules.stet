@@ -46,3 +46,25 @@ pub fn closed_posts_stay(before: State, after: State) -> Bool {
       or (old_post is some(was) and new_post is some(now) and now.listener_id == was.listener_id)
   })
 }
+
+pub fn corrections_show(before: State, after: State, now: Moment) -> Bool {
+  after.mornings.all_changes(
+    before.mornings,
+    (id, _, _) => shows_correction(before, after, id, now),
+  )
+    and after.posts.all_changes(
+      before.posts,
+      (key, _, _) => shows_correction(before, after, key.0, now),
+    )
+}
+
+fn shows_correction(before: State, after: State, morning_id: Str, now: Moment) -> Bool {
+  not before.is_closed(morning_id) or after.mornings.get(morning_id)?.corrected_at == now
+}
+
+pub fn posts_have_mornings(before: State, after: State) -> Bool {
+  after.posts.all_changes(before.posts, (key, _, post) => post is none or after.mornings.has(key.0))
+    and after.mornings.all_changes(before.mornings, (id, _, morning) => {
+      morning is not none or after.posts.count_under(id) == 0
+    })
+}

@@ -25,6 +25,8 @@ pub data Morning {
   site: SiteName,
   declination: Declination = 0,
   closed_at: Moment? = none,
+  // when its details or a post last changed, if that was after it closed
+  corrected_at: Moment? = none,
 }
 
 pub fn Morning.is_closed(self) -> Bool { @closed_at is not none }
@@ -128,6 +130,11 @@ pub State is saved_state.Stored {
       "a closed morning keeps its posts and their listeners",
       rules.closed_posts_stay(before, after),
     )
+    tx.guard_rule(
+      "a closed morning says when it was corrected",
+      rules.corrections_show(before, after, tx.now),
+    )
+    tx.guard_rule("every post is in a morning", rules.posts_have_mornings(before, after))
   }
 }
 
@@ -141,4 +148,10 @@ pub fn State.is_closed(self, morning_id: Str) -> Bool {
 // The post at which someone listens in this morning, if they have one.
 pub fn State.post_of(self, user_id: Str, morning_id: Str) -> (PostKey, Post)? {
   @posts.find(it => it.listener, (user_id, morning_id))
+}
+
+pub fn State.note_correction(edit self, morning_id: Str, now: Moment) {
+  if @mornings.get(morning_id) is some(morning) and morning.is_closed() {
+    @mornings.put(morning_id, Morning { ..morning, corrected_at: now })
+  }
 }

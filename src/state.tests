@@ -3,6 +3,7 @@
 import ../share/bearing { heard }
 
 const day = time.Date { year: 2027, month: 3, day: 1 }
+const now = Moment.epoch() + 1h
 
 fn sample_state() -> State {
   var sample = State {}
@@ -30,10 +31,17 @@ fn post_for(listener_id: Str) -> Post {
 fn is_allowed(user_id: Str, make_edit: fn(edit State)) -> Bool {
   before = sample_state()
   role = if user_id == "lea" { Role.leader } else { Role.listener }
-  var after = copy before, tx = saved_state.fake_tx(user_id, Moment.epoch(), role.rank())
+  var after = copy before, tx = saved_state.fake_tx(user_id, now, role.rank())
   make_edit(edit after)
   saved_state.run_rules(before, after, edit tx)
   tx.broken_rule is none
+}
+
+fn is_allowed_as_correction(make_edit: fn(edit State)) -> Bool {
+  is_allowed("lea", db => {
+    make_edit(edit db)
+    db.note_correction("closed", now)
+  })
 }
 
 test "only a leader can set someone else's name" {
@@ -77,7 +85,7 @@ test "all that a listener can do to a post is say that their own has finished" {
 }
 
 test "a closed morning never reopens" {
-  reopened = Morning { date: day, site: "Mantadia" }
+  reopened = Morning { date: day, site: "Mantadia", corrected_at: now }
   expect not is_allowed("lea", db => db.mornings.put("closed", reopened))
 }
 
@@ -88,6 +96,22 @@ test "a closed morning's bearings never change" {
 }
 
 test "a closed morning keeps its posts and their listeners" {
-  expect not is_allowed("lea", db => db.posts.put(("closed", each("river", "new")), post_for("cy")))
-  expect not is_allowed("lea", db => db.posts.remove(("closed", "river")))
+  key = ("closed", each("river", "new"))
+  expect not is_allowed_as_correction(db => db.posts.put(key, post_for("cy")))
+  expect not is_allowed_as_correction(db => db.posts.remove(("closed", "river")))
+}
+
+test "a closed morning says when it was corrected" {
+  moved = Post { ..post_for("ann"), position: Position { east: 1, north: 0 } }
+  expect is_allowed_as_correction(db => db.posts.put(("closed", "ridge"), moved))
+  expect not is_allowed("lea", db => db.posts.put(("closed", "ridge"), moved))
+
+  turned = Morning { date: day, site: "Mantadia", declination: -15, closed_at: Moment.epoch() }
+  expect is_allowed_as_correction(db => db.mornings.put("closed", turned))
+  expect not is_allowed("lea", db => db.mornings.put("closed", turned))
+}
+
+test "every post is in a morning" {
+  expect not is_allowed("lea", db => db.posts.put(("none", "ridge"), post_for("cy")))
+  expect not is_allowed("lea", db => db.mornings.remove("open"))
 }

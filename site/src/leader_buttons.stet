@@ -4,8 +4,17 @@ import icons { Icon }
 import locale
 import widgets/dialog
 import ../../src/mornings { Overview }
+import ./morning_forms { EditMorningDialog }
 
 pub view LeaderButtons(morning: Overview) {
+  var is_editing = false
+
+  <button class="ghost" aria-label="Edit the morning" on.click={@is_editing = true}>
+    <Icon name={icons.pencil}/>"Edit"
+  </button>
+  if @is_editing {
+    <EditMorningDialog morning={morning} on.close={@is_editing = false}/>
+  }
   if morning.closed_at is none {
     <button class.primary={is_ready(morning)} on.click={await ask_and_close(morning)}>
       <Icon name={icons.lock_open}/>"Close the morning"

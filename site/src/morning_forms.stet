@@ -1,12 +1,20 @@
-// The form in which a leader plans a morning.
+// The forms in which a leader plans a morning, and changes or deletes one.
+import calls
 import editing { Draft }
+import locale
 import router
 import widgets/dialog
-import ../../src/mornings { Details }
+import ../../src/mornings { Details, ListedMorning, Overview }
 import ./layout { Field }
 
-pub view NewMorningDialog(on.close) {
-  var draft = Draft<Details>.blank()
+// A team listens from the same posts for several days, so this starts from their latest morning.
+pub view NewMorningDialog(earlier: [ListedMorning], on.close) {
+  var draft = Draft<Details>.blank().preset((edit new) => {
+    if earlier.first() is some(latest) {
+      new.site.set(latest.details.site)
+      new.declination.set(latest.details.declination)
+    }
+  })
 
   <dialog.Dialog aria-label="Plan a morning" on.close={on.close()}>
     <form
@@ -19,9 +27,64 @@ pub view NewMorningDialog(on.close) {
     >
       <h2>"Plan a morning"</h2>
       <DetailsFields details={edit @draft}/>
+      if earlier.first() is some(latest) {
+        <label>
+          "Posts and listeners"
+          <select name="posts_from" value={latest.id}>
+            <option value="">"Start with none"</option>
+            for morning in earlier {
+              <option value={morning.id}>
+                "As on {locale.date(morning.details.date)}, at {morning.details.site}"
+              </option>
+            }
+          </select>
+        </label>
+      }
       <footer>
         <button type="button" on.click={on.close()}>"Cancel"</button>
         <button class="primary">"Create morning"</button>
+      </footer>
+    </form>
+  </dialog.Dialog>
+}
+
+pub view EditMorningDialog(morning: Overview, on.close) {
+  var draft = Draft.of(morning.details)
+  live decision = calls.deciding_on(morning.details)
+  live may_delete = morning.closed_at is none and morning.posts.all(post => post.song_count == 0)
+
+  fn delete() {
+    detail = "Its posts go with it."
+    if await dialog.confirm(
+      "Delete this morning?",
+      detail: detail,
+      accept: "Delete",
+      is_destructive: true,
+    ) {
+      await Server.mornings.delete(morning.id, @decision.seen)
+      router.replace("/")
+    }
+  }
+
+  <dialog.Dialog aria-label="Edit the morning" on.close={on.close()}>
+    <form
+      edits={edit @draft}
+      key={morning.id}
+      on.submit={
+        await Server.mornings.change(morning.id, form)
+        on.close()
+      }
+    >
+      <h2>"Edit the morning"</h2>
+      <DetailsFields details={edit @draft}/>
+      <footer>
+        if @may_delete {
+          <button type="button" class="ghost danger apart" on.click={await delete()}>
+            "Delete morning"
+          </button>
+        }
+        <button type="button" on.click={on.close()}>"Cancel"</button>
+        <button class="primary">"Save"</button>
       </footer>
     </form>
   </dialog.Dialog>

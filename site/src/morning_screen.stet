@@ -85,6 +85,10 @@ view Heading(morning: Overview, children: view()) {
       <p>
         "{locale.date(morning.details.date, :full)} "
         <StatusBadge is_closed={morning.closed_at is not none}/>
+        if morning.corrected_at is some(moment) {
+          " "
+          <span class="badge warning">"Corrected {locale.date_time(moment)}"</span>
+        }
       </p>
     </hgroup>
     <div class="row">

@@ -24,7 +24,9 @@ view MorningsScreen() at "/" in Shell {
   <ul class="list mornings">
     for morning in @listed { <MorningRow morning={morning}/> }
   </ul>
-  if @is_planning { <NewMorningDialog on.close={@is_planning = false}/> }
+  if @is_planning {
+    <NewMorningDialog earlier={@listed} on.close={@is_planning = false}/>
+  }
 }
 
 view NoMornings(is_leader: Bool) {
