@@ -6,6 +6,8 @@ import ../share/bearing { heard }
 import ./account { joined, signed_in }
 import ./main { play }
 import ./people { id_of, invited }
+import ./results
+import ./set_aside { BearingId }
 import ./team { Team, morning_details, post_at }
 import ./mornings
 import ./posts
@@ -73,6 +75,15 @@ fn set_up_users(name: Str) -> Customer {
     (invited("clerk-{name}", :leader), invited("left-{name}", :leader))
   closed_id = set_up_morning(admin, user, name)
   admin.send(Server.mornings.close(closed_id, Seen.of([Text(name)])))
+  results = admin.send(Server.results.of(closed_id))
+  doubted = BearingId {
+    morning_id: closed_id,
+    post_id: results.posts[0].id,
+    id: results.bearings[0].id,
+  }
+
+  admin.send(Server.set_aside.add(doubted, name))
+  admin.send(Server.set_aside.restore(doubted))
   _ = set_up_morning(admin, user, name)
   admin.send(Server.people.invite(name, "late-{name}@example.com", :listener))
   admin.send(Server.people.withdraw(id_of(admin, "late-{name}")))
@@ -81,7 +92,7 @@ fn set_up_users(name: Str) -> Customer {
     staff: [copy admin, copy clerk],  // They may see every user's data.
     staff_only: [
       "/_calls/people/*", "/_calls/mornings/plan", "/_calls/mornings/change",
-      "/_calls/mornings/delete", "/_calls/mornings/close", "/_calls/posts/*",
+      "/_calls/mornings/delete", "/_calls/mornings/close", "/_calls/posts/*", "/_calls/set_aside/*",
     ],
     refused: [(signed_out, "/_calls/account/my_name"), (clerk, only_for_admins)],
     leavers: [(leaver, admin.new_call(Server.people.set_disabled(leaver_id, true)))],

@@ -11,7 +11,13 @@ import ./posts { ShownPost }
 import ./state { Morning, State }
 
 // `post` is a position in the list of posts, and `heading` allows for the declination.
-pub data PlottedBearing { key id: Text, post: Int, bearing: Bearing, heading: Heading }
+pub data PlottedBearing {
+  key id: Text,
+  post: Int,
+  bearing: Bearing,
+  heading: Heading,
+  why_set_aside: Text?,
+}
 
 // `first`, `second` and each of `support` are positions in the list of bearings.
 pub data PlottedCrossing { first: Int, second: Int, support: List<Int>, point: Point, angle: Int }
@@ -20,6 +26,7 @@ pub data PlottedCrossing { first: Int, second: Int, support: List<Int>, point: P
 pub data Results {
   posts: List<ShownPost>,
   bearings: List<PlottedBearing>,
+  set_aside: List<PlottedBearing>,  // These are in none of the other lists.
   crossings: List<PlottedCrossing>,
   groups: List<Group>,
 }
@@ -27,7 +34,8 @@ pub data Results {
 export query of(user: User, db: State, morning_id: Text) -> Results {
   morning = access.closed_morning(db, user, morning_id)
   shown = posts.shown_posts(db, user, morning_id)
-  bearings = plot_bearings(db, user, morning_id, morning, shown)
+  reported = plot_bearings(db, user, morning_id, morning, shown)
+  bearings = reported.filter(it => it.why_set_aside is none)
   hearings = bearings.map(it => Hearing {
     post: it.post,
     minute: it.bearing.minute(),
@@ -38,6 +46,7 @@ export query of(user: User, db: State, morning_id: Text) -> Results {
   Results {
     posts: shown,
     bearings,
+    set_aside: reported.filter(it => it.why_set_aside is not none),
     crossings: found.map(it => plot_crossing(hearings, it)),
     groups: groups.find_groups(hearings, found),
   }
@@ -59,6 +68,7 @@ fn plot_bearings(
         post: number,
         bearing,
         heading: bearing.heading(morning.declination),
+        why_set_aside: db.set_aside.get(key).map(reason => Text(reason)),
       })
     }
   }

@@ -9,6 +9,7 @@ import ./people
 import ./posts
 import ./reset
 import ./results
+import ./set_aside
 import ./state { database }
 
 // To keep one user from filling the server, add `calls_per_tenant` (`stet doc OVERLOAD`).
@@ -27,6 +28,7 @@ pub fn add(edit router: backend.Router) {
   posts.add_routes(edit router)
   reset.add_routes(edit router)
   results.add_routes(edit router)
+  set_aside.add_routes(edit router)
   backend.add_sign_out(edit router, database)
   router.background(() => account_mail.send_codes(database))
   router.background(() => account_mail.send_links(database))

@@ -56,10 +56,20 @@ pub fn corrections_show(before: State, after: State, now: Moment) -> Bool {
       before.posts,
       (key, _, _) => shows_correction(before, after, key.0, now),
     )
+    and after.set_aside.all_changes(
+      before.set_aside,
+      (key, _, _) => shows_correction(before, after, key.0, now),
+    )
 }
 
 fn shows_correction(before: State, after: State, morning_id: Str, now: Moment) -> Bool {
   not before.is_closed(morning_id) or after.mornings.get(morning_id)?.corrected_at == now
+}
+
+pub fn set_aside_properly(before: State, after: State, is_leader: Bool) -> Bool {
+  after.set_aside.all_changes(before.set_aside, (key, _, reason) => {
+    is_leader and (reason is none or (before.is_closed(key.0) and before.bearings.has(key)))
+  })
 }
 
 pub fn posts_have_mornings(before: State, after: State) -> Bool {

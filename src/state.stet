@@ -20,12 +20,15 @@ pub type SiteName = Text
 pub type PostName = Text
   where not it.is_blank() and it.char_count() <= 24, "Name the post, in up to 24 characters."
 
+pub type Reason = Text
+  where not it.is_blank() and it.char_count() <= 200, "Say why, in up to 200 characters."
+
 pub data Morning {
   date: time.Date,
   site: SiteName,
   declination: Declination = 0,
   closed_at: Moment? = none,
-  // when its details or a post last changed, if that was after it closed
+  // when a leader last changed anything in it after closing it
   corrected_at: Moment? = none,
 }
 
@@ -72,6 +75,7 @@ pub type State {
 
   // Each belongs to the listener who reported it, and only `access.bearing` can look inside.
   pub bearings: store.Table<BearingKey, Private<SavedBearing>> = store.Table(),
+  pub set_aside: store.Table<BearingKey, Reason> = store.Table(),
 }
 
 pub State is store.Tables
@@ -98,7 +102,7 @@ pub State is saved_state.Stored {
   fn rules(before: State, after: State, edit tx: saved_state.Tx) {
     // A new table won't compile until it's listed here.
     // A new table won't compile until it's listed here.
-    State { names: _, mornings: _, posts: _, bearings: _ } = after
+    State { names: _, mornings: _, posts: _, bearings: _, set_aside: _ } = after
     (user_id, is_leader) = (copy tx.user_id, tx.role >= Role.leader.rank())
 
     tx.guard_rule(
@@ -133,6 +137,10 @@ pub State is saved_state.Stored {
     tx.guard_rule(
       "a closed morning says when it was corrected",
       rules.corrections_show(before, after, tx.now),
+    )
+    tx.guard_rule(
+      "only a leader can set a bearing aside, and only in a closed morning",
+      rules.set_aside_properly(before, after, is_leader),
     )
     tx.guard_rule("every post is in a morning", rules.posts_have_mornings(before, after))
   }

@@ -115,3 +115,20 @@ test "every post is in a morning" {
   expect not is_allowed("lea", db => db.posts.put(("none", "ridge"), post_for("cy")))
   expect not is_allowed("lea", db => db.mornings.remove("open"))
 }
+
+test "only a leader can set a bearing aside, and only in a closed morning" {
+  expect is_allowed_as_correction(db => db.set_aside.put(("closed", "ridge", "1"), "Reversed"))
+  expect not is_allowed(
+    each("ann", "lea"),
+    db => db.set_aside.put(("closed", "ridge", "1"), "Reversed"),
+  )
+  key = each(("open", "ridge", "1"), ("closed", "ridge", "none"))
+  expect not is_allowed_as_correction(db => db.set_aside.put(key, "Reversed"))
+  expect not rules.set_aside_properly(sample_state(), with_one_set_aside(), false)
+}
+
+fn with_one_set_aside() -> State {
+  var sample = sample_state()
+  sample.set_aside.put(("closed", "ridge", "1"), "Reversed")
+  sample
+}

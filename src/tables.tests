@@ -12,7 +12,7 @@ fn column(tab: BrowserTab, number: Int) -> List<Text> {
   tab.texts(css("tbody td:nth-child({number})"))
 }
 
-fn downloaded(tab: BrowserTab, label: Str) -> List<Text> {
+pub fn downloaded(tab: BrowserTab, label: Str) -> List<Text> {
   tab.click("Download")
   tab.click("{label} (CSV)")
   file = copy (tab.downloads().last() else panic("nothing was downloaded"))
@@ -56,7 +56,7 @@ test "the downloads have what the screens show" with test_tabs {
     expect downloaded(tab, "Crossings")[3..]
       == ["05:41,East × North,174,226,49,West", "06:10,West × East,0,400,45,"]
     expect downloaded(tab, "Bearings")[1..3]
-      == ["05:40,West,0,0,45,45,duet", "05:41,East,400,0,315,315,"]
+      == ["05:40,West,0,0,45,45,duet,", "05:41,East,400,0,315,315,,"]
     expect tab.downloads()[0].name == "Maromizaha 2027-03-01 groups.csv"
   })
 }
@@ -70,6 +70,6 @@ test "a download keeps a negative distance as a number, and a note from being a 
     team.close()
     tab = team.bo.open_tab("/mornings/{team.morning_id}")
     expect downloaded(tab, "Crossings")[1] == "05:40,West × North,-400,0,45,"
-    expect downloaded(tab, "Bearings")[1] == "05:40,West,0,0,270,270,'=1+1"
+    expect downloaded(tab, "Bearings")[1] == "05:40,West,0,0,270,270,'=1+1,"
   })
 }

@@ -1,8 +1,11 @@
 // Every bearing of a closed morning, as a table.
 import fields
 import extra/data_table { DataTable }
+import ../../src/mornings { Overview }
 import ../../src/results { PlottedBearing, Results }
+import ../../src/set_aside { BearingId }
 import ./posts_panel { PostName }
+import ./set_aside_form { SetAsideDialog }
 import ./words
 
 pub data BearingRow {
@@ -14,6 +17,7 @@ pub data BearingRow {
   grid: Int,
   crossings: Int,
   note: Text,
+  why_set_aside: Text?,
 }
 
 pub BearingRow is fields.Fields
@@ -25,7 +29,8 @@ pub fn bearing_rows(results: Results) -> List<BearingRow> {
     counts[crossing.second] += 1
   }
 
-  List.filled_by(counts.size, i => BearingRow(results, results.bearings[i], counts[i]))
+  used = List.filled_by(counts.size, i => BearingRow(results, results.bearings[i], counts[i]))
+  (used + results.set_aside.map(it => BearingRow(results, it, 0))).sorted_by(row => row.time[..])
 }
 
 fn BearingRow.new(results: Results, plotted: PlottedBearing, crossings: Int) -> BearingRow {
@@ -38,20 +43,38 @@ fn BearingRow.new(results: Results, plotted: PlottedBearing, crossings: Int) -> 
     grid: plotted.heading,
     crossings,
     note: plotted.bearing.note,
+    why_set_aside: plotted.why_set_aside,
   }
 }
 
-pub view BearingsTable(results: Results) {
-  live rows = bearing_rows(results)
-  live columns = [
+fn BearingRow.label(self) -> Text { "{@post} at {@time}, {words.degrees(@compass)}" }
+
+fn columns_for(morning: Overview) -> List<data_table.Column> {
+  var columns: List<data_table.Column> = [
     data_table.column("time", "Time"),
     data_table.column("post", "Post", filter: true),
     data_table.column("compass", "Compass"),
     data_table.column("grid", "On the grid"),
     data_table.column("crossings", "Crossings"),
-    data_table.column("note", "Note", cell_class: "wrap"),
+    data_table.column("note", "Note", cell_class: "wrap", also_shows: ["why_set_aside"]),
   ]
+
+  if morning.may_lead {
+    columns.push(data_table.actions_column("Set aside", width: 110))
+  }
+
+  columns
+}
+
+pub view BearingsTable(morning: Overview, results: Results) {
+  var doubted: BearingRow? = none
+  live rows = bearing_rows(results)
+  live columns = columns_for(morning)
   live table = data_table.table(@rows, row => row.id, @columns, default_sort: "time")
+
+  fn id_of(row: BearingRow) -> BearingId {
+    BearingId { morning_id: morning.id, post_id: results.posts[row.post_number].id, id: row.id }
+  }
 
   <DataTable table={@table} label="Bearings" empty="No post reported a song.">
     view cell(row, field) {
@@ -59,8 +82,34 @@ pub view BearingsTable(results: Results) {
         "post" => <PostName name={row.post} number={row.post_number}/>
         "compass" => "{words.degrees(row.compass)}"
         "grid" => "{words.degrees(row.grid)}"
+        "note" => <span class="note">
+          {row.note}
+          if row.why_set_aside is some(reason) {
+            " " <span class="warning">"Set aside: {reason}"</span>
+          }
+        </span>
+        "actions" => if row.why_set_aside is none {
+          <button
+            class="ghost small"
+            aria-label="Set aside {row.label()}"
+            on.click={@doubted = copy row}
+          >
+            "Set aside"
+          </button>
+        } else {
+          <button
+            class="small"
+            aria-label="Restore {row.label()}"
+            on.click={await Server.set_aside.restore(id_of(row))}
+          >
+            "Restore"
+          </button>
+        }
         else => "{@table.cell_text(row, field)}"
       }
     }
   </DataTable>
+  if @doubted is some(row) {
+    <SetAsideDialog bearing={id_of(row)} label={row.label()} on.close={@doubted = none}/>
+  }
 }

@@ -12,7 +12,7 @@ import ./words
 table Sheet | label: Str      | header: Str {
   groups    | "Likely groups" | "group,east_m,north_m,sang_at"
   crossings | "Crossings"     | "time,posts,east_m,north_m,angle,supported_by"
-  bearings  | "Bearings"      | "time,post,post_east_m,post_north_m,compass,grid,note"
+  bearings  | "Bearings"      | "time,post,post_east_m,post_north_m,compass,grid,note,set_aside"
 }
 
 pub view DownloadMenu(details: Details, results: Results) {
@@ -49,7 +49,16 @@ fn rows_of(results: Results, sheet: Sheet) -> List<List<Text>> {
     })
     :bearings => bearing_rows(results).map(it => {
       from = results.posts[it.post_number].details.position
-      [it.time, it.post, "{from.east}", "{from.north}", "{it.compass}", "{it.grid}", it.note]
+      [
+        it.time,
+        it.post,
+        "{from.east}",
+        "{from.north}",
+        "{it.compass}",
+        "{it.grid}",
+        it.note,
+        it.why_set_aside else "",
+      ]
     })
   }
 }

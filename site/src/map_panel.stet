@@ -17,7 +17,7 @@ pub view MapPanel(results: Results, edit chosen: Int?) {
 
   fn show(minute: Minute?) { (@picked, @chosen) = (minute, none) }
 
-  if results.bearings.is_empty() {
+  if results.bearings.is_empty() and results.set_aside.is_empty() {
     <div class="empty">
       <Icon name={icons.ear}/>
       <h2>"A silent morning"</h2>
@@ -37,6 +37,11 @@ pub view MapPanel(results: Results, edit chosen: Int?) {
       <SongMap results={results} shown={@shown} chosen={edit @chosen}/>
       <div class="stack beside-map">
         <Totals results={results} shown={@shown}/>
+        if not results.set_aside.is_empty() {
+          <p class="warning">
+            "The map leaves out {results.set_aside.size.with_noun("bearing", "bearings")} that a leader set aside."
+          </p>
+        }
         if @chosen is some(number) and results.crossings.get(number) is some(crossing) {
           <CrossingCard results={results} crossing={crossing} on.close={@chosen = none}/>
         } else if @shown == whole_morning {

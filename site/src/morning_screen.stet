@@ -71,7 +71,7 @@ view ClosedMorning(morning: Overview, edit tab: Tab?) {
         results={results}
         on.choose={(@chosen, @tab) = (value, :map)}
       />
-      (:bearings, some(results)) => <BearingsTable results={results}/>
+      (:bearings, some(results)) => <BearingsTable morning={morning} results={results}/>
       (_, some(results)) => <MapPanel results={results} chosen={edit @chosen}/>
     }
   </TabRow>

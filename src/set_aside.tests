@@ -1,0 +1,53 @@
+import test_tabs { becomes_true, css }
+import server/scenarios
+import ../share/bearing { heard }
+import ./main { play }
+import ./map { closed_morning }
+import ./tables { downloaded }
+import ./team { Team }
+
+with scenarios
+
+test "a bearing that's set aside leaves the map, stays on record, and can be restored"
+    with test_tabs {
+  play(() => {
+    team = closed_morning()
+    camp = team.leader.open_tab("/mornings/{team.morning_id}?tab=bearings")
+    west = team.ann.open_tab("/mornings/{team.morning_id}")
+    camp.click("Set aside North at 05:42, 184°")
+    camp.type("Reason", "An echo")
+    camp.click(css("dialog button", text: "Set aside"))
+
+    // North's two crossings go, and so does its support for the third.
+    expect becomes_true(15s, () => west.texts(css(".stats dd")) == ["9", "2", "0"])
+    expect west.count(css(".ray.post-2")) == 1 and west.is_visible("0 likely groups")
+    expect west.is_visible("The map leaves out 1 bearing that a leader set aside.")
+    expect west.has_text(css(".badge"), "Corrected")
+    west.click("Bearings")
+    expect west.is_visible("Set aside: An echo") and west.count(css("tbody button")) == 0
+    expect downloaded(west, "Bearings")[3] == "05:42,North,200,600,184,184,,An echo"
+
+    camp.click("Restore North at 05:42, 184°")
+    camp.click("Map")
+    expect camp.texts(css(".stats dd")) == ["10", "4", "3"]
+  })
+}
+
+test "a bearing is set aside by a leader, after closing, and once" {
+  play(() => {
+    team = Team()
+    team.report(team.ann, heard(540, 45))
+    id = team.bearings_of(team.ann)[0].id
+    bearing = BearingId { morning_id: team.morning_id, post_id: team.post("West").id, id }
+    setting_aside = Server.set_aside.add(bearing, "An echo")
+    expect team.leader.send(setting_aside) fails e
+      and e.message.ends_with("once the morning is closed.")
+
+    team.close()
+    expect team.ann.send(setting_aside) fails e and e.kind is :forbidden
+    team.leader.send(setting_aside)
+    expect team.leader.send(setting_aside) fails e
+      and e.message == "That bearing is already set aside."
+    expect team.ann.send(Server.set_aside.restore(bearing)) fails e and e.kind is :forbidden
+  })
+}
