@@ -104,11 +104,7 @@ export mutation delete(leader: Staff, edit db: State, id: Text, seen: Seen<Detai
     fail calls.invalid("This morning is closed, so it can't be deleted.")
   }
 
-  if db.bearings.count_under(id) > 0 {
-    fail calls.invalid("Songs have been reported in this morning, so it can't be deleted.")
-  }
-
-  for key in db.posts.all().under(id).keys() { db.posts.remove(key) }
+  posts.remove_all(edit db, id)
   db.mornings.remove(id)
 }
 

@@ -112,7 +112,12 @@ export mutation remove(
 
 // Gives a new morning the posts of another, with those of their listeners who can still sign in.
 pub fn copy_all(edit db: State, edit tx: Tx, from_id: Str, to_id: Str) {
+  spec earlier = db.posts
   for post in db.posts.all().under(from_id).values() {
+    invariant every key: PostKey {
+      db.posts.row(key) == earlier.row(key) or (key.0 == to_id and earlier.row(key) is none)
+    }
+
     listener_id = if can_listen(tx, post.listener_id) { post.listener_id } else { none }
     db.posts.insert((to_id, tx.new_id()), Post {
       name: post.name,
@@ -120,6 +125,25 @@ pub fn copy_all(edit db: State, edit tx: Tx, from_id: Str, to_id: Str) {
       listener_id,
     })
   }
+}
+
+// Clears a morning that's being deleted.
+pub fn remove_all(edit db: State, morning_id: Str) {
+  spec earlier = db.posts
+  for post_id in db.posts.all().under(morning_id).keys().map(key => key.1) {
+    invariant every key: PostKey {
+      db.posts.row(key) == earlier.row(key)
+        or (key.0 == morning_id and db.posts.row(key) is none and db.bearings.count_under(key) == 0)
+    }
+
+    if db.bearings.count_under((morning_id, post_id)) > 0 {
+      fail calls.invalid("Songs have been reported in this morning, so it can't be deleted.")
+    }
+
+    db.posts.remove((morning_id, post_id))
+  }
+
+  if db.posts.count_under(morning_id) > 0 { panic("every post has just been removed") }
 }
 
 fn check_is_open(db: State, morning_id: Str) {

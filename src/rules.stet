@@ -26,7 +26,9 @@ pub fn only_own_bearings(before: State, after: State, user_id: Str) -> Bool {
 
 pub fn listeners_stay(before: State, after: State) -> Bool {
   after.posts.all_changes(before.posts, (key, old_post, new_post) => {
-    after.bearings.count_under(key) == 0 or new_post?.listener_id == old_post?.listener_id
+    old_post is none
+      or after.bearings.count_under(key) == 0
+      or new_post?.listener_id == old_post?.listener_id
   })
 }
 
@@ -73,7 +75,10 @@ pub fn set_aside_properly(before: State, after: State, is_leader: Bool) -> Bool 
 }
 
 pub fn posts_have_mornings(before: State, after: State) -> Bool {
-  after.posts.all_changes(before.posts, (key, _, post) => post is none or after.mornings.has(key.0))
+  after.posts.all_changes(
+    before.posts,
+    (key, old_post, _) => old_post is not none or after.mornings.has(key.0),
+  )
     and after.mornings.all_changes(before.mornings, (id, _, morning) => {
       morning is not none or after.posts.count_under(id) == 0
     })

@@ -98,9 +98,8 @@ pub State is saved_state.Stored {
   staff_role = Role.leader.rank()  // The lowest rank for an export that takes `Staff`.
 
   // This runs after every change, whichever mutation, job or sign-up made it. If a rule is broken,
-  // nothing is saved.
+  // nothing is saved. Each `proved require` says that no mutation can break its rule.
   fn rules(before: State, after: State, edit tx: saved_state.Tx) {
-    // A new table won't compile until it's listed here.
     // A new table won't compile until it's listed here.
     State { names: _, mornings: _, posts: _, bearings: _, set_aside: _ } = after
     (user_id, is_leader) = (copy tx.user_id, tx.role >= Role.leader.rank())
@@ -109,40 +108,62 @@ pub State is saved_state.Stored {
       "only a leader can set someone else's name",
       is_leader or rules.only_own_name(before, after, user_id),
     )
-    tx.guard_rule(
+
+    kept_mornings = tx.keeps_rule(
       "only a leader can change a morning",
       is_leader or rules.no_morning_changed(before, after),
     )
-    tx.guard_rule(
+    proved require kept_mornings
+
+    kept_posts = tx.keeps_rule(
       "only a leader can change a post, but its listener says when it has finished",
       is_leader or rules.only_own_post_finished(before, after, user_id),
     )
-    tx.guard_rule(
+    proved require kept_posts
+
+    kept_bearings = tx.keeps_rule(
       "only a post's listener can change its bearings",
       rules.only_own_bearings(before, after, user_id),
     )
-    tx.guard_rule(
+    proved require kept_bearings
+
+    kept_listeners = tx.keeps_rule(
       "a post that has bearings keeps its listener",
       rules.listeners_stay(before, after),
     )
-    tx.guard_rule("a closed morning never reopens", rules.stays_closed(before, after))
-    tx.guard_rule(
+    proved require kept_listeners
+
+    kept_closing =
+      tx.keeps_rule("a closed morning never reopens", rules.stays_closed(before, after))
+    proved require kept_closing
+
+    kept_closed_bearings = tx.keeps_rule(
       "a closed morning's bearings never change",
       rules.closed_bearings_stay(before, after),
     )
-    tx.guard_rule(
+    proved require kept_closed_bearings
+
+    kept_closed_posts = tx.keeps_rule(
       "a closed morning keeps its posts and their listeners",
       rules.closed_posts_stay(before, after),
     )
-    tx.guard_rule(
+    proved require kept_closed_posts
+
+    kept_corrections = tx.keeps_rule(
       "a closed morning says when it was corrected",
       rules.corrections_show(before, after, tx.now),
     )
-    tx.guard_rule(
+    proved require kept_corrections
+
+    kept_set_aside = tx.keeps_rule(
       "only a leader can set a bearing aside, and only in a closed morning",
       rules.set_aside_properly(before, after, is_leader),
     )
-    tx.guard_rule("every post is in a morning", rules.posts_have_mornings(before, after))
+    proved require kept_set_aside
+
+    kept_no_strays =
+      tx.keeps_rule("every post is in a morning", rules.posts_have_mornings(before, after))
+    proved require kept_no_strays
   }
 }
 

@@ -13,6 +13,7 @@ pub view Dial(degrees: Int?, on.turn: Heading) {
   <svg
     class="dial"
     viewBox="-100 -100 200 200"
+    role="presentation"
     aria-hidden="true"
     on.pointerdown={
       @pressed = heading_of(event.x - event.width / 2.0, event.height / 2.0 - event.y)

@@ -36,6 +36,7 @@ fn ask_and_close(morning: Overview) {
 
   detail = "{warning}Every listener will see all the bearings, and nobody can add or change one. This can't be undone."
   if await dialog.confirm("Close the morning?", detail: detail, accept: "Close and reveal") {
+    // allow(unchecked-edit): posts finish as the leader watches, and the question names the rest.
     await Server.mornings.close(morning.id, Seen.of(waiting))
   }
 }

@@ -1,9 +1,10 @@
-.crossing { cursor: pointer }
+.crossing { cursor: pointer; outline: none }
 .dot { fill: var(--card); stroke: var(--muted-foreground); stroke-width: 1.5px }
 .supported .dot { fill: var(--success-mark); stroke: var(--card) }
 .halo { fill: transparent; stroke-width: 2px }
 .crossing:hover .halo { stroke: var(--input) }
 .crossing.chosen .halo { stroke: var(--foreground) }
+.crossing:focus-visible .halo { stroke: var(--ring); stroke-width: 3px }
 .group { pointer-events: none }
 .ring { fill: var(--success-mark); fill-opacity: .1; stroke: var(--primary); stroke-width: 1.5px }
 .tag { fill: var(--primary) }

@@ -56,7 +56,10 @@ pub view SongMap(results: Results, shown: Chorus, edit chosen: Int?) {
           class.supported={has_support}
           class.chosen={@chosen == number}
           aria-label="Crossing at {words.place(crossing.point)}"
+          role="button"
+          tabindex="0"
           on.click={@chosen = number}
+          on.keydown.enter={@chosen = number}
         >
           <circle class="halo" r="9"/>
           <circle class="dot" r={if has_support { 5.5 } else { 4.0 }}/>
