@@ -40,9 +40,10 @@ footer > .apart { margin-inline-end: auto }
 .post-name::before { content: ""; display: inline-block; width: .65em; height: .65em; margin-inline-end: .4em; border-radius: 2px; background: var(--post) }
 
 /* Signing in */
-.entrance { max-width: 28rem; padding-top: 8vh }
+.entrance { max-width: 28rem; padding-top: 4vh }
+.entrance .tagline { margin-top: -1rem; text-align: center }
 .wordmark { display: flex; align-items: center; justify-content: center; gap: .6rem; font: 600 1.5rem var(--font-heading); color: var(--primary-text); text-decoration: none }
-.sign-in { width: 100%; max-width: 24rem; margin-inline: auto }
+.sign-in { width: 100%; }
 .signed-out { visibility: hidden }
 .sign-in-again { width: 26rem; border: 0; background: none; box-shadow: none }
 .sign-in-again[open] { display: grid; gap: 1rem }

@@ -118,3 +118,15 @@ test "a morning with no songs says so" with test_tabs {
     expect team.ann.open_tab("/mornings/{team.morning_id}").is_visible("A silent morning")
   })
 }
+
+test "a listener can read the conditions for a crossing" with test_tabs {
+  play(() => {
+    tab = Team().ann.open_tab("/")
+    tab.click("How it works")
+    expect tab.texts(css(".conditions li"))[1..] == [
+      "The songs began within 2 minutes of each other.",
+      "The rays meet in front of both listeners.",
+      "The rays are at least 15° from parallel.",
+    ]
+  })
+}

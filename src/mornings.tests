@@ -68,6 +68,7 @@ test "correcting a closed morning's declination moves its crossings, and shows" 
     tab.type("Compass declination (°)", "-15")
     tab.click("Save")
     expect tab.is_visible("Crossing at 200 m E, 200 m N")
+    expect tab.has_text(css("hgroup"), "Declination -15°")
     expect tab.has_text(css(".badge"), "Corrected Mar 1, 2027")
     tab.click("Bearings")
     expect tab.texts(css("td:nth-child(3), td:nth-child(4)")) == ["060°", "045°", "330°", "315°"]

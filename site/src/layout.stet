@@ -19,8 +19,9 @@ pub view Layout(children: view()) {
   if Server.session_ended { <title>"Sign in again"</title> }
 }
 
-// Goes around the screens that need no account.
-pub view Entrance(children: view()) in Layout {
+// The frame of a screen that needs no account. It isn't a layout, since the error page can only be
+// in the outermost one.
+pub view Entrance(children: view()) {
   <main class="flow narrow entrance">
     <a class="wordmark" href="/"><Icon name={icons.radar}/>"Where the Songs Cross"</a>
     children()
@@ -47,6 +48,9 @@ pub view Shell(children: view()) in Layout {
             <Icon name={icons.users}/>"People"
           </a>
         }
+        <a href="/method" aria-current={if @section == "method" { "page" }}>
+          <Icon name={icons.book_open}/>"How it works"
+        </a>
       </nav>
       <a class="account-link" href="/account" aria-label="Your account, {@name}">
         <Avatar name={@name}/><span class="wide-only">{@name}</span>

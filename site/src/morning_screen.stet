@@ -84,6 +84,7 @@ view Heading(morning: Overview, children: view()) {
       <h1>{morning.details.site}</h1>
       <p>
         "{locale.date(morning.details.date, :full)} "
+        if morning.details.declination != 0 { "· Declination {morning.details.declination}° " }
         <StatusBadge is_closed={morning.closed_at is not none}/>
         if morning.corrected_at is some(moment) {
           " "

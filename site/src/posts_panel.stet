@@ -56,7 +56,7 @@ fn columns_for(morning: Overview) -> List<data_table.Column> {
 pub view PostsPanel(morning: Overview) {
   live frame = Frame.around(grid.post_points(morning.posts) + [Point { east: 0, north: 0 }])
 
-  <div class="halves">
+  <div class="halves plan">
     <PostsTable morning={morning}/>
     <Grid label="Plan of the posts" frame={@frame} posts={morning.posts}/>
   </div>
@@ -67,7 +67,7 @@ view PostsTable(morning: Overview) {
   var edited_id: Text? = none
   live rows = morning.posts.map(post => PostRow(post))
   live columns = columns_for(morning)
-  live table = data_table.table(@rows, row => row.id, @columns, is_paged: false)
+  live table = data_table.table(@rows, row => row.id, @columns)
 
   <div class="stack posts">
     <div class="row">

@@ -1,0 +1,48 @@
+// Explains the survey, with the thresholds that the server uses.
+import ../../share/survey { group_radius, max_minutes_apart, max_support_miss, min_crossing_angle }
+import ./layout { Shell }
+import ./sketch { Sketch }
+import ./words
+
+view MethodScreen() at "/method" in Shell {
+  <title>"How it works"</title>
+  <h1>"How it works"</h1>
+  <div class="halves">
+    <div class="stack">
+      <Sketch/>
+      <h2>"A morning"</h2>
+      <ol class="stack">
+        <li>
+          "The leader enters each post's distance east and north of camp, and picks its listener."
+        </li>
+        <li>"Before you set out, check that everyone's watches agree."</li>
+        <li>
+          "When a song begins, note the minute, and then take its compass bearing. If there's no signal, use a notebook and type it up at camp."
+        </li>
+        <li>
+          "Nobody sees another post's bearings, not even the leader, so nobody is swayed by them."
+        </li>
+        <li>
+          "When every post has finished, the leader closes the morning, and everyone gets the map."
+        </li>
+      </ol>
+    </div>
+    <div class="stack">
+      <h2>"What makes a crossing"</h2>
+      <ul class="conditions">
+        <li>"The two bearings are from different posts."</li>
+        <li>"The songs began within {max_minutes_apart} minutes of each other."</li>
+        <li>"The rays meet in front of both listeners."</li>
+        <li>"The rays are at least {min_crossing_angle}° from parallel."</li>
+      </ul>
+      <h2>"What supports one"</h2>
+      <p>
+        "When two groups sing together, rays also cross where there are no lemurs. So a crossing is only marked as supported if a third post heard a song within {max_minutes_apart} minutes of both, and points within {max_support_miss}° of it."
+      </p>
+      <h2>"What makes a likely group"</h2>
+      <p>
+        "The crossings of a song that three posts agree on are averaged, and each bearing counts toward one song. A song within {words.meters(group_radius)} of a group is taken to be that group's. This is a guide to where to look, and not a count: close neighbors can merge, and a group that moves can show twice."
+      </p>
+    </div>
+  </div>
+}
