@@ -17,12 +17,6 @@ footer > .apart { margin-inline-end: auto }
 .sealed { display: flex; gap: .5rem; color: var(--muted-foreground) }
 .sealed svg { flex: none; margin-top: .15em }
 
-/* The whole of a morning's row is its link. */
-.mornings > li { position: relative }
-.mornings a { font: 600 1.15rem var(--font-heading); color: inherit; text-decoration: none }
-.mornings a::after { content: ""; position: absolute; inset: 0 }
-.mornings > li:hover a { color: var(--primary-text); text-decoration: underline }
-
 /* Each of a morning's posts has a color. None is green, which is kept for supported crossings. */
 .post-0 { --post: light-dark(#c2410c, #fb923c) }
 .post-1 { --post: light-dark(#1d63d8, #6cabfb) }

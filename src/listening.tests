@@ -1,6 +1,6 @@
 // A listener at their post, through the page.
 import calls { Edit }
-import test_tabs { BrowserTab, css, open_blank_tab, wait }
+import test_tabs { BrowserTab, becomes_true, css, open_blank_tab, wait }
 import server/scenarios
 import ../share/bearing { heard }
 import ./account { sign_in_by_form }
@@ -91,6 +91,23 @@ test "a bearing that no compass shows is explained, and the time stays" with tes
     }
 
     expect tab.value("Song began at") == "05:40" and team.bearings_of(team.ann).is_empty()
+  })
+}
+
+test "a page that's left open overnight warns that its morning isn't today's" with test_tabs {
+  play(() => {
+    team = Team()
+    tab = team.ann.open_tab("/")
+    expect tab.count(css(".today")) == 1
+    tab.click("Maromizaha")
+    warning = "This is the morning of Mar 1, 2027, and not today's."
+    expect not tab.is_visible(warning)
+    tab.hide()
+    wait(16h)
+    tab.show()
+    expect becomes_true(2m, () => tab.is_visible(warning))
+    tab.click("Mornings")
+    expect tab.count(css(".today")) == 0
   })
 }
 

@@ -155,7 +155,7 @@ test "a listener finds their morning, and can't edit its posts" with test_tabs {
   play(() => {
     team = Team()
     tab = team.bo.open_tab("/")
-    expect tab.is_visible("Mar 1, 2027 · 3 posts · Yours is East")
+    expect tab.texts(css(".summary p")) == ["Mar 1, 2027 · 3 posts", "Your post: East"]
     tab.click("Maromizaha")
     tab.click("All posts")
     expect tab.texts(css(".posts .post-name")) == ["West", "East", "North"]

@@ -1,5 +1,6 @@
 // What a listener has in front of them at their post: a form, and the songs that they've reported.
 import icons { Icon }
+import locale
 import ../../src/bearings { OwnBearing }
 import ../../src/mornings { Overview }
 import ../../src/posts { ShownPost }
@@ -7,6 +8,7 @@ import ./bearing_form { CorrectionDialog, ReportForm }
 import ./frame { Frame }
 import ./grid { Grid, RayLine }
 import ./posts_panel { PostName }
+import ./today
 import ./words
 
 pub view ListeningPanel(morning: Overview, post: ShownPost) {
@@ -19,6 +21,11 @@ pub view ListeningPanel(morning: Overview, post: ShownPost) {
           <h2><PostName name={post.details.name} number={post.number}/></h2>
           <p>"{words.place(post.details.position.point())} of camp"</p>
         </hgroup>
+        if today.date != morning.details.date {
+          <p class="alert warning">
+            "This is the morning of {locale.date(morning.details.date)}, and not today's."
+          </p>
+        }
         <ReportForm morning_id={morning.id}/>
       </div>
       <FinishedBox morning_id={morning.id} is_finished={post.is_finished}/>

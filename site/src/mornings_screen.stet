@@ -5,6 +5,7 @@ import ../../src/account
 import ../../src/mornings { ListedMorning }
 import ./layout { Shell }
 import ./morning_forms { NewMorningDialog }
+import ./today
 
 view MorningsScreen() at "/" in Shell {
   live listed = await Server.mornings.list()
@@ -21,8 +22,8 @@ view MorningsScreen() at "/" in Shell {
     }
   </header>
   if @listed.is_empty() { <NoMornings is_leader={@is_leader}/> }
-  <ul class="list mornings">
-    for morning in @listed { <MorningRow morning={morning}/> }
+  <ul class="mornings">
+    for morning in @listed { <MorningCard morning={morning}/> }
   </ul>
   if @is_planning {
     <NewMorningDialog earlier={@listed} on.close={@is_planning = false}/>
@@ -41,15 +42,22 @@ view NoMornings(is_leader: Bool) {
   </div>
 }
 
-view MorningRow(morning: ListedMorning) {
-  <li>
-    <div>
+view MorningCard(morning: ListedMorning) {
+  live date = morning.details.date
+  live is_today = today.date == @date
+
+  <li class="card" class.today={@is_today}>
+    <span class="day" aria-hidden="true">
+      if @is_today { "Today" } else { {locale.month_name(@date.month, short: true)} }
+      <b>"{@date.day}"</b>
+    </span>
+    <div class="summary">
       <a href="/mornings/{morning.id}">{morning.details.site}</a>
-      <small>
-        <time>{locale.date(morning.details.date)}</time>
+      <p class="muted">
+        <time>{locale.date(@date)}</time>
         " · {morning.post_count.with_noun("post", "posts")}"
-        if morning.my_post is some(name) { " · Yours is {name}" }
-      </small>
+      </p>
+      if morning.my_post is some(name) { <p>"Your post: " <b>{name}</b></p> }
     </div>
     <StatusBadge is_closed={morning.is_closed}/>
   </li>
