@@ -39,7 +39,7 @@ fn PostRow.new(post: ShownPost) -> PostRow {
 fn columns_for(morning: Overview) -> List<data_table.Column> {
   var columns: List<data_table.Column> = [
     data_table.column("name", "Post"),
-    data_table.column("listener", "Listener"),
+    data_table.column("listener", "Listener", cell_class: "wrap"),
     data_table.column("east", "East"),
     data_table.column("north", "North"),
   ]

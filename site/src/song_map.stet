@@ -37,11 +37,6 @@ pub view SongMap(results: Results, shown: Chorus, edit chosen: Int?) {
         is_faint={@fades_rest and not @bold_rays.has(number)}
       />
     }
-    for i, group in results.groups key i {
-      if group.songs.any(song => shown.has(song.minute)) {
-        <GroupMark frame={@frame} at={group.point} number={i + 1}/>
-      }
-    }
 
     // The supported crossings come last, so that no other hides one.
     for has_support in [false, true] key has_support {
@@ -66,6 +61,11 @@ pub view SongMap(results: Results, shown: Chorus, edit chosen: Int?) {
         </Mark>
       }
     }
+    for i, group in results.groups key i {
+      if group.songs.any(song => shown.has(song.minute)) {
+        <GroupMark frame={@frame} at={group.point} number={i + 1}/>
+      }
+    }
   </Grid>
 }
 
@@ -73,7 +73,7 @@ pub view SongMap(results: Results, shown: Chorus, edit chosen: Int?) {
 view GroupMark(frame: Frame, at: Point, number: Int) {
   <Mark frame={frame} at={at} class="group">
     <circle class="ring" r="24"/>
-    <circle class="tag" cx="19" cy="-19" r="9"/>
-    <text x="19" y="-19">"{number}"</text>
+    <circle class="tag" cx="22" cy="-22" r="9"/>
+    <text x="22" y="-22">"{number}"</text>
   </Mark>
 }
