@@ -54,6 +54,21 @@ test "a post can't be given to someone who has been disabled, or doesn't exist" 
   })
 }
 
+test "an invitee can be given a post, and isn't deleted from under it" {
+  play(() => {
+    team = Team()
+    team.leader.send(Server.people.invite("di", "di@example.com", :listener))
+    di_id = id_of(team.leader, "di")
+    team.leader.send(Server.posts.add(team.morning_id, post_at("South", 9, 9, di_id)))
+    expect team.leader.send(Server.people.withdraw(di_id)) fails e
+      and e.message.starts_with("They have a post in a morning.")
+
+    south = team.post("South")
+    team.leader.send(Server.posts.remove(team.morning_id, south.id, Seen.of(south.details)))
+    team.leader.send(Server.people.withdraw(di_id))
+  })
+}
+
 test "a morning takes twelve posts, and no more" {
   play(() => {
     team = Team()

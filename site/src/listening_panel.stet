@@ -28,7 +28,9 @@ pub view ListeningPanel(morning: Overview, post: ShownPost) {
         }
         <ReportForm morning_id={morning.id}/>
         if morning.details.declination != 0 {
-          <small class="muted">"Enter just what your compass reads. The map allows for the declination."</small>
+          <small class="muted">
+            "Enter just what your compass reads. The map allows for the declination."
+          </small>
         }
       </div>
       <FinishedBox morning_id={morning.id} is_finished={post.is_finished}/>
