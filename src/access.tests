@@ -1,5 +1,6 @@
 import calls { Edit, Seen }
 import server/access_test { Customer }
+import server/request_search
 import server/scenarios { TestClient, anonymous }
 import server/two_worlds
 import ../share/bearing { heard }
@@ -57,7 +58,15 @@ test "nobody else can tell what a listener has reported in an open morning" with
 
     // Bo guesses, in case a refusal gives it away.
     team.report(team.bo, heard(540, 45, "close"))
+    guess = copy team.bearings_of(team.bo)[0]
+    second_guess = Edit.of(guess.bearing, heard(615, 200, "faint"))
+    _ = team.bo.send(Server.bearings.correct(team.morning_id, guess.id, second_guess))
   })
+}
+
+test "no request breaks a rule or gets a 500" (seed: request_search.Seed) with scenarios {
+  set_time_limit(10m)
+  request_search.run(play, seed, set_up_users)
 }
 
 // List what a lower role may use after `except`, so that a route that's added later is refused too.
@@ -73,18 +82,8 @@ fn set_up_users(name: Str) -> Customer {
   expect signed_out.post("/_calls/sign_out", "").status() == 204
   ((clerk, _), (leaver, leaver_id)) =
     (invited("clerk-{name}", :leader), invited("left-{name}", :leader))
-  closed_id = set_up_morning(admin, user, name)
-  admin.send(Server.mornings.close(closed_id, Seen.of([Text(name)])))
-  results = admin.send(Server.results.of(closed_id))
-  doubted = BearingId {
-    morning_id: closed_id,
-    post_id: results.posts[0].id,
-    id: results.bearings[0].id,
-  }
-
-  admin.send(Server.set_aside.add(doubted, name))
-  admin.send(Server.set_aside.restore(doubted))
-  _ = set_up_morning(admin, user, name)
+  (open_id, closed_id) = (set_up_morning(admin, user, name), set_up_morning(admin, user, name))
+  lead_mornings(admin, name, open_id, closed_id)
   admin.send(Server.people.invite(name, "late-{name}@example.com", :listener))
   admin.send(Server.people.withdraw(id_of(admin, "late-{name}")))
   Customer {
@@ -99,12 +98,11 @@ fn set_up_users(name: Str) -> Customer {
   }
 }
 
-// This sends one working request to each export that the test couldn't find one for.
+// These two send a working request to each export that the test can't find one for.
 fn set_up_morning(leader: TestClient, listener: TestClient, name: Str) -> Text {
   id = leader.send(Server.mornings.plan(morning_details(name)))
   leader.send(Server.posts.add(id, post_at(name, 0, 0)))
-  leader.send(Server.posts.add(id, post_at("spare", 400, 0)))
-  [own, spare] = leader.send(Server.mornings.overview(id)).posts else panic("two were added")
+  own = copy leader.send(Server.mornings.overview(id)).posts[0]
   staffed = post_at(name, 0, 0, id_of(leader, name))
   _ = leader.send(Server.posts.change(id, own.id, Edit.of(own.details, staffed)))
   listener.send(Server.bearings.report(id, heard(540, 45, name)))
@@ -114,6 +112,25 @@ fn set_up_morning(leader: TestClient, listener: TestClient, name: Str) -> Text {
     Server.bearings.correct(id, kept.id, Edit.of(kept.bearing, heard(551, 9, name)))
   )
   listener.send(Server.bearings.withdraw(id, Seen.of(withdrawn)))
-  leader.send(Server.posts.remove(id, spare.id, Seen.of(spare.details)))
   id
+}
+
+fn lead_mornings(leader: TestClient, name: Str, open_id: Str, closed_id: Str) {
+  leader.send(Server.posts.add(open_id, post_at("spare", 400, 0)))
+  spare = copy leader.send(Server.mornings.overview(open_id)).posts[1]
+  leader.send(Server.posts.remove(open_id, spare.id, Seen.of(spare.details)))
+
+  copy_id = leader.send(Server.mornings.plan(morning_details(name), Text(open_id)))
+  leader.send(Server.mornings.delete(copy_id, Seen.of(morning_details(name))))
+
+  leader.send(Server.mornings.close(closed_id, Seen.of([Text(name)])))
+  shown = leader.send(Server.results.of(closed_id))
+  doubted = BearingId {
+    morning_id: closed_id,
+    post_id: shown.posts[0].id,
+    id: shown.bearings[0].id,
+  }
+
+  leader.send(Server.set_aside.add(doubted, name))
+  leader.send(Server.set_aside.restore(doubted))
 }
