@@ -8,6 +8,7 @@ pub const group_radius = 200  // A song within this many meters of a group is ta
 // Crossing takes time by the square of the bearings, so a morning has limits.
 pub const max_posts = 12
 pub const max_bearings_per_post = 100
+pub const max_bearings_in_five_minutes = 10  // This is for each post too.
 
 // Whole meters east or north of camp. West and south are negative.
 pub type Offset = Int where -50_000 <= it <= 50_000, "Enter whole meters, from -50,000 to 50,000."

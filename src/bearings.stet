@@ -3,7 +3,7 @@
 import calls { Edit, Seen }
 import server/backend { Tx, User }
 import ../share/bearing { Bearing }
-import ../share/survey { max_bearings_per_post }
+import ../share/survey { max_bearings_in_five_minutes, max_bearings_per_post }
 import ./access
 import ./state { BearingKey, Morning, Post, PostKey, State }
 
@@ -32,7 +32,7 @@ export mutation report(
 
   key: BearingKey = (post_key.0, post_key.1, tx.new_id())
   check_has_begun(access.morning(db, user, morning_id), bearing, tx.now)
-  check_is_new(db, user, key, bearing)
+  check_among_others(db, user, key, bearing)
   db.bearings.insert(key, state.sealed(tx.user_id, bearing))
   db.posts.put(post_key, Post { ..post, is_finished: false })
 }
@@ -49,7 +49,7 @@ export mutation correct(
   key: BearingKey = (post_key.0, post_key.1, id)
   bearing = change.over(saved_bearing(db, user, key))
   check_has_begun(access.morning(db, user, morning_id), bearing, tx.now)
-  check_is_new(db, user, key, bearing)
+  check_among_others(db, user, key, bearing)
   db.bearings.put(key, state.sealed(tx.user_id, bearing))
   bearing
 }
@@ -84,13 +84,19 @@ fn check_has_begun(morning: Morning, bearing: Bearing, now: Moment) {
   }
 }
 
-// A song that's entered twice would double each of its crossings.
-fn check_is_new(db: State, user: User, key: BearingKey, bearing: Bearing) {
-  for other in bearings_at(db, user, (key.0, key.1)) {
-    is_same =
-      other.bearing.began == bearing.began and other.bearing.heading(0) == bearing.heading(0)
-    if is_same and other.id != key.2 {
-      fail calls.invalid("You've already reported a song at that time and bearing.")
+fn check_among_others(db: State, user: User, key: BearingKey, bearing: Bearing) {
+  others = bearings_at(db, user, (key.0, key.1)).filter(it => it.id != key.2).map(it => it.bearing)
+
+  // A song that's entered twice would double each of its crossings.
+  if others.any(it => it.began == bearing.began and it.heading(0) == bearing.heading(0)) {
+    fail calls.invalid("You've already reported a song at that time and bearing.")
+  }
+
+  for start in bearing.minute() - 4..=bearing.minute() {
+    if others.count(it => start <= it.minute() < start + 5) >= max_bearings_in_five_minutes {
+      fail calls.invalid(
+        "A post can report up to {max_bearings_in_five_minutes} songs in any five minutes."
+      )
     }
   }
 }

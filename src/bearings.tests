@@ -72,10 +72,26 @@ test "the same song isn't entered twice, whether north is written as 0 or 360" {
 test "a post reports a hundred songs, and no more" {
   play(() => {
     team = Team()
-    for degrees in 1..=100 { team.report(team.ann, heard(540, degrees)) }
+    for n in 0..100 { team.report(team.ann, heard(600 + n / 2, n)) }
     expect team.report(team.ann, heard(541, 0)) fails e
       and e.message == "A post can report up to 100 songs in a morning."
     team.report(team.bo, heard(541, 0))
+  })
+}
+
+test "a post reports ten songs in any five minutes, and no more" {
+  play(() => {
+    team = Team()
+    for n in 0..10 { team.report(team.ann, heard(540 + n / 2, n)) }
+    for began in [540, 542, 544] {
+      expect team.report(team.ann, heard(began, 90)) fails e
+        and e.message == "A post can report up to 10 songs in any five minutes."
+    }
+
+    latest = copy team.bearings_of(team.ann)[0]
+    turned = Edit.of(latest.bearing, heard(544, 90))
+    _ = team.ann.send(Server.bearings.correct(team.morning_id, latest.id, turned))
+    for began in [539, 545] { team.report(team.ann, heard(began, 90)) }
   })
 }
 

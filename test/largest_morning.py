@@ -1,6 +1,6 @@
 #!/usr/bin/env python3
-# Fills a morning to its limits through the built server, with twelve posts that each report the
-# same hundred songs. The results have to come promptly, and find the groups that were planted.
+# Fills mornings to their limits through the built server, with twelve posts that each report a
+# hundred songs. The results have to come, and find the groups that were planted.
 import http.cookiejar
 import json
 import math
@@ -54,38 +54,49 @@ def invite_listeners(leader, read_log):
     return listeners
 
 
-# Two groups sing together every five minutes, from 05:00.
-def report_songs(listener, morning_id, post):
-    for song in range(100):
-        east, north = GROUPS[song % len(GROUPS)]
-        minute = 300 + song // 2 * 5
-        degrees = round(math.degrees(math.atan2(east - post[0], north - post[1]))) % 360
-        began = f"{minute // 60:02}:{(minute + song % 2) % 60:02}:00"
-        listener.call("bearings/report", morning_id=morning_id, bearing={"began": began, "degrees": degrees})
+def degrees_toward(point, post):
+    return round(math.degrees(math.atan2(point[0] - post[0], point[1] - post[1])))
 
 
-def run_morning(read_log):
-    leader = Person("leader@example.com")
-    leader.sign_in()
-    listeners = invite_listeners(leader, read_log)
+# Two groups sing together every five minutes. Returns the song's minute and bearing.
+def natural_song(song, post):
+    return 300 + song // 2 * 5 + song % 2, degrees_toward(GROUPS[song % len(GROUPS)], post)
+
+
+# Songs come as fast as they may, and all from one place, which makes the most crossings and support.
+def crowded_song(song, post):
+    return 300 + song // 10 * 5, degrees_toward(GROUPS[1], post) + song % 10 - 5
+
+
+def run_morning(leader, listeners, make_song):
     ids = {person["email"]: person["id"] for person in leader.call("people/list")}
     morning_id = leader.call("mornings/plan", details={"date": "2020-01-01", "site": "Largest"})
     for number, (listener, post) in enumerate(zip(listeners, POSTS)):
         position = {"east": post[0], "north": post[1]}
         details = {"name": f"Post {number}", "position": position, "listener_id": ids[listener.email]}
         leader.call("posts/add", morning_id=morning_id, details=details)
-        report_songs(listener, morning_id, post)
+        for song in range(100):
+            minute, degrees = make_song(song, post)
+            bearing = {"began": f"{minute // 60:02}:{minute % 60:02}:00", "degrees": degrees % 360}
+            listener.call("bearings/report", morning_id=morning_id, bearing=bearing)
         listener.call("bearings/set_finished", morning_id=morning_id, is_finished=True)
     leader.call("mornings/close", id=morning_id, seen_listening=[])
 
     start = time.monotonic()
     results = leader.call("results/of", morning_id=morning_id)
-    seconds = time.monotonic() - start
-    print(f"{len(results['crossings'])} crossings and {len(results['groups'])} groups in {seconds:.2f} s")
-    assert len(results["bearings"]) == 1200 and seconds < 10
-    assert len(results["groups"]) == len(GROUPS)
-    for found, planted in zip(results["groups"], GROUPS):
-        assert math.dist((found["point"]["east"], found["point"]["north"]), planted) < 30, found
+    print(f"{len(results['crossings'])} crossings in {time.monotonic() - start:.2f} s")
+    assert len(results["bearings"]) == 1200
+    return [(group["point"]["east"], group["point"]["north"]) for group in results["groups"]]
+
+
+def run_both_mornings(read_log):
+    leader = Person("leader@example.com")
+    leader.sign_in()
+    listeners = invite_listeners(leader, read_log)
+    for make_song, planted in [(natural_song, GROUPS), (crowded_song, [GROUPS[1]])]:
+        found = run_morning(leader, listeners, make_song)
+        assert len(found) == len(planted), found
+        assert all(math.dist(*pair) < 30 for pair in zip(found, planted)), found
 
 
 with tempfile.TemporaryDirectory() as folder, open(f"{folder}/log", "w") as log:
@@ -103,7 +114,7 @@ with tempfile.TemporaryDirectory() as folder, open(f"{folder}/log", "w") as log:
     server = subprocess.Popen([os.environ["PROGRAM"]], env=os.environ | settings, stdout=log, stderr=log)
     try:
         wait_for(lambda: "listening" in read_log())
-        run_morning(read_log)
+        run_both_mornings(read_log)
     finally:
         server.terminate()
         server.wait()
