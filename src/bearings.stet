@@ -87,9 +87,12 @@ fn check_has_begun(morning: Morning, bearing: Bearing, now: Moment) {
 fn check_among_others(db: State, user: User, key: BearingKey, bearing: Bearing) {
   others = bearings_at(db, user, (key.0, key.1)).filter(it => it.id != key.2).map(it => it.bearing)
 
-  // A song that's entered twice would double each of its crossings.
-  if others.any(it => it.began == bearing.began and it.heading(0) == bearing.heading(0)) {
-    fail calls.invalid("You've already reported a song at that time and bearing.")
+  // A song that's entered twice would double each of its crossings. But two groups may be in line.
+  alike = others.filter(it => it.began == bearing.began and it.heading(0) == bearing.heading(0))
+  if alike.any(it => it.note.trim() == bearing.note.trim()) {
+    fail calls.invalid(
+      "You've already reported that song. If this is a second group, say so in the note."
+    )
   }
 
   for start in bearing.minute() - 4..=bearing.minute() {

@@ -60,12 +60,21 @@ test "the same song isn't entered twice, whether north is written as 0 or 360" {
     team = Team()
     team.report(team.ann, heard(540, 0))
     team.report(team.ann, heard(541, 0))
-    refusal = "You've already reported a song at that time and bearing."
+    refusal = "You've already reported that song. If this is a second group, say so in the note."
     expect team.report(team.ann, heard(540, 360)) fails e and e.message == refusal
     latest = copy team.bearings_of(team.ann)[0]
     doubled = Edit.of(latest.bearing, heard(540, 0))
     expect team.ann.send(Server.bearings.correct(team.morning_id, latest.id, doubled)) fails e
       and e.message == refusal
+  })
+}
+
+test "two groups that sing together from one direction are told apart by a note" {
+  play(() => {
+    team = Team()
+    team.report(team.ann, heard(540, 45))
+    team.report(team.ann, heard(540, 45, "a second group, further off"))
+    expect team.bearings_of(team.ann).size == 2
   })
 }
 
