@@ -10,7 +10,7 @@
 .hint { margin-top: -.5rem; color: var(--muted-foreground) }
 .halves { display: grid; grid-template-columns: minmax(0, 1fr); gap: 1.5rem 2rem; align-items: start }
 @media (width >= 60rem) { .halves { grid-template-columns: repeat(2, minmax(0, 1fr)) } }
-.note { overflow-wrap: anywhere }
+.note { overflow-wrap: anywhere; white-space: normal }
 .field-pair { display: grid; grid-template-columns: 1fr 1fr; gap: 1rem }
 footer > .apart { margin-inline-end: auto }
 
