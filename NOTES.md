@@ -38,3 +38,24 @@ The brief leaves these open. Each says what the app does until the owner decides
 - Nearly parallel rays never make one.
 - Every two rays that meet those conditions make one.
 - A crossing is only supported by a post that isn't one of its own two.
+
+## Other rules
+- A post has one listener. Its name and its spot differ from every other post's in that morning.
+- Distances are whole meters, up to 50 km from camp each way. Bearings are whole degrees, and north
+  is 0 or 360.
+- A morning's declination is added to every bearing before it's drawn or crossed.
+- Times are by the team's watches and have no time zone. A morning doesn't run past midnight.
+- A song is refused if its time hasn't yet come anywhere on Earth. A past morning takes songs until
+  it's closed.
+- A morning has up to 12 posts. Each reports up to 100 songs, and up to 10 in any five minutes.
+- A song with the same minute, bearing and note as another from that post is refused.
+- Rays that meet at a listener's own spot, to the nearest meter, make no crossing.
+- A listener can say that they've finished, and reporting another song takes that back. The leader
+  can close without waiting, but is told whom that cuts off.
+- Listeners see every post's position and listener, and whether it has finished. They don't see how
+  many songs it has until the morning is closed.
+- A bearing can be set aside only after closing, and needs a reason. It leaves the map, stays in the
+  table and the download, and can be restored. Both count as corrections.
+- A morning can be deleted only while it's open and has no bearings.
+- A new morning can copy an earlier one's posts and listeners, leaving out anyone who is disabled.
+- An invitation can't be deleted while that person has a post in any morning.
