@@ -85,10 +85,10 @@ test "the morning isn't closed on a listener who has started again since the lea
 
 test "a song that races the closing is either kept or refused, and its listener knows which" {
   play(() => {
+    team = Team()
+    closing = Server.mornings.close(team.morning_id, Seen.of(team.overview().still_listening))
+    listeners = [copy team.ann, copy team.bo, copy team.cy]
     simulate(only: [], () => {
-      team = Team()
-      closing = Server.mornings.close(team.morning_id, Seen.of(team.overview().still_listening))
-      listeners = [copy team.ann, copy team.bo, copy team.cy]
       replies = tasks.map_index(4, n => {
         if n == 3 { return team.leader.post_call(closing) }
         listeners[n].post_call(Server.bearings.report(team.morning_id, heard(540, 45)))

@@ -83,8 +83,8 @@ test "a morning takes twelve posts, and no more" {
 
 test "of three posts that are given to one listener at once, just one is" {
   play(() => {
+    (team, (_, di_id)) = (Team(), invited("di"))
     simulate(only: [], () => {
-      (team, (_, di_id)) = (Team(), invited("di"))
       replies = tasks.map_index(3, n => {
         team.leader.post_call(Server.posts.add(team.morning_id, post_at("{n}", n, 9, di_id)))
       })
