@@ -94,6 +94,7 @@ test "a likely group is listed and ringed, and leads to its song" with test_tabs
     tab = team.ann.open_tab("/mornings/{team.morning_id}")
     expect tab.is_visible("1 likely group") and tab.texts(css(".groups b")) == ["186 m E, 201 m N"]
     expect place_of(tab, css(".group")) == "translate(349.73 372.6)"
+    expect tab.texts(css(".group, .group-number")) == ["1", "1"]
     tab.click(css(".groups button", text: "05:40"))
     expect tab.is_visible("Heard at 05:40–05:42") and tab.count(css(".crossing")) == 3
   })

@@ -146,6 +146,8 @@ test "the plan draws each post where it is, and camp" with test_tabs {
     expect tab.attribute(css(".grid-map .camp"), place) == "translate(213.33 520)"
     expect tab.attribute(css(".grid-map .post", text: "East"), place) == "translate(506.67 520)"
     expect tab.attribute(css(".grid-map .post", text: "North"), place) == "translate(360 80)"
+    expect tab.attribute(css(".lines text", text: "-200"), "x") == "66.67"
+    expect tab.texts(css(".lines text[y='76']")) == ["600"]
     expect tab.is_visible("North is up. Each square is 100 m.")
   })
 }

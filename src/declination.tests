@@ -1,0 +1,53 @@
+// Every drawing and figure has to use a bearing's heading on the grid, and not its compass reading.
+import calls { Edit }
+import test_tabs { BrowserTab, css }
+import server/scenarios
+import ../share/bearing { heard }
+import ./main { play }
+import ./mornings { Details }
+import ./tables { downloaded }
+import ./team { Team }
+
+with scenarios
+
+// On the grid, the first three are the song at 05:40 in map.tests, and the last points due east.
+fn turned_morning() -> Team {
+  team = Team()
+  details = team.overview().details
+  change = Edit.of(details, Details { ..details, declination: -15 })
+  _ = team.leader.send(Server.mornings.change(team.morning_id, change))
+  team.report(team.ann, heard(540, 60))
+  team.report(team.bo, heard(541, 330))
+  team.report(team.cy, heard(542, 199))
+  team.report(team.ann, heard(700, 105))
+  team
+}
+
+// It starts at West, and goes 1,320 units to the right.
+const due_east: List<Text> = ["213.33", "520", "1533.33", "520"]
+
+fn bold_ray(tab: BrowserTab) -> List<Text> {
+  ["x1", "y1", "x2", "y2"].map(name => tab.attribute(css(".ray:not(.faint)"), name) else "")
+}
+
+test "a listener's latest song is the bold ray, turned by the declination" with test_tabs {
+  play(() => {
+    team = turned_morning()
+    tab = team.ann.open_tab("/mornings/{team.morning_id}")
+    expect tab.texts(css(".songs .reading")) == ["07:00 105°", "05:40 060°"]
+    expect bold_ray(tab) == due_east
+  })
+}
+
+test "the map, a crossing's card and the download allow for the declination" with test_tabs {
+  play(() => {
+    team = turned_morning()
+    team.close()
+    tab = team.ann.open_tab("/mornings/{team.morning_id}")
+    tab.click("Crossing at 200 m E, 200 m N")
+    expect tab.texts(css(".crossing-card li"))[2] == "North at 05:42, 199° 4° off"
+    tab.click("Show 07:00")
+    expect bold_ray(tab) == due_east
+    expect downloaded(tab, "Bearings")[1] == "05:40,West,0,0,60,45,,"
+  })
+}
