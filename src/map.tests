@@ -1,7 +1,8 @@
 // A closed morning's map, through the page.
-import test_tabs { BrowserTab, becomes_true, css }
+import test_tabs { BrowserTab, becomes_true, css, wait }
 import server/scenarios
 import ../share/bearing { heard }
+import ./account { joined }
 import ./main { play }
 import ./team { Team }
 
@@ -57,7 +58,11 @@ test "choosing a crossing shows the bearings that made it and support it" with t
     ]
     expect tab.is_visible("The rays meet at 90°.") and tab.count(css(".ray:not(.faint)")) == 3
 
-    tab.click("Crossing at 0 m E, 400 m N")
+    _ = joined("di")  // Any save makes the page ask for the results again.
+    wait(5s)
+    expect tab.is_visible("The rays meet at 90°.")
+
+    tab.press_in("Crossing at 0 m E, 400 m N", "enter")
     expect tab.texts(css(".crossing-card li"))
       == ["West at 06:10, 000° 400 m away", "East at 06:10, 315° 566 m away"]
     expect tab.has_text(css(".crossing-card"), "No third post supports it")

@@ -14,6 +14,7 @@ test "a bearing that's set aside leaves the map, stays on record, and can be res
     team = closed_morning()
     camp = team.leader.open_tab("/mornings/{team.morning_id}?tab=bearings")
     west = team.ann.open_tab("/mornings/{team.morning_id}")
+    west.click("Crossing at 170 m E, 170 m N")
     camp.click("Set aside North at 05:42, 184°")
     camp.type("Reason", "An echo")
     camp.click(css("dialog button", text: "Set aside"))
@@ -22,6 +23,7 @@ test "a bearing that's set aside leaves the map, stays on record, and can be res
     expect becomes_true(15s, () => west.texts(css(".stats dd")) == ["9", "2", "0"])
     expect west.count(css(".ray.post-2")) == 1 and west.is_visible("0 likely groups")
     expect west.is_visible("The map leaves out 1 bearing that a leader set aside.")
+    expect west.count(css(".chosen, .crossing-card")) == 0
     expect west.has_text(css(".badge"), "Corrected")
     west.click("Bearings")
     expect west.is_visible("Set aside: An echo") and west.count(css("tbody button")) == 0

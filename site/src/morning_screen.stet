@@ -54,6 +54,13 @@ view ClosedMorning(morning: Overview, edit tab: Tab?) {
   live shown: Tab = if @tab == :listen { :map } else { @tab else :map }
   var chosen: Int? = none  // a position in the list of crossings
 
+  // After a correction, that position may be some other crossing's.
+  task forget_choice {
+    restart on @results?.crossings
+
+    @chosen = none
+  }
+
   <Heading morning={morning}>
     if @results is some(results) {
       <DownloadMenu details={morning.details} results={results}/>
