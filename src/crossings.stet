@@ -18,6 +18,9 @@ fn may_share_song(a: Hearing, b: Hearing) -> Bool {
 }
 
 fn crossing_point(a: Hearing, b: Hearing) -> Point? {
+  // `misses_none` calls this too, so only this claim would notice if it dropped a crossing.
+  claim (result is not none) == (may_share_song(a, b) and meeting_point(a.ray, b.ray) is not none)
+
   if may_share_song(a, b) { meeting_point(a.ray, b.ray) } else { none }
 }
 
