@@ -46,6 +46,11 @@ test "a third post has to point at the crossing" {
   expect find_crossings([west(340), east(340), north(340, each(169, 191, 0))])[0].support.is_empty()
 }
 
+test "a third post that's 10 degrees off supports a crossing that's on its diagonal" {
+  corner = Hearing { post: 2, minute: 340, ray: ray(500, 500, each(215, 235)) }
+  expect find_crossings([west(340), east(340), corner])[0].support == [2]
+}
+
 test "a post that reports a song twice doesn't support its own crossing" {
   found = find_crossings([west(340), west(341), east(340), east(341)])
   expect found.size == 4 and not found.any(it => it.is_supported())

@@ -50,10 +50,17 @@ pub fn Ray.aside(self, point: Point) -> Int {
 
 // Whether the point is in front of the listener, and at most `max_support_miss` degrees to a side.
 pub fn Ray.points_at(self, point: Point) -> Bool {
-  claim if result { @ahead(point) > 0 }
+  // The tangent of 10° is 0.176327, and that of 10.0002° is 0.176331.
+  spec scaled_aside = 1_000_000 * @aside(point).abs()
+  claim if @ahead(point) > 0 and scaled_aside <= 176_328 * @ahead(point) { result }
+  claim if result {
+    @ahead(point) > 0 and scaled_aside <= 176_330 * @ahead(point)
+  }
 
+  // The sines are rounded, so without this, a point that's exactly on the edge could fall outside.
+  slack = 2
   (ahead, edge) = (@ahead(point), direction(max_support_miss))
-  ahead > 0 and @aside(point).abs() * edge.north <= ahead * edge.east
+  ahead > 0 and @aside(point).abs() * edge.north <= ahead * (edge.east + slack)
 }
 
 // The angle at which two rays' lines meet, from 0 for parallel ones to 90.

@@ -43,6 +43,34 @@ test "a ray points at what's within 10 degrees of it, and not at what's behind i
   expect not ray(0, 500, 0).points_at(due_north)
 }
 
+// These are the only directions in which a point on the grid can be exactly 10° off a bearing.
+test "exactly 10 degrees off counts in all eight directions, and 11 doesn't" {
+  steps = [(0, 1), (1, 1), (1, 0), (1, -1), (0, -1), (-1, -1), (-1, 0), (-1, 1)]
+  for eighth, (east, north) in steps {
+    for meters in [1, 200, 1_000_000] {
+      point = Point { east: 30 + east * meters, north: -70 + north * meters }
+      for off in -180..180 {
+        expect ray(30, -70, (45 * eighth + off).floor_mod(360)).points_at(point)
+          == (off.abs() <= 10)
+      }
+    }
+  }
+}
+
+test "on both sides of every heading, 9.99 degrees off counts and 10.01 doesn't" {
+  for heading in 0..360 {
+    for off in [-10.01, -9.99, 9.99, 10.01] {
+      toward = (F64(heading) + off).to_radians()
+      point = Point {
+        east: 300 + (40_000.0 * toward.sin()).round().to_int_clamped(),
+        north: -900 + (40_000.0 * toward.cos()).round().to_int_clamped(),
+      }
+
+      expect ray(300, -900, heading).points_at(point) == (off.abs() < 10.0)
+    }
+  }
+}
+
 test "the farthest posts cross at every pair of headings without overflow" {
   for first in 0..360 {
     for second in 0..360 {
