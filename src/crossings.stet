@@ -32,14 +32,20 @@ pub fn find_crossings(hearings: [Hearing]) -> List<Crossing> {
   claim every crossing in result { follows_the_brief(hearings, crossing) }
   claim every crossing in result { has_its_support(hearings, crossing) }
   claim every second in 0..hearings.size { misses_none(hearings, result, second, second) }
+  claim repeats_none(result)
 
   var found = List<Crossing>()
   for second in 0..hearings.size {
     invariant every done in 0..second { misses_none(hearings, found, done, done) }
+    invariant repeats_none(found) and every crossing in found { crossing.second < second }
 
     for first in 0..second {
       invariant every done in 0..second { misses_none(hearings, found, done, done) }
       invariant misses_none(hearings, found, second, first)
+      invariant repeats_none(found)
+      invariant every crossing in found {
+        crossing.second < second or (crossing.second == second and crossing.first < first)
+      }
 
       point = crossing_point(hearings[first], hearings[second]) else continue
       support = find_support(hearings, hearings[first], hearings[second], point)
@@ -53,6 +59,7 @@ pub fn find_crossings(hearings: [Hearing]) -> List<Crossing> {
 fn find_support(hearings: [Hearing], a: Hearing, b: Hearing, point: Point) -> List<Size> {
   claim every third in result { third < hearings.size }
   claim every third, hearing in hearings { result.has(third) == supports(hearing, a, b, point) }
+  claim result.all_distinct(third => third)
 
   var support = List<Size>()
   for third, hearing in hearings {
@@ -73,11 +80,13 @@ spec fn follows_the_brief(hearings: [Hearing], crossing: Crossing) -> Bool {
     and b.ray.passes_through(crossing.point)
 }
 
-// Its support is exactly the bearings from other posts that are from its moment and point at it.
+// Its support is exactly the bearings from other posts that are from its moment and point at it,
+// and has each of them once.
 spec fn has_its_support(hearings: [Hearing], crossing: Crossing) -> Bool {
   if not crossing.first < crossing.second < hearings.size { return false }
   (a, b) = (hearings[crossing.first], hearings[crossing.second])
   (every third in crossing.support { third < hearings.size })
+    and crossing.support.all_distinct(third => third)
     and (every third, c in hearings {
       crossing.support.has(third)
         == (c.post != a.post
@@ -97,4 +106,9 @@ spec fn misses_none(hearings: [Hearing], found: [Crossing], second: Size, count:
       any crossing in found { crossing.first == first and crossing.second == second }
     }
   }
+}
+
+// No two bearings are crossed twice. `follows_the_brief` rules out the same two in the other order.
+spec fn repeats_none(found: [Crossing]) -> Bool {
+  found.all_distinct(crossing => (crossing.first, crossing.second))
 }
