@@ -7,21 +7,40 @@ import ../share/bearing { Bearing }
 import ./roles { Role }
 import ./state { BearingKey, Morning, Post, PostKey, State }
 
-pub fn is_leader(user: User) -> Bool { user.role >= Role.leader.rank() }
+pub fn is_leader(user: User) -> Bool {
+  // A new account has rank 0.
+  claim result == (user.role >= 1)
+
+  user.role >= Role.leader.rank()
+}
+
+// The claims use this in place of `may_see`, so that a mistake there or in the index can't change
+// them too.
+pub spec fn takes_part(db: State, user: User, morning_id: Str) -> Bool {
+  user.role >= 1 or db.listens_in(user.id, morning_id)
+}
 
 fn may_see(db: State, user: User, morning_id: Str) -> Bool {
+  claim result == takes_part(db, user, morning_id)
+
   is_leader(user) or db.post_of(user.id, morning_id) is not none
 }
 
 // The ids of the mornings that `user` may see.
 pub fn visible_mornings(db: State, user: User) -> List<Text> {
+  claim every id in result { takes_part(db, user, id) }
+  claim every id: Text {
+    if takes_part(db, user, id) and db.mornings.row(id) is not none { result.has(id) }
+  }
+
   if is_leader(user) { return db.mornings.all().keys() }
-  db.posts.all_by(it => it.listener).under(user.id).map(row => row.key().0)
+  db.posts.all_by(it => it.listener).under(user.id).keys().map(key => key.0)
 }
 
 // A stranger gets the same answer for a morning that exists as for one that doesn't.
 pub fn morning(db: State, user: User, id: Str) -> Morning {
-  claim if succeeds { is_leader(user) or db.post_of(user.id, id) is not none }
+  claim succeeds == (takes_part(db, user, id) and db.mornings.row(id) is not none)
+  claim if succeeds { db.mornings.row(id) == result }
 
   if may_see(db, user, id) and db.mornings.get(id) is some(found) { return found }
   fail calls.not_found("That morning has been deleted, or you have no post in it.")
@@ -67,7 +86,14 @@ pub fn bearing(db: State, user: User, key: BearingKey) -> Bearing? {
   claim if result is not none and not db.is_closed(key.0) { db.bearings.row(key)?.owner == user.id }
 
   // Someone who has no part in the morning never sees it.
-  claim if result is not none { is_leader(user) or db.post_of(user.id, key.0) is not none }
+  claim if result is not none { takes_part(db, user, key.0) }
+
+  // It's never kept from anyone else, and it says what was saved.
+  claim if takes_part(db, user, key.0) and db.bearings.row(key) is some(stored) {
+    (result is not none) == (db.is_closed(key.0) or stored.owner == user.id)
+  }
+
+  claim if result is some(shown) { db.has_bearing(key, shown) }
 
   if not may_see(db, user, key.0) { return none }
   stored = try db.bearings.get(key)

@@ -174,8 +174,26 @@ pub fn State.is_closed(self, morning_id: Str) -> Bool {
   @mornings.get(morning_id)?.is_closed() == true
 }
 
+pub spec fn State.listens_in(self, user_id: Str, morning_id: Str) -> Bool {
+  any key: PostKey {
+    key.0 == morning_id and @posts.row(key)?.listener_id == user_id
+  }
+}
+
+// Whether this is what was saved under `key`.
+pub spec fn State.has_bearing(self, key: BearingKey, bearing: Bearing) -> Bool {
+  @bearings.row(key) is some(stored)
+    and stored.read(private_rows.read_as(stored.owner)) is some(saved)
+    and (saved.began, saved.degrees, saved.note) == (bearing.began, bearing.degrees, bearing.note)
+}
+
 // The post at which someone listens in this morning, if they have one.
 pub fn State.post_of(self, user_id: Str, morning_id: Str) -> (PostKey, Post)? {
+  claim (result is not none) == @listens_in(user_id, morning_id)
+  claim if result is some((key, post)) {
+    key.0 == morning_id and @posts.row(key) == post and post.listener_id == user_id
+  }
+
   @posts.find(it => it.listener, (user_id, morning_id))
 }
 
