@@ -16,7 +16,12 @@ pub type Declination = Int where -90 <= it <= 90, "Enter whole degrees from -90 
 
 pub data Bearing { began: StartTime, degrees: Degrees, note: Note = "" }
 
-pub fn Bearing.minute(self) -> Minute { @began.hour * 60 + @began.minute }
+pub fn Bearing.minute(self) -> Minute {
+  // The claims about crossings call this too, so only this one would notice a mistake in it.
+  claim result / 60 == @began.hour and result % 60 == @began.minute
+
+  @began.hour * 60 + @began.minute
+}
 
 // Its direction on the grid.
 pub fn Bearing.heading(self, declination: Declination) -> Heading {

@@ -56,6 +56,13 @@ pub fn find_crossings(hearings: [Hearing]) -> List<Crossing> {
   found
 }
 
+// The same, in the order of their first bearings.
+pub fn in_order(hearings: [Hearing]) -> List<Crossing> {
+  claim are_the_crossings(hearings, result)
+
+  find_crossings(hearings).sorted_by(it => (it.first, it.second))
+}
+
 fn find_support(hearings: [Hearing], a: Hearing, b: Hearing, point: Point) -> List<Size> {
   claim every third in result { third < hearings.size }
   claim every third, hearing in hearings { result.has(third) == supports(hearing, a, b, point) }
@@ -67,6 +74,14 @@ fn find_support(hearings: [Hearing], a: Hearing, b: Hearing, point: Point) -> Li
   }
 
   support
+}
+
+// All that `find_crossings` claims, which stays true if they're put in another order.
+pub spec fn are_the_crossings(hearings: [Hearing], found: [Crossing]) -> Bool {
+  (every crossing in found { follows_the_brief(hearings, crossing) })
+    and (every crossing in found { has_its_support(hearings, crossing) })
+    and (every second in 0..hearings.size { misses_none(hearings, found, second, second) })
+    and repeats_none(found)
 }
 
 // The brief's conditions, with its numbers written out so that a changed constant can't slip by.

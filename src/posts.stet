@@ -25,21 +25,41 @@ fn PostDetails.new(post: Post) -> PostDetails {
 
 // A morning's posts, in the order that they were added.
 pub fn shown_posts(db: State, user: User, morning_id: Str) -> List<ShownPost> {
-  var shown = List<ShownPost>()
-  for row in db.posts.all().under(morning_id) {
-    post = row.value()
-    listener = post.listener_id.map(id => account.name_of(db, id))
-    shown.push(ShownPost {
-      id: row.key().1,
-      number: shown.size,
-      details: PostDetails(post),
-      listener,
-      song_count: access.song_count(db, user, row.key()),
-      is_finished: post.is_finished,
-    })
-  }
+  claim lists_the_posts(db, morning_id, result)
+  claim hides_the_counts(db, user, morning_id, result)
 
-  shown
+  rows = db.posts.all().under(morning_id).to_list()
+  List.filled_by(rows.size, number => {
+    (key, post) = rows[number]
+    ShownPost {
+      id: key.1,
+      number,
+      details: PostDetails(post),
+      listener: post.listener_id.map(id => account.name_of(db, id)),
+      song_count: access.song_count(db, user, key),
+      is_finished: post.is_finished,
+    }
+  })
+}
+
+// `shown` has each of the morning's posts once, as it was saved.
+pub spec fn lists_the_posts(db: State, morning_id: Str, shown: [ShownPost]) -> Bool {
+  (every number, post in shown {
+    db.posts.row((morning_id, post.id)) is some(saved)
+      and (post.details.name, post.details.position) == (saved.name, saved.position)
+      and post.details.listener_id == saved.listener_id
+      and post.number == number
+  })
+    and shown.all_distinct(post => post.id)
+    and (every id: Text {
+      if db.posts.row((morning_id, id)) is not none {
+        any post in shown { post.id == id }
+      }
+    })
+}
+
+pub spec fn hides_the_counts(db: State, user: User, morning_id: Str, shown: [ShownPost]) -> Bool {
+  user.role >= 1 or db.is_closed(morning_id) or every post in shown { post.song_count is none }
 }
 
 export mutation add(

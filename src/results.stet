@@ -4,11 +4,14 @@ import server/backend { User }
 import ../share/bearing { Bearing }
 import ../share/survey { Heading, Point }
 import ./access
-import ./crossings { Crossing, Hearing, find_crossings }
+import ./crossings { Crossing, Hearing }
 import ./geometry { Ray }
 import ./groups { Group }
 import ./posts { ShownPost }
-import ./state { Morning, State }
+import ./results_spec {
+  crosses_its_bearings, has_all_from, has_its_angle, is_as_saved, is_in_order, lists_the_bearings,
+}
+import ./state { BearingKey, Morning, State }
 
 // `post` is a position in the list of posts, and `heading` allows for the declination.
 pub data PlottedBearing {
@@ -20,7 +23,13 @@ pub data PlottedBearing {
 }
 
 // `first`, `second` and each of `support` are positions in the list of bearings.
-pub data PlottedCrossing { first: Int, second: Int, support: List<Int>, point: Point, angle: Int }
+pub data PlottedCrossing {
+  first: Size,
+  second: Size,
+  support: List<Size>,
+  point: Point,
+  angle: Int,
+}
 
 // The bearings and the crossings are in order of time.
 pub data Results {
@@ -32,6 +41,15 @@ pub data Results {
 }
 
 export query of(user: User, db: State, morning_id: Text) -> Results {
+  claim succeeds == (db.is_closed(morning_id) and access.takes_part(db, user, morning_id))
+  claim if succeeds { posts.lists_the_posts(db, morning_id, result.posts) }
+  claim if succeeds { lists_the_bearings(db, morning_id, result, :on_the_map) }
+  claim if succeeds { lists_the_bearings(db, morning_id, result, :set_aside) }
+  claim if succeeds { crosses_its_bearings(result) }
+  claim if succeeds {
+    every it in result.crossings { has_its_angle(result.bearings, it) }
+  }
+
   morning = access.closed_morning(db, user, morning_id)
   shown = posts.shown_posts(db, user, morning_id)
   reported = plot_bearings(db, user, morning_id, morning, shown)
@@ -42,7 +60,7 @@ export query of(user: User, db: State, morning_id: Text) -> Results {
     ray: Ray { origin: shown[it.post].details.position, heading: it.heading },
   })
 
-  found = find_crossings(hearings).sorted_by(it => (it.first, it.second))
+  found = crossings.in_order(hearings)
   Results {
     posts: shown,
     bearings,
@@ -59,25 +77,55 @@ fn plot_bearings(
   morning: Morning,
   shown: [ShownPost],
 ) -> List<PlottedBearing> {
+  proved require db.mornings.row(morning_id) == morning
+  claim every plotted in result { is_as_saved(db, morning_id, shown, plotted) }
+  claim result.all_distinct(it => (it.post, it.id))
+  claim every number in 0..shown.size { has_all_from(db, morning_id, shown, number, result) }
+  claim is_in_order(result)
+
   var plotted = List<PlottedBearing>()
-  for number, post in shown {
-    for key in db.bearings.all().under((morning_id, post.id)).keys() {
-      bearing = access.bearing(db, user, key) else panic("a closed morning hides no bearing")
-      plotted.push(PlottedBearing {
-        id: key.2,
-        post: number,
-        bearing,
-        heading: bearing.heading(morning.declination),
-        why_set_aside: db.set_aside.get(key).map(reason => Text(reason)),
-      })
-    }
+  for number in 0..shown.size {
+    invariant every it in plotted { it.post < number and is_as_saved(db, morning_id, shown, it) }
+    invariant plotted.all_distinct(it => (it.post, it.id))
+    invariant every done in 0..number { has_all_from(db, morning_id, shown, done, plotted) }
+
+    plotted.append(plot_post(db, user, morning_id, morning, shown, number))
   }
 
   plotted.sorted_by(it => it.bearing.minute())
 }
 
+fn plot_post(
+  db: State,
+  user: User,
+  morning_id: Str,
+  morning: Morning,
+  shown: [ShownPost],
+  number: Size,
+) -> List<PlottedBearing> {
+  require number < shown.size
+  proved require db.mornings.row(morning_id) == morning
+  claim every it in result { it.post == number and is_as_saved(db, morning_id, shown, it) }
+  claim result.all_distinct(it => it.id)
+  claim has_all_from(db, morning_id, shown, number, result)
+
+  keys = db.bearings.all().under((morning_id, shown[number].id)).keys()
+  keys.map(key => plot(db, user, key, number, morning))
+}
+
+fn plot(db: State, user: User, key: BearingKey, post: Int, morning: Morning) -> PlottedBearing {
+  bearing = access.bearing(db, user, key) else panic("a closed morning hides no bearing")
+  PlottedBearing {
+    id: key.2,
+    post,
+    bearing,
+    heading: bearing.heading(morning.declination),
+    why_set_aside: db.set_aside.get(key).map(reason => Text(reason)),
+  }
+}
+
 fn plot_crossing(hearings: [Hearing], crossing: Crossing) -> PlottedCrossing {
   Crossing { first, second, point, support } = crossing
   angle = geometry.angle_between(hearings[first].ray.heading, hearings[second].ray.heading)
-  PlottedCrossing { first, second, support: support.map(third => Int(third)), point, angle }
+  PlottedCrossing { first, second, support, point, angle }
 }

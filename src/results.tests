@@ -3,6 +3,7 @@ import ../share/bearing { heard }
 import ./account { joined }
 import ./main { play }
 import ./mornings { Details }
+import ./set_aside { BearingId }
 import ./team { Team, morning_details }
 
 with scenarios
@@ -61,5 +62,30 @@ test "a morning's declination turns its bearings, which never cross another morn
     point = Point { east: 200, north: 200 }
     expect second.ann.send(Server.results.of(second.morning_id)).crossings
       == [PlottedCrossing { first: 0, second: 1, support: [], point, angle: 90 }]
+  })
+}
+
+test "once the earliest bearing is set aside, a crossing still names its own bearings" {
+  play(() => {
+    team = Team()
+    team.report(team.cy, heard(542, 180))
+    team.report(team.cy, heard(539, 200))
+    team.report(team.bo, heard(540, 315))
+    team.report(team.ann, heard(541, 45))
+    echo = team.bearings_of(team.cy)[1].id
+    team.close()
+    doubted = BearingId { morning_id: team.morning_id, post_id: team.post("North").id, id: echo }
+    team.leader.send(Server.set_aside.add(doubted, "An echo"))
+
+    results = team.ann.send(Server.results.of(team.morning_id))
+    expect results.set_aside.map(it => it.bearing) == [heard(539, 200)]
+    expect results.bearings.map(it => it.bearing)
+      == [heard(540, 315), heard(541, 45), heard(542, 180)]
+    point = Point { east: 200, north: 200 }
+    expect results.crossings == [
+      PlottedCrossing { first: 0, second: 1, support: [2], point, angle: 90 },
+      PlottedCrossing { first: 0, second: 2, support: [1], point, angle: 45 },
+      PlottedCrossing { first: 1, second: 2, support: [0], point, angle: 45 },
+    ]
   })
 }
