@@ -71,10 +71,12 @@ fn saved_bearing(db: State, user: User, key: BearingKey) -> Bearing {
   access.bearing(db, user, key) else fail calls.not_found("That song has been withdrawn.")
 }
 
-fn bearings_at(db: State, user: User, post_key: PostKey) -> List<OwnBearing> {
-  db.bearings.all().under(post_key).keys().filter_map(key => {
-    some(OwnBearing { id: key.2, bearing: try access.bearing(db, user, key) })
-  })
+pub fn bearings_at(db: State, user: User, post_key: PostKey) -> List<OwnBearing> {
+  db.bearings.all().under(post_key).keys().filter_map(key => own_bearing(db, user, key))
+}
+
+pub fn own_bearing(db: State, user: User, key: BearingKey) -> OwnBearing? {
+  OwnBearing { id: key.2, bearing: try access.bearing(db, user, key) }
 }
 
 // This stops today's songs from going into a morning that's planned for another day.

@@ -35,6 +35,10 @@ fn Details.new(morning: Morning) -> Details {
 
 // Gives the latest date first.
 export query list(user: User, db: State) -> List<ListedMorning> {
+  claim if succeeds {
+    every it in result { access.takes_part(db, user, it.id) }
+  }
+
   listed = access.visible_mornings(db, user).map(id => ListedMorning {
     id,
     details: Details(access.morning(db, user, id)),
@@ -47,6 +51,9 @@ export query list(user: User, db: State) -> List<ListedMorning> {
 }
 
 export query overview(user: User, db: State, id: Text) -> Overview {
+  claim succeeds == (access.takes_part(db, user, id) and db.mornings.row(id) is not none)
+  claim if succeeds { posts.lists_the_posts(db, id, result.posts) }
+
   morning = access.morning(db, user, id)
   shown = posts.shown_posts(db, user, id)
   Overview {

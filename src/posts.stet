@@ -28,18 +28,25 @@ pub fn shown_posts(db: State, user: User, morning_id: Str) -> List<ShownPost> {
   claim lists_the_posts(db, morning_id, result)
   claim hides_the_counts(db, user, morning_id, result)
 
+  // blindness.stet needs this to compare two calls.
+  claim if db.posts.all().under(morning_id).to_list() returns saved {
+    result.size == saved.size
+      and every i, (key, post) in saved { identical(result[i], shown_post(db, user, i, key, post)) }
+  }
+
   rows = db.posts.all().under(morning_id).to_list()
-  List.filled_by(rows.size, number => {
-    (key, post) = rows[number]
-    ShownPost {
-      id: key.1,
-      number,
-      details: PostDetails(post),
-      listener: post.listener_id.map(id => account.name_of(db, id)),
-      song_count: access.song_count(db, user, key),
-      is_finished: post.is_finished,
-    }
-  })
+  List.filled_by(rows.size, number => shown_post(db, user, number, rows[number].0, rows[number].1))
+}
+
+pub fn shown_post(db: State, user: User, number: Int, key: PostKey, post: Post) -> ShownPost {
+  ShownPost {
+    id: key.1,
+    number,
+    details: PostDetails(post),
+    listener: post.listener_id.map(id => account.name_of(db, id)),
+    song_count: access.song_count(db, user, key),
+    is_finished: post.is_finished,
+  }
 }
 
 // `shown` has each of the morning's posts once, as it was saved.

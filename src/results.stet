@@ -9,7 +9,7 @@ import ./geometry { Ray }
 import ./groups { Group }
 import ./posts { ShownPost }
 import ./results_spec {
-  crosses_its_bearings, has_all_from, has_its_angle, is_as_saved, is_in_order, lists_the_bearings,
+  crosses_its_bearings, has_its_angle, is_as_saved, is_in_order, is_listed, lists_the_bearings,
 }
 import ./state { BearingKey, Morning, State }
 
@@ -52,7 +52,13 @@ export query of(user: User, db: State, morning_id: Text) -> Results {
 
   morning = access.closed_morning(db, user, morning_id)
   shown = posts.shown_posts(db, user, morning_id)
-  reported = plot_bearings(db, user, morning_id, morning, shown)
+  reported = by_time(plot_bearings(db, user, morning_id, morning, shown))
+  prove every it in reported { is_as_saved(db, morning_id, shown, it) }
+  prove reported.all_distinct(it => (it.post, it.id))
+  prove every key: BearingKey {
+    if key.0 == morning_id and db.bearings.row(key) is not none { is_listed(shown, reported, key) }
+  }
+
   bearings = reported.filter(it => it.why_set_aside is none)
   hearings = bearings.map(it => Hearing {
     post: it.post,
@@ -70,51 +76,36 @@ export query of(user: User, db: State, morning_id: Text) -> Results {
   }
 }
 
-fn plot_bearings(
+pub fn plot_bearings(
   db: State,
   user: User,
   morning_id: Str,
   morning: Morning,
   shown: [ShownPost],
 ) -> List<PlottedBearing> {
-  proved require db.mornings.row(morning_id) == morning
-  claim every plotted in result { is_as_saved(db, morning_id, shown, plotted) }
-  claim result.all_distinct(it => (it.post, it.id))
-  claim every number in 0..shown.size { has_all_from(db, morning_id, shown, number, result) }
-  claim is_in_order(result)
+  keys = db.bearings.all().under(morning_id).keys()
+  keys.map(key => plot(db, user, key, morning, shown))
+}
 
-  var plotted = List<PlottedBearing>()
-  for number in 0..shown.size {
-    invariant every it in plotted { it.post < number and is_as_saved(db, morning_id, shown, it) }
-    invariant plotted.all_distinct(it => (it.post, it.id))
-    invariant every done in 0..number { has_all_from(db, morning_id, shown, done, plotted) }
-
-    plotted.append(plot_post(db, user, morning_id, morning, shown, number))
-  }
+fn by_time(plotted: [PlottedBearing]) -> List<PlottedBearing> {
+  claim is_permutation(result, plotted) and is_in_order(result)
 
   plotted.sorted_by(it => it.bearing.minute())
 }
 
-fn plot_post(
+pub fn plot(
   db: State,
   user: User,
-  morning_id: Str,
+  key: BearingKey,
   morning: Morning,
   shown: [ShownPost],
-  number: Size,
-) -> List<PlottedBearing> {
-  require number < shown.size
-  proved require db.mornings.row(morning_id) == morning
-  claim every it in result { it.post == number and is_as_saved(db, morning_id, shown, it) }
-  claim result.all_distinct(it => it.id)
-  claim has_all_from(db, morning_id, shown, number, result)
+) -> PlottedBearing {
+  claim 0 <= result.post < shown.size and (shown[result.post].id, result.id) == (key.1, key.2)
+  claim if db.mornings.row(key.0) == morning { is_as_saved(db, key.0, shown, result) }
 
-  keys = db.bearings.all().under((morning_id, shown[number].id)).keys()
-  keys.map(key => plot(db, user, key, number, morning))
-}
-
-fn plot(db: State, user: User, key: BearingKey, post: Int, morning: Morning) -> PlottedBearing {
   bearing = access.bearing(db, user, key) else panic("a closed morning hides no bearing")
+  post =
+    shown.find_where(it => it.id == key.1) else panic("a post that has bearings is never removed")
   PlottedBearing {
     id: key.2,
     post,

@@ -21,13 +21,10 @@ pub spec fn lists_the_bearings(
     and (every it in listed { (it.why_set_aside is not none) == wants_set_aside })
     and listed.all_distinct(it => (it.post, it.id))
     and is_in_order(listed)
-    and (every number, post in reply.posts {
-      every id: Text {
-        key: BearingKey = (morning_id, post.id, id)
-        if db.bearings.row(key) is not none
-            and (db.set_aside.row(key) is not none) == wants_set_aside {
-          any it in listed { it.post == number and it.id == id }
-        }
+    and (every key: BearingKey {
+      is_reported = key.0 == morning_id and db.bearings.row(key) is not none
+      if is_reported and (db.set_aside.row(key) is not none) == wants_set_aside {
+        is_listed(reply.posts, listed, key)
       }
     })
 }
@@ -47,19 +44,9 @@ pub spec fn is_as_saved(
     and it.why_set_aside == db.set_aside.row(key)
 }
 
-pub spec fn has_all_from(
-  db: State,
-  morning_id: Str,
-  posts: [ShownPost],
-  number: Int,
-  listed: [PlottedBearing],
-) -> Bool {
-  require 0 <= number < posts.size
-
-  every id: Text {
-    if db.bearings.row((morning_id, posts[number].id, id)) is not none {
-      any it in listed { it.post == number and it.id == id }
-    }
+pub spec fn is_listed(posts: [ShownPost], listed: [PlottedBearing], key: BearingKey) -> Bool {
+  any it in listed {
+    0 <= it.post < posts.size and (posts[it.post].id, it.id) == (key.1, key.2)
   }
 }
 
