@@ -1,10 +1,10 @@
 import calls { Edit, Seen }
 import server/access_test { Customer }
 import server/request_search
-import server/scenarios { TestClient, anonymous }
+import server/scenarios { TestClient, anonymous, checkpoint }
 import server/two_worlds
 import ../share/bearing { heard }
-import ./account { joined, signed_in }
+import ./account { joined, mailed_code, signed_in }
 import ./main { play }
 import ./people { id_of, invited }
 import ./results
@@ -13,6 +13,7 @@ import ./team { Team, morning_details, post_at }
 import ./mornings
 import ./posts
 import ./bearings
+import ./reset
 
 // This fails if a user can see or change what's another's, or use what's only for leaders. It finds
 // each export by itself.
@@ -40,28 +41,31 @@ test "only leaders can tell what a listener's email address is" with scenarios {
     di = team.leader.send(Server.people.list()).first_where(it => it.name == "Di") else never
     team.leader.send(Server.posts.add(team.morning_id, post_at("South", 9, 9, di.id)))
     team.report(team.bo, heard(540, 315))
+    (id, south, song) = (team.morning_id, team.post("South"), copy team.bearings_of(team.bo)[0])
+    for outsider in [copy team.bo, anonymous()] {
+      _ = outsider.post_call(
+        Server.bearings.correct(id, song.id, Edit.of(song.bearing, heard(541, 9, "di@example.com")))
+      )
+      _ = outsider.post_call(
+        Server.posts.change(id, south.id, Edit.of(south.details, post_at("di@example.com", 9, 9)))
+      )
+      _ = outsider.post_call(Server.posts.remove(id, south.id, Seen.of(south.details)))
+    }
+
+    use_accounts(team.leader, [copy team.bo, anonymous()])
   })
 }
 
-test "nobody else can tell what a listener has reported in an open morning" with scenarios {
-  set_time_limit(5m)
-  two_worlds.run(play, worlds => {
-    team = Team()
-    team.report(team.bo, heard(540, 315))
-    team.report(team.cy, heard(540, 180))
-    _ = worlds.secretly_either(
-      owner: team.ann,
-      outsiders: [team.bo, team.leader, joined("mal"), anonymous()],
-      () => team.ann.post_call(Server.bearings.report(team.morning_id, heard(540, 45, "close"))),
-      () => team.ann.post_call(Server.bearings.report(team.morning_id, heard(615, 200, "faint"))),
-    )
+// `two_worlds` can't make up these two calls, so each outsider sends them in the scene.
+pub fn use_accounts(leader: TestClient, outsiders: [TestClient]) {
+  for number, outsider in outsiders {
+    name = outsider.send(Server.account.my_name()) catch _ { "Nobody" }
+    _ = outsider.post_call(Server.account.rename(Edit.of(name, "di@example.com")))
 
-    // Bo guesses, in case a refusal gives it away.
-    team.report(team.bo, heard(540, 45, "close"))
-    guess = copy team.bearings_of(team.bo)[0]
-    second_guess = Edit.of(guess.bearing, heard(615, 200, "faint"))
-    _ = team.bo.send(Server.bearings.correct(team.morning_id, guess.id, second_guess))
-  })
+    since = checkpoint()
+    leader.send(Server.people.invite("Guest", "guest{number}@example.com", :listener))
+    outsider.send(Server.reset.set_password(mailed_code("guest{number}", since), "a-password"))
+  }
 }
 
 test "no request breaks a rule or gets a 500" (seed: request_search.Seed) with scenarios {

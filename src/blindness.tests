@@ -1,0 +1,122 @@
+// Each scene is played twice, changing only what Ann does, and fails if any route then sends
+// someone else something different. Unlike the proofs, this covers mutations, ids and new queries.
+import calls { Edit, Seen }
+import server/scenarios { Reply, TestClient, anonymous }
+import server/two_worlds
+import ../share/bearing { Bearing, heard }
+import ./access { use_accounts }
+import ./account { joined }
+import ./bearings { OwnBearing }
+import ./main { play }
+import ./people { id_of }
+import ./set_aside { BearingId }
+import ./team { Team, post_at }
+
+with scenarios
+
+type Secret = what_she_reported | a_correction | which_she_withdrew
+
+test "nobody else can tell what a listener's bearings say, even a leader who has a post" {
+  set_time_limit(5m)
+  secret = each(Secret.what_she_reported, :a_correction, :which_she_withdrew)
+  two_worlds.run(play, worlds => {
+    (team, stranger) = (busy_team(), joined("mal"))
+    [later, earlier] = team.bearings_of(team.ann) else panic("she has reported two")
+    outsiders = [copy team.bo, copy team.leader, copy stranger, anonymous()]
+    _ = match secret {
+      :what_she_reported => worlds.secretly_either(
+        owner: team.ann,
+        outsiders: outsiders,
+        () => report(team, team.ann, heard(540, 45, "close")),
+        () => report(team, team.ann, heard(615, 200, "faint")),
+      )
+      :a_correction => worlds.secretly(
+        owner: team.ann,
+        outsiders: outsiders,
+        () => correct(team, team.ann, later, heard(540, 45, "close")),
+      )
+      :which_she_withdrew => worlds.secretly_either(
+        owner: team.ann,
+        outsiders: outsiders,
+        () => withdraw(team, team.ann, later),
+        () => withdraw(team, team.ann, earlier),
+      )
+    }
+
+    for outsider in outsiders { guess(team, outsider, later) }
+    use_accounts(team.leader, outsiders)
+  })
+}
+
+test "another listener can't tell how many songs a post has" {
+  set_time_limit(5m)
+  is_withdrawal = each(false, true)
+  two_worlds.run(play, worlds => {
+    (team, stranger) = (busy_team(), joined("mal"))
+    later = copy team.bearings_of(team.ann)[0]
+    outsiders = [copy team.bo, copy stranger, anonymous()]
+    _ = worlds.secretly(owner: team.ann, outsiders: outsiders, () => {
+      if is_withdrawal {
+        withdraw(team, team.ann, later)
+      } else {
+        report(team, team.ann, heard(540, 45, "close"))
+      }
+    })
+
+    for outsider in outsiders { guess(team, outsider, later) }
+    use_accounts(team.leader, outsiders)
+  })
+}
+
+fn busy_team() -> Team {
+  team = Team()
+  team.leader.send(
+    Server.posts.add(team.morning_id, post_at("Camp", 9, 9, id_of(team.leader, "admin")))
+  )
+  for listener in [copy team.bo, copy team.cy, copy team.leader] {
+    team.report(listener, heard(540, 315))
+  }
+
+  team.report(team.ann, heard(530, 10))
+  team.report(team.ann, heard(550, 20))
+  team
+}
+
+fn report(team: Team, person: TestClient, bearing: Bearing) -> Reply {
+  person.post_call(Server.bearings.report(team.morning_id, bearing))
+}
+
+fn correct(team: Team, person: TestClient, song: OwnBearing, bearing: Bearing) -> Reply {
+  person.post_call(
+    Server.bearings.correct(team.morning_id, song.id, Edit.of(song.bearing, bearing))
+  )
+}
+
+fn withdraw(team: Team, person: TestClient, song: OwnBearing) -> Reply {
+  person.post_call(Server.bearings.withdraw(team.morning_id, Seen.of(song)))
+}
+
+// Tries whatever might be refused in one world and not in the other. `anns` is one of Ann's songs.
+fn guess(team: Team, outsider: TestClient, anns: OwnBearing) {
+  (id, west) = (team.morning_id, team.post("West"))
+  _ = report(team, outsider, heard(540, 45, "close"))
+  _ = correct(team, outsider, anns, heard(615, 200, "faint"))
+  _ = withdraw(team, outsider, anns)
+  if (team.bearings_of(outsider) catch _ { [] }).first() is some(own) {
+    _ = correct(team, outsider, own, heard(615, 200, "faint"))
+    _ = correct(
+      team,
+      outsider,
+      OwnBearing { id: own.id, bearing: heard(615, 200, "faint") },
+      anns.bearing,
+    )
+  }
+
+  _ = outsider.post_call(
+    Server.set_aside.add(BearingId { morning_id: id, post_id: west.id, id: anns.id }, "An echo")
+  )
+  _ = outsider.post_call(
+    Server.posts.change(id, west.id, Edit.of(west.details, post_at("West", 0, 0)))
+  )
+  _ = outsider.post_call(Server.posts.remove(id, west.id, Seen.of(west.details)))
+}
