@@ -63,11 +63,12 @@ pub fn use_accounts(leader: TestClient, outsiders: [TestClient]) {
     _ = outsider.post_call(Server.account.rename(Edit.of(name, "di@example.com")))
 
     since = checkpoint()
-    leader.send(Server.people.invite("Guest", "guest{number}@example.com", :listener))
+    _ = leader.send(Server.people.invite("Guest", "guest{number}@example.com", :listener))
     outsider.send(Server.reset.set_password(mailed_code("guest{number}", since), "a-password"))
   }
 }
 
+// It can't follow a mailed code, so it only gets refusals from reset/set_password.
 test "no request breaks a rule or gets a 500" (seed: request_search.Seed) with scenarios {
   set_time_limit(10m)
   request_search.run(play, seed, set_up_users)
@@ -88,8 +89,8 @@ fn set_up_users(name: Str) -> Customer {
     (invited("clerk-{name}", :leader), invited("left-{name}", :leader))
   (open_id, closed_id) = (set_up_morning(admin, user, name), set_up_morning(admin, user, name))
   lead_mornings(admin, name, open_id, closed_id)
-  admin.send(Server.people.invite(name, "late-{name}@example.com", :listener))
-  admin.send(Server.people.withdraw(id_of(admin, "late-{name}")))
+  manage_people(admin, user, name)
+  remove_a_post(admin, open_id)
   Customer {
     people: [user],
     staff: [copy admin, copy clerk],  // They may see every user's data.
@@ -102,7 +103,7 @@ fn set_up_users(name: Str) -> Customer {
   }
 }
 
-// These two send a working request to each export that the test can't find one for.
+// These send a working request to each export that the test can't find one for.
 fn set_up_morning(leader: TestClient, listener: TestClient, name: Str) -> Text {
   id = leader.send(Server.mornings.plan(morning_details(name)))
   leader.send(Server.posts.add(id, post_at(name, 0, 0)))
@@ -120,10 +121,6 @@ fn set_up_morning(leader: TestClient, listener: TestClient, name: Str) -> Text {
 }
 
 fn lead_mornings(leader: TestClient, name: Str, open_id: Str, closed_id: Str) {
-  leader.send(Server.posts.add(open_id, post_at("spare", 400, 0)))
-  spare = copy leader.send(Server.mornings.overview(open_id)).posts[1]
-  leader.send(Server.posts.remove(open_id, spare.id, Seen.of(spare.details)))
-
   copy_id = leader.send(Server.mornings.plan(morning_details(name), Text(open_id)))
   leader.send(Server.mornings.delete(copy_id, Seen.of(morning_details(name))))
 
@@ -137,4 +134,23 @@ fn lead_mornings(leader: TestClient, name: Str, open_id: Str, closed_id: Str) {
 
   leader.send(Server.set_aside.add(doubted, name))
   leader.send(Server.set_aside.restore(doubted))
+}
+
+fn manage_people(admin: TestClient, user: TestClient, name: Str) {
+  since = checkpoint()
+  new_id = admin.send(Server.people.invite(name, "new-{name}@example.com", :leader))
+  user.send(Server.reset.set_password(mailed_code("new-{name}", since), "a-password"))
+  admin.send(Server.people.set_role(new_id, :listener))
+
+  // One invitation stays open, for the test to try withdrawing.
+  _ = admin.send(Server.people.invite(name, "late-{name}@example.com", :listener))
+  gone_id = admin.send(Server.people.invite(name, "gone-{name}@example.com", :listener))
+  admin.send(Server.people.withdraw(gone_id))
+}
+
+// This only works once, so the others try it just before, and it has to come last.
+fn remove_a_post(leader: TestClient, morning_id: Str) {
+  leader.send(Server.posts.add(morning_id, post_at("spare", 400, 0)))
+  spare = copy leader.send(Server.mornings.overview(morning_id)).posts[1]
+  leader.send(Server.posts.remove(morning_id, spare.id, Seen.of(spare.details)))
 }

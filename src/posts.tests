@@ -57,7 +57,7 @@ test "a post can't be given to someone who has been disabled, or doesn't exist" 
 test "an invitee can be given a post, and isn't deleted from under it" {
   play(() => {
     team = Team()
-    team.leader.send(Server.people.invite("di", "di@example.com", :listener))
+    _ = team.leader.send(Server.people.invite("di", "di@example.com", :listener))
     di_id = id_of(team.leader, "di")
     team.leader.send(Server.posts.add(team.morning_id, post_at("South", 9, 9, di_id)))
     expect team.leader.send(Server.people.withdraw(di_id)) fails e
