@@ -78,10 +78,7 @@ export mutation add(
 ) {
   _ = access.morning_to_lead(db, leader, morning_id)
   check_is_open(db, morning_id)
-  if db.posts.count_under(morning_id) >= max_posts {
-    fail calls.invalid("A morning can have up to {max_posts} posts.")
-  }
-
+  check_has_room(db, morning_id)
   key: PostKey = (morning_id, tx.new_id())
   check_distinct(db, key, details)
   check_can_listen(tx, details.listener_id)
@@ -145,6 +142,9 @@ pub fn copy_all(edit db: State, edit tx: Tx, from_id: Str, to_id: Str) {
       db.posts.row(key) == earlier.row(key) or (key.0 == to_id and earlier.row(key) is none)
     }
 
+    invariant identical(db.posts, earlier) or db.posts.count_under(to_id) <= max_posts
+
+    check_has_room(db, to_id)
     listener_id = if can_listen(tx, post.listener_id) { post.listener_id } else { none }
     db.posts.insert((to_id, tx.new_id()), Post {
       name: post.name,
@@ -176,6 +176,12 @@ pub fn remove_all(edit db: State, morning_id: Str) {
 fn check_is_open(db: State, morning_id: Str) {
   if db.is_closed(morning_id) {
     fail calls.invalid("This morning is closed, so it keeps its posts and their listeners.")
+  }
+}
+
+fn check_has_room(db: State, morning_id: Str) {
+  if db.posts.count_under(morning_id) >= max_posts {
+    fail calls.invalid("A morning can have up to {max_posts} posts.")
   }
 }
 

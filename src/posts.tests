@@ -4,7 +4,7 @@ import server/scenarios
 import ./account { joined }
 import ./main { play }
 import ./people { id_of, invited }
-import ./team { Team, post_at }
+import ./team { Team, morning_details, post_at }
 import ./mornings
 
 with scenarios
@@ -78,6 +78,9 @@ test "a morning takes twelve posts, and no more" {
 
     expect team.leader.send(Server.posts.add(team.morning_id, post_at("13", 13, 13))) fails e
       and e.message == "A morning can have up to 12 posts."
+
+    next = team.leader.send(Server.mornings.plan(morning_details("Mantadia"), team.morning_id))
+    expect team.leader.send(Server.mornings.overview(next)).posts.size == 12
   })
 }
 

@@ -83,3 +83,22 @@ pub fn posts_have_mornings(before: State, after: State) -> Bool {
       morning is not none or after.posts.count_under(id) == 0
     })
 }
+
+// The limits are written out, so that a changed constant can't slip by.
+pub fn few_posts(before: State, after: State) -> Bool {
+  after.posts.all_changes(before.posts, (key, old_post, _) => {
+    old_post is not none or after.posts.count_under(key.0) <= 12
+  })
+}
+
+pub fn few_songs(before: State, after: State) -> Bool {
+  after.bearings.all_changes(before.bearings, (key, old_bearing, _) => {
+    old_bearing is not none or after.bearings.count_under((key.0, key.1)) <= 100
+  })
+}
+
+pub fn listeners_exist(before: State, after: State) -> Bool {
+  after.names.all_changes(before.names, (id, _, name) => {
+    name is not none or after.posts.all_by(it => it.listener).under(id).count() == 0
+  })
+}

@@ -164,6 +164,16 @@ pub State is saved_state.Stored {
     kept_no_strays =
       tx.keeps_rule("every post is in a morning", rules.posts_have_mornings(before, after))
     proved require kept_no_strays
+
+    kept_post_limit = tx.keeps_rule("a morning has up to 12 posts", rules.few_posts(before, after))
+    proved require kept_post_limit
+
+    kept_song_limit = tx.keeps_rule("a post has up to 100 songs", rules.few_songs(before, after))
+    proved require kept_song_limit
+
+    kept_people =
+      tx.keeps_rule("someone who has a post isn't deleted", rules.listeners_exist(before, after))
+    proved require kept_people
   }
 }
 

@@ -7,6 +7,7 @@ const now = Moment.epoch() + 1h
 
 fn sample_state() -> State {
   var sample = State {}
+  for id in ["bo", "cy"] { sample.names.insert(id, "A listener") }
   sample.mornings.insert("open", Morning { date: day, site: "Maromizaha" })
   sample.posts.insert(("open", "ridge"), post_for("ann"))
   sample.posts.insert(("open", "river"), post_for("bo"))
@@ -131,4 +132,35 @@ fn with_one_set_aside() -> State {
   var sample = sample_state()
   sample.set_aside.put(("closed", "ridge", "1"), "Reversed")
   sample
+}
+
+// The open morning starts with two posts, and its ridge with one song.
+test "a morning has up to 12 posts" {
+  total = each(12, 13)
+  is_kept = is_allowed("lea", db => {
+    for n in 3..=total {
+      db.posts.put(("open", "{n}"), Post {
+        name: "Spare",
+        position: Position { east: n, north: 0 },
+      })
+    }
+  })
+
+  expect is_kept == (total == 12)
+}
+
+test "a post has up to 100 songs" {
+  total = each(100, 101)
+  is_kept = is_allowed("ann", db => {
+    for n in 2..=total {
+      db.bearings.put(("open", "ridge", "{n}"), sealed("ann", heard(700 + n / 2, n)))
+    }
+  })
+
+  expect is_kept == (total == 100)
+}
+
+test "someone who has a post isn't deleted" {
+  expect is_allowed("lea", db => db.names.remove("cy"))
+  expect not is_allowed("lea", db => db.names.remove("bo"))
 }
