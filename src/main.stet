@@ -18,8 +18,9 @@ import ./people
 import ./routes
 import ./state { database }
 
-// Only access.bearing can look inside a saved bearing. This doesn't cover a copy of one.
-claim never uses private_rows.read_as except [access.bearing]
+// Only access.bearing can look inside a saved bearing, apart from the rules, which only say yes or
+// no to a listener's own. This doesn't cover a copy of one.
+claim never uses private_rows.read_as except [access.bearing, state.State.rules]
 
 fn main() {
   system.private_file_modes()  // so that this machine's other users can't read what it saves

@@ -1,6 +1,7 @@
 // The tests that `State.rules` makes of every change. Each looks only at the rows that changed, and
 // gets none for a row that's being added or removed.
-import ./state { Post, State }
+import server/private_rows { Reader }
+import ./state { BearingKey, Post, SavedBearing, State }
 
 pub fn only_own_name(before: State, after: State, user_id: Str) -> Bool {
   after.names.all_changes(before.names, (member_id, _, _) => member_id == user_id)
@@ -102,3 +103,39 @@ pub fn listeners_exist(before: State, after: State) -> Bool {
     name is not none or after.posts.all_by(it => it.listener).under(id).count() == 0
   })
 }
+
+pub fn songs_are_spread(before: State, after: State, reader: Reader) -> Bool {
+  after.bearings.all_changes(before.bearings, (key, _, stored) => {
+    song = stored?.read(reader) else return true
+    minutes = songs_at_its_post(after, key, reader).map(minute_of)
+    near = minutes.filter(it => (it - minute_of(song)).abs() < 5).sorted()
+
+    // Of any 11 in a row, the last is at least five minutes after the first.
+    for last in 10..near.size {
+      if near[last] - near[last - 10] < 5 { return false }
+    }
+
+    true
+  })
+}
+
+pub fn songs_differ(before: State, after: State, reader: Reader) -> Bool {
+  after.bearings.all_changes(before.bearings, (key, _, stored) => {
+    song = stored?.read(reader) else return true
+    copies = songs_at_its_post(after, key, reader).count(it => {
+      it.began == song.began and it.degrees % 360 == song.degrees % 360 and it.note == song.note
+    })
+
+    copies == 1
+  })
+}
+
+// A post keeps its listener once it has bearings, so one reader opens all of them.
+fn songs_at_its_post(db: State, key: BearingKey, reader: Reader) -> List<SavedBearing> {
+  db.bearings.all()
+    .under((key.0, key.1))
+    .values()
+    .filter_map(it => it.read(reader).map(song => copy song))
+}
+
+fn minute_of(song: SavedBearing) -> Int { 60 * song.began.hour + song.began.minute }

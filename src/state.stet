@@ -1,6 +1,7 @@
 // What the server saves, and the rules that it follows. Rows are held in memory, and each change is
 // synced to a log on disk before the reply is sent.
 import time
+import unicode
 import server/members
 import server/private_rows { Private }
 import server/saved_state
@@ -58,12 +59,18 @@ pub fn sealed(owner: Str, bearing: Bearing) -> Private<SavedBearing> {
 pub type PostKey = (Text, Text)           // the ids of the morning and the post
 pub type BearingKey = (Text, Text, Text)  // those, and then the bearing's
 
-pub data PostIndexes { listener: store.Index<(Text, Text)> }  // by user id and morning id
+// Each key is unique, so no two of a morning's posts can share a listener, a name or a spot.
+pub data PostIndexes {
+  listener: store.Index<(Text, Text)>,  // by user id and morning id
+  name: store.Index<(Text, Text)>,      // by morning id and name
+  spot: store.Index<(Text, Int, Int)>,  // by morning id, east and north
+}
 
 pub PostIndexes is store.Indexes<PostKey, Post> {
   fn add_keys(edit self, key: PostKey, post: Post) {
-    // Since this is unique, nobody can listen at two posts in one morning.
     if post.listener_id is some(user_id) { @listener.add_unique((user_id, key.0)) }
+    @name.add_unique((key.0, unicode.name_key(post.name)))
+    @spot.add_unique((key.0, post.position.east, post.position.north))
   }
 }
 
@@ -73,7 +80,7 @@ pub type State {
   pub mornings: store.Table<Text, Morning> = store.Table(),
   pub posts: store.Table<PostKey, Post, store.InMemory, PostIndexes> = store.Table(),
 
-  // Each belongs to the listener who reported it, and only `access.bearing` can look inside.
+  // Each belongs to the listener who reported it, and only `access.bearing` can show it.
   pub bearings: store.Table<BearingKey, Private<SavedBearing>> = store.Table(),
   pub set_aside: store.Table<BearingKey, Reason> = store.Table(),
 }
@@ -174,6 +181,17 @@ pub State is saved_state.Stored {
     kept_people =
       tx.keeps_rule("someone who has a post isn't deleted", rules.listeners_exist(before, after))
     proved require kept_people
+
+    // This only opens the caller's own bearings, which are the only ones that they can change.
+    reader = private_rows.read_as(user_id)
+    tx.guard_rule(
+      "a post has up to 10 songs in any five minutes",
+      rules.songs_are_spread(before, after, reader),
+    )
+    tx.guard_rule(
+      "a post doesn't have the same song twice",
+      rules.songs_differ(before, after, reader),
+    )
   }
 }
 

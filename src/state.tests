@@ -164,3 +164,45 @@ test "someone who has a post isn't deleted" {
   expect is_allowed("lea", db => db.names.remove("cy"))
   expect not is_allowed("lea", db => db.names.remove("bo"))
 }
+
+test "a post has up to 10 songs in any five minutes" {
+  (last, is_correction) = (each(555, 556, 558, 600, 601), each(false, true))
+  is_kept = is_allowed("ann", db => {
+    for n in 0..10 {
+      db.bearings.put(("open", "ridge", "new {n}"), sealed("ann", heard(556 + n % 4, n)))
+    }
+
+    db.bearings.put(
+      ("open", "ridge", if is_correction { "1" } else { "2" }),
+      sealed("ann", heard(last, 90)),
+    )
+  })
+
+  expect is_kept == (last == 601)
+}
+
+test "a post doesn't have the same song twice" {
+  key = ("open", "ridge", "2")
+  expect not is_allowed("ann", db => db.bearings.put(key, sealed("ann", heard(540, 45))))
+  other = each(heard(541, 45), heard(540, 46), heard(540, 45, "a second group"))
+  expect is_allowed("ann", db => db.bearings.put(key, sealed("ann", other)))
+  expect is_allowed(
+    "bo",
+    db => db.bearings.put(("open", "river", "2"), sealed("bo", heard(540, 45))),
+  )
+}
+
+test "the store refuses two posts in a morning with one name, spot or listener" {
+  var db = State {}
+  db.posts.insert(("open", "ridge"), post_for("ann"))
+  new = Post { name: "Camp", position: Position { east: 0, north: 9 }, listener_id: "cy" }
+  expect not db.posts.has_conflict(("open", "new"), new)
+  clash = each(
+    Post { ..new, name: " RIDGE" },
+    Post { ..new, position: post_for("ann").position },
+    Post { ..new, listener_id: "ann" },
+  )
+
+  expect db.posts.has_conflict(("open", "new"), clash)
+  expect not db.posts.has_conflict(("another", "new"), clash)
+}
