@@ -12,8 +12,31 @@ pub data Group { point: Point, songs: List<Song> }
 
 // Gives the groups in the order that they first sang.
 pub fn find_groups(hearings: [Hearing], crossings: [Crossing]) -> List<Group> {
+  proved require every it in crossings { joins_other_posts(hearings, it) }
+  claim are_sound(hearings, result)
+
+  gather(locate_songs(hearings, crossings).sorted_by(it => it.minute))
+}
+
+fn gather(songs: [Song]) -> List<Group> {
+  claim every group in result {
+    every song in group.songs { songs.has(song) }
+  }
+
+  claim every number: Size {
+    result.sum(group => uses(group.songs, number)) == uses(songs, number)
+  }
+
   var groups = List<Group>()
-  for song in locate_songs(hearings, crossings).sorted_by(it => it.minute) {
+  for at, song in songs {
+    invariant every group in groups {
+      every it in group.songs { songs.has(it) }
+    }
+
+    invariant every number: Size {
+      groups.sum(group => uses(group.songs, number)) == uses(songs[..at], number)
+    }
+
     if nearest_group(groups, song.point) is some(number) {
       edit group = groups[number]
       group.songs.push(song)
@@ -27,6 +50,13 @@ pub fn find_groups(hearings: [Hearing], crossings: [Crossing]) -> List<Group> {
 }
 
 fn nearest_group(groups: [Group], point: Point) -> Size? {
+  claim (result is none) == every it in groups { it.point.distance_to(point) > 200 }
+  claim if result is some(chosen) {
+    chosen < groups.size and every it in groups {
+      groups[chosen].point.distance_to(point) <= it.point.distance_to(point)
+    }
+  }
+
   nearest = try groups.map(it => it.point.distance_to(point)).min()
   if nearest > group_radius { return none }
   groups.find_where(it => it.point.distance_to(point) == nearest)
@@ -35,13 +65,28 @@ fn nearest_group(groups: [Group], point: Point) -> Size? {
 // A bearing points at just one song. So the best supported crossings take their bearings first,
 // which leaves none for a chance crossing between two groups that sang together.
 fn locate_songs(hearings: [Hearing], crossings: [Crossing]) -> List<Song> {
+  proved require every it in crossings { joins_other_posts(hearings, it) }
+  claim every song in result { has_three_posts(hearings, song) }
+  claim every number: Size { uses(result, number) <= 1 }
+
   var songs = List<Song>(), taken = Set<Size>()
   for crossing in best_first(hearings, crossings) {
+    invariant every song in songs { has_three_posts(hearings, song) }
+    invariant every number: Size { uses(songs, number) <= Int(taken.has(number)) }
+
     if taken.has(crossing.first) or taken.has(crossing.second) { continue }
     support = closest_support(hearings, crossing, taken)
     if support.is_empty() { continue }
     heard_by = [crossing.first, crossing.second] + support
-    for number in heard_by { taken.add(number) }
+    spec taken_before = taken
+    for at, number in heard_by {
+      invariant every other: Size {
+        taken.has(other) == (taken_before.has(other) or heard_by[..at].has(other))
+      }
+
+      taken.add(number)
+    }
+
     songs.push(song_from(hearings, crossings, heard_by))
   }
 
@@ -50,6 +95,9 @@ fn locate_songs(hearings: [Hearing], crossings: [Crossing]) -> List<Song> {
 
 // The crossings that the most posts support come first, and of those the ones that they miss least.
 fn best_first(hearings: [Hearing], crossings: [Crossing]) -> List<Crossing> {
+  proved require every it in crossings { joins_other_posts(hearings, it) }
+  claim every it in result { joins_other_posts(hearings, it) }
+
   ranked = crossings.filter(it => it.is_supported()).map(crossing => {
     support = closest_support(hearings, crossing, Set())
     ((-support.size, support.sum(third => miss(hearings[third], crossing))), copy crossing)
@@ -60,6 +108,10 @@ fn best_first(hearings: [Hearing], crossings: [Crossing]) -> List<Crossing> {
 
 // From each supporting post, the bearing that's closest to the crossing and isn't taken.
 fn closest_support(hearings: [Hearing], crossing: Crossing, taken: Set<Size>) -> List<Size> {
+  proved require joins_other_posts(hearings, crossing)
+  claim every third in result { crossing.support.has(third) and not taken.has(third) }
+  claim result.all_distinct(third => hearings[third].post)
+
   var closest = List<Size>()
   for third in crossing.support.sorted_by(it => miss(hearings[it], crossing)) {
     has_its_post = closest.any(other => hearings[other].post == hearings[third].post)
@@ -77,6 +129,8 @@ fn miss(third: Hearing, crossing: Crossing) -> Int {
 // Rays that meet squarely count for more, since a small error moves their crossing less. If every
 // two of the rays cross, these weights give the point that's nearest to all of them.
 fn song_from(hearings: [Hearing], crossings: [Crossing], heard_by: [Size]) -> Song {
+  claim result.heard_by == heard_by
+
   own = crossings.filter(it => heard_by.has(it.first) and heard_by.has(it.second))
   weighted = own.map(it => {
     angle = geometry.angle_between(hearings[it.first].ray.heading, hearings[it.second].ray.heading)
@@ -93,3 +147,31 @@ fn average(weighted: [(Point, F64)]) -> Point {
   north = weighted.sum(((point, weight)) => F64(point.north) * weight) / total
   Point { east: east.round().to_int_clamped(), north: north.round().to_int_clamped() }
 }
+
+// Only a song that three posts heard counts, and no bearing counts toward two songs.
+pub spec fn are_sound(hearings: [Hearing], groups: [Group]) -> Bool {
+  (every group in groups {
+    every song in group.songs { has_three_posts(hearings, song) }
+  }) and (every number: Size { groups.sum(group => uses(group.songs, number)) <= 1 })
+}
+
+// Its two bearings are from different posts, and its support is from neither.
+spec fn joins_other_posts(hearings: [Hearing], it: Crossing) -> Bool {
+  it.first < it.second < hearings.size
+    and hearings[it.first].post != hearings[it.second].post
+    and (every third in it.support {
+      third < hearings.size
+        and hearings[third].post != hearings[it.first].post
+        and hearings[third].post != hearings[it.second].post
+    })
+}
+
+// At least three posts heard it, and it has one bearing from each.
+spec fn has_three_posts(hearings: [Hearing], song: Song) -> Bool {
+  song.heard_by.size >= 3
+    and (every number in song.heard_by { number < hearings.size })
+    and song.heard_by.all_distinct(number => hearings[number].post)
+}
+
+// How many of the songs a bearing counts toward.
+spec fn uses(songs: [Song], number: Size) -> Int { songs.count(it => it.heard_by.has(number)) }

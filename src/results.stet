@@ -9,7 +9,8 @@ import ./geometry { Ray }
 import ./groups { Group }
 import ./posts { ShownPost }
 import ./results_spec {
-  crosses_its_bearings, has_its_angle, is_as_saved, is_in_order, is_listed, lists_the_bearings,
+  crosses_its_bearings, has_its_angle, has_sound_groups, is_as_saved, is_in_order, is_listed,
+  lists_the_bearings,
 }
 import ./state { BearingKey, Morning, State }
 
@@ -46,6 +47,7 @@ export query of(user: User, db: State, morning_id: Text) -> Results {
   claim if succeeds { lists_the_bearings(db, morning_id, result, :on_the_map) }
   claim if succeeds { lists_the_bearings(db, morning_id, result, :set_aside) }
   claim if succeeds { crosses_its_bearings(result) }
+  claim if succeeds { has_sound_groups(result) }
   claim if succeeds {
     every it in result.crossings { has_its_angle(result.bearings, it) }
   }

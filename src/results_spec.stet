@@ -2,6 +2,7 @@
 // apart from its helpers, so that one slip can't change both.
 import ./crossings { Crossing, Hearing }
 import ./geometry { Ray }
+import ./groups
 import ./posts { ShownPost }
 import ./results { PlottedBearing, PlottedCrossing, Results }
 import ./state { BearingKey, State }
@@ -56,15 +57,22 @@ pub spec fn is_in_order(listed: [PlottedBearing]) -> Bool {
   }
 }
 
-// This reads the reply as the page does, looking up each position in the reply's own lists.
-pub spec fn crosses_its_bearings(reply: Results) -> Bool {
-  if not every it in reply.bearings { 0 <= it.post < reply.posts.size } { return false }
-  hearings = reply.bearings.map(it => Hearing {
+// This reads the reply as the page does, looking up each bearing's post in the reply's own list.
+spec fn hearings_in(reply: Results) -> List<Hearing>? {
+  if not every it in reply.bearings { 0 <= it.post < reply.posts.size } { return none }
+  reply.bearings.map(it => Hearing {
     post: it.post,
     minute: it.bearing.minute(),
     ray: Ray { origin: reply.posts[it.post].details.position, heading: it.heading },
   })
+}
 
+pub spec fn has_sound_groups(reply: Results) -> Bool {
+  hearings_in(reply) is some(hearings) and groups.are_sound(hearings, reply.groups)
+}
+
+pub spec fn crosses_its_bearings(reply: Results) -> Bool {
+  hearings = hearings_in(reply) else return false
   found = reply.crossings.map(it => Crossing {
     first: it.first,
     second: it.second,
