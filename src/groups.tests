@@ -1,5 +1,6 @@
-import ../share/survey { Heading }
+import ../share/survey { Heading, Offset }
 import ./crossings { east, find_crossings, north, west }
+import ./geometry { ray }
 
 fn groups_in(hearings: [Hearing]) -> List<Group> { find_groups(hearings, find_crossings(hearings)) }
 
@@ -62,4 +63,128 @@ test "each song has three posts, and no bearing is in two" (reports: List<(Post,
   expect songs.all(song => song.heard_by.map(it => hearings[it].post).sorted() == [0, 1, 2])
   expect Set.of(songs.flat_map(song => song.heard_by)).size == 3 * songs.size
   expect songs.is_empty() == not find_crossings(hearings).any(it => it.is_supported())
+}
+
+// ## With up to twelve posts
+
+type AnyPost = Int where 0 <= it < 12
+type Singer = Int where 0 <= it < 3
+
+const singers = [
+  Point { east: -600, north: 310 },
+  Point { east: 40, north: -290 },
+  Point { east: 620, north: 280 },
+]
+
+// The posts are in three rows of four, 600 m apart.
+fn heard_from(post: AnyPost, minute: Minute, point: Point, wobble: Int = 0) -> Hearing {
+  (east, north): (Offset, Offset) = (post % 4 * 600 - 900, post / 4 * 600 - 600)
+  toward = F64(point.east - east).atan2(F64(point.north - north)).to_degrees()
+  heading = (toward.round().to_int_clamped() + wobble).floor_mod(360)
+  Hearing { post, minute, ray: ray(east, north, heading) }
+}
+
+test "each song is one that its posts agree on, and none that's left could make another" (
+  reports: List<(AnyPost, Singer, Delay, Wobble)>,
+) {
+  hearings = reports[..min(reports.size, 40)].map(
+    ((post, singer, delay, wobble)) => heard_from(post, delay, singers[singer], wobble / 2)
+  )
+  crossings = find_crossings(hearings)
+  songs = find_groups(hearings, crossings).flat_map(group => group.songs)
+  for song in songs {
+    expect song.minute == song.heard_by.map(it => hearings[it].minute).min()
+    expect crossings.any(
+      it => song.heard_by.all(
+        number => number == it.first or number == it.second or it.support.has(number)
+      )
+    )
+  }
+
+  used = Set.of(songs.flat_map(song => song.heard_by))
+  for crossing in crossings.filter(it => it.is_supported()) {
+    expect used.has(crossing.first)
+      or used.has(crossing.second)
+      or crossing.support.all(it => used.has(it))
+  }
+}
+
+test "a song that any three to twelve posts hear is one song, unless they're in line with it" {
+  for chosen in 0..1 << 12 {
+    posts = List.filled_by(12, post => post).filter(post => ((chosen >> post) & 1) == 1)
+    if posts.size < 3 { continue }
+    singer = singers[chosen % 3]
+    hearings = posts.map(post => heard_from(post, 340 + post % 3, singer))
+    headings = hearings.map(it => it.ray.heading)
+    if headings.all(a => headings.all(b => geometry.angle_between(a, b) < 15)) {
+      expect groups_in(hearings).is_empty()
+      continue
+    }
+
+    [group] = groups_in(hearings) else panic("there's one group")
+    expect group.songs.map(it => it.heard_by.size) == [posts.size]
+    expect group.point.distance_to(singer) <= 40
+  }
+}
+
+// ## Gathering songs into groups
+
+// Each song's minute is its place in the list.
+fn songs_from(places: [(Offset, Offset)]) -> List<Song> {
+  List.filled_by(places.size, minute => Song {
+    minute,
+    point: Point { east: places[minute].0, north: places[minute].1 },
+    heard_by: [],
+  })
+}
+
+fn grouping(places: [(Offset, Offset)]) -> List<List<Int>> {
+  gather(songs_from(places)).map(group => group.songs.map(it => Int(it.minute)))
+}
+
+test "songs 200 m apart are one group, and songs 201 m apart are two, in any direction" {
+  expect grouping([(0, 0), each((200, 0), (0, -200), (-120, 160))]) == [[0, 1]]
+  expect grouping([(0, 0), each((201, 0), (0, -201), (-121, 160))]) == [[0], [1]]
+}
+
+test "the 200 m are from the middle of all of a group's songs, and not its first or last" {
+  expect grouping([(0, 0), (200, 0), (300, 0)]) == [[0, 1, 2]]
+  expect grouping([(0, 0), (200, 0), (301, 0)]) == [[0, 1], [2]]
+  expect grouping([(0, 0), (200, 0), (-101, 0)]) == [[0, 1], [2]]
+  expect grouping([(0, 0), (0, 0), (150, 0), (250, 0)]) == [[0, 1, 2, 3]]
+  expect grouping([(0, 0), (0, 0), (150, 0), (251, 0)]) == [[0, 1, 2], [3]]
+}
+
+test "a song between two groups joins the nearer, or the earlier if they're as near" {
+  expect grouping([(0, 0), (300, 0), (151, 0)]) == [[0], [1, 2]]
+  expect grouping([(0, 0), (300, 0), (150, 0)]) == [[0, 2], [1]]
+}
+
+type Nearby = Int where 0 <= it <= 500
+
+test "groups agree with a plain model in whole numbers" (drawn: List<(Nearby, Nearby)>) {
+  places: List<(Offset, Offset)> =
+    drawn[..min(drawn.size, 60)].map(((east, north)) => (Offset(east), Offset(north)))
+  var model = List<List<Int>>()
+  for number, (east, north) in places {
+    var best: Int? = none, least = 201
+    for index, members in model {
+      middle = middle_of(places, members)
+      squared = (middle.east - east).pow(2) + (middle.north - north).pow(2)
+      var meters = 0
+      while meters * (meters + 1) < squared { meters += 1 }
+      if meters < least { (best, least) = (index, meters) }
+    }
+
+    if best is some(index) { model[index].push(number) } else { model.push([number]) }
+  }
+
+  expect grouping(places) == model
+  expect gather(songs_from(places)).map(it => it.point) == model.map(it => middle_of(places, it))
+}
+
+fn middle_of(places: [(Offset, Offset)], members: [Int]) -> Point {
+  (east, north) = (members.sum(it => Int(places[it].0)), members.sum(it => Int(places[it].1)))
+  count = members.size
+  Point { east: (2 * east + count) / (2 * count), north: (2 * north + count) / (2 * count) }
 }
