@@ -48,6 +48,11 @@ test "a post's second guess at a song doesn't make it two songs" {
   expect group.songs.map(it => it.heard_by.sorted()) == [[0, 1, 3]]
 }
 
+test "of two guesses that both make a song, the one that the others miss least is taken" {
+  hearings = [north(340, 184), west(340), east(340), north(340, 180)]
+  expect groups_in(hearings).map(it => it.songs[0].heard_by.sorted()) == [[1, 2, 3]]
+}
+
 type Post = Int where 0 <= it < 3
 type Wobble = Int where -20 <= it <= 20
 type Delay = Int where 0 <= it <= 5
@@ -125,6 +130,15 @@ test "a song that any three to twelve posts hear is one song, unless they're in 
     expect group.songs.map(it => it.heard_by.size) == [posts.size]
     expect group.point.distance_to(singer) <= 40
   }
+}
+
+test "three groups that sing together are told apart, though chance crossings have support" {
+  hearings = singers.flat_map(singer => List.filled_by(12, post => heard_from(post, 340, singer)))
+  crossings = find_crossings(hearings)
+  expect crossings.any(it => it.is_supported() and it.first / 12 != it.second / 12)
+  found = find_groups(hearings, crossings)
+  expect found.map(group => group.songs.map(it => it.heard_by.size)) == [[12], [12], [12]]
+  expect singers.all(singer => found.any(it => it.point.distance_to(singer) <= 10))
 }
 
 // ## Gathering songs into groups
