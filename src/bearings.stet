@@ -25,6 +25,16 @@ export mutation report(
   morning_id: Text,
   bearing: Bearing,
 ) {
+  // It's saved as it was sent, as a new song of that morning, and no other song changes.
+  claim if succeeds {
+    any key: BearingKey {
+      key.0 == morning_id
+        and (old db).bearings.row(key) is none
+        and db.has_bearing(key, bearing)
+        and db.bearings.differs_only_at((old db).bearings, key)
+    }
+  }
+
   (post_key, post) = access.own_open_post(db, user, morning_id)
   if db.bearings.count_under(post_key) >= max_bearings_per_post {
     fail calls.invalid("A post can report up to {max_bearings_per_post} songs in a morning.")
@@ -45,6 +55,14 @@ export mutation correct(
   id: Text,
   change: Edit<Bearing>,
 ) -> Bearing {
+  claim if succeeds {
+    any key: BearingKey {
+      (key.0, key.2) == (morning_id, id)
+        and db.has_bearing(key, result)
+        and db.bearings.differs_only_at((old db).bearings, key)
+    }
+  }
+
   (post_key, _) = access.own_open_post(db, user, morning_id)
   key: BearingKey = (post_key.0, post_key.1, id)
   bearing = change.over(saved_bearing(db, user, key))

@@ -1,3 +1,4 @@
+import tasks
 import time
 import server/scenarios { kill, start, wait }
 import ../share/bearing { heard }
@@ -116,6 +117,36 @@ test "tomorrow's songs are refused today, and yesterday's can be typed up from a
     wait(17h + 45m)  // It's now 05:45 in Madagascar, and 02:45 in UTC.
     team.ann.send(Server.bearings.report(tomorrow, heard(540, 45)))
     team.report(team.ann, heard(540, 45))
+  })
+}
+
+// It's just after 09:00 in UTC, and so just after 23:00 in the Line Islands.
+test "a song is taken, or corrected, up to the latest time that it is anywhere" {
+  play(() => {
+    team = Team()
+    team.report(team.ann, heard(2300, 45))
+    song = copy team.bearings_of(team.ann)[0]
+    delaying =
+      Server.bearings.correct(team.morning_id, song.id, Edit.of(song.bearing, heard(2302, 45)))
+    expect team.report(team.ann, heard(2302, 45)) fails e
+      and e.message.starts_with("That time hasn't come yet.")
+    expect team.ann.send(delaying) fails e and e.message.starts_with("That time hasn't come yet.")
+  })
+}
+
+test "of three songs that race for a post's last place in five minutes, one gets it" {
+  play(() => {
+    team = Team()
+    for n in 0..9 { team.report(team.ann, heard(540, n)) }
+    simulate(only: [], () => {
+      replies = tasks.map_index(3, n => {
+        team.ann.post_call(Server.bearings.report(team.morning_id, heard(541 + n, 90)))
+      })
+
+      expect replies.count(reply => reply.status() == 200) == 1
+      expect replies.count(reply => reply.contains("up to 10 songs in any five minutes")) == 2
+      expect team.bearings_of(team.ann).size == 10
+    })
   })
 }
 

@@ -72,9 +72,10 @@ test "on both sides of every heading, 9.99 degrees off counts and 10.01 doesn't"
 }
 
 test "the farthest posts cross at every pair of headings without overflow" {
+  east: Offset = each(-50_000, 50_000)
   for first in 0..360 {
     for second in 0..360 {
-      (a, b) = (ray(-50_000, -50_000, first), ray(50_000, 50_000, second))
+      (a, b) = (ray(east, -50_000, first), ray(-east, 50_000, second))
       if meeting_point(a, b) is some(point) { expect a.points_at(point) and b.points_at(point) }
     }
   }
