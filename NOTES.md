@@ -8,7 +8,9 @@ The brief leaves these open. Each says what the app does until the owner decides
 - **How parallel is "nearly parallel"?** Less than 15° from parallel. That includes two listeners
   who face each other, since their rays don't say where between them the song was.
 - **When does a third post support a crossing?** When it reported a song within two minutes of both
-  of the crossing's, and its bearing points within 10° of the crossing.
+  of the crossing's, and its bearing points within 10° of the crossing. Exactly 10° counts.
+- **May a listener learn that another post has started again?** Yes. Everyone sees whether a post has
+  finished, and reporting takes that back, so they can tell that it has reported one more song.
 - **Is there a distance beyond which a song can't be heard?** No, so a far crossing is still marked.
 - **When are two songs from one group?** When the later one is located within 200 m of the middle
   of that group's songs so far. That's a guess at a territory's size, so the app says "likely
