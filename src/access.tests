@@ -56,7 +56,7 @@ test "only leaders can tell what a listener's email address is" with scenarios {
   })
 }
 
-// `two_worlds` can't make up these two calls, so each outsider sends them in the scene.
+// `two_worlds` can't make up these calls, so each outsider sends them in the scene.
 pub fn use_accounts(leader: TestClient, outsiders: [TestClient]) {
   for number, outsider in outsiders {
     name = outsider.send(Server.account.my_name()) catch _ { "Nobody" }
@@ -65,6 +65,9 @@ pub fn use_accounts(leader: TestClient, outsiders: [TestClient]) {
     since = checkpoint()
     _ = leader.send(Server.people.invite("Guest", "guest{number}@example.com", :listener))
     outsider.send(Server.reset.set_password(mailed_code("guest{number}", since), "a-password"))
+
+    spare_id = leader.send(Server.people.invite("Spare", "spare{number}@example.com", :listener))
+    _ = outsider.post_call(Server.people.withdraw(spare_id))
   }
 }
 
