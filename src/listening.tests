@@ -6,7 +6,8 @@ import ../share/bearing { heard }
 import ./account { sign_in_by_form }
 import ./bearings
 import ./main { play }
-import ./team { Team }
+import ./posts
+import ./team { Team, post_at }
 
 with scenarios
 
@@ -149,5 +150,34 @@ test "a correction doesn't silently undo one from another device" with test_tabs
     tab.click("Save")
     expect tab.has_text(css("dialog"), "while you were editing")
     expect team.bearings_of(team.ann)[0].bearing.degrees == 48
+  })
+}
+
+// Takes Ann off West, and gives her a new post that's 5 km away.
+fn move_ann(team: Team) {
+  (id, west) = (team.morning_id, team.post("West"))
+  _ = team.leader.send(
+    Server.posts.change(id, west.id, Edit.of(west.details, post_at("West", 0, 0)))
+  )
+  team.leader.send(Server.posts.add(id, post_at("Far", 5000, 0, west.details.listener_id)))
+}
+
+test "a song or a tick that's on its way when its listener is moved doesn't go to their new post"
+    with test_tabs {
+  is_song = each(true, false)
+  play(() => {
+    team = Team()
+    tab = team.ann.open_tab("/mornings/{team.morning_id}")
+    tab.set_network(:late_request(1s))
+    if is_song {
+      report_by_form(tab, "05:40", "45")
+    } else {
+      tab.click("I've reported everything I heard")
+    }
+
+    move_ann(team)
+    wait(15s)
+    expect team.post("Far").song_count == 0 and not team.post("Far").is_finished
+    expect tab.has_text(css("body"), "The leader has moved you to Far")
   })
 }
