@@ -113,8 +113,8 @@ fn set_up_morning(leader: TestClient, listener: TestClient, name: Str) -> Text {
   own = copy leader.send(Server.mornings.overview(id)).posts[0]
   staffed = post_at(name, 0, 0, id_of(leader, name))
   _ = leader.send(Server.posts.change(id, own.id, Edit.of(own.details, staffed)))
-  listener.send(Server.bearings.report(id, heard(540, 45, name)))
-  listener.send(Server.bearings.report(id, heard(550, 90, name)))
+  listener.send(Server.bearings.report(id, own.id, heard(540, 45, name)))
+  listener.send(Server.bearings.report(id, own.id, heard(550, 90, name)))
   [kept, withdrawn] = listener.send(Server.bearings.mine(id)) else panic("two were reported")
   _ = listener.send(
     Server.bearings.correct(id, kept.id, Edit.of(kept.bearing, heard(551, 9, name)))

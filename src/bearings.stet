@@ -23,12 +23,13 @@ export mutation report(
   edit db: State,
   edit tx: Tx,
   morning_id: Text,
+  post_id: Text,
   bearing: Bearing,
 ) {
-  // It's saved as it was sent, as a new song of that morning, and no other song changes.
+  // It's saved as it was sent, as a new song of that post, and no other song changes.
   claim if succeeds {
     any key: BearingKey {
-      key.0 == morning_id
+      (key.0, key.1) == (morning_id, post_id)
         and (old db).bearings.row(key) is none
         and db.has_bearing(key, bearing)
         and db.bearings.differs_only_at((old db).bearings, key)
@@ -80,7 +81,18 @@ export mutation withdraw(user: User, edit db: State, morning_id: Text, seen: See
 }
 
 // This tells the leader whether to wait for more. Reporting another song takes it back.
-export mutation set_finished(user: User, edit db: State, morning_id: Text, is_finished: Bool) {
+export mutation set_finished(
+  user: User,
+  edit db: State,
+  morning_id: Text,
+  post_id: Text,
+  is_finished: Bool,
+) {
+  claim if succeeds {
+    db.posts.row((morning_id, post_id))?.is_finished == is_finished
+      and db.posts.differs_only_at((old db).posts, (morning_id, post_id))
+  }
+
   (post_key, post) = access.own_open_post(db, user, morning_id)
   db.posts.put(post_key, Post { ..post, is_finished })
 }

@@ -111,11 +111,12 @@ test "tomorrow's songs are refused today, and yesterday's can be typed up from a
     details = Details { date: time.Date { year: 2027, month: 3, day: 2 }, site: "Mantadia" }
     tomorrow = team.leader.send(Server.mornings.plan(details))
     team.leader.send(Server.posts.add(tomorrow, team.post("West").details))
-    expect team.ann.send(Server.bearings.report(tomorrow, heard(540, 45))) fails e
+    west_id = copy team.leader.send(Server.mornings.overview(tomorrow)).posts[0].id
+    expect team.ann.send(Server.bearings.report(tomorrow, west_id, heard(540, 45))) fails e
       and e.message.starts_with("That time hasn't come yet.")
 
     wait(17h + 45m)  // It's now 05:45 in Madagascar, and 02:45 in UTC.
-    team.ann.send(Server.bearings.report(tomorrow, heard(540, 45)))
+    team.ann.send(Server.bearings.report(tomorrow, west_id, heard(540, 45)))
     team.report(team.ann, heard(540, 45))
   })
 }
@@ -138,9 +139,10 @@ test "of three songs that race for a post's last place in five minutes, one gets
   play(() => {
     team = Team()
     for n in 0..9 { team.report(team.ann, heard(540, n)) }
+    west_id = team.post_id(team.ann)
     simulate(only: [], () => {
       replies = tasks.map_index(3, n => {
-        team.ann.post_call(Server.bearings.report(team.morning_id, heard(541 + n, 90)))
+        team.ann.post_call(Server.bearings.report(team.morning_id, west_id, heard(541 + n, 90)))
       })
 
       expect replies.count(reply => reply.status() == 200) == 1
@@ -166,7 +168,10 @@ test "a bearing is saved once, even if the server crashes or its disk fails" {
   play(() => {
     team = Team()
     same_call = team.ann.with_header("idempotency-key", "k1")
-    _ = simulate(() => same_call.post_call(Server.bearings.report(team.morning_id, heard(540, 45))))
+    west_id = team.post_id(team.ann)
+    _ = simulate(
+      () => same_call.post_call(Server.bearings.report(team.morning_id, west_id, heard(540, 45)))
+    )
     team.report(same_call, heard(540, 45))
     expect team.bearings_of(team.ann).map(it => it.bearing) == [heard(540, 45)]
   })

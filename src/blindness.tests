@@ -83,7 +83,7 @@ fn busy_team() -> Team {
 }
 
 fn report(team: Team, person: TestClient, bearing: Bearing) -> Reply {
-  person.post_call(Server.bearings.report(team.morning_id, bearing))
+  person.post_call(Server.bearings.report(team.morning_id, team.post_id(person), bearing))
 }
 
 fn correct(team: Team, person: TestClient, song: OwnBearing, bearing: Bearing) -> Reply {
@@ -100,6 +100,7 @@ fn withdraw(team: Team, person: TestClient, song: OwnBearing) -> Reply {
 fn guess(team: Team, outsider: TestClient, anns: OwnBearing) {
   (id, west) = (team.morning_id, team.post("West"))
   _ = report(team, outsider, heard(540, 45, "close"))
+  _ = outsider.post_call(Server.bearings.report(id, west.id, heard(540, 45, "close")))
   _ = correct(team, outsider, anns, heard(615, 200, "faint"))
   _ = withdraw(team, outsider, anns)
   if (team.bearings_of(outsider) catch _ { [] }).first() is some(own) {

@@ -27,7 +27,7 @@ test "a closed morning takes no more bearings or changes to them, even after a r
     expect team.ann.send(correcting) fails e and e.message == refusal
     expect team.ann.send(Server.bearings.withdraw(id, Seen.of(song))) fails e
       and e.message == refusal
-    expect team.ann.send(Server.bearings.set_finished(id, true)) fails e and e.message == refusal
+    expect team.finish(team.ann) fails e and e.message == refusal
     expect team.close() fails e and e.message == "This morning has already been closed."
   })
 }
@@ -72,7 +72,7 @@ test "the morning isn't closed on a listener who has started again since the lea
   play(() => {
     team = Team()
     team.leader.send(Server.posts.add(team.morning_id, post_at("Empty", 9, 9)))
-    team.ann.send(Server.bearings.set_finished(team.morning_id, true))
+    team.finish(team.ann)
     seen = team.overview().still_listening
     expect seen == ["East", "North"]
 
@@ -88,10 +88,11 @@ test "a song that races the closing is either kept or refused, and its listener 
     team = Team()
     closing = Server.mornings.close(team.morning_id, Seen.of(team.overview().still_listening))
     listeners = [copy team.ann, copy team.bo, copy team.cy]
+    post_ids = listeners.map(it => team.post_id(it))
     simulate(only: [], () => {
       replies = tasks.map_index(4, n => {
         if n == 3 { return team.leader.post_call(closing) }
-        listeners[n].post_call(Server.bearings.report(team.morning_id, heard(540, 45)))
+        listeners[n].post_call(Server.bearings.report(team.morning_id, post_ids[n], heard(540, 45)))
       })
 
       expect replies[3].status() == 200
@@ -114,7 +115,7 @@ test "the leader watches the posts finish, and is warned of one that hasn't" wit
     for began in [540, 550] { team.report(team.ann, heard(began, 45)) }
     team.report(team.cy, heard(540, 180))
     west.click("I've reported everything I heard")
-    team.bo.send(Server.bearings.set_finished(team.morning_id, true))
+    team.finish(team.bo)
     statuses = css(".posts .status")
     expect becomes_true(15s, () => camp.texts(statuses) == ["Finished", "Finished", "Listening"])
     expect camp.texts(css(".posts td:nth-child(5)")) == ["2", "0", "1"]

@@ -6,7 +6,6 @@ import ./account { joined, signed_in }
 import ./main { play }
 import ./people { id_of }
 import ./team { Team }
-import ./bearings
 
 with scenarios
 
@@ -41,7 +40,7 @@ test "the next morning starts with the last one's posts, and none of its songs" 
   play(() => {
     team = Team()
     team.report(team.ann, heard(540, 45))
-    team.ann.send(Server.bearings.set_finished(team.morning_id, true))
+    team.finish(team.ann)
     team.leader.send(Server.people.set_disabled(id_of(team.leader, "bo"), true))
     tab = team.leader.open_tab("/")
     tab.click("Plan a morning")

@@ -35,8 +35,18 @@ pub fn Team.post(self, name: Str) -> ShownPost {
   copy (@overview().posts.first_where(post => post.details.name == name) else panic("no such post"))
 }
 
+// The id of the post that their screen would show, which is blank if they have none.
+pub fn Team.post_id(self, person: TestClient) -> Text {
+  own = person.send(Server.mornings.overview(@morning_id)).my_post catch _ { none }
+  copy (own?.id else "")
+}
+
 pub fn Team.report(self, listener: TestClient, bearing: Bearing) {
-  listener.send(Server.bearings.report(@morning_id, bearing))
+  listener.send(Server.bearings.report(@morning_id, @post_id(listener), bearing))
+}
+
+pub fn Team.finish(self, listener: TestClient) {
+  listener.send(Server.bearings.set_finished(@morning_id, @post_id(listener), true))
 }
 
 pub fn Team.bearings_of(self, listener: TestClient) -> List<OwnBearing> {

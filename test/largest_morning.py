@@ -75,11 +75,12 @@ def run_morning(leader, listeners, make_song):
         position = {"east": post[0], "north": post[1]}
         details = {"name": f"Post {number}", "position": position, "listener_id": ids[listener.email]}
         leader.call("posts/add", morning_id=morning_id, details=details)
+        post_id = listener.call("mornings/overview", id=morning_id)["my_post"]["id"]
         for song in range(100):
             minute, degrees = make_song(song, post)
             bearing = {"began": f"{minute // 60:02}:{minute % 60:02}:00", "degrees": degrees % 360}
-            listener.call("bearings/report", morning_id=morning_id, bearing=bearing)
-        listener.call("bearings/set_finished", morning_id=morning_id, is_finished=True)
+            listener.call("bearings/report", morning_id=morning_id, post_id=post_id, bearing=bearing)
+        listener.call("bearings/set_finished", morning_id=morning_id, post_id=post_id, is_finished=True)
     leader.call("mornings/close", id=morning_id, seen_listening=[])
 
     start = time.monotonic()

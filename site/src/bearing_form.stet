@@ -11,15 +11,15 @@ import ../../src/bearings { OwnBearing }
 import ./dial { Dial }
 import ./layout { Field }
 
-pub view ReportForm(morning_id: Text) {
+pub view ReportForm(morning_id: Text, post_id: Text) {
   var draft = Draft<Bearing>.blank()
 
   <form
     class="report"
     edits={edit @draft}
-    key={morning_id}
+    key={post_id}
     on.submit={
-      await Server.bearings.report(morning_id, form)
+      await Server.bearings.report(morning_id, post_id, form)
       form.reset()
       toasts.show("Song reported", kind: :success, duration: 2s)
     }

@@ -26,14 +26,14 @@ pub view ListeningPanel(morning: Overview, post: ShownPost) {
             "This is the morning of {locale.date(morning.details.date)}, and not today's."
           </p>
         }
-        <ReportForm morning_id={morning.id}/>
+        <ReportForm morning_id={morning.id} post_id={post.id}/>
         if morning.details.declination != 0 {
           <small class="muted">
             "Enter just what your compass reads. The map allows for the declination."
           </small>
         }
       </div>
-      <FinishedBox morning_id={morning.id} is_finished={post.is_finished}/>
+      <FinishedBox morning_id={morning.id} post={post}/>
     </div>
     <div class="stack">
       if @reported is some(reported) {
@@ -44,17 +44,17 @@ pub view ListeningPanel(morning: Overview, post: ShownPost) {
   </div>
 }
 
-view FinishedBox(morning_id: Text, is_finished: Bool) {
+view FinishedBox(morning_id: Text, post: ShownPost) {
   // The box shows what's being saved until the server replies.
   live is_ticked =
-    Server.bearings.set_finished.pending_for(morning_id)?.is_finished else is_finished
+    Server.bearings.set_finished.pending_for(morning_id)?.is_finished else post.is_finished
 
   <label class="card">
     <input
       type="checkbox"
       role="switch"
       checked={@is_ticked}
-      on.change={Server.bearings.set_finished(morning_id, checked)}
+      on.change={Server.bearings.set_finished(morning_id, post.id, checked)}
     />
     "I've reported everything I heard"
   </label>
