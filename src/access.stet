@@ -60,7 +60,7 @@ pub fn post_to_lead(db: State, _leader: Staff, key: PostKey) -> Post {
   db.posts.get(key) else fail calls.not_found("That post has been removed.")
 }
 
-// The post at which `user` listens. A call never names a post, so it can't name someone else's.
+// The post at which `user` listens.
 pub fn own_post(db: State, user: User, morning_id: Str) -> (PostKey, Post) {
   db.post_of(user.id, morning_id) else fail calls.forbidden("You have no post in that morning.")
 }
@@ -73,6 +73,16 @@ pub fn own_open_post(db: State, user: User, morning_id: Str) -> (PostKey, Post) 
   }
 
   found
+}
+
+// The same, for a call that names the post on their screen. They may have been moved since.
+pub fn named_open_post(db: State, user: User, key: PostKey) -> Post {
+  (own_key, post) = own_open_post(db, user, key.0)
+  if own_key != key {
+    fail calls.invalid("The leader has moved you to {post.name}, so that wasn't saved.")
+  }
+
+  post
 }
 
 // How many songs a post has reported. Until the morning is closed, that's only for leaders.

@@ -36,7 +36,8 @@ export mutation report(
     }
   }
 
-  (post_key, post) = access.own_open_post(db, user, morning_id)
+  post_key: PostKey = (morning_id, post_id)
+  post = access.named_open_post(db, user, post_key)
   if db.bearings.count_under(post_key) >= max_bearings_per_post {
     fail calls.invalid("A post can report up to {max_bearings_per_post} songs in a morning.")
   }
@@ -93,7 +94,8 @@ export mutation set_finished(
       and db.posts.differs_only_at((old db).posts, (morning_id, post_id))
   }
 
-  (post_key, post) = access.own_open_post(db, user, morning_id)
+  post_key: PostKey = (morning_id, post_id)
+  post = access.named_open_post(db, user, post_key)
   db.posts.put(post_key, Post { ..post, is_finished })
 }
 

@@ -42,6 +42,18 @@ test "nobody reports without a post, or touches another post's bearing" {
   })
 }
 
+test "a listener can't report or finish at another's post by naming it" {
+  play(() => {
+    team = Team()
+    (id, west, before) = (team.morning_id, team.post("West"), team.overview())
+    expect team.bo.send(Server.bearings.report(id, west.id, heard(540, 45))) fails e
+      and e.kind is :invalid
+    expect team.bo.send(Server.bearings.set_finished(id, west.id, true)) fails e
+      and e.kind is :invalid
+    expect team.overview() == before
+  })
+}
+
 test "a leader can't take over or remove a post that has bearings" {
   play(() => {
     team = Team()
