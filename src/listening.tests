@@ -181,3 +181,17 @@ test "a song or a tick that's on its way when its listener is moved doesn't go t
     expect tab.has_text(css("body"), "The leader has moved you to Far")
   })
 }
+
+// ## A song that hasn't been sent yet
+
+// A phone may discard the page while its listener is using a compass app.
+test "the minute from Just now outlasts a reload" with test_tabs {
+  play(() => {
+    team = Team()
+    tab = team.ann.open_tab("/mornings/{team.morning_id}")
+    tab.click("Just now")
+    wait(3m)
+    tab.reload()
+    expect tab.value("Song began at") == "09:00"
+  })
+}
