@@ -17,6 +17,12 @@ fn report_by_form(tab: BrowserTab, began: Str, degrees: Str) {
   tab.click("Report song")
 }
 
+fn tap_west_on_dial(tab: BrowserTab) {
+  tab.point_at(css(".dial"), -50.0, 0.0)
+  tab.pointer_down()
+  tab.pointer_up()
+}
+
 test "a listener reports songs, corrects one and withdraws another" with test_tabs {
   play(() => {
     team = Team()
@@ -61,9 +67,7 @@ test "the dial follows what's typed, and a tap on it enters a bearing" with test
     tab = team.ann.open_tab("/mornings/{team.morning_id}")
     tab.type("Compass bearing (°)", "200")
     expect tab.attribute(css(".needle"), "transform") == "rotate(200)"
-    tab.point_at(css(".dial"), -50.0, 0.0)
-    tab.pointer_down()
-    tab.pointer_up()
+    tap_west_on_dial(tab)
     expect tab.value("Compass bearing (°)") == "270"
   })
 }
@@ -193,5 +197,52 @@ test "the minute from Just now outlasts a reload" with test_tabs {
     wait(3m)
     tab.reload()
     expect tab.value("Song began at") == "09:00"
+  })
+}
+
+type Interruption = reload | another_tab | another_screen | a_failed_send
+
+test "however a song was entered, it can still be sent after an interruption" with test_tabs {
+  set_time_limit(2m)
+  is_typed = each(true, false)
+  interruption = each(Interruption.reload, :another_tab, :another_screen, :a_failed_send)
+  play(() => {
+    team = Team()
+    tab = team.ann.open_tab("/mornings/{team.morning_id}")
+    if is_typed {
+      tab.type("Song began at", "09:00")
+      tab.type("Compass bearing (°)", "270")
+    } else {
+      tab.click("Just now")
+      tap_west_on_dial(tab)
+    }
+
+    tab.type("Note", "duet")
+    match interruption {
+      :reload => tab.reload()
+      :another_tab => {
+        tab.click("All posts")
+        tab.click("Your post")
+      }
+      :another_screen => {
+        tab.click("Mornings")
+        tab.click("Maromizaha")
+      }
+      :a_failed_send => {
+        tab.set_network(:offline)
+        tab.click("Report song")
+        wait(1m)
+        tab.set_network(:ok)
+        tab.reload()
+      }
+    }
+
+    wait(2s)
+    tab.click("Report song")
+    expect team.bearings_of(team.ann).map(it => it.bearing) == [heard(900, 270, "duet")]
+
+    // Once it's sent, it doesn't come back.
+    tab.reload()
+    expect ["Song began at", "Compass bearing (°)", "Note"].all(it => tab.value(it) == "")
   })
 }
