@@ -52,6 +52,8 @@ The brief leaves these open. Each says what the app does until the owner decides
 - A morning has up to 12 posts. Each reports up to 100 songs, and up to 10 in any five minutes.
 - A song, or saying that they've finished, is refused if the listener has been moved from the post
   that their screen showed.
+- A song that hasn't been sent stays on its listener's device until they send it, discard it or sign
+  out. If its post or its morning no longer takes it, it can only be read.
 - A song with the same minute, bearing and note as another from that post is refused.
 - Rays that meet at a listener's own spot, to the nearest meter, make no crossing.
 - A listener can say that they've finished, and reporting another song takes that back. The leader

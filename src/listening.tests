@@ -1,5 +1,5 @@
 // A listener at their post, through the page.
-import calls { Edit }
+import calls { Edit, Seen }
 import test_tabs { BrowserTab, becomes_true, css, open_blank_tab, wait }
 import server/scenarios
 import ../share/bearing { heard }
@@ -244,5 +244,41 @@ test "however a song was entered, it can still be sent after an interruption" wi
     // Once it's sent, it doesn't come back.
     tab.reload()
     expect ["Song began at", "Compass bearing (°)", "Note"].all(it => tab.value(it) == "")
+  })
+}
+
+test "a song that was begun at one post can be read, but isn't entered at the next" with test_tabs {
+  play(() => {
+    team = Team()
+    tab = team.ann.open_tab("/mornings/{team.morning_id}")
+    tab.click("Just now")
+    move_ann(team)
+    expect becomes_true(15s, () => tab.is_visible("5,000 m E, 0 m N of camp"))
+    expect tab.value("Song began at") == ""
+    expect tab.has_text(css("main"), "09:00")
+  })
+}
+
+test "a song that was begun can still be read once its post has been removed" with test_tabs {
+  play(() => {
+    team = Team()
+    (tab, west) = (team.ann.open_tab("/mornings/{team.morning_id}"), team.post("West"))
+    tab.click("Just now")
+    team.leader.send(Server.posts.remove(team.morning_id, west.id, Seen.of(west.details)))
+    expect becomes_true(15s, () => tab.is_visible("Go to the mornings"))
+    expect tab.has_text(css("main"), "09:00")
+  })
+}
+
+test "signing out takes an unsent song off the device" with test_tabs {
+  play(() => {
+    team = Team()
+    tab = team.ann.open_tab("/mornings/{team.morning_id}")
+    tab.type("Compass bearing (°)", "45")
+    tab.click("Your account, ann")
+    tab.click("Sign out")
+    sign_in_by_form(tab, "ann", "a-password")
+    tab.click("Maromizaha")
+    expect tab.value("Compass bearing (°)") == ""
   })
 }

@@ -1,5 +1,6 @@
 // The page. Each screen is a view with an address, in one of the files that's imported here.
 import calls { CallError }
+import drafts
 import site
 import ./layout { Entrance, Layout }
 import ./account_screen
@@ -11,7 +12,8 @@ import ./reset_screens
 import ./sign_in { SignInForm }
 import ./sketch { Sketch }
 
-const config = site.Config {}
+// Listeners share a laptop at camp, so one's unsent bearing mustn't stay on it for the next.
+const config = site.Config { erase_unsent_at_sign_out: true }
 
 // This takes a screen's place if there's no such address, or if a query that the screen awaits is
 // refused.
@@ -24,6 +26,7 @@ view ErrorPage(error: CallError) at else in Layout {
       <SignInForm/>
     } else {
       <h1>{error.message}</h1>
+      <drafts.UnsavedDrafts/>
       <a href="/">"Go to the mornings"</a>
     }
   </Entrance>

@@ -1,5 +1,6 @@
 // The forms in which a listener reports a song, and corrects or withdraws one.
 import calls
+import drafts
 import editing { Draft }
 import icons { Icon }
 import locale
@@ -32,6 +33,9 @@ pub view ReportForm(morning_id: Text, post_id: Text) {
       </button>
     </div>
     <DirectionFields bearing={edit @draft}/>
+
+    // The page by itself keeps only typing, and not what Just now or the dial has entered.
+    <drafts.Autosave name="song at {post_id}"/>
     <button class="primary">"Report song"</button>
   </form>
 }

@@ -1,5 +1,6 @@
 // What the screens share.
 import avatar { Avatar }
+import drafts
 import icons { Icon }
 import router
 import widgets/dialog
@@ -56,7 +57,10 @@ pub view Shell(children: view()) in Layout {
         <Avatar name={@name}/><span class="wide-only">{@name}</span>
       </a>
     </header>
-    <main class="flow">children()</main>
+    <main class="flow">
+      <drafts.UnsavedDrafts/>
+      children()
+    </main>
   </div>
   <dialog.ConfirmDialog/>
   <toasts.ToastList/>
