@@ -1,6 +1,7 @@
 import tasks
-import test_tabs { css }
+import test_tabs { becomes_true, css, wait }
 import server/scenarios
+import ../share/bearing { heard }
 import ./account { joined }
 import ./main { play }
 import ./people { id_of, invited }
@@ -168,6 +169,22 @@ test "a mistake in a post is explained, and what was typed stays" with test_tabs
     tab.click("Save")
     expect tab.is_visible("ann is already listening at West.")
     expect tab.value("East of camp (m)") == "600"
+  })
+}
+
+test "a post whose first song comes as its listener is being changed can still be moved"
+    with test_tabs {
+  play(() => {
+    team = Team()
+    tab = team.leader.open_tab("/mornings/{team.morning_id}")
+    tab.click("Edit West")
+    tab.type("Listener", "Nobody yet")
+    tab.type("East of camp (m)", "-50")
+    team.report(team.ann, heard(540, 45))
+    expect becomes_true(15s, () => tab.is_disabled(css("dialog select")))
+    wait(1s)
+    tab.click("Save")
+    expect team.post("West").details.position.east == -50 and team.post("West").listener == "ann"
   })
 }
 
