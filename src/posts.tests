@@ -188,6 +188,34 @@ test "a post whose first song comes as its listener is being changed can still b
   })
 }
 
+// Closing the morning locks it too, but that replaces the screen, and its dialog with it.
+test "a locked listener is always the saved one, and the rest of the form saves" with test_tabs {
+  choice = each("Nobody yet", "ann (ann@example.com)", "Admin (admin@example.com)")
+  is_handed_over_first = each(false, true)
+  play(() => {
+    team = Team()
+    (tab, west) = (team.leader.open_tab("/mornings/{team.morning_id}"), team.post("West"))
+    tab.click("Edit West")
+    tab.type("Listener", choice)
+    tab.type("Name", "Ridge")
+
+    (name, listener) = if is_handed_over_first { ("di", joined("di")) } else { ("ann", team.ann) }
+    saved = post_at("West", 0, 0, id_of(team.leader, name))
+    _ = team.leader.send(
+      Server.posts.change(team.morning_id, west.id, Edit.of(west.details, saved))
+    )
+    team.report(listener, heard(540, 45))
+    wait(5s)
+    expect tab.is_disabled(css("dialog select"))
+    expect tab.value(css("dialog select")) == saved.listener_id
+
+    // The first press only points out someone else's change.
+    if is_handed_over_first { tab.click("Save") }
+    tab.click("Save")
+    expect team.post("Ridge").listener == name
+  })
+}
+
 test "a listener finds their morning, and can't edit its posts" with test_tabs {
   play(() => {
     team = Team()
