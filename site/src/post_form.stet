@@ -34,6 +34,14 @@ pub view EditPostDialog(morning: Overview, post: ShownPost, on.close) {
   live decision = calls.deciding_on(post.details)
   live is_settled = morning.closed_at is not none or (post.song_count else 0) > 0
 
+  // Locking the field doesn't take back a choice that had been made in it.
+  task show_saved_listener {
+    run while @is_settled
+    restart on post.details.listener_id
+
+    @draft.listener_id.set(post.details.listener_id)
+  }
+
   <dialog.Dialog aria-label="Edit a post" on.close={on.close()}>
     <form
       edits={edit @draft}
