@@ -22,6 +22,19 @@ test "each listener gets just their own bearings, with the latest song first" {
   })
 }
 
+test "a correction changes every part of its song, and an old screen can't then withdraw it" {
+  play(() => {
+    team = Team()
+    team.report(team.ann, heard(540, 45, "duet"))
+    team.report(team.ann, heard(530, 10))
+    (id, song) = (team.morning_id, copy team.bearings_of(team.ann)[0])
+    corrected = heard(604, 54, "solo")
+    _ = team.ann.send(Server.bearings.correct(id, song.id, Edit.of(song.bearing, corrected)))
+    expect team.ann.send(Server.bearings.withdraw(id, Seen.of(song))) fails e and e.kind is :invalid
+    expect team.bearings_of(team.ann).map(it => it.bearing) == [corrected, heard(530, 10)]
+  })
+}
+
 test "nobody reports without a post, or touches another post's bearing" {
   play(() => {
     team = Team()

@@ -7,6 +7,7 @@ import ../share/bearing { heard }
 import ./bearings
 import ./main { play }
 import ./mornings
+import ./people { id_of }
 import ./posts
 import ./team { Team, post_at }
 
@@ -80,6 +81,21 @@ test "the morning isn't closed on a listener who has started again since the lea
     expect team.leader.send(Server.mornings.close(team.morning_id, Seen.of(seen))) fails e
       and e.message.starts_with("A post has just finished or started again")
     expect team.overview().closed_at is none
+  })
+}
+
+test "a post stays finished when it's moved, but not when it's given to someone else" {
+  play(() => {
+    team = Team()
+    (id, west) = (team.morning_id, team.post("West"))
+    team.finish(team.ann)
+    moved = post_at("West", 9, 9, west.details.listener_id)
+    _ = team.leader.send(Server.posts.change(id, west.id, Edit.of(west.details, moved)))
+    expect team.overview().still_listening == ["East", "North"]
+
+    handed_over = post_at("West", 9, 9, id_of(team.leader, "admin"))
+    _ = team.leader.send(Server.posts.change(id, west.id, Edit.of(moved, handed_over)))
+    expect team.overview().still_listening == ["West", "East", "North"]
   })
 }
 

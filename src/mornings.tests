@@ -74,6 +74,18 @@ test "correcting a closed morning's declination moves its crossings, and shows" 
   })
 }
 
+test "a morning's date, site and declination can all be corrected" {
+  play(() => {
+    team = Team()
+    date = time.Date { year: 2027, month: 2, day: 28 }
+    corrected = Details { date, site: "Mantadia", declination: -15 }
+    change = Edit.of(team.overview().details, corrected)
+    _ = team.leader.send(Server.mornings.change(team.morning_id, change))
+    expect team.overview().details == corrected
+    expect team.ann.send(Server.mornings.list()).map(it => it.details) == [corrected]
+  })
+}
+
 test "moving a post only counts as a correction once the morning is closed" {
   play(() => {
     team = Team()
