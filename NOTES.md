@@ -15,6 +15,15 @@ The brief leaves these open. Each says what the app does until the owner decides
 - **When are two songs from one group?** When the later one is located within 200 m of the middle
   of that group's songs so far. That's a guess at a territory's size, so the app says "likely
   group". Only a song that three posts heard counts, and no bearing counts toward two songs.
+- **Should start times help to tell close songs apart?** They don't. Any bearings within two minutes
+  are matched by direction alone, since watches and ears differ. So if three posts each report 05:40
+  and 05:42, the group may be listed as singing at 05:40 twice. Preferring equal times would mend
+  that, but could mismatch two groups that sing together.
+- **Should a likely group be flagged if its bearings could be matched another way?** It isn't. When
+  two groups sing together and just three posts hear them, a chance crossing can take their
+  bearings, and show one group far from both. A fourth post makes that less likely.
+- **May a leader who has a post watch the others' counts?** Yes, so they can tell when another post
+  has just heard a song, though not where.
 
 ## Rules that must always hold
 ### Who may do what
