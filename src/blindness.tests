@@ -120,4 +120,12 @@ fn guess(team: Team, outsider: TestClient, anns: OwnBearing) {
     Server.posts.change(id, west.id, Edit.of(west.details, post_at("West", 0, 0)))
   )
   _ = outsider.post_call(Server.posts.remove(id, west.id, Seen.of(west.details)))
+
+  // West refuses those even from a leader, and `two_worlds` needs to see each call work.
+  team.leader.send(Server.posts.add(id, post_at("Spare", 7, 7)))
+  (spare, moved) = (team.post("Spare"), post_at("Spare", 8, 8))
+  for person in [copy outsider, copy team.leader] {
+    _ = person.post_call(Server.posts.change(id, spare.id, Edit.of(spare.details, moved)))
+    _ = person.post_call(Server.posts.remove(id, spare.id, Seen.of(moved)))
+  }
 }
