@@ -70,6 +70,54 @@ test "each song has three posts, and no bearing is in two" (reports: List<(Post,
   expect songs.is_empty() == not find_crossings(hearings).any(it => it.is_supported())
 }
 
+// ## Songs that are close in time
+
+// West, East and North all report this minute.
+fn three_posts(minute: Minute, headings: (Heading, Heading, Heading)) -> List<Hearing> {
+  [west(minute, headings.0), east(minute, headings.1), north(minute, headings.2)]
+}
+
+// Where each group is, and the minutes at which it sang.
+fn listed(hearings: [Hearing]) -> List<((Int, Int), List<Int>)> {
+  groups_in(hearings).map(group => {
+    ((Int(group.point.east), Int(group.point.north)), group.songs.map(it => Int(it.minute)))
+  })
+}
+
+test "a group that sings twice in two minutes is listed with both times" {
+  hearings = three_posts(340, (45, 315, 182)) + three_posts(342, (47, 315, 180))
+  expect listed(hearings) == [((198, 197), [340, 342])]
+}
+
+test "a group that sings every two minutes is listed with each time" {
+  hearings = three_posts(340, (45, 315, 183))
+    + three_posts(342, (45, 315, 180))
+    + three_posts(344, (43, 315, 176))
+  expect listed(hearings) == [((200, 203), [340, 342, 344])]
+}
+
+test "two groups that sing two minutes apart are both found" {
+  hearings = three_posts(340, (46, 337, 163)) + three_posts(342, (63, 49, 109))
+  expect listed(hearings) == [((290, 280), [340]), ((816, 388), [342])]
+}
+
+test "a bearing that's two minutes off counts when its post has no better one" {
+  expect listed([west(340), east(340), north(342)]) == [((200, 200), [340])]
+}
+
+test "of a post's two bearings, a song takes the nearer in time, and then the nearer in direction" {
+  hearings = three_posts(340, (45, 315, 186))
+  expect listed(hearings + [north(341, 180)]) == [((179, 202), [340])]
+  expect listed(hearings + [north(340, 180)]) == [((200, 200), [340])]
+}
+
+test "a fourth post that's two minutes off is part of the song" {
+  south = Hearing { post: 3, minute: 342, ray: ray(200, -400, 3) }
+  hearings = three_posts(340, (45, 315, 180)) + [south]
+  expect listed(hearings) == [((210, 199), [340])]
+  expect groups_in(hearings)[0].songs[0].heard_by.sorted() == [0, 1, 2, 3]
+}
+
 // ## With up to twelve posts
 
 type AnyPost = Int where 0 <= it < 12

@@ -61,6 +61,21 @@ test "the downloads have what the screens show" with test_tabs {
   })
 }
 
+test "songs two minutes apart keep their own times, in the list and in the download"
+    with test_tabs {
+  play(() => {
+    team = Team()
+    for bearing in [heard(540, 45), heard(542, 47)] { team.report(team.ann, bearing) }
+    for bearing in [heard(540, 315), heard(542, 315)] { team.report(team.bo, bearing) }
+    for bearing in [heard(540, 182), heard(542, 180)] { team.report(team.cy, bearing) }
+    team.close()
+    tab = team.bo.open_tab("/mornings/{team.morning_id}")
+    expect tab.texts(css(".groups small")) == ["Sang at 05:40, 05:42"]
+    expect tab.texts(css(".groups b")) == ["198 m E, 197 m N"]
+    expect downloaded(tab, "Likely groups")[1..] == ["1,198,197,05:40 05:42"]
+  })
+}
+
 test "a download keeps a negative distance as a number, and a note from being a formula"
     with test_tabs {
   play(() => {
