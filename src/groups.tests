@@ -189,6 +189,90 @@ test "three groups that sing together are told apart, though chance crossings ha
   expect singers.all(singer => found.any(it => it.point.distance_to(singer) <= 10))
 }
 
+// ## Choosing a song's bearings
+
+type PostCount = Int where 3 <= it <= 12
+type Gap = Int where 1 <= it <= 3
+
+// Everyone's watches agree here, and their compasses are up to 5° out.
+test "a song that every post hears is found the same, however soon the next one begins" (
+  post_count: PostCount,
+  sung: List<(Singer, Gap, [Wobble; 12])>,
+) {
+  var hearings = List<Hearing>(), expected = List<(Minute, Point)>(), minute = 340
+  for (singer, gap, wobbles) in sung[..min(sung.size, 6)] {
+    minute += gap
+    heard = List.filled_by(post_count, post => {
+      heard_from(post * 5 % 12, minute, singers[singer], wobbles[post] / 4)
+    })
+
+    [alone] = groups_in(heard).flat_map(group => group.songs) else continue
+    if alone.heard_by.size < post_count { continue }
+    hearings += heard
+    expected.push((alone.minute, alone.point))
+  }
+
+  songs = groups_in(hearings).flat_map(group => group.songs)
+  expect songs.sorted_by(it => it.minute).map(it => (it.minute, it.point)) == expected
+}
+
+type FewPosts = Int where 0 <= it < 5
+
+test "songs have the bearings that a plain model gives them" (
+  reports: List<(FewPosts, Singer, Delay, Wobble)>,
+) {
+  hearings = reports[..min(reports.size, 40)].map(((post, singer, delay, wobble)) => {
+    heard_from(post * 5 % 12, delay, singers[singer], wobble / 3)
+  })
+
+  crossings = find_crossings(hearings)
+  songs = find_groups(hearings, crossings).flat_map(group => group.songs)
+  expect songs.map(it => it.heard_by.sorted()).sorted() == model_songs(hearings, crossings).sorted()
+}
+
+// The rule in NOTES.md, word for word. It shares no helper with the code that it checks.
+fn model_songs(hearings: [Hearing], crossings: [Crossing]) -> List<List<Size>> {
+  order = crossings.sorted_by(crossing => {
+    song = model_song(hearings, crossing, [])
+    (-song.size, model_spread(hearings, song), model_miss(hearings, crossing, song[2..]))
+  })
+
+  var songs = List<List<Size>>()
+  for crossing in order {
+    used = songs.flat_map(song => song)
+    song = model_song(hearings, crossing, used)
+    if song.size >= 3 and not song.any(it => used.has(it)) { songs.push(song.sorted()) }
+  }
+
+  songs
+}
+
+// The crossing's own two bearings, and then one from each supporting post.
+fn model_song(hearings: [Hearing], crossing: Crossing, used: [Size]) -> List<Size> {
+  own: List<Size> = [crossing.first, crossing.second]
+  var song = own
+  for post in 0..12 {
+    unused = crossing.support.filter(it => hearings[it].post == post and not used.has(it))
+    best = unused.min_by(it => {
+      (model_spread(hearings, own + [it]), model_miss(hearings, crossing, [it]))
+    })
+
+    if best is some(number) { song.push(number) }
+  }
+
+  song
+}
+
+fn model_spread(hearings: [Hearing], numbers: [Size]) -> Int {
+  minutes = numbers.map(it => Int(hearings[it].minute)).sorted()
+  minutes[minutes.size - 1] - minutes[0]
+}
+
+fn model_miss(hearings: [Hearing], crossing: Crossing, numbers: [Size]) -> Int {
+  rays = numbers.map(it => hearings[it].ray)
+  rays.sum(it => 1000 * it.aside(crossing.point).abs() / it.ahead(crossing.point))
+}
+
 // ## Gathering songs into groups
 
 // Each song's minute is its place in the list.
