@@ -36,7 +36,7 @@ test "songs 190 m apart are one group, and songs 210 m apart are two" {
 
 test "two groups that sing together make no third where their rays happen to cross" {
   (left, right) = (Point { east: -100, north: 350 }, Point { east: 450, north: 300 })
-  hearings = song_at(340, left) + song_at(341, right)
+  hearings = song_at(340, left) + song_at(each(340, 341), right)
   expect find_crossings(hearings).size > 6
   [first, second] = groups_in(hearings) else panic("there are two groups")
   expect first.point.distance_to(left) <= 10 and second.point.distance_to(right) <= 10
@@ -116,6 +116,20 @@ test "a fourth post that's two minutes off is part of the song" {
   hearings = three_posts(340, (45, 315, 180)) + [south]
   expect listed(hearings) == [((210, 199), [340])]
   expect groups_in(hearings)[0].songs[0].heard_by.sorted() == [0, 1, 2, 3]
+}
+
+// The song at (306, 340) has the greater spread, but its rays agree better. If the other one joined
+// the first group before it, that group's middle would move to within 200 m, and take in both.
+test "a song's spread doesn't change which group it joins" {
+  earlier = [north(330, 164), west(331, 68), east(331, 324)]
+  hearings =
+    earlier + three_posts(340, (64, 329, 163)) + [north(340, 158), west(341, 42), east(341, 345)]
+  expect listed(hearings) == [((322, 142), [330, 340]), ((306, 340), [340])]
+}
+
+test "a song's spread doesn't change its group's number" {
+  hearings = three_posts(340, (344, 305, 234)) + [west(340, 56), east(340, 9), north(341, 140)]
+  expect groups_in(hearings).map(it => it.songs[0].heard_by.sorted()) == [[3, 4, 5], [0, 1, 2]]
 }
 
 // ## With up to twelve posts
