@@ -15,10 +15,6 @@ The brief leaves these open. Each says what the app does until the owner decides
 - **When are two songs from one group?** When the later one is located within 200 m of the middle
   of that group's songs so far. That's a guess at a territory's size, so the app says "likely
   group". Only a song that three posts heard counts, and no bearing counts toward two songs.
-- **Should start times help to tell close songs apart?** They don't. Any bearings within two minutes
-  are matched by direction alone, since watches and ears differ. So if three posts each report 05:40
-  and 05:42, the group may be listed as singing at 05:40 twice. Preferring equal times would mend
-  that, but could mismatch two groups that sing together.
 - **Should a likely group be flagged if its bearings could be matched another way?** It isn't. When
   two groups sing together and just three posts hear them, a chance crossing can take their
   bearings, and show one group far from both. A fourth post makes that less likely.
@@ -50,6 +46,17 @@ The brief leaves these open. Each says what the app does until the owner decides
 - Every two rays that meet those conditions make one.
 - A crossing is only supported by a post that isn't one of its own two.
 
+### Songs
+- Each song has one bearing from each of at least three posts, and no bearing counts toward two songs.
+- The *spread* of some bearings is the number of minutes from their earliest start to their latest.
+- From each supporting post, a crossing takes the unused bearing that gives the least spread with the
+  crossing's own two. Between equal spreads, it takes the one that points closest.
+- The crossings that the most posts support take their bearings first. Among those, the one whose
+  song would have the least spread goes first, and between equal spreads, the one that its supporting
+  bearings miss least in all. This order is set before any bearing is taken.
+- Time only chooses between matches, so a bearing that's two minutes off still counts when its post
+  has no better one. A song's time is its earliest start.
+
 ## Other rules
 - A post has one listener. Its name and its spot differ from every other post's in that morning.
 - Distances are whole meters, up to 50 km from camp each way. Bearings are whole degrees, and north
@@ -65,6 +72,8 @@ The brief leaves these open. Each says what the app does until the owner decides
   out. If its post or its morning no longer takes it, it can only be read.
 - A song with the same minute, bearing and note as another from that post is refused.
 - Rays that meet at a listener's own spot, to the nearest meter, make no crossing.
+- Songs join groups, and groups are numbered, in order of time. Songs from the same minute go by how
+  many posts support their crossings, and then by direction. Their spread doesn't count there.
 - A listener can say that they've finished, and reporting another song takes that back. The leader
   can close without waiting, but is told whom that cuts off.
 - Listeners see every post's position and listener, and whether it has finished. They don't see how

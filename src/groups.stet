@@ -15,7 +15,7 @@ pub fn find_groups(hearings: [Hearing], crossings: [Crossing]) -> List<Group> {
   proved require every it in crossings { joins_other_posts(hearings, it) }
   claim are_sound(hearings, result)
 
-  gather(locate_songs(hearings, crossings).sorted_by(it => it.minute))
+  gather(locate_songs(hearings, crossings))
 }
 
 fn gather(songs: [Song]) -> List<Group> {
@@ -62,6 +62,9 @@ fn nearest_group(groups: [Group], point: Point) -> Size? {
   groups.find_where(it => it.point.distance_to(point) == nearest)
 }
 
+// A supported crossing, with the figures for the song that it would make if no bearing were taken.
+data Candidate { crossing: Crossing, supporting_posts: Size, spread: Int, total_miss: Int }
+
 // A bearing points at just one song. So the best supported crossings take their bearings first,
 // which leaves none for a chance crossing between two groups that sang together.
 fn locate_songs(hearings: [Hearing], crossings: [Crossing]) -> List<Song> {
@@ -69,13 +72,16 @@ fn locate_songs(hearings: [Hearing], crossings: [Crossing]) -> List<Song> {
   claim every song in result { has_three_posts(hearings, song) }
   claim every number: Size { uses(result, number) <= 1 }
 
-  var songs = List<Song>(), taken = Set<Size>()
-  for crossing in best_first(hearings, crossings) {
-    invariant every song in songs { has_three_posts(hearings, song) }
-    invariant every number: Size { uses(songs, number) <= Int(taken.has(number)) }
+  var found = List<(Song, Candidate)>(), taken = Set<Size>()
+  for candidate in best_first(hearings, crossings) {
+    invariant every it in found { has_three_posts(hearings, it.0) }
+    invariant every number: Size {
+      uses(found.map(it => it.0), number) <= Int(taken.has(number))
+    }
 
+    crossing = candidate.crossing
     if taken.has(crossing.first) or taken.has(crossing.second) { continue }
-    support = closest_support(hearings, crossing, taken)
+    support = best_support(hearings, crossing, taken)
     if support.is_empty() { continue }
     heard_by = [crossing.first, crossing.second] + support
     spec taken_before = taken
@@ -87,38 +93,71 @@ fn locate_songs(hearings: [Hearing], crossings: [Crossing]) -> List<Song> {
       taken.add(number)
     }
 
-    songs.push(song_from(hearings, crossings, heard_by))
+    found.push((song_from(hearings, crossings, heard_by), candidate))
   }
 
-  songs
+  in_order_of_time(found)
 }
 
-// The crossings that the most posts support come first, and of those the ones that they miss least.
-fn best_first(hearings: [Hearing], crossings: [Crossing]) -> List<Crossing> {
-  proved require every it in crossings { joins_other_posts(hearings, it) }
-  claim every it in result { joins_other_posts(hearings, it) }
-
-  ranked = crossings.filter(it => it.is_supported()).map(crossing => {
-    support = closest_support(hearings, crossing, Set())
-    ((-support.size, support.sum(third => miss(hearings[third], crossing))), copy crossing)
+// Which group a song joins can depend on this order, so the spread has no part in it.
+fn in_order_of_time(found: [(Song, Candidate)]) -> List<Song> {
+  sorted = found.sorted_by(((song, it)) => {
+    (song.minute, -it.supporting_posts, it.total_miss, it.crossing.first, it.crossing.second)
   })
 
-  ranked.sorted_by(it => it.0).map(it => copy it.1)
+  sorted.map(it => copy it.0)
 }
 
-// From each supporting post, the bearing that's closest to the crossing and isn't taken.
-fn closest_support(hearings: [Hearing], crossing: Crossing, taken: Set<Size>) -> List<Size> {
+// The crossings that the most posts support come first, then those whose songs would have the least
+// spread, and then the ones that those posts miss least.
+fn best_first(hearings: [Hearing], crossings: [Crossing]) -> List<Candidate> {
+  proved require every it in crossings { joins_other_posts(hearings, it) }
+  claim every it in result { joins_other_posts(hearings, it.crossing) }
+
+  candidates = crossings.filter(it => it.is_supported()).map(crossing => {
+    support = best_support(hearings, crossing, Set())
+    Candidate {
+      crossing,
+      supporting_posts: support.size,
+      spread: spread(hearings, [crossing.first, crossing.second] + support),
+      total_miss: support.sum(third => miss(hearings[third], crossing)),
+    }
+  })
+
+  candidates.sorted_by(it => (-it.supporting_posts, it.spread, it.total_miss))
+}
+
+// From each supporting post, the bearing that fits the crossing best and isn't taken.
+fn best_support(hearings: [Hearing], crossing: Crossing, taken: Set<Size>) -> List<Size> {
   proved require joins_other_posts(hearings, crossing)
   claim every third in result { crossing.support.has(third) and not taken.has(third) }
   claim result.all_distinct(third => hearings[third].post)
 
-  var closest = List<Size>()
-  for third in crossing.support.sorted_by(it => miss(hearings[it], crossing)) {
-    has_its_post = closest.any(other => hearings[other].post == hearings[third].post)
-    if not has_its_post and not taken.has(third) { closest.push(third) }
+  var best = List<Size>()
+  for third in crossing.support.sorted_by(it => misfit(hearings, crossing, it)) {
+    has_its_post = best.any(other => hearings[other].post == hearings[third].post)
+    if not has_its_post and not taken.has(third) { best.push(third) }
   }
 
-  closest
+  best
+}
+
+// How badly a supporting bearing fits a crossing. Time counts first, and then direction.
+fn misfit(hearings: [Hearing], crossing: Crossing, third: Size) -> (Int, Int) {
+  (spread(hearings, [crossing.first, crossing.second, third]), miss(hearings[third], crossing))
+}
+
+// The minutes from the earliest start of these bearings to the latest.
+fn spread(hearings: [Hearing], numbers: [Size]) -> Int {
+  require not numbers.is_empty()
+
+  var earliest = hearings[numbers[0]].minute, latest = earliest
+  for number in numbers {
+    earliest = min(earliest, hearings[number].minute)
+    latest = max(latest, hearings[number].minute)
+  }
+
+  latest - earliest
 }
 
 // How far a supporting ray passes from a crossing, in millimeters for each meter along it.
