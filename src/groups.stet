@@ -116,10 +116,11 @@ fn best_first(hearings: [Hearing], crossings: [Crossing]) -> List<Candidate> {
 
   candidates = crossings.filter(it => it.is_supported()).map(crossing => {
     support = best_support(hearings, crossing, Set())
+    heard_by = [crossing.first, crossing.second] + support
     Candidate {
       crossing,
       supporting_posts: support.size,
-      spread: spread(hearings, [crossing.first, crossing.second] + support),
+      spread: spread(heard_by.map(it => hearings[it].minute)),
       total_miss: support.sum(third => miss(hearings[third], crossing)),
     }
   })
@@ -132,9 +133,23 @@ fn best_support(hearings: [Hearing], crossing: Crossing, taken: Set<Size>) -> Li
   proved require joins_other_posts(hearings, crossing)
   claim every third in result { crossing.support.has(third) and not taken.has(third) }
   claim result.all_distinct(third => hearings[third].post)
+  claim every other in crossing.support {
+    taken.has(other) or any third in result { fits_as_well(hearings, crossing, third, other) }
+  }
 
   var best = List<Size>()
-  for third in crossing.support.sorted_by(it => misfit(hearings, crossing, it)) {
+  by_fit = crossing.support.sorted_by(it => misfit(hearings, crossing, it))
+  for at, third in by_fit {
+    invariant every it in best {
+      every later in by_fit[at..] {
+        misfit(hearings, crossing, it) <= misfit(hearings, crossing, later)
+      }
+    }
+
+    invariant every other in by_fit[..at] {
+      taken.has(other) or any it in best { fits_as_well(hearings, crossing, it, other) }
+    }
+
     has_its_post = best.any(other => hearings[other].post == hearings[third].post)
     if not has_its_post and not taken.has(third) { best.push(third) }
   }
@@ -144,19 +159,14 @@ fn best_support(hearings: [Hearing], crossing: Crossing, taken: Set<Size>) -> Li
 
 // How badly a supporting bearing fits a crossing. Time counts first, and then direction.
 fn misfit(hearings: [Hearing], crossing: Crossing, third: Size) -> (Int, Int) {
-  (spread(hearings, [crossing.first, crossing.second, third]), miss(hearings[third], crossing))
+  (a, b, c) = (hearings[crossing.first], hearings[crossing.second], hearings[third])
+  (spread([a.minute, b.minute, c.minute]), miss(c, crossing))
 }
 
-// The minutes from the earliest start of these bearings to the latest.
-fn spread(hearings: [Hearing], numbers: [Size]) -> Int {
-  require not numbers.is_empty()
-
-  var earliest = hearings[numbers[0]].minute, latest = earliest
-  for number in numbers {
-    earliest = min(earliest, hearings[number].minute)
-    latest = max(latest, hearings[number].minute)
-  }
-
+// The minutes from the earliest start to the latest.
+fn spread(starts: [Minute]) -> Int {
+  earliest = starts.min() else panic("a crossing has two bearings")
+  latest = starts.max() else panic("a crossing has two bearings")
   latest - earliest
 }
 
@@ -203,6 +213,18 @@ spec fn joins_other_posts(hearings: [Hearing], it: Crossing) -> Bool {
         and hearings[third].post != hearings[it.first].post
         and hearings[third].post != hearings[it.second].post
     })
+}
+
+// They're from one post, and `third` gives less spread than `other`, or as little and is as close.
+spec fn fits_as_well(hearings: [Hearing], it: Crossing, third: Size, other: Size) -> Bool {
+  (a, b) = (hearings[it.first], hearings[it.second])
+  (c, d) = (hearings[third], hearings[other])
+  c.post == d.post and (widest_gap(a, b, c), miss(c, it)) <= (widest_gap(a, b, d), miss(d, it))
+}
+
+// The spread of three bearings, worked out apart from `spread`.
+spec fn widest_gap(a: Hearing, b: Hearing, c: Hearing) -> Int {
+  max((a.minute - b.minute).abs(), max((a.minute - c.minute).abs(), (b.minute - c.minute).abs()))
 }
 
 // At least three posts heard it, and it has one bearing from each.
