@@ -43,6 +43,9 @@ view MethodScreen() at "/method" in Shell {
       <p>
         "The crossings of a song that three posts agree on are averaged, and each bearing counts toward one song. A song within {words.meters(group_radius)} of a group is taken to be that group's. This is a guide to where to look, and not a count: close neighbors can merge, and a group that moves can show twice."
       </p>
+      <p>
+        "When songs are close together, bearings are matched by their start times first, and then by direction. That can't always be right: a watch that's a minute or two off can favor the wrong match, and groups that begin in the same minute are told apart by direction alone."
+      </p>
     </div>
   </div>
 }
