@@ -1,26 +1,5 @@
 # Notes
 
-## Open questions
-The brief leaves these open. Each says what the app does until the owner decides otherwise.
-
-- **May the leader see bearings before closing the morning?** No. A leader often takes a post too,
-  so they see only how many songs each post has reported, and whether it has finished.
-- **How parallel is "nearly parallel"?** Less than 15° from parallel. That includes two listeners
-  who face each other, since their rays don't say where between them the song was.
-- **When does a third post support a crossing?** When it reported a song within two minutes of both
-  of the crossing's, and its bearing points within 10° of the crossing. Exactly 10° counts.
-- **May a listener learn that another post has started again?** Yes. Everyone sees whether a post has
-  finished, and reporting takes that back, so they can tell that it has reported one more song.
-- **Is there a distance beyond which a song can't be heard?** No, so a far crossing is still marked.
-- **When are two songs from one group?** When the later one is located within 200 m of the middle
-  of that group's songs so far. That's a guess at a territory's size, so the app says "likely
-  group". Only a song that three posts heard counts, and no bearing counts toward two songs.
-- **Should a likely group be flagged if its bearings could be matched another way?** It isn't. When
-  two groups sing together and just three posts hear them, a chance crossing can take their
-  bearings, and show one group far from both. A fourth post makes that less likely.
-- **May a leader who has a post watch the others' counts?** Yes, so they can tell when another post
-  has just heard a song, though not where.
-
 ## Rules that must always hold
 ### Who may do what
 - A **listener** sees only the mornings in which they have a post. Anyone can create an account, and
@@ -31,7 +10,8 @@ The brief leaves these open. Each says what the app does until the owner decides
 - Only a post's listener can report, correct or withdraw its bearings.
 
 ### Listening blind
-- Until a morning is closed, nobody sees a bearing but the listener who reported it.
+- Until a morning is closed, nobody sees a bearing but the listener who reported it. That includes
+  the leader.
 - Nobody listens at two posts in one morning.
 - A post that has bearings keeps its listener, and can't be removed.
 - Once a morning is closed, no bearing is added to it, changed or withdrawn, and it never reopens.
@@ -42,9 +22,11 @@ The brief leaves these open. Each says what the app does until the owner decides
 - A crossing needs two different posts.
 - Its two songs began within two minutes of each other. 05:40 and 05:42 count, and 05:43 doesn't.
 - It's in front of both listeners.
-- Nearly parallel rays never make one.
-- Every two rays that meet those conditions make one.
-- A crossing is only supported by a post that isn't one of its own two.
+- Rays that are less than 15° from parallel never make one. That includes two listeners who face
+  each other, since their rays don't say where between them the song was.
+- Every two rays that meet those conditions make one. There's no limit on hearing distance.
+- A crossing is only supported by a post that isn't one of its own two. That post's song began within
+  two minutes of both, and its bearing points within 10° of the crossing. Exactly 10° counts.
 
 ### Songs
 - Each song has one bearing from each of at least three posts, and no bearing counts toward two songs.
@@ -65,19 +47,26 @@ The brief leaves these open. Each says what the app does until the owner decides
 - Times are by the team's watches and have no time zone. A morning doesn't run past midnight.
 - A song is refused if its time hasn't yet come anywhere on Earth. A past morning takes songs until
   it's closed.
-- A morning has up to 12 posts. Each reports up to 100 songs, and up to 10 in any five minutes.
+- A morning has up to 12 posts. Each reports up to 100 songs, and up to 10 in any five minutes. The
+  most crowded morning that this allows is served whole, at the size that README.md gives.
+- An account has no limit on its calls.
 - A song, or saying that they've finished, is refused if the listener has been moved from the post
   that their screen showed.
 - A song that hasn't been sent stays on its listener's device until they send it, discard it or sign
   out. If its post or its morning no longer takes it, it can only be read.
 - A song with the same minute, bearing and note as another from that post is refused.
 - Rays that meet at a listener's own spot, to the nearest meter, make no crossing.
+- A song joins the nearest group whose middle, from its songs so far, is within 200 m. That's a guess
+  at a territory's size, so the app says "likely group".
 - Songs join groups, and groups are numbered, in order of time. Songs from the same minute go by how
   many posts support their crossings, and then by direction. Their spread doesn't count there.
+- A likely group isn't flagged when its bearings could be matched another way.
 - A listener can say that they've finished, and reporting another song takes that back. The leader
   can close without waiting, but is told whom that cuts off.
 - Listeners see every post's position and listener, and whether it has finished. They don't see how
-  many songs it has until the morning is closed.
+  many songs it has until the morning is closed, though they can see that a finished post has started
+  again.
+- A leader sees how many songs every post has, even if they have a post themselves.
 - A bearing can be set aside only after closing, and needs a reason. It leaves the map, stays in the
   table and the download, and can be restored. Both count as corrections.
 - A morning can be deleted only while it's open and has no bearings.

@@ -69,6 +69,20 @@ test "only a leader sees how many songs each post has, until the morning is clos
   })
 }
 
+test "a leader who has a post sees the counts, and a listener sees that a post has started again" {
+  play(() => {
+    team = Team()
+    camp = post_at("Camp", 9, 9, id_of(team.leader, "admin"))
+    team.leader.send(Server.posts.add(team.morning_id, camp))
+    overview = Server.mornings.overview(team.morning_id)
+    team.finish(team.ann)
+    expect team.bo.send(overview).posts.map(it => it.is_finished) == [true, false, false, false]
+    team.report(team.ann, heard(540, 45))
+    expect team.bo.send(overview).posts.all(it => not it.is_finished)
+    expect team.leader.send(overview).posts.map(it => it.song_count else -1) == [1, 0, 0, 0]
+  })
+}
+
 test "the morning isn't closed on a listener who has started again since the leader looked" {
   play(() => {
     team = Team()
