@@ -132,6 +132,12 @@ test "a song's spread doesn't change its group's number" {
   expect groups_in(hearings).map(it => it.songs[0].heard_by.sorted()) == [[3, 4, 5], [0, 1, 2]]
 }
 
+test "of two groups that begin in one minute, the one that more posts heard is numbered first" {
+  south = Hearing { post: 3, minute: 340, ray: ray(200, -400, 341) }
+  hearings = three_posts(340, (56, 9, 140)) + three_posts(340, (344, 305, 234)) + [south]
+  expect groups_in(hearings).map(it => it.songs[0].heard_by.sorted()) == [[3, 4, 5, 6], [0, 1, 2]]
+}
+
 // ## With up to twelve posts
 
 type AnyPost = Int where 0 <= it < 12
