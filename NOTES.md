@@ -1,11 +1,16 @@
 # Notes
 
+## Open questions
+- Should a named group be allowed a name such as "Unnamed 1"? The rules for a post's name allow it,
+  so it's allowed, and the list and the download can then have two rows with that name.
+
 ## Rules that must always hold
 ### Who may do what
 - A **listener** sees only the mornings in which they have a post. Anyone can create an account, and
   sees nothing until a leader gives them a post.
 - A **leader** sees every morning. Only a leader can plan a morning, enter its posts, choose their
-  listeners, close it or set a bearing aside.
+  listeners, close it or set a bearing aside. Only a leader can see or change a survey, and every
+  leader shares them all.
 - An **admin** is a leader who also gives out roles.
 - Only a post's listener can report, correct or withdraw its bearings.
 
@@ -38,6 +43,23 @@
   bearings miss least in all. This order is set before any bearing is taken.
 - Time only chooses between matches, so a bearing that's two minutes off still counts when its post
   has no better one. A song's time is its earliest start.
+
+### Surveys
+- Every likely group of a survey's closed mornings counts in exactly one of its groups, and nothing
+  else counts. They're the morning's likely groups as it shows them now, after any correction.
+- A survey gives away nothing about an open morning's bearings, even to a leader. That morning is
+  shown as waiting.
+- Nothing done to a survey changes a morning, or its crossings, songs or likely groups.
+- Closed mornings are merged by date, and those of one date in the order that they were closed. Each
+  morning's likely groups go by number.
+- A likely group joins the nearest named group within reach. Failing that, it joins the nearest
+  unnamed group within reach, as placed so far, or else starts the next unnamed group.
+- Distances are to the nearest meter, and exactly the reach counts. A tie goes to the group that's
+  listed first. Named groups are listed in the order that they were entered, and then unnamed ones.
+- A named group stays where the leader put it. An unnamed one is at the average of its likely groups'
+  positions, each counted once per song, to the nearest meter, with halves away from zero.
+- A group is *Confirmed* if it sang on two or more different dates. Otherwise it's *Heard once*, or
+  *Not heard* if nothing joined it.
 
 ## Other rules
 - A post has one listener. Its name and its spot differ from every other post's in that morning.
@@ -72,3 +94,15 @@
 - A morning can be deleted only while it's open and has no bearings.
 - A new morning can copy an earlier one's posts and listeners, leaving out anyone who is disabled.
 - An invitation can't be deleted while that person has a post in any morning.
+- A survey has a name of up to 60 characters, up to 10 mornings, and a reach of 50 to 1,000 whole
+  meters, which starts at 300. Two surveys may share a name or a morning. The newest is listed first.
+- A morning that's deleted leaves its surveys. A survey that's deleted takes its named groups with it.
+- Mornings of one date that were closed in the same millisecond go in the order that they were planned.
+- A survey has up to 50 named groups. Like a post, each has a name of up to 24 characters and a spot
+  within 50 km of camp each way, and shares neither with another in that survey. So an unnamed group
+  that's farther out can't be named where it is.
+- Naming an unnamed group merges the survey afresh, so other unnamed groups may be renumbered, and
+  may lose likely groups to it.
+- A survey's download is headed `group,east_m,north_m,status,songs,heard_on`, and is in the list's
+  order. The last column has each date once, earliest first, with spaces between.
+- On a morning's map, a group's ring is its true 200 m, and its number never hides a crossing.
