@@ -10,6 +10,13 @@ pub const max_posts = 12
 pub const max_bearings_per_post = 100
 pub const max_bearings_in_five_minutes = 10  // This is for each post too.
 
+// A survey merges the likely groups of several mornings.
+pub const max_survey_mornings = 10
+pub const default_reach = 300
+
+// How many meters a likely group may be from the survey's group that it joins.
+pub type Reach = Int where 50 <= it <= 1000, "Enter whole meters, from 50 to 1,000."
+
 // Whole meters east or north of camp. West and south are negative.
 pub type Offset = Int where -50_000 <= it <= 50_000, "Enter whole meters, from -50,000 to 50,000."
 

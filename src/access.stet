@@ -5,7 +5,7 @@ import server/backend { Staff, User }
 import server/private_rows
 import ../share/bearing { Bearing }
 import ./roles { Role }
-import ./state { BearingKey, Morning, Post, PostKey, State }
+import ./state { BearingKey, Morning, Post, PostKey, State, Survey }
 
 pub fn is_leader(user: User) -> Bool {
   // A new account has rank 0.
@@ -58,6 +58,10 @@ pub fn morning_to_lead(db: State, _leader: Staff, id: Str) -> Morning {
 
 pub fn post_to_lead(db: State, _leader: Staff, key: PostKey) -> Post {
   db.posts.get(key) else fail calls.not_found("That post has been removed.")
+}
+
+pub fn survey(db: State, _leader: Staff, id: Str) -> Survey {
+  db.surveys.get(id) else fail calls.not_found("That survey has been deleted.")
 }
 
 // The post at which `user` listens.

@@ -9,6 +9,7 @@ import ./main { play }
 import ./people { id_of, invited }
 import ./results
 import ./set_aside { BearingId }
+import ./surveys { SurveyDetails }
 import ./team { Team, morning_details, post_at }
 import ./mornings
 import ./posts
@@ -92,6 +93,7 @@ fn set_up_users(name: Str) -> Customer {
     (invited("clerk-{name}", :leader), invited("left-{name}", :leader))
   (open_id, closed_id) = (set_up_morning(admin, user, name), set_up_morning(admin, user, name))
   lead_mornings(admin, name, open_id, closed_id)
+  lead_surveys(admin, name, [open_id, closed_id])
   manage_people(admin, user, name)
   remove_a_post(admin, open_id)
   Customer {
@@ -100,6 +102,7 @@ fn set_up_users(name: Str) -> Customer {
     staff_only: [
       "/_calls/people/*", "/_calls/mornings/plan", "/_calls/mornings/change",
       "/_calls/mornings/delete", "/_calls/mornings/close", "/_calls/posts/*", "/_calls/set_aside/*",
+      "/_calls/surveys/*",
     ],
     refused: [(signed_out, "/_calls/account/my_name"), (clerk, only_for_admins)],
     leavers: [(leaver, admin.new_call(Server.people.set_disabled(leaver_id, true)))],
@@ -137,6 +140,12 @@ fn lead_mornings(leader: TestClient, name: Str, open_id: Str, closed_id: Str) {
 
   leader.send(Server.set_aside.add(doubted, name))
   leader.send(Server.set_aside.restore(doubted))
+}
+
+fn lead_surveys(leader: TestClient, name: Str, morning_ids: [Text]) {
+  details = SurveyDetails { name, morning_ids }
+  _ = leader.send(Server.surveys.create(details))
+  leader.send(Server.surveys.delete(leader.send(Server.surveys.create(details)), Seen.of(details)))
 }
 
 fn manage_people(admin: TestClient, user: TestClient, name: Str) {

@@ -6,6 +6,7 @@ import ../share/bearing { Declination }
 import ./access
 import ./posts { ShownPost }
 import ./state { Morning, SiteName, State }
+import ./surveys
 
 // What a leader enters about a morning.
 pub data Details { date: time.Date, site: SiteName, declination: Declination = 0 }
@@ -112,6 +113,7 @@ export mutation delete(leader: Staff, edit db: State, id: Text, seen: Seen<Detai
   }
 
   posts.remove_all(edit db, id)
+  surveys.drop_morning(edit db, id)
   db.mornings.remove(id)
 }
 

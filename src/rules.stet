@@ -104,6 +104,19 @@ pub fn listeners_exist(before: State, after: State) -> Bool {
   })
 }
 
+pub fn no_survey_changed(before: State, after: State) -> Bool {
+  after.surveys.all_changes(before.surveys, (_, _, _) => false)
+}
+
+pub fn surveys_have_mornings(before: State, after: State) -> Bool {
+  after.surveys.all_changes(before.surveys, (_, _, survey) => {
+    survey is none or (survey is some(it) and it.morning_ids.all(id => after.mornings.has(id)))
+  })
+    and after.mornings.all_changes(before.mornings, (id, _, morning) => {
+      morning is not none or after.surveys.all().values().all(it => not it.morning_ids.has(id))
+    })
+}
+
 pub fn songs_are_spread(before: State, after: State, reader: Reader) -> Bool {
   after.bearings.all_changes(before.bearings, (key, _, stored) => {
     song = stored?.read(reader) else return true

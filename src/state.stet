@@ -7,7 +7,7 @@ import server/private_rows { Private }
 import server/saved_state
 import server/store
 import ../share/bearing { Bearing, Declination, Degrees, Note, StartTime }
-import ../share/survey { Position }
+import ../share/survey { Position, Reach, max_survey_mornings }
 import ./roles { Role }
 import ./rules
 
@@ -23,6 +23,13 @@ pub type PostName = Text
 
 pub type Reason = Text
   where not it.is_blank() and it.char_count() <= 200, "Say why, in up to 200 characters."
+
+pub type SurveyName = Text
+  where not it.is_blank() and it.char_count() <= 60, "Name the survey, in up to 60 characters."
+
+pub type MorningIds = List<Text>
+  where it.size <= max_survey_mornings and Set.of(it).size == it.size,
+    "Choose up to 10 different mornings."
 
 pub data Morning {
   date: time.Date,
@@ -74,6 +81,9 @@ pub PostIndexes is store.Indexes<PostKey, Post> {
   }
 }
 
+// Its groups aren't saved, but are worked out from its mornings, so they follow any correction.
+pub data Survey { name: SurveyName, reach: Reach, morning_ids: MorningIds }
+
 pub type State {
   // By user id. Listeners are shown these, and not email addresses.
   pub names: store.Table<Text, UserName> = store.Table(),
@@ -83,6 +93,8 @@ pub type State {
   // Each belongs to the listener who reported it, and only `access.bearing` can show it.
   pub bearings: store.Table<BearingKey, Private<SavedBearing>> = store.Table(),
   pub set_aside: store.Table<BearingKey, Reason> = store.Table(),
+
+  pub surveys: store.Table<Text, Survey> = store.Table(),
 }
 
 pub State is store.Tables
@@ -108,7 +120,7 @@ pub State is saved_state.Stored {
   // nothing is saved. Each `proved require` says that no mutation can break its rule.
   fn rules(before: State, after: State, edit tx: saved_state.Tx) {
     // A new table won't compile until it's listed here.
-    State { names: _, mornings: _, posts: _, bearings: _, set_aside: _ } = after
+    State { names: _, mornings: _, posts: _, bearings: _, set_aside: _, surveys: _ } = after
     (user_id, is_leader) = (copy tx.user_id, tx.role >= Role.leader.rank())
 
     tx.guard_rule(
@@ -181,6 +193,14 @@ pub State is saved_state.Stored {
     kept_people =
       tx.keeps_rule("someone who has a post isn't deleted", rules.listeners_exist(before, after))
     proved require kept_people
+
+    kept_surveys = tx.keeps_rule(
+      "only a leader can change a survey",
+      is_leader or rules.no_survey_changed(before, after),
+    )
+    proved require kept_surveys
+
+    tx.guard_rule("a survey's mornings exist", rules.surveys_have_mornings(before, after))
 
     // This only opens the caller's own bearings, which are the only ones that they can change.
     reader = private_rows.read_as(user_id)

@@ -21,7 +21,13 @@ fn sample_state() -> State {
   sample.posts.insert(("closed", "ridge"), post_for("ann"))
   sample.posts.insert(("closed", "river"), post_for("bo"))
   sample.bearings.insert(("closed", "ridge", "1"), sealed("ann", heard(540, 45)))
+  sample.mornings.insert("planned", Morning { date: day, site: "Mantadia" })
+  sample.surveys.insert("march", survey_of(["closed", "planned"]))
   sample
+}
+
+fn survey_of(morning_ids: MorningIds) -> Survey {
+  Survey { name: "March", reach: 300, morning_ids }
 }
 
 fn post_for(listener_id: Str) -> Post {
@@ -205,4 +211,20 @@ test "the store refuses two posts in a morning with one name, spot or listener" 
 
   expect db.posts.has_conflict(("open", "new"), clash)
   expect not db.posts.has_conflict(("another", "new"), clash)
+}
+
+test "only a leader can change a survey" {
+  id = each("march", "new")
+  expect is_allowed("lea", db => db.surveys.put(id, survey_of([])))
+  expect not is_allowed("ann", db => db.surveys.put(id, survey_of([])))
+  expect not is_allowed("ann", db => db.surveys.remove("march"))
+}
+
+test "a survey's mornings exist" {
+  expect not is_allowed("lea", db => db.surveys.put("march", survey_of(["closed", "none"])))
+  expect not is_allowed("lea", db => db.mornings.remove("planned"))
+  expect is_allowed("lea", db => {
+    db.mornings.remove("planned")
+    db.surveys.put("march", survey_of(["closed"]))
+  })
 }
