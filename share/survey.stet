@@ -12,6 +12,7 @@ pub const max_bearings_in_five_minutes = 10  // This is for each post too.
 
 // A survey merges the likely groups of several mornings.
 pub const max_survey_mornings = 10
+pub const max_named_groups = 50
 pub const default_reach = 300
 
 // How many meters a likely group may be from the survey's group that it joins.
@@ -20,7 +21,7 @@ pub type Reach = Int where 50 <= it <= 1000, "Enter whole meters, from 50 to 1,0
 // Whole meters east or north of camp. West and south are negative.
 pub type Offset = Int where -50_000 <= it <= 50_000, "Enter whole meters, from -50,000 to 50,000."
 
-// Where a post is. It's closer to camp than a crossing may be.
+// Where a post or a named group is. It's closer to camp than a crossing may be.
 pub data Position { east: Offset, north: Offset }
 
 // No two rays meet this far from camp, unless they're nearly parallel.

@@ -5,7 +5,7 @@ import server/backend { Staff, User }
 import server/private_rows
 import ../share/bearing { Bearing }
 import ./roles { Role }
-import ./state { BearingKey, Morning, Post, PostKey, State, Survey }
+import ./state { BearingKey, GroupKey, Morning, NamedGroup, Post, PostKey, State, Survey }
 
 pub fn is_leader(user: User) -> Bool {
   // A new account has rank 0.
@@ -62,6 +62,10 @@ pub fn post_to_lead(db: State, _leader: Staff, key: PostKey) -> Post {
 
 pub fn survey(db: State, _leader: Staff, id: Str) -> Survey {
   db.surveys.get(id) else fail calls.not_found("That survey has been deleted.")
+}
+
+pub fn named_group(db: State, _leader: Staff, key: GroupKey) -> NamedGroup {
+  db.named_groups.get(key) else fail calls.not_found("That group has been removed.")
 }
 
 // The post at which `user` listens.

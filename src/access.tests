@@ -6,6 +6,7 @@ import server/two_worlds
 import ../share/bearing { heard }
 import ./account { joined, mailed_code, signed_in }
 import ./main { play }
+import ./named_groups { group_at }
 import ./people { id_of, invited }
 import ./results
 import ./set_aside { BearingId }
@@ -93,16 +94,18 @@ fn set_up_users(name: Str) -> Customer {
     (invited("clerk-{name}", :leader), invited("left-{name}", :leader))
   (open_id, closed_id) = (set_up_morning(admin, user, name), set_up_morning(admin, user, name))
   lead_mornings(admin, name, open_id, closed_id)
-  lead_surveys(admin, name, [open_id, closed_id])
+  survey = SurveyDetails { name, morning_ids: [open_id, closed_id] }
+  (_, spare_id) = (set_up_survey(admin, survey), set_up_survey(admin, survey))
   manage_people(admin, user, name)
   remove_a_post(admin, open_id)
+  change_and_delete_a_survey(admin, spare_id)
   Customer {
     people: [user],
     staff: [copy admin, copy clerk],  // They may see every user's data.
     staff_only: [
       "/_calls/people/*", "/_calls/mornings/plan", "/_calls/mornings/change",
       "/_calls/mornings/delete", "/_calls/mornings/close", "/_calls/posts/*", "/_calls/set_aside/*",
-      "/_calls/surveys/*",
+      "/_calls/surveys/*", "/_calls/named_groups/*",
     ],
     refused: [(signed_out, "/_calls/account/my_name"), (clerk, only_for_admins)],
     leavers: [(leaver, admin.new_call(Server.people.set_disabled(leaver_id, true)))],
@@ -142,10 +145,10 @@ fn lead_mornings(leader: TestClient, name: Str, open_id: Str, closed_id: Str) {
   leader.send(Server.set_aside.restore(doubted))
 }
 
-fn lead_surveys(leader: TestClient, name: Str, morning_ids: [Text]) {
-  details = SurveyDetails { name, morning_ids }
-  _ = leader.send(Server.surveys.create(details))
-  leader.send(Server.surveys.delete(leader.send(Server.surveys.create(details)), Seen.of(details)))
+fn set_up_survey(leader: TestClient, details: SurveyDetails) -> Text {
+  id = leader.send(Server.surveys.create(details))
+  leader.send(Server.named_groups.add(id, group_at(details.name, 0, 0)))
+  id
 }
 
 fn manage_people(admin: TestClient, user: TestClient, name: Str) {
@@ -165,4 +168,16 @@ fn remove_a_post(leader: TestClient, morning_id: Str) {
   leader.send(Server.posts.add(morning_id, post_at("spare", 400, 0)))
   spare = copy leader.send(Server.mornings.overview(morning_id)).posts[1]
   leader.send(Server.posts.remove(morning_id, spare.id, Seen.of(spare.details)))
+}
+
+// So do these.
+fn change_and_delete_a_survey(leader: TestClient, id: Str) {
+  survey = leader.send(Server.surveys.overview(id))
+  group = copy survey.named_groups[0]
+  (moved, narrowed) =
+    (group_at(group.details.name, 9, 9), SurveyDetails { ..survey.details, reach: 50 })
+  _ = leader.send(Server.named_groups.change(id, group.id, Edit.of(group.details, moved)))
+  leader.send(Server.named_groups.remove(id, group.id, Seen.of(moved)))
+  _ = leader.send(Server.surveys.change(id, Edit.of(survey.details, narrowed)))
+  leader.send(Server.surveys.delete(id, Seen.of(narrowed)))
 }

@@ -5,6 +5,7 @@ import ./account
 import ./account_mail
 import ./bearings
 import ./mornings
+import ./named_groups
 import ./people
 import ./posts
 import ./reset
@@ -25,6 +26,7 @@ pub fn add(edit router: backend.Router) {
   account.add_routes(edit router)
   bearings.add_routes(edit router)
   mornings.add_routes(edit router)
+  named_groups.add_routes(edit router)
   people.add_routes(edit router)
   posts.add_routes(edit router)
   reset.add_routes(edit router)

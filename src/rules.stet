@@ -106,6 +106,7 @@ pub fn listeners_exist(before: State, after: State) -> Bool {
 
 pub fn no_survey_changed(before: State, after: State) -> Bool {
   after.surveys.all_changes(before.surveys, (_, _, _) => false)
+    and after.named_groups.all_changes(before.named_groups, (_, _, _) => false)
 }
 
 pub fn surveys_have_mornings(before: State, after: State) -> Bool {
@@ -115,6 +116,22 @@ pub fn surveys_have_mornings(before: State, after: State) -> Bool {
     and after.mornings.all_changes(before.mornings, (id, _, morning) => {
       morning is not none or after.surveys.all().values().all(it => not it.morning_ids.has(id))
     })
+}
+
+pub fn groups_have_surveys(before: State, after: State) -> Bool {
+  after.named_groups.all_changes(
+    before.named_groups,
+    (key, old_group, _) => old_group is not none or after.surveys.has(key.0),
+  )
+    and after.surveys.all_changes(before.surveys, (id, _, survey) => {
+      survey is not none or after.named_groups.count_under(id) == 0
+    })
+}
+
+pub fn few_named_groups(before: State, after: State) -> Bool {
+  after.named_groups.all_changes(before.named_groups, (key, old_group, _) => {
+    old_group is not none or after.named_groups.count_under(key.0) <= 50
+  })
 }
 
 pub fn songs_are_spread(before: State, after: State, reader: Reader) -> Bool {

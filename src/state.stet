@@ -27,6 +27,9 @@ pub type Reason = Text
 pub type SurveyName = Text
   where not it.is_blank() and it.char_count() <= 60, "Name the survey, in up to 60 characters."
 
+pub type GroupName = Text
+  where not it.is_blank() and it.char_count() <= 24, "Name the group, in up to 24 characters."
+
 pub type MorningIds = List<Text>
   where it.size <= max_survey_mornings and Set.of(it).size == it.size,
     "Choose up to 10 different mornings."
@@ -84,6 +87,23 @@ pub PostIndexes is store.Indexes<PostKey, Post> {
 // Its groups aren't saved, but are worked out from its mornings, so they follow any correction.
 pub data Survey { name: SurveyName, reach: Reach, morning_ids: MorningIds }
 
+pub data NamedGroup { name: GroupName, position: Position }
+
+pub type GroupKey = (Text, Text)  // the ids of the survey and the named group
+
+// As with a morning's posts, no two of a survey's named groups can share a name or a spot.
+pub data GroupIndexes {
+  name: store.Index<(Text, Text)>,      // by survey id and name
+  spot: store.Index<(Text, Int, Int)>,  // by survey id, east and north
+}
+
+pub GroupIndexes is store.Indexes<GroupKey, NamedGroup> {
+  fn add_keys(edit self, key: GroupKey, group: NamedGroup) {
+    @name.add_unique((key.0, unicode.name_key(group.name)))
+    @spot.add_unique((key.0, group.position.east, group.position.north))
+  }
+}
+
 pub type State {
   // By user id. Listeners are shown these, and not email addresses.
   pub names: store.Table<Text, UserName> = store.Table(),
@@ -95,6 +115,7 @@ pub type State {
   pub set_aside: store.Table<BearingKey, Reason> = store.Table(),
 
   pub surveys: store.Table<Text, Survey> = store.Table(),
+  pub named_groups: store.Table<GroupKey, NamedGroup, store.InMemory, GroupIndexes> = store.Table(),
 }
 
 pub State is store.Tables
@@ -120,7 +141,16 @@ pub State is saved_state.Stored {
   // nothing is saved. Each `proved require` says that no mutation can break its rule.
   fn rules(before: State, after: State, edit tx: saved_state.Tx) {
     // A new table won't compile until it's listed here.
-    State { names: _, mornings: _, posts: _, bearings: _, set_aside: _, surveys: _ } = after
+    State {
+      names: _,
+      mornings: _,
+      posts: _,
+      bearings: _,
+      set_aside: _,
+      surveys: _,
+      named_groups: _,
+    } = after
+
     (user_id, is_leader) = (copy tx.user_id, tx.role >= Role.leader.rank())
 
     tx.guard_rule(
@@ -195,12 +225,15 @@ pub State is saved_state.Stored {
     proved require kept_people
 
     kept_surveys = tx.keeps_rule(
-      "only a leader can change a survey",
+      "only a leader can change a survey or its named groups",
       is_leader or rules.no_survey_changed(before, after),
     )
     proved require kept_surveys
 
     tx.guard_rule("a survey's mornings exist", rules.surveys_have_mornings(before, after))
+
+    tx.guard_rule("every named group is in a survey", rules.groups_have_surveys(before, after))
+    tx.guard_rule("a survey has up to 50 named groups", rules.few_named_groups(before, after))
 
     // This only opens the caller's own bearings, which are the only ones that they can change.
     reader = private_rows.read_as(user_id)

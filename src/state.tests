@@ -23,11 +23,16 @@ fn sample_state() -> State {
   sample.bearings.insert(("closed", "ridge", "1"), sealed("ann", heard(540, 45)))
   sample.mornings.insert("planned", Morning { date: day, site: "Mantadia" })
   sample.surveys.insert("march", survey_of(["closed", "planned"]))
+  sample.named_groups.insert(("march", "1"), named("Ridge", 0))
   sample
 }
 
 fn survey_of(morning_ids: MorningIds) -> Survey {
   Survey { name: "March", reach: 300, morning_ids }
+}
+
+fn named(name: GroupName, east: Int) -> NamedGroup {
+  NamedGroup { name, position: Position { east, north: 0 } }
 }
 
 fn post_for(listener_id: Str) -> Post {
@@ -217,7 +222,40 @@ test "only a leader can change a survey" {
   id = each("march", "new")
   expect is_allowed("lea", db => db.surveys.put(id, survey_of([])))
   expect not is_allowed("ann", db => db.surveys.put(id, survey_of([])))
-  expect not is_allowed("ann", db => db.surveys.remove("march"))
+}
+
+test "only a leader can change a named group" {
+  key = ("march", each("1", "new"))
+  expect is_allowed("lea", db => db.named_groups.put(key, named("Fig", 9)))
+  expect not is_allowed("ann", db => db.named_groups.put(key, named("Fig", 9)))
+  expect not is_allowed("ann", db => db.named_groups.remove(("march", "1")))
+}
+
+test "only a leader can delete a survey, and not without its named groups" {
+  (user_id, clears) = (each("ann", "lea"), each(false, true))
+  is_kept = is_allowed(user_id, db => {
+    if clears { db.named_groups.remove(("march", "1")) }
+    db.surveys.remove("march")
+  })
+
+  expect is_kept == (user_id == "lea" and clears)
+  expect not is_allowed("lea", db => db.named_groups.put(("none", "1"), named("Fig", 9)))
+}
+
+test "a survey has up to 50 named groups" {
+  total = each(50, 51)
+  is_kept = is_allowed("lea", db => {
+    for n in 2..=total { db.named_groups.put(("march", "{n}"), named("Group {n}", n)) }
+  })
+
+  expect is_kept == (total == 50)
+}
+
+test "the store refuses two named groups in a survey with one name or spot" {
+  (groups, clash) = (sample_state().named_groups, each(named(" RIDGE", 9), named("Fig", 0)))
+  expect groups.has_conflict(("march", "new"), clash)
+  expect not groups.has_conflict(("april", "new"), clash)
+  expect not groups.has_conflict(("march", "new"), named("Fig", 9))
 }
 
 test "a survey's mornings exist" {

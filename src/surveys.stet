@@ -3,6 +3,7 @@ import calls { Edit, Seen }
 import server/backend { Staff, Tx }
 import ../share/survey { Reach, default_reach }
 import ./access
+import ./named_groups { ShownGroup }
 import ./state { MorningIds, State, Survey, SurveyName }
 
 // What a leader enters about a survey.
@@ -13,6 +14,8 @@ pub data SurveyDetails {
 }
 
 pub data ListedSurvey { key id: Text, details: SurveyDetails }
+
+pub data SurveyOverview { id: Text, details: SurveyDetails, named_groups: List<ShownGroup> }
 
 fn SurveyDetails.new(survey: Survey) -> SurveyDetails {
   SurveyDetails { name: survey.name, reach: survey.reach, morning_ids: survey.morning_ids }
@@ -26,8 +29,9 @@ export query list(_: Staff, db: State) -> List<ListedSurvey> {
     .map(((id, survey)) => ListedSurvey { id, details: SurveyDetails(survey) })
 }
 
-export query details_of(leader: Staff, db: State, id: Text) -> SurveyDetails {
-  SurveyDetails(access.survey(db, leader, id))
+export query overview(leader: Staff, db: State, id: Text) -> SurveyOverview {
+  details = SurveyDetails(access.survey(db, leader, id))
+  SurveyOverview { id, details, named_groups: named_groups.shown_groups(db, id) }
 }
 
 // Returns the new survey's id.
@@ -50,6 +54,7 @@ export mutation change(
 
 export mutation delete(leader: Staff, edit db: State, id: Text, seen: Seen<SurveyDetails>) {
   seen.check_unchanged(SurveyDetails(access.survey(db, leader, id)))
+  for key in db.named_groups.all().under(id).keys() { db.named_groups.remove(key) }
   db.surveys.remove(id)
 }
 

@@ -27,14 +27,14 @@ test "any leader can change and delete a survey, which outlasts a restart" {
     _ = other.send(Server.surveys.change(id, Edit.of(march, changed)))
     kill()
     start([])
-    expect other.send(Server.surveys.details_of(id)) == changed
+    expect other.send(Server.surveys.overview(id)).details == changed
 
     // These two come from a screen that's out of date.
     expect team.leader.send(Server.surveys.change(id, Edit.of(march, april))) fails _
     expect team.leader.send(Server.surveys.delete(id, Seen.of(march))) fails _
     other.send(Server.surveys.delete(id, Seen.of(changed)))
     expect listed(team) == [april]
-    expect other.send(Server.surveys.details_of(id)) fails e and e.kind is :not_found
+    expect other.send(Server.surveys.overview(id)) fails e and e.kind is :not_found
   })
 }
 
@@ -111,7 +111,7 @@ test "a listener can't list, open or change a survey, even with a post in all of
     id = team.leader.send(Server.surveys.create(details))
     replies = [
       team.ann.post_call(Server.surveys.list()),
-      team.ann.post_call(Server.surveys.details_of(id)),
+      team.ann.post_call(Server.surveys.overview(id)),
       team.ann.post_call(Server.surveys.create(details)),
       team.ann.post_call(Server.surveys.change(id, Edit.of(details, SurveyDetails {
         name: "Mine",
