@@ -10,6 +10,7 @@ import ./bearings { OwnBearing }
 import ./main { play }
 import ./people { id_of }
 import ./set_aside { BearingId }
+import ./survey_results { survey_of }
 import ./team { Team, post_at }
 
 with scenarios
@@ -76,6 +77,10 @@ fn busy_team() -> Team {
   for listener in [copy team.bo, copy team.cy, copy team.leader] {
     team.report(listener, heard(540, 315))
   }
+
+  // If this morning counted, Ann's 45° at 05:40 would put a group in the survey.
+  team.report(team.cy, heard(540, 180))
+  _ = survey_of(team, [team])
 
   team.report(team.ann, heard(530, 10))
   team.report(team.ann, heard(550, 20))

@@ -12,6 +12,7 @@ import ./reset
 import ./results
 import ./set_aside
 import ./state { database }
+import ./survey_results
 import ./surveys
 
 // To keep one user from filling the server, add `calls_per_tenant` (`stet doc OVERLOAD`).
@@ -32,6 +33,7 @@ pub fn add(edit router: backend.Router) {
   reset.add_routes(edit router)
   results.add_routes(edit router)
   set_aside.add_routes(edit router)
+  survey_results.add_routes(edit router)
   surveys.add_routes(edit router)
   backend.add_sign_out(edit router, database)
   router.background(() => account_mail.send_codes(database))

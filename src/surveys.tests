@@ -4,6 +4,7 @@ import ./main { play }
 import ./mornings
 import ./people { invited }
 import ./team { Team, morning_details }
+import ./survey_results
 
 with scenarios
 
@@ -112,6 +113,7 @@ test "a listener can't list, open or change a survey, even with a post in all of
     replies = [
       team.ann.post_call(Server.surveys.list()),
       team.ann.post_call(Server.surveys.overview(id)),
+      team.ann.post_call(Server.survey_results.of(id)),
       team.ann.post_call(Server.surveys.create(details)),
       team.ann.post_call(Server.surveys.change(id, Edit.of(details, SurveyDetails {
         name: "Mine",
