@@ -1,6 +1,7 @@
 #!/usr/bin/env python3
 # Fills mornings to their limits through the built server, with twelve posts that each report a
-# hundred songs. The results have to come, and find the groups that were planted.
+# hundred songs. The results have to come, and find the groups that were planted. Then it does the
+# same for a survey of ten crowded mornings.
 import http.cookiejar
 import json
 import math
@@ -68,9 +69,14 @@ def crowded_song(song, post):
     return 300 + song // 10 * 5, degrees_toward(GROUPS[1], post) + song % 10 - 5
 
 
-def run_morning(leader, listeners, make_song):
+def place_of(group):
+    return group["point"]["east"], group["point"]["north"]
+
+
+# Returns the id of a new morning, which is full and closed.
+def fill_morning(leader, listeners, make_song, day):
     ids = {person["email"]: person["id"] for person in leader.call("people/list")}
-    morning_id = leader.call("mornings/plan", details={"date": "2020-01-01", "site": "Largest"})
+    morning_id = leader.call("mornings/plan", details={"date": f"2020-01-{day:02}", "site": "Largest"})
     for number, (listener, post) in enumerate(zip(listeners, POSTS)):
         position = {"east": post[0], "north": post[1]}
         details = {"name": f"Post {number}", "position": position, "listener_id": ids[listener.email]}
@@ -82,15 +88,35 @@ def run_morning(leader, listeners, make_song):
             listener.call("bearings/report", morning_id=morning_id, post_id=post_id, bearing=bearing)
         listener.call("bearings/set_finished", morning_id=morning_id, post_id=post_id, is_finished=True)
     leader.call("mornings/close", id=morning_id, seen_listening=[])
+    return morning_id
 
+
+def run_morning(leader, listeners, make_song):
+    morning_id = fill_morning(leader, listeners, make_song, day=1)
     start = time.monotonic()
     results = leader.call("results/of", morning_id=morning_id)
     print(f"{len(results['crossings'])} crossings in {time.monotonic() - start:.2f} s")
     assert len(results["bearings"]) == 1200
-    return [(group["point"]["east"], group["point"]["north"]) for group in results["groups"]]
+    return [place_of(group) for group in results["groups"]]
 
 
-def run_both_mornings(read_log):
+# The fifty named groups are out of reach, so each likely group is tried against all of them.
+def run_survey(leader, listeners):
+    morning_ids = [fill_morning(leader, listeners, crowded_song, day) for day in range(1, 11)]
+    survey_id = leader.call("surveys/create", details={"name": "Largest", "morning_ids": morning_ids})
+    for number in range(50):
+        details = {"name": f"Group {number}", "position": {"east": 100 * number - 2500, "north": 3000}}
+        leader.call("named_groups/add", survey_id=survey_id, details=details)
+
+    start = time.monotonic()
+    groups = leader.call("survey_results/of", survey_id=survey_id)["groups"]
+    print(f"the survey in {time.monotonic() - start:.2f} s")
+    assert [it["status"] for it in groups] == ["not_heard"] * 50 + ["confirmed"]
+    assert groups[50]["song_count"] == 1000
+    assert math.dist(place_of(groups[50]), GROUPS[1]) < 30, groups[50]
+
+
+def run_all(read_log):
     leader = Person("leader@example.com")
     leader.sign_in()
     listeners = invite_listeners(leader, read_log)
@@ -98,6 +124,7 @@ def run_both_mornings(read_log):
         found = run_morning(leader, listeners, make_song)
         assert len(found) == len(planted), found
         assert all(math.dist(*pair) < 30 for pair in zip(found, planted)), found
+    run_survey(leader, listeners)
 
 
 with tempfile.TemporaryDirectory() as folder, open(f"{folder}/log", "w") as log:
@@ -115,7 +142,7 @@ with tempfile.TemporaryDirectory() as folder, open(f"{folder}/log", "w") as log:
     server = subprocess.Popen([os.environ["PROGRAM"]], env=os.environ | settings, stdout=log, stderr=log)
     try:
         wait_for(lambda: "listening" in read_log())
-        run_both_mornings(read_log)
+        run_all(read_log)
     finally:
         server.terminate()
         server.wait()
