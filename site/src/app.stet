@@ -11,6 +11,8 @@ import ./people_screen
 import ./reset_screens
 import ./sign_in { SignInForm }
 import ./sketch { Sketch }
+import ./survey_screen
+import ./surveys_screen
 
 // Listeners share a laptop at camp, so one's unsent bearing mustn't stay on it for the next.
 const config = site.Config { erase_unsent_at_sign_out: true }
