@@ -1,15 +1,29 @@
 // Surveys, through the page.
-import calls { Seen }
+import calls { Edit, Seen }
 import test_tabs { BrowserTab, becomes_true, css }
 import server/scenarios
 import ./main { play }
 import ./mornings
-import ./survey_results { Surveyed, listen_on, march_survey }
-import ./surveys
+import ./named_groups { group_at }
+import ./survey_results { Surveyed, listen_on, march_survey, survey_of }
+import ./team { Team, post_at }
+import ./posts
 
 with scenarios
 
 fn opened(survey: Surveyed) -> BrowserTab { survey.team.leader.open_tab("/surveys/{survey.id}") }
+
+fn totals(tab: BrowserTab) -> List<Text> { tab.texts(css(".stats dd")) }
+
+fn column(tab: BrowserTab, number: Int) -> List<Text> {
+  tab.texts(css("tbody td:nth-child({number})"))
+}
+
+fn downloaded(tab: BrowserTab) -> List<Text> {
+  tab.click("Download CSV")
+  file = copy (tab.downloads().last() else panic("nothing was downloaded"))
+  file.text().replace("\u{feff}", "").lines().map(line => Text(line))
+}
 
 fn choose_morning(tab: BrowserTab, label: Str) {
   tab.type(css("#survey-mornings"), label)
@@ -78,10 +92,12 @@ test "an open morning is shown as waiting, until it's closed or deleted" with te
       "Mar 4, 2026 Maromizaha Waiting",
       "Mar 5, 2026 Maromizaha Waiting",
     ]
+    expect totals(tab) == ["1", "1", "0"]
 
     fourth.close()
     fifth.leader.send(Server.mornings.delete(fifth.morning_id, Seen.of(fifth.overview().details)))
     expect becomes_true(15s, () => tab.texts(rows)[3..] == ["Mar 4, 2026 Maromizaha"])
+    expect becomes_true(15s, () => totals(tab) == ["2", "0", "0"])
   })
 }
 
@@ -94,5 +110,112 @@ test "a listener has no link to the surveys, and can't open one" with test_tabs 
       tab.visit(address)
       expect tab.is_visible("Go to the mornings") and not tab.screen().contains("March")
     }
+  })
+}
+
+test "the list and the download have each group's figures, and the list leads to its mornings"
+    with test_tabs {
+  play(() => {
+    survey = march_survey()
+    tab = opened(survey)
+    expect downloaded(tab) == [
+      "group,east_m,north_m,status,songs,heard_on",
+      "Unnamed 1,230,227,Confirmed,3,2026-03-01 2026-03-02",
+      "Unnamed 2,816,388,Heard once,1,2026-03-02",
+    ]
+    expect tab.downloads()[0].name == "March groups.csv"
+
+    for details in [group_at("Stream", -900, 100), group_at("=Fig", 0, -900)] {
+      survey.enter(details)
+    }
+
+    tab.reload()
+    expect tab.texts(css(".stats div")) == ["Confirmed 1", "Heard once 1", "Not heard 2"]
+    expect column(tab, 1) == ["Stream", "=Fig", "Unnamed 1", "Unnamed 2"]
+    expect column(tab, 2) == ["-900 m", "0 m", "230 m", "816 m"]
+    expect column(tab, 3) == ["100 m", "-900 m", "227 m", "388 m"]
+    expect column(tab, 4) == ["Not heard", "Not heard", "Confirmed", "Heard once"]
+    expect column(tab, 5) == ["0", "0", "3", "1"]
+    expect tab.texts(css("tbody tr:nth-child(3) a"))
+      == ["Mar 1, 2026, group 1", "Mar 2, 2026, group 1"]
+
+    // As in a morning's downloads, a row that has a sign in it is quoted.
+    expect downloaded(tab)[1..3]
+      == [`"Stream","-900","100","Not heard","0",""`, `"'=Fig","0","-900","Not heard","0",""`]
+
+    tab.click("Mar 2, 2026, group 2")
+    expect tab.address().ends_with("/mornings/{survey.mornings[1].morning_id}")
+    expect tab.texts(css(".groups b")) == ["290 m E, 280 m N", "816 m E, 388 m N"]
+  })
+}
+
+test "the download has a date once, however many mornings or likely groups share it"
+    with test_tabs {
+  play(() => {
+    survey = march_survey()
+    (first, second) = (survey.mornings[0], survey.mornings[1])
+    change = Edit.of(second.overview().details, first.overview().details)
+    _ = second.leader.send(Server.mornings.change(second.morning_id, change))
+    expect downloaded(opened(survey))[1] == "Unnamed 1,230,227,Heard once,3,2026-03-01"
+  })
+}
+
+fn position_in_form(tab: BrowserTab) -> List<Text> {
+  ["East of camp (m)", "North of camp (m)"].map(label => tab.value(label))
+}
+
+test "a leader names an unnamed group, moves it, enters another and removes one" with test_tabs {
+  play(() => {
+    tab = opened(march_survey())
+    tab.click("Name Unnamed 1")
+    expect position_in_form(tab) == ["230", "227"]
+    tab.type(css("dialog input[autofocus]"), "Half typed")
+    tab.click("Cancel")
+    tab.click("Name Unnamed 2")
+    expect position_in_form(tab) == ["816", "388"]
+    tab.type(css("dialog input[autofocus]"), "Ridge")
+    tab.click("Add group")
+    expect column(tab, 1) == ["Ridge", "Unnamed 1"] and column(tab, 2) == ["816 m", "230 m"]
+
+    tab.click("Edit Ridge")
+    tab.type("East of camp (m)", "500")
+    tab.type("North of camp (m)", "200")
+    tab.click("Save")
+    expect column(tab, 2) == ["500 m", "816 m"] and column(tab, 5) == ["3", "1"]
+
+    tab.click("Add a named group")
+    expect position_in_form(tab) == ["", ""]
+    for label in ["East of camp (m)", "North of camp (m)"] { tab.type(label, "-900") }
+    tab.type(css("dialog input[autofocus]"), "Ridge")
+    tab.click("Add group")
+    expect tab.is_visible("Another group already has that name.")
+    tab.type(css("dialog input[autofocus]"), "Fig")
+    tab.click("Add group")
+    tab.click("Edit Ridge")
+    tab.click("Remove group")
+    expect column(tab, 1) == ["Fig", "Unnamed 1", "Unnamed 2"]
+      and tab.count(css("dialog[open]")) == 0
+  })
+}
+
+test "a group that's over 50 km from camp is listed, and the form says why it can't be named there"
+    with test_tabs {
+  play(() => {
+    team = Team()
+    morning = listen_on(team, 1, [(610, 63, 49, 109)])
+    for post in morning.overview().posts {
+      (name, at) = (post.details.name, post.details.position)
+      moving =
+        Edit.of(post.details, post_at(name, at.east + 49_500, at.north, post.details.listener_id))
+      _ = team.leader.send(Server.posts.change(morning.morning_id, post.id, moving))
+    }
+
+    morning.close()
+    tab = opened(survey_of(team, [morning]))
+    tab.click("Name Unnamed 1")
+    expect position_in_form(tab) == ["50316", "388"]
+    tab.type(css("dialog input[autofocus]"), "Beyond")
+    tab.click("Add group")
+    expect tab.is_visible("Enter whole meters, from -50,000 to 50,000.")
   })
 }

@@ -1,10 +1,12 @@
-// A closed morning's groups, crossings and bearings, as files for a spreadsheet.
+// A closed morning's groups, crossings and bearings, and a survey's groups, as files for a
+// spreadsheet.
 import browser
 import csv
 import icons { Icon }
 import widgets/menus
 import ../../src/mornings { Details }
 import ../../src/results { Results }
+import ../../src/survey_results { SurveyGroup }
 import ./bearings_table { bearing_rows }
 import ./crossings_table { crossing_rows }
 import ./words
@@ -27,14 +29,34 @@ pub view DownloadMenu(details: Details, results: Results) {
 }
 
 fn download(details: Details, results: Results, sheet: Sheet) {
+  save("{details.site} {details.date} {sheet.name}.csv", sheet.header, rows_of(results, sheet))
+}
+
+pub fn download_survey(name: Str, groups: [SurveyGroup]) {
+  rows: List<List<Text>> = groups.map(it => {
+    heard_on = Set.of(it.joined.map(likely => "{likely.date}"))
+    [
+      it.name,
+      "{it.point.east}",
+      "{it.point.north}",
+      words.status(it.status),
+      "{it.song_count}",
+      heard_on.into_list().join(" "),
+    ]
+  })
+
+  save("{name} groups.csv", "group,east_m,north_m,status,songs,heard_on", rows)
+}
+
+fn save(file_name: Str, header: Str, rows: [List<Text>]) {
   // This writer keeps a note that begins with = from running as a formula.
   var writer = csv.Writer.for_people(',')
-  writer.write_row(sheet.header.split(',').list().map(name => Text(name)))
-  for row in rows_of(results, sheet) { writer.write_row(row) }
+  writer.write_row(header.split(',').list().map(name => Text(name)))
+  for row in rows { writer.write_row(row) }
 
   // Without this first character, Excel misreads accents.
   text = "\u{feff}{writer.take_text()}"
-  Files.download(File([text], "{details.site} {details.date} {sheet.name}.csv"))
+  Files.download(File([text], file_name))
 }
 
 fn rows_of(results: Results, sheet: Sheet) -> List<List<Text>> {

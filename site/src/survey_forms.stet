@@ -39,7 +39,12 @@ pub view EditSurveyDialog(survey: SurveyOverview, on.close) {
 
   fn delete() {
     detail = "Its named groups go with it. Its mornings stay as they are."
-    if await dialog.confirm("Delete this survey?", detail: detail, accept: "Delete", is_destructive: true) {
+    if await dialog.confirm(
+      "Delete this survey?",
+      detail: detail,
+      accept: "Delete",
+      is_destructive: true,
+    ) {
       await Server.surveys.delete(survey.id, @decision.seen)
       router.replace("/surveys")
     }
@@ -57,7 +62,9 @@ pub view EditSurveyDialog(survey: SurveyOverview, on.close) {
       <h2>"Edit the survey"</h2>
       <SurveyFields details={edit @draft}/>
       <footer>
-        <button type="button" class="ghost danger apart" on.click={await delete()}>"Delete survey"</button>
+        <button type="button" class="ghost danger apart" on.click={await delete()}>
+          "Delete survey"
+        </button>
         <button type="button" on.click={on.close()}>"Cancel"</button>
         <button class="primary">"Save"</button>
       </footer>
@@ -83,15 +90,25 @@ view SurveyFields(edit details: Draft<SurveyDetails>) {
         id="survey-mornings"
         form-part={edit @details.morning_ids}
         chosen={@details.morning_ids.map(id => option_for(mornings, id.text()))}
-        options={mornings.map(it => option_for(mornings, it.id)).filter(it => text_search.contains(it.label, @search))}
+        options={mornings
+          .map(it => option_for(mornings, it.id))
+          .filter(it => text_search.contains(it.label, @search))}
         no_options="No morning matches."
         on.search={@search = value}
         on.change={choose(value)}
       />
     </div>
-    <small class="hint">"Choose up to {max_survey_mornings}, all measured from the same camp."</small>
+    <small class="hint">
+      "Choose up to {max_survey_mornings}, all measured from the same camp."
+    </small>
   }
-  <Field label="Reach (m)" type="number" value={edit @details.reach} required aria-describedby="reach-hint"/>
+  <Field
+    label="Reach (m)"
+    type="number"
+    value={edit @details.reach}
+    required
+    aria-describedby="reach-hint"
+  />
   <small id="reach-hint" class="hint">
     "A morning's likely group joins one of the survey's groups if it's no farther away than this."
   </small>
@@ -99,6 +116,7 @@ view SurveyFields(edit details: Draft<SurveyDetails>) {
 
 // A morning may be deleted after it has been chosen, and before the form is saved.
 fn option_for(mornings: [ListedMorning], id: Str) -> Option {
-  morning = mornings.first_where(it => it.id == id) else return Option { value: id, label: "A deleted morning" }
+  morning = mornings.first_where(it => it.id == id)
+    else return Option { value: id, label: "A deleted morning" }
   Option { value: id, label: "{locale.date(morning.details.date)}, {morning.details.site}" }
 }

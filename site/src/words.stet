@@ -1,5 +1,6 @@
 // How the survey's numbers are written.
 import ../../share/survey { Minute, Point }
+import ../../src/merging { Status }
 
 pub fn meters(count: Int) -> Text { "{count.with_commas()} m" }
 
@@ -13,6 +14,12 @@ pub fn clock(minute: Minute) -> Text { "{(minute / 60).zero_pad(2)}:{(minute % 6
 
 // Three digits, as on a compass.
 pub fn degrees(count: Int) -> Text { "{count.zero_pad(3)}°" }
+
+pub table status(of: Status) -> Str {
+  :confirmed  => "Confirmed"
+  :heard_once => "Heard once"
+  :not_heard  => "Not heard"
+}
 
 expect clock(9 * 60 + 5) == "09:05" and degrees(7) == "007°"
 expect place(Point { east: -1200, north: 35 }) == "1,200 m W, 35 m N"
