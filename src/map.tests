@@ -1,5 +1,5 @@
 // A closed morning's map, through the page.
-import test_tabs { BrowserTab, becomes_true, css, wait }
+import test_tabs { BoundingBox, BrowserTab, becomes_true, css, wait }
 import server/scenarios
 import ../share/bearing { heard }
 import ./account { joined }
@@ -102,6 +102,47 @@ test "a likely group is listed and ringed, and leads to its song" with test_tabs
     expect tab.texts(css(".group, .group-number")) == ["1", "1"]
     tab.click(css(".groups button", text: "05:40"))
     expect tab.is_visible("Heard at 05:40–05:42") and tab.count(css(".crossing")) == 3
+  })
+}
+
+// 200 m is 146.67 units. The number is that far to the northeast, and then a stem's length more.
+test "a group's ring is its true 200 m and is in the legend, and its number hides no crossing"
+    with test_tabs {
+  play(() => {
+    team = closed_morning()
+    tab = team.ann.open_tab("/mornings/{team.morning_id}")
+    expect ["cx", "cy", "r"].map(name => tab.attribute(css(".ring"), name) else "")
+      == ["349.73", "372.6", "146.67"]
+    expect tab.has_text(css("figcaption"), "Within 200 m of a likely group")
+    expect place_of(tab, css(".group > g")) == "translate(103.71 -103.71)"
+
+    // What's drawn later is on top.
+    expect tab.count(css(".group ~ .crossing")) == 4
+      and tab.count(css(".crossing ~ .group, .crossing ~ .ring")) == 0
+    tab.click("Show 06:10–06:11")
+    expect tab.count(css(".ring")) == 0
+  })
+}
+
+pub fn are_apart(a: BoundingBox, b: BoundingBox) -> Bool {
+  a.x + a.width <= b.x or b.x + b.width <= a.x or a.y + a.height <= b.y or b.y + b.height <= a.y
+}
+
+// The group is at (200, 200), and at 06:10 West and East cross at (370, 370), to its northeast.
+test "a number keeps clear of a crossing that's in its usual place, on any screen" with test_tabs {
+  play(() => {
+    team = Team()
+    for bearing in [heard(540, 45), heard(610, 45)] { team.report(team.ann, bearing) }
+    for bearing in [heard(540, 315), heard(610, 355)] { team.report(team.bo, bearing) }
+    team.report(team.cy, heard(540, 180))
+    team.close()
+    tab = team.ann.open_tab("/mornings/{team.morning_id}")
+    expect place_of(tab, css(".group > g")) == "translate(-103.71 -103.71)"
+    for width in [390, 1280] {
+      tab.resize(width, 900)
+      (tag, dots) = (tab.bounding_box(css(".tag")), tab.bounding_boxes(css(".dot")))
+      expect dots.size == 4 and dots.all(dot => are_apart(dot, tag))
+    }
   })
 }
 

@@ -5,7 +5,8 @@ figcaption { display: flex; flex-wrap: wrap; gap: .25rem 1rem; padding: .6rem .9
 .grid-figure :global(:has(> button)) { flex-direction: column; right: .25rem; bottom: .25rem }
 @container (width < 560px) { figcaption > .end { margin-inline-start: 0 } }
 
-/* Marks and lines are sized in --px, which stays near one pixel at any zoom and on any screen. */
+/* Marks and lines are sized in --px, which stays near one pixel at any zoom and on any screen.
+   room.stet has the largest --enlarge too. */
 .grid-map { --enlarge: 1; --size: calc(var(--enlarge) / var(--zoom)); --px: calc(1px * var(--size)); display: block; width: 100%; background: light-dark(#fbfaf3, #171b17) }
 @container (width < 560px) { .grid-map { --enlarge: 1.4 } }
 @container (width < 420px) { .grid-map { --enlarge: 1.8 } }

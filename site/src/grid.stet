@@ -2,8 +2,11 @@
 import extra/zoomable { Zoom, Zoomable }
 import ../../share/survey { Point }
 import ../../src/posts { ShownPost }
-import ./frame { Frame, height, width }
+import ./frame { Frame, Spot, height, width }
+import ./room { Patch }
 import ./words
+
+pub const camp = Point { east: 0, north: 0 }
 
 // The children are drawn over the lines and under the posts. `legend` says what they mean.
 pub view Grid(label: Str, frame: Frame, posts: [ShownPost], children: view(), legend: view()) {
@@ -14,7 +17,7 @@ pub view Grid(label: Str, frame: Frame, posts: [ShownPost], children: view(), le
       <svg class="grid-map" viewBox="0 0 {width} {height}" style.--zoom={@zoom.scale}>
         <Lines frame={frame}/>
         children()
-        <Mark frame={frame} at={Point { east: 0, north: 0 }} class="camp">
+        <Mark frame={frame} at={camp} class="camp">
           <path d="M-8 6 0-8 8 6Z"/>
           <text y="20">"Camp"</text>
         </Mark>
@@ -70,7 +73,24 @@ pub view RayLine(frame: Frame, post: ShownPost, heading: Int, is_faint: Bool = f
 pub view Mark(frame: Frame, at: Point, children: view(), ...g) {
   live spot = frame.spot(at)
 
-  <g transform="translate({@spot.x} {@spot.y})" ...><g class="steady">children()</g></g>
+  <g transform="translate({@spot.x} {@spot.y})" ...><Steady>children()</Steady></g>
+}
+
+pub view Steady(children: view()) { <g class="steady">children()</g> }
+
+// What camp, the posts, their names and the zoom buttons cover, when marks are drawn at `size`.
+pub fn covered(frame: Frame, posts: [ShownPost], size: F64) -> List<Patch> {
+  marks = ([camp] + post_points(posts)).map(it => room.square(frame.spot(it), 16.0 * size))
+  names = posts.map(it => {
+    spot = frame.spot(it.details.position.point())
+    room.text_patch(it.details.name, spot, Spot { x: 0.0, y: -16.0 }, size)
+  })
+
+  // Three quarters of this is outside the grid.
+  buttons = Patch { middle: Spot { x: width, y: height }, width: 84.0 * size, height: 244.0 * size }
+  marks
+    + names
+    + [room.text_patch("Camp", frame.spot(camp), Spot { x: 0.0, y: 16.0 }, size), buttons]
 }
 
 pub fn post_points(posts: [ShownPost]) -> List<Point> {

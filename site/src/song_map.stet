@@ -1,9 +1,11 @@
 // Draws a closed morning's rays and crossings on the grid.
-import ../../share/survey { Minute, Point }
+import ../../share/survey { Minute, Point, group_radius }
 import ../../src/results { PlottedCrossing, Results }
 import ./chorus { Chorus, whole_morning }
-import ./frame { Frame }
-import ./grid { Grid, Mark, RayLine }
+import ./frame { Frame, Spot }
+import ./grid { Grid, Mark, RayLine, Steady }
+import ./group_tags { ring_radius, stem_length, tag_radius }
+import ./room
 import ./words
 
 pub fn is_supported(crossing: PlottedCrossing) -> Bool { not crossing.support.is_empty() }
@@ -22,11 +24,26 @@ pub view SongMap(results: Results, shown: Chorus, edit chosen: Int?) {
   }
 
   live fades_rest = shown == whole_morning or not @bold_rays.is_empty()
+  live tag_headings = group_tags.tag_headings(
+    @frame,
+    results.groups.map(it => it.point),
+    results.crossings.map(it => it.point),
+    grid.covered(@frame, results.posts, room.phone_size),
+  )
 
   <Grid label="Map of the morning" frame={@frame} posts={results.posts}>
     view legend() {
       <span class="key supported">"Supported by a third post"</span>
       <span class="key">"Two posts only"</span>
+      <span class="key ringed">
+        "Within {words.meters(group_radius)} of a likely group, with its number"
+      </span>
+    }
+    for i, group in results.groups key i {
+      if group.songs.any(song => shown.has(song.minute)) {
+        spot = @frame.spot(group.point)
+        <circle class="ring" cx={spot.x} cy={spot.y} r={ring_radius(@frame)}/>
+      }
     }
     for number, plotted in results.bearings if shown.has(plotted.bearing.minute()) {
       post = results.posts[plotted.post]
@@ -36,6 +53,13 @@ pub view SongMap(results: Results, shown: Chorus, edit chosen: Int?) {
         heading={plotted.heading}
         is_faint={@fades_rest and not @bold_rays.has(number)}
       />
+    }
+
+    // The numbers are under the crossings, so they hide none even where there's no clear place.
+    for i, group in results.groups key i {
+      if group.songs.any(song => shown.has(song.minute)) {
+        <GroupTag frame={@frame} at={group.point} number={i + 1} heading={@tag_headings[i]}/>
+      }
     }
 
     // The supported crossings come last, so that no other hides one.
@@ -61,19 +85,22 @@ pub view SongMap(results: Results, shown: Chorus, edit chosen: Int?) {
         </Mark>
       }
     }
-    for i, group in results.groups key i {
-      if group.songs.any(song => shown.has(song.minute)) {
-        <GroupMark frame={@frame} at={group.point} number={i + 1}/>
-      }
-    }
   </Grid>
 }
 
-// The number is on the ring's edge, so that it doesn't hide the crossings inside.
-view GroupMark(frame: Frame, at: Point, number: Int) {
-  <Mark frame={frame} at={at} class="group">
-    <circle class="ring" r="24"/>
-    <circle class="tag" cx="22" cy="-22" r="9"/>
-    <text x="22" y="-22">"{number}"</text>
-  </Mark>
+// A group's number, on a stem that leaves its ring toward `heading`.
+view GroupTag(frame: Frame, at: Point, number: Int, heading: Int) {
+  live middle = frame.spot(at)
+  live edge = Spot { x: 0.0, y: 0.0 }.toward(heading, ring_radius(frame))
+  live tip = Spot { x: 0.0, y: 0.0 }.toward(heading, stem_length)
+
+  <g class="group" transform="translate({@middle.x} {@middle.y})">
+    <g transform="translate({@edge.x} {@edge.y})">
+      <Steady>
+        <line x2={@tip.x} y2={@tip.y}/>
+        <circle class="tag" cx={@tip.x} cy={@tip.y} r={tag_radius}/>
+        <text x={@tip.x} y={@tip.y}>"{number}"</text>
+      </Steady>
+    </g>
+  </g>
 }
