@@ -7,6 +7,7 @@ import ./room { Patch }
 import ./words
 
 pub const camp = Point { east: 0, north: 0 }
+pub const camp_shape = "M-8 6 0-8 8 6Z"
 
 // The children are drawn over the lines and under the posts. `legend` says what they mean.
 pub view Grid(label: Str, frame: Frame, posts: [ShownPost], children: view(), legend: view()) {
@@ -18,7 +19,7 @@ pub view Grid(label: Str, frame: Frame, posts: [ShownPost], children: view(), le
         <Lines frame={frame}/>
         children()
         <Mark frame={frame} at={camp} class="camp">
-          <path d="M-8 6 0-8 8 6Z"/>
+          <path d={camp_shape}/>
           <text y="20">"Camp"</text>
         </Mark>
         for post in posts {

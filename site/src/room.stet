@@ -18,7 +18,7 @@ pub fn text_patch(text: Str, mark: Spot, offset: Spot, size: F64) -> Patch {
   }
 }
 
-pub fn text_width(text: Str) -> F64 { 8.0 * F64(text.char_count()) }
+pub fn text_width(text: Str) -> F64 { 7.25 * F64(text.char_count()) }
 
 pub fn Patch.is_on_the_grid(self) -> Bool {
   @width / 2.0 <= @middle.x <= frame.width - @width / 2.0

@@ -4,12 +4,14 @@ import locale
 import ../../share/survey { Point }
 import ../../src/merging { Status }
 import ../../src/mornings { ListedMorning }
-import ../../src/survey_results { SurveyGroup }
+import ../../src/survey_results { SurveyGroup, SurveyResults }
 import ../../src/surveys { SurveyOverview }
 import ./downloads
+import ./group_card { GroupCard }
 import ./group_forms { EditGroupDialog, NewGroupDialog }
 import ./layout { Shell }
 import ./survey_forms { EditSurveyDialog }
+import ./survey_map { SurveyMap }
 import ./survey_table { SurveyTable }
 import ./words
 
@@ -17,6 +19,7 @@ view SurveyScreen(id: Text) at "/surveys/{id}" in Shell {
   live survey = await Server.surveys.overview(id)
   live all_mornings = await Server.mornings.list()
   live results = Server.survey_results.of(id)
+  live mornings = @all_mornings.filter(it => @survey.details.morning_ids.has(it.id)).reversed()
   var is_editing = false
 
   <title>{@survey.details.name}</title>
@@ -37,17 +40,44 @@ view SurveyScreen(id: Text) at "/surveys/{id}" in Shell {
     </div>
   </header>
   if @results is some(results) {
-    <Totals groups={results.groups}/>
-    <Groups survey={@survey} groups={results.groups}/>
+    <Merged survey={@survey} mornings={@mornings} results={results}/>
   } else {
     <p class="muted" role="status">"Merging the mornings…"</p>
   }
-  <SurveyMornings
-    mornings={@all_mornings.filter(it => @survey.details.morning_ids.has(it.id)).reversed()}
-  />
   if @is_editing {
     <EditSurveyDialog survey={@survey} on.close={@is_editing = false}/>
   }
+}
+
+// Unnamed groups are renumbered as the survey changes, so one is known by its first likely group.
+fn identity(group: SurveyGroup) -> Text {
+  group.named_id else "{group.joined[0].morning_id} {group.joined[0].number}"
+}
+
+view Merged(survey: SurveyOverview, mornings: [ListedMorning], results: SurveyResults) {
+  var picked_identity: Text? = none
+  live picked = results.groups.find_where(it => identity(it) == @picked_identity)
+
+  <Totals groups={results.groups}/>
+  <div class="halves survey-panel">
+    <div id="survey-map">
+      <SurveyMap results={results} picked={@picked} on.pick={@picked_identity = identity(value)}/>
+    </div>
+    <div class="stack">
+      if @picked is some(place) {
+        <GroupCard group={results.groups[place]} on.close={@picked_identity = none}/>
+      }
+      <SurveyMornings mornings={mornings}/>
+    </div>
+  </div>
+  <Groups
+    survey={survey}
+    groups={results.groups}
+    on.pick={
+      @picked_identity = identity(value)
+      Window.scroll_into_view("survey-map")
+    }
+  />
 }
 
 view Totals(groups: [SurveyGroup]) {
@@ -61,7 +91,7 @@ view Totals(groups: [SurveyGroup]) {
 // A new group has a position to start from if it's an unnamed one that's being named.
 type GroupForm = new(at: Point?) | saved(id: Text)
 
-view Groups(survey: SurveyOverview, groups: [SurveyGroup]) {
+view Groups(survey: SurveyOverview, groups: [SurveyGroup], on.pick: SurveyGroup) {
   var open: GroupForm? = none
 
   <section class="stack">
@@ -73,6 +103,7 @@ view Groups(survey: SurveyOverview, groups: [SurveyGroup]) {
     </div>
     <SurveyTable
       groups={groups}
+      on.pick={on.pick(value)}
       on.edit={@open = if value.named_id is some(id) { :saved(id) } else { :new(value.point) }}
     />
   </section>
@@ -96,7 +127,7 @@ view SurveyMornings(mornings: [ListedMorning]) {
         <li>
           <div>
             <a href="/mornings/{morning.id}">{locale.date(morning.details.date)}</a>
-            <small class="note">{morning.details.site}</small>
+            <span class="muted note">" {morning.details.site}"</span>
           </div>
           if not morning.is_closed { <span class="badge warning">"Waiting"</span> }
         </li>

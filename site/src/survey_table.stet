@@ -5,6 +5,7 @@ import locale
 import extra/data_table
 import ../../src/merging { LikelyGroup }
 import ../../src/survey_results { SurveyGroup }
+import ./survey_map { StatusKey }
 import ./words
 
 // `place` is the group's position in the list.
@@ -20,10 +21,10 @@ const columns: List<data_table.Column> = [
   data_table.column("status", "Status", sortable: false),
   data_table.column("songs", "Songs", sortable: false),
   data_table.column("joined", "Likely groups", cell_class: "wrap", has_data: false),
-  data_table.actions_column("Edit"),
+  data_table.actions_column("Edit", width: 88),
 ]
 
-pub view SurveyTable(groups: [SurveyGroup], on.edit: SurveyGroup) {
+pub view SurveyTable(groups: [SurveyGroup], on.pick: SurveyGroup, on.edit: SurveyGroup) {
   live rows = List.filled_by(groups.size, place => {
     SurveyGroup { name, point, status, song_count, .. } = groups[place]
     GroupRow {
@@ -46,6 +47,14 @@ pub view SurveyTable(groups: [SurveyGroup], on.edit: SurveyGroup) {
     view cell(row, field) {
       group = groups.get(row.place) else return
       match field {
+        "name" => <button
+          class="link"
+          aria-label="Show {group.name} on the map"
+          on.click={on.pick(group)}
+        >
+          {group.name}
+        </button>
+        "status" => <StatusKey status={group.status}/>
         "east" => "{words.meters(row.east)}"
         "north" => "{words.meters(row.north)}"
         "joined" => <span class="joined">
@@ -66,7 +75,7 @@ pub view MorningLink(likely: LikelyGroup) {
 
 view EditButton(group: SurveyGroup, on.edit) {
   if group.named_id is none {
-    <button class="ghost small" aria-label="Name {group.name}" on.click={on.edit()}>"Name"</button>
+    <button class="small" aria-label="Name {group.name}" on.click={on.edit()}>"Name"</button>
   } else {
     <button class="ghost icon" aria-label="Edit {group.name}" on.click={on.edit()}>
       <Icon name={icons.pencil}/>

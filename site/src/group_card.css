@@ -1,0 +1,2 @@
+.group-card { --gap: .35rem }
+.group-card > .row { align-items: start }

@@ -1,0 +1,149 @@
+// Draws a survey's groups on the grid, with its closed mornings' posts.
+import locale
+import ../../share/survey { Point }
+import ../../src/merging { Status }
+import ../../src/survey_results { SurveyGroup, SurveyResults }
+import ./frame { Frame }
+import ./grid { Grid, Mark }
+import ./labels { Name }
+import ./room
+import ./words
+
+// `picked` is a position in the list of groups.
+pub view SurveyMap(results: SurveyResults, picked: Size?, on.pick: SurveyGroup) {
+  live marks = results.groups.map(it => it.point) + results.posts.map(it => it.position.point())
+
+  // The frame has room for every likely group, so that picking one doesn't move the map.
+  live frame = Frame.around([grid.camp] + @marks + results.groups.flat_map(placements))
+  live picked_group = if picked is some(place) { results.groups.get(place) } else { none }
+
+  <Grid label="Map of the survey" frame={@frame} posts={[]}>
+    view legend() { <Legend/> }
+    for i, post in results.posts key i {
+      <Mark frame={@frame} at={post.position.point()} class="survey-post"><PostShape/></Mark>
+    }
+    for place, group in results.groups key place {
+      <Mark
+        frame={@frame}
+        at={group.point}
+        class="survey-group"
+        class.picked={picked == place}
+        aria-label="{group.name}, {words.status(group.status)}, at {words.place(group.point)}"
+        aria-pressed={picked == place}
+        role="button"
+        tabindex="0"
+        on.click={on.pick(group)}
+        on.keydown.enter={on.pick(group)}
+      >
+        <circle class="halo" r="11"/>
+        <StatusShape status={group.status}/>
+      </Mark>
+    }
+    if @picked_group is some(group) { <Placements frame={@frame} group={group}/> }
+    <Captions
+      frame={@frame}
+      captions={captions(results, picked)}
+      marks={@marks}
+      dots={@picked_group.map(placements) else []}
+    />
+  </Grid>
+}
+
+fn placements(group: SurveyGroup) -> List<Point> { group.joined.map(it => it.point) }
+
+// Where each morning placed the group.
+view Placements(frame: Frame, group: SurveyGroup) {
+  live middle = frame.spot(group.point)
+
+  for i, point in placements(group) key i {
+    spot = frame.spot(point)
+    <line class="tie" x1={@middle.x} y1={@middle.y} x2={spot.x} y2={spot.y}/>
+  }
+  for i, point in placements(group) key i {
+    <Mark frame={frame} at={point} class="placement"><PlacementShape/></Mark>
+  }
+}
+
+type Kind = group | date | post
+data Caption { text: Text, at: Point, kind: Kind }
+
+// Those that matter most come first, since they get the first choice of room.
+fn captions(results: SurveyResults, picked: Size?) -> List<Caption> {
+  named_count = results.groups.count(it => it.named_id is not none)
+  var first = List<Caption>(), rest = List<Caption>()
+  for place, group in results.groups {
+    text = if place < named_count { copy group.name } else { "{place - named_count + 1}" }
+    edit list = if picked == place { first } else { rest }
+    list.push(Caption { text, at: group.point, kind: :group })
+    if picked == place {
+      list.append(group.joined.map(it => {
+        Caption {
+          text: "{locale.month_name(it.date.month, short: true)} {it.date.day}",
+          at: it.point,
+          kind: :date,
+        }
+      }))
+    }
+  }
+
+  first
+    + rest
+    + results.posts.map(it => Caption { text: it.name, at: it.position.point(), kind: :post })
+}
+
+view Captions(frame: Frame, captions: [Caption], marks: [Point], dots: [Point]) {
+  live placed = labels.place(
+    captions.map(it => Name { text: it.text, mark: frame.spot(it.at) }),
+    size => grid.covered(frame, [], size)
+      + marks.map(it => room.square(frame.spot(it), 16.0 * size))
+      + dots.map(it => room.square(frame.spot(it), 7.0 * size)),
+  )
+
+  for i, caption in captions key i {
+    label = @placed[i] else continue
+    (x, anchor) = label.alignment(caption.text)
+    <Mark
+      frame={frame}
+      at={caption.at}
+      class="caption of-{caption.kind.name}"
+      aria-hidden="true"
+      style.--fits-at={label.fits_at}
+    >
+      <text x={x} y={label.offset.y} text-anchor={anchor}>{caption.text}</text>
+    </Mark>
+  }
+}
+
+view Legend() {
+  for status in Status.all { <StatusKey status={status}/> }
+  <Key meaning="Post"><PostShape/></Key>
+  <Key meaning="Camp"><path class="camp" d={grid.camp_shape}/></Key>
+  <Key meaning="Picked group"><circle class="picked-key" r="8"/></Key>
+  <Key meaning="Where a morning placed it">
+    <line class="tie" x1="-10" x2="4"/><g transform="translate(4 0)"><PlacementShape/></g>
+  </Key>
+  <span>"A number is an unnamed group's. Zoom in for names that don't fit."</span>
+}
+
+pub view StatusKey(status: Status) {
+  <Key meaning={words.status(status)}><StatusShape status={status}/></Key>
+}
+
+view Key(meaning: Str, children: view()) {
+  <span class="key"><svg viewBox="-10 -10 20 20" aria-hidden="true">children()</svg>{meaning}</span>
+}
+
+// Each status has a shape of its own, as well as a color.
+view StatusShape(status: Status) {
+  match status {
+    :confirmed => <circle class="confirmed" r="7.5"/>
+    :heard_once => <path class="heard-once" d="M0-7 7 0 0 7-7 0Z"/>
+    :not_heard => <path class="not-heard" d="M-5-5 5 5M5-5-5 5"/>
+  }
+}
+
+view PostShape() {
+  <rect class="post-shape" x="-4.5" y="-4.5" width="9" height="9" rx="1.5"/>
+}
+
+view PlacementShape() { <circle class="placement-shape" r="3.5"/> }

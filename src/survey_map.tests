@@ -1,0 +1,100 @@
+// A survey's map, through the page.
+import test_tabs { BrowserTab, becomes_true, css }
+import server/scenarios
+import ./main { play }
+import ./map { are_apart }
+import ./named_groups { group_at }
+import ./survey_results { Surveyed, listen_on, march_survey }
+import ./team { post_at }
+import ./posts
+
+with scenarios
+
+// It has a group of each status, and an open morning with a post of its own.
+fn mixed_survey() -> Surveyed {
+  survey = march_survey()
+  survey.enter(group_at("Stream", -184, 500))
+  waiting = listen_on(survey.team, 4, [(540, 63, 49, 109)])
+  waiting.leader.send(Server.posts.add(waiting.morning_id, post_at("South", 0, -900)))
+  survey.add(waiting)
+  survey
+}
+
+const confirmed = "Unnamed 1, Confirmed, at 230 m E, 227 m N"
+const heard_once = "Unnamed 2, Heard once, at 816 m E, 388 m N"
+const not_heard = "Stream, Not heard, at 184 m W, 500 m N"
+
+fn place_of(tab: BrowserTab, mark: Str) -> Text { tab.attribute(mark, "transform") else "" }
+
+// A meter is 0.56 units, and (316, 300) is drawn at (360, 300).
+test "the map has camp, the closed mornings' posts and each group, and a legend for them all"
+    with test_tabs {
+  play(() => {
+    survey = mixed_survey()
+    tab = survey.team.leader.open_tab("/surveys/{survey.id}")
+    expect [confirmed, heard_once, not_heard].map(it => place_of(tab, it))
+      == ["translate(311.84 340.88)", "translate(640 250.72)", "translate(80 188)"]
+    expect place_of(tab, css("g.camp")) == "translate(183.04 468)"
+    expect tab.count(css(".survey-post")) == 3
+    expect tab.texts(css(".caption")) == ["Stream", "1", "2", "West", "East", "North"]
+    for (status, shape) in [
+      ("Confirmed", "circle.confirmed"), ("Heard once", "path.heard-once"),
+      ("Not heard", "path.not-heard"),
+    ] {
+      expect tab.count(css(".survey-group[aria-label*='{status}'] {shape}")) == 1
+      expect tab.texts(css("figcaption .key:has({shape})")) == [status]
+    }
+
+    expect tab.texts(css("figcaption .key"))[3..]
+      == ["Post", "Camp", "Picked group", "Where a morning placed it"]
+  })
+}
+
+test "picking a group, on the map or in the list, shows where each morning placed it"
+    with test_tabs {
+  play(() => {
+    survey = mixed_survey()
+    tab = survey.team.leader.open_tab("/surveys/{survey.id}")
+    expect tab.count(css(".placement")) == 0
+    tab.click(confirmed)
+    expect tab.texts(css(".group-card li")) == [
+      "Mar 1, 2026, group 1 200 m E, 200 m N 2 songs",
+      "Mar 2, 2026, group 1 290 m E, 280 m N 1 song",
+    ]
+    expect [".placement:has(+ .placement)", ".placement + .placement"].map(
+      it => place_of(tab, css(it))
+    ) == ["translate(295.04 356)", "translate(345.44 311.2)"]
+    expect tab.texts(css(".of-date")) == ["Mar 1", "Mar 2"]
+
+    tab.press_in(not_heard, "enter")
+    expect tab.is_visible("No morning's likely group has joined it.")
+      and tab.count(css(".placement")) == 0
+    tab.click("Show Unnamed 2 on the map")
+    expect tab.attribute(css(".picked"), "aria-label") == heard_once
+
+    // The same group stays picked when it's renumbered.
+    survey.enter(group_at("Ridge", 230, 227))
+    expect becomes_true(15s, () => tab.texts(css(".group-card h2")) == ["Unnamed 1"])
+    expect tab.texts(css(".group-card small")) == ["816 m E, 388 m N"]
+    tab.click("Close this group")
+    expect tab.count(css(".picked, .placement, .group-card")) == 0
+  })
+}
+
+test "on a phone, the page fits, and no name covers a group or another name" with test_tabs {
+  play(() => {
+    survey = mixed_survey()
+    for details in [group_at("Below the waterfall", 700, 330), group_at("Old fig", 640, 420)] {
+      survey.enter(details)
+    }
+
+    tab = survey.team.leader.open_tab("/surveys/{survey.id}")
+    tab.resize(360, 740)
+    names = tab.bounding_boxes(css(".caption text"))
+    marks = tab.bounding_boxes(css(".survey-group :is(.confirmed, .heard-once, .not-heard)"))
+    expect names.size == 7 and marks.size == 4 and not tab.overflows_horizontally(css("html"))
+    for i, name in names {
+      expect name.height >= 11.0 and (marks + names[..i]).all(it => are_apart(it, name))
+    }
+  })
+}
