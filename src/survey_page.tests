@@ -219,3 +219,11 @@ test "a group that's over 50 km from camp is listed, and the form says why it ca
     expect tab.is_visible("Enter whole meters, from -50,000 to 50,000.")
   })
 }
+
+test "anyone can read a survey's limits" with test_tabs {
+  play(() => {
+    tab = Team().ann.open_tab("/method")
+    limits = ["measured from the same camp", "Close neighbors can merge", "doesn't mean seen"]
+    expect limits.all(it => tab.has_text(css(".limits"), it))
+  })
+}

@@ -1,5 +1,7 @@
 // Explains the survey, with the thresholds that the server uses.
-import ../../share/survey { group_radius, max_minutes_apart, max_support_miss, min_crossing_angle }
+import ../../share/survey {
+  default_reach, group_radius, max_minutes_apart, max_support_miss, min_crossing_angle,
+}
 import ./layout { Shell }
 import ./sketch { Sketch }
 import ./words
@@ -26,6 +28,19 @@ view MethodScreen() at "/method" in Shell {
           "When every post has finished, the leader closes the morning, and everyone gets the map."
         </li>
       </ol>
+      <h2>"A survey"</h2>
+      <p>
+        "A leader can put a site's mornings together in a survey. Each likely group joins the nearest named group within the survey's reach, which starts at {words.meters(default_reach)}. Failing that, it joins the nearest unnamed group within reach, or else starts a new one. A group is Confirmed if it sang on two or more different dates."
+      </p>
+      <ul class="limits">
+        <li>
+          "The mornings must be measured from the same camp. The app can't tell if they aren't."
+        </li>
+        <li>"Close neighbors can merge into one group, even if one morning lists them apart."</li>
+        <li>
+          "“Confirmed” doesn't mean seen. It only means that songs were placed there on different dates."
+        </li>
+      </ul>
     </div>
     <div class="stack">
       <h2>"What makes a crossing"</h2>
