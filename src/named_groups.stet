@@ -27,6 +27,8 @@ export mutation add(
   survey_id: Text,
   details: GroupDetails,
 ) {
+  claim db.differs_only_in_surveys(old db)
+
   _ = access.survey(db, leader, survey_id)
   if db.named_groups.count_under(survey_id) >= max_named_groups {
     fail calls.invalid("A survey can have up to {max_named_groups} named groups.")
@@ -43,6 +45,8 @@ export mutation change(
   group_id: Text,
   change: Edit<GroupDetails>,
 ) -> GroupDetails {
+  claim db.differs_only_in_surveys(old db)
+
   key: GroupKey = (survey_id, group_id)
   details = change.over(GroupDetails(access.named_group(db, leader, key)))
   db.named_groups.put(key, checked(db, key, details))
@@ -56,9 +60,23 @@ export mutation remove(
   group_id: Text,
   seen: Seen<GroupDetails>,
 ) {
+  claim db.differs_only_in_surveys(old db)
+
   key: GroupKey = (survey_id, group_id)
   seen.check_unchanged(GroupDetails(access.named_group(db, leader, key)))
   db.named_groups.remove(key)
+}
+
+// Clears a survey that's being deleted.
+pub fn remove_all(edit db: State, survey_id: Str) {
+  spec earlier = db.named_groups
+  for key in db.named_groups.all().under(survey_id).keys() {
+    invariant every other: GroupKey {
+      db.named_groups.row(other) is none or db.named_groups.row(other) == earlier.row(other)
+    }
+
+    db.named_groups.remove(key)
+  }
 }
 
 // No two of a survey's named groups share a name or a spot.

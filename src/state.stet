@@ -233,7 +233,10 @@ pub State is saved_state.Stored {
     tx.guard_rule("a survey's mornings exist", rules.surveys_have_mornings(before, after))
 
     tx.guard_rule("every named group is in a survey", rules.groups_have_surveys(before, after))
-    tx.guard_rule("a survey has up to 50 named groups", rules.few_named_groups(before, after))
+
+    kept_group_limit =
+      tx.keeps_rule("a survey has up to 50 named groups", rules.few_named_groups(before, after))
+    proved require kept_group_limit
 
     // This only opens the caller's own bearings, which are the only ones that they can change.
     reader = private_rows.read_as(user_id)
@@ -266,6 +269,11 @@ pub spec fn State.has_bearing(self, key: BearingKey, bearing: Bearing) -> Bool {
   @bearings.row(key) is some(stored)
     and stored.read(private_rows.read_as(stored.owner)) is some(saved)
     and (saved.began, saved.degrees, saved.note) == (bearing.began, bearing.degrees, bearing.note)
+}
+
+// No morning, post or bearing differs from what `before` has.
+pub spec fn State.differs_only_in_surveys(self, before: State) -> Bool {
+  identical(self, State { ..before, surveys: @surveys, named_groups: @named_groups })
 }
 
 // The post at which someone listens in this morning, if they have one.

@@ -36,6 +36,8 @@ export query overview(leader: Staff, db: State, id: Text) -> SurveyOverview {
 
 // Returns the new survey's id.
 export mutation create(leader: Staff, edit db: State, edit tx: Tx, details: SurveyDetails) -> Text {
+  claim db.differs_only_in_surveys(old db)
+
   id = tx.new_id()
   db.surveys.insert(id, checked(db, leader, details))
   id
@@ -47,14 +49,18 @@ export mutation change(
   id: Text,
   change: Edit<SurveyDetails>,
 ) -> SurveyDetails {
+  claim db.differs_only_in_surveys(old db)
+
   details = change.over(SurveyDetails(access.survey(db, leader, id)))
   db.surveys.put(id, checked(db, leader, details))
   details
 }
 
 export mutation delete(leader: Staff, edit db: State, id: Text, seen: Seen<SurveyDetails>) {
+  claim db.differs_only_in_surveys(old db)
+
   seen.check_unchanged(SurveyDetails(access.survey(db, leader, id)))
-  for key in db.named_groups.all().under(id).keys() { db.named_groups.remove(key) }
+  named_groups.remove_all(edit db, id)
   db.surveys.remove(id)
 }
 
