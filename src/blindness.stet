@@ -1,13 +1,16 @@
-// Proves that no query about mornings gives away a bearing that its caller may not see. Each is
-// asked of two stores that differ only in such bearings, and has to give the same reply or the same
-// refusal. Nothing calls this code. Add a function here for each new query that takes `db`.
-import server/backend { User }
+// Proves that no query about mornings or surveys gives away a bearing that its caller may not see.
+// Each is asked of two stores that differ only in such bearings, and has to give the same reply or
+// the same refusal. Nothing calls this code. Add a function here for each new query that takes
+// `db`.
+import server/backend { Staff, User }
 import ./access
 import ./bearings
 import ./mornings
 import ./posts { ShownPost }
 import ./results
 import ./state { BearingKey, Morning, PostKey, State }
+import ./survey_results
+import ./surveys
 
 // All that `user` may know is the same in both. The other bearings may be anything at all.
 spec fn differ_only_in_secrets(a: State, b: State, user: User) -> Bool {
@@ -77,6 +80,48 @@ pub fn results_are_blind(a: State, b: State, user: User, id: Text) -> ProofOnly<
   proof_only(identical(first, second))
 }
 
+// A survey may show nothing of an open morning's bearings: not the leader's own, and not how many.
+spec fn differ_only_in_open_mornings(a: State, b: State) -> Bool {
+  identical(a, State { ..b, bearings: a.bearings })
+    and (every key: BearingKey {
+      if a.is_closed(key.0) { identical(a.bearings.row(key), b.bearings.row(key)) }
+    })
+    and (every key: PostKey {
+      if a.is_closed(key.0) { a.bearings.count_under(key) == b.bearings.count_under(key) }
+    })
+}
+
+pub fn surveys_are_blind(a: State, b: State, leader: Staff, id: Text) -> ProofOnly<Bool>
+    fails nothing {
+  proved require differ_only_in_open_mornings(a, b)
+  claim result
+
+  first = (outcome(() => surveys.list(leader, a)), outcome(() => surveys.overview(leader, a, id)))
+  second = (outcome(() => surveys.list(leader, b)), outcome(() => surveys.overview(leader, b, id)))
+  proof_only(identical(first, second))
+}
+
+pub fn survey_results_are_blind(a: State, b: State, leader: Staff, id: Text) -> ProofOnly<Bool>
+    fails nothing {
+  proved require differ_only_in_open_mornings(a, b) and User.of_staff(leader).role >= 1
+  claim result
+
+  if a.surveys.get(id) is some(survey) {
+    _ = outcome(
+      () => same_in_all(
+        a,
+        b,
+        User.of_staff(leader),
+        survey_results.closed_in_order(a, survey.morning_ids),
+      )
+    )
+  }
+
+  first = outcome(() => survey_results.of(leader, a, id))
+  second = outcome(() => survey_results.of(leader, b, id))
+  proof_only(identical(first, second))
+}
+
 type Outcome<T, E> = replied(T) | refused(E)
 
 fn outcome<T, E>(f: fn() -> T fails E) -> Outcome<T, E> {
@@ -86,8 +131,61 @@ fn outcome<T, E>(f: fn() -> T fails E) -> Outcome<T, E> {
 // ## Steps of the proofs
 // These are ordinary functions, since a proof only knows about a call that it has seen return.
 
+// All that `user` may know of this one morning is the same in both.
+spec fn agree_about(a: State, b: State, user: User, id: Str) -> Bool {
+  identical(a, State { ..b, bearings: a.bearings })
+    and (every key: BearingKey {
+      if key.0 == id and may_read(a, user, (key.0, key.1)) {
+        identical(a.bearings.row(key), b.bearings.row(key))
+      }
+    })
+    and (every key: PostKey {
+      if key.0 == id and may_count(a, user, key) {
+        a.bearings.count_under(key) == b.bearings.count_under(key)
+      }
+    })
+}
+
+fn same_likely_groups(a: State, b: State, user: User, id: Text) {
+  proved require agree_about(a, b, user, id) and a.is_closed(id) and user.role >= 1
+  claim succeeds and have_the_same_groups(a, b, user, id)
+
+  morning = access.closed_morning(a, user, id)
+  same_posts(a, b, user, id)
+  same_plotted_bearings(a, b, user, id, morning, posts.shown_posts(a, user, id))
+  (first, second) = (results.of(user, a, id), results.of(user, b, id))
+  prove identical(first, second)
+  _ = (survey_results.likely_groups(a, user, id), survey_results.likely_groups(b, user, id))
+}
+
+spec fn have_the_same_groups(a: State, b: State, user: User, id: Text) -> Bool {
+  survey_results.likely_groups(a, user, id) returns first
+    and survey_results.likely_groups(b, user, id) returns second
+    and identical(first, second)
+}
+
+fn same_in_all(a: State, b: State, user: User, closed: [Text]) {
+  proved require differ_only_in_open_mornings(a, b) and user.role >= 1
+  proved require every id in closed { a.is_closed(id) }
+  claim succeeds
+    and survey_results.all_likely_groups(a, user, closed) returns first
+    and survey_results.all_likely_groups(b, user, closed) returns second
+    and identical(first, second)
+
+  for at, id in closed {
+    invariant every done in closed[..at] { have_the_same_groups(a, b, user, done) }
+
+    same_likely_groups(a, b, user, id)
+  }
+
+  _ = (
+    survey_results.all_likely_groups(a, user, closed),
+    survey_results.all_likely_groups(b, user, closed),
+  )
+}
+
 fn same_posts(a: State, b: State, user: User, id: Text) {
-  proved require differ_only_in_secrets(a, b, user) and access.takes_part(a, user, id)
+  proved require agree_about(a, b, user, id) and access.takes_part(a, user, id)
   claim identical(posts.shown_posts(a, user, id), posts.shown_posts(b, user, id))
 
   rows = a.posts.all().under(id).to_list()
@@ -99,12 +197,12 @@ fn same_posts(a: State, b: State, user: User, id: Text) {
 }
 
 fn same_own_bearings(a: State, b: State, user: User, post_key: PostKey) {
-  proved require differ_only_in_secrets(a, b, user) and may_read(a, user, post_key)
+  proved require agree_about(a, b, user, post_key.0) and may_read(a, user, post_key)
   claim identical(bearings.bearings_at(a, user, post_key), bearings.bearings_at(b, user, post_key))
 
   keys = a.bearings.all().under(post_key).keys()
   others = b.bearings.all().under(post_key).keys()
-  proof same_keys(a, b, user, keys, others)
+  proof same_keys(a, b, user, post_key.0, keys, others)
   (first, second) =
     (bearings.bearings_at(a, user, post_key), bearings.bearings_at(b, user, post_key))
   prove identical(first, keys.filter_map(key => bearings.own_bearing(a, user, key)))
@@ -122,23 +220,33 @@ fn same_plotted_bearings(
   morning: Morning,
   shown: [ShownPost],
 ) {
-  proved require differ_only_in_secrets(a, b, user) and is_revealed_to(a, user, id)
+  proved require agree_about(a, b, user, id) and is_revealed_to(a, user, id)
   claim identical(
     results.plot_bearings(a, user, id, morning, shown),
     results.plot_bearings(b, user, id, morning, shown),
   )
 
   (keys, others) = (a.bearings.all().under(id).keys(), b.bearings.all().under(id).keys())
-  proof same_keys(a, b, user, keys, others)
+  proof same_keys(a, b, user, id, keys, others)
   first = results.plot_bearings(a, user, id, morning, shown)
   second = results.plot_bearings(b, user, id, morning, shown)
   prove every i in 0..keys.size { identical(first[i], second[i]) }
 }
 
-proof fn same_keys(a: State, b: State, user: User, keys: [BearingKey], others: [BearingKey]) {
-  require differ_only_in_secrets(a, b, user)
+proof fn same_keys(
+  a: State,
+  b: State,
+  user: User,
+  id: Str,
+  keys: [BearingKey],
+  others: [BearingKey],
+) {
+  require agree_about(a, b, user, id)
   require keys.strictly_sorted((x, y) => x < y), others.strictly_sorted((x, y) => x < y)
-  require every key in keys { may_read(a, user, (key.0, key.1)) and others.has(key) }
+  require every key in keys {
+    key.0 == id and may_read(a, user, (key.0, key.1)) and others.has(key)
+  }
+
   require every key in others { keys.has(key) }
   claim identical(keys, others)
   claim every key in keys {

@@ -46,7 +46,7 @@ export query of(leader: Staff, db: State, survey_id: Text) -> SurveyResults {
 }
 
 // An id sorts after earlier ones, which settles two that were closed in the same millisecond.
-fn closed_in_order(db: State, morning_ids: MorningIds) -> List<Text> {
+pub fn closed_in_order(db: State, morning_ids: MorningIds) -> List<Text> {
   claim every id in result { db.is_closed(id) }
   claim every id: Text {
     result.count(it => it == id) == Int(morning_ids.has(id) and db.is_closed(id))
@@ -62,7 +62,7 @@ fn saved_morning(db: State, id: Str) -> Morning {
   db.mornings.get(id) else panic("a closed morning is never deleted")
 }
 
-fn all_likely_groups(db: State, user: User, closed: [Text]) -> List<LikelyGroup> {
+pub fn all_likely_groups(db: State, user: User, closed: [Text]) -> List<LikelyGroup> {
   claim if user.role >= 1 and (every id in closed { db.is_closed(id) }) { succeeds }
   claim if succeeds {
     every one: LikelyGroup {
@@ -75,25 +75,11 @@ fn all_likely_groups(db: State, user: User, closed: [Text]) -> List<LikelyGroup>
     }
   }
 
-  var found = List<LikelyGroup>()
-  for at, id in closed {
-    invariant every one: LikelyGroup {
-      times(found, one)
-        == if is_shown(db, user, one.morning_id, one) {
-          closed[..at].count(it => it == one.morning_id)
-        } else {
-          0
-        }
-    }
-
-    found.append(likely_groups(db, user, id))
-  }
-
-  found
+  closed.flat_map(id => likely_groups(db, user, id))
 }
 
 // These come from the morning's own results, so the two can't disagree.
-fn likely_groups(db: State, user: User, morning_id: Text) -> List<LikelyGroup> {
+pub fn likely_groups(db: State, user: User, morning_id: Text) -> List<LikelyGroup> {
   claim if user.role >= 1 and db.is_closed(morning_id) { succeeds }
   claim if succeeds {
     every one: LikelyGroup {
