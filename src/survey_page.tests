@@ -227,3 +227,42 @@ test "anyone can read a survey's limits" with test_tabs {
     expect limits.all(it => tab.has_text(css(".limits"), it))
   })
 }
+
+test "a morning that's deleted after it was chosen is refused, and can be taken out of the form"
+    with test_tabs {
+  play(() => {
+    survey = march_survey()
+    (tab, fourth) = (opened(survey), listen_on(survey.team, 4, []))
+    before = survey.overview()
+    tab.click("Edit the survey")
+    choose_morning(tab, "Mar 4, 2026")
+    fourth.leader.send(
+      Server.mornings.delete(fourth.morning_id, Seen.of(fourth.overview().details))
+    )
+    expect becomes_true(15s, () => tab.has_text(css(".multi-select"), "A deleted morning"))
+    tab.click("Save")
+    expect tab.is_visible("That morning has been deleted.") and survey.overview() == before
+
+    tab.press_in(css("#survey-mornings"), "backspace")
+    tab.click("Save")
+    expect tab.count(css("dialog[open]")) == 0 and survey.overview() == before
+  })
+}
+
+test "a morning that another leader adds isn't lost when an open form changes the reach"
+    with test_tabs {
+  play(() => {
+    survey = march_survey()
+    tab = opened(survey)
+    tab.click("Edit the survey")
+    tab.type("Reach (m)", "119")
+    survey.add(listen_on(survey.team, 4, []))
+    expect becomes_true(15s, () => tab.count(css(".chip")) == 4)
+
+    // The first press only points out their change.
+    tab.click("Save")
+    tab.click("Save")
+    details = survey.overview().details
+    expect details.reach == 119 and details.morning_ids.size == 4
+  })
+}
