@@ -70,7 +70,8 @@ test "picking a group, on the map or in the list, shows where each morning place
     expect tab.is_visible("No morning's likely group has joined it.")
       and tab.count(css(".placement")) == 0
     tab.click("Show Unnamed 2 on the map")
-    expect tab.attribute(css(".picked"), "aria-label") == heard_once
+    expect tab.attribute(css(".survey-group[aria-pressed=true]"), "aria-label") == heard_once
+    expect place_of(tab, css(".picked")) == place_of(tab, heard_once)
 
     // The same group stays picked when it's renumbered.
     survey.enter(group_at("Ridge", 230, 227))

@@ -7,12 +7,12 @@
 .survey-group { cursor: pointer; outline: none }
 .halo { fill: transparent; stroke: transparent; stroke-width: 6px }  /* wide, for a thumb */
 .survey-group:hover .halo { stroke: var(--input); stroke-width: 2px }
-.survey-group.picked .halo, .picked-key { fill: transparent; stroke: var(--foreground); stroke-width: 2px }
-.survey-group:focus-visible .halo { stroke: var(--ring); stroke-width: 3px }
+.survey-group:focus-visible .halo { stroke: var(--ring) }
+.picked-ring { fill: none; stroke: var(--foreground); stroke-width: 2px }
 
 .placement-shape { fill: light-dark(#a21caf, #e879f9); stroke: var(--card); stroke-width: 1px }
 .tie { stroke: light-dark(#a21caf, #e879f9); stroke-width: calc(1.5 * var(--px, 1px)) }
-.survey-post, .placement, .tie, .caption { pointer-events: none }
+.survey-post, .picked, .placement, .tie, .caption { pointer-events: none }
 
 /* A caption is hidden while marks are larger than the size at which it has room. */
 .caption { opacity: calc(1 + 1000 * (var(--fits-at) - var(--size))); font-size: 13px; font-weight: 600; fill: var(--foreground); stroke: var(--card); stroke-width: 3.5px; stroke-linejoin: round; paint-order: stroke }

@@ -27,7 +27,6 @@ pub view SurveyMap(results: SurveyResults, picked: Size?, on.pick: SurveyGroup) 
         frame={@frame}
         at={group.point}
         class="survey-group"
-        class.picked={picked == place}
         aria-label="{group.name}, {words.status(group.status)}, at {words.place(group.point)}"
         aria-pressed={picked == place}
         role="button"
@@ -51,10 +50,14 @@ pub view SurveyMap(results: SurveyResults, picked: Size?, on.pick: SurveyGroup) 
 
 fn placements(group: SurveyGroup) -> List<Point> { group.joined.map(it => it.point) }
 
-// Where each morning placed the group.
+// Where each morning placed the group. It's drawn again here, since a neighbor may have covered it.
 view Placements(frame: Frame, group: SurveyGroup) {
   live middle = frame.spot(group.point)
 
+  <Mark frame={frame} at={group.point} class="picked">
+    <circle class="picked-ring" r="11"/>
+    <StatusShape status={group.status}/>
+  </Mark>
   for i, point in placements(group) key i {
     spot = frame.spot(point)
     <line class="tie" x1={@middle.x} y1={@middle.y} x2={spot.x} y2={spot.y}/>
@@ -118,7 +121,7 @@ view Legend() {
   for status in Status.all { <StatusKey status={status}/> }
   <Key meaning="Post"><PostShape/></Key>
   <Key meaning="Camp"><path class="camp" d={grid.camp_shape}/></Key>
-  <Key meaning="Picked group"><circle class="picked-key" r="8"/></Key>
+  <Key meaning="Picked group"><circle class="picked-ring" r="8"/></Key>
   <Key meaning="Where a morning placed it">
     <line class="tie" x1="-10" x2="4"/><g transform="translate(4 0)"><PlacementShape/></g>
   </Key>
