@@ -105,4 +105,7 @@
   may lose likely groups to it.
 - A survey's download is headed `group,east_m,north_m,status,songs,heard_on`, and is in the list's
   order. The last column has each date once, earliest first, with spaces between.
-- On a morning's map, a group's ring is its true 200 m, and its number never hides a crossing.
+- On a morning's map, a group's ring is its true 200 m, and its number never hides a crossing. The
+  number goes on a clear side of the ring. If there's none, the crossings are drawn over it.
+- A survey's map labels an unnamed group with just its number. A name or a date that has no room
+  appears as the map is zoomed in, if that makes room.
