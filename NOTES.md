@@ -1,8 +1,8 @@
 # Notes
 
 ## Open questions
-- Should a named group be allowed a name such as "Unnamed 1"? The rules for a post's name allow it,
-  so it's allowed, and the list and the download can then have two rows with that name.
+- Should a morning's map keep its grid lines off the numbers along the top, as a survey's does? A line
+  can hide a minus sign there too, but the ticket said that the morning's map stays as it is.
 
 ## Rules that must always hold
 ### Who may do what
@@ -60,6 +60,9 @@
   positions, each counted once per song, to the nearest meter, with halves away from zero.
 - A group is *Confirmed* if it sang on two or more different dates. Otherwise it's *Heard once*, or
   *Not heard* if nothing joined it.
+- In a closed morning's list, a likely group has a line for each survey that the morning is in, with
+  the newest first. A line always gives the same name and status as the survey itself, for the group
+  that this likely group counts in. Only a leader sees these lines.
 
 ## Other rules
 - A post has one listener. Its name and its spot differ from every other post's in that morning.
@@ -101,6 +104,11 @@
 - A survey has up to 50 named groups. Like a post, each has a name of up to 24 characters and a spot
   within 50 km of camp each way, and shares neither with another in that survey. So an unnamed group
   that's farther out can't be named where it is.
+- A named group can't be called "Unnamed", a space and digits, in any capitals. As when two names are
+  compared, spaces at the ends don't count, and nor do extra ones in the middle, which a page doesn't
+  show. One that was saved before this rule keeps its name, but can't be moved without a new one.
+- A morning's map and tables never wait for a survey. Its lines come as each survey is merged, and
+  when a change could alter a survey's groups, its lines go until it has been merged again.
 - Naming an unnamed group merges the survey afresh, so other unnamed groups may be renumbered, and
   may lose likely groups to it.
 - A survey's download is headed `group,east_m,north_m,status,songs,heard_on`, and is in the list's
@@ -109,3 +117,4 @@
   number goes on a clear side of the ring. If there's none, the crossings are drawn over it.
 - A survey's map labels an unnamed group with just its number. A name or a date that has no room
   appears as the map is zoomed in, if that makes room.
+- On a survey's map, camp's mark hides no post, and no grid line runs through a number along the top.
