@@ -79,8 +79,15 @@ pub fn remove_all(edit db: State, survey_id: Str) {
   }
 }
 
-// No two of a survey's named groups share a name or a spot.
+// No two of a survey's groups share a name, and no two named ones share a spot.
 fn checked(db: State, key: GroupKey, details: GroupDetails) -> NamedGroup {
+  if is_reserved(details.name) {
+    fail calls.invalid(
+      "Names like that are kept for unnamed groups. Choose another.",
+      field: "name",
+    )
+  }
+
   for other in shown_groups(db, key.0) {
     if other.id == key.1 { continue }
     if unicode.name_key(other.details.name) == unicode.name_key(details.name) {
@@ -93,4 +100,11 @@ fn checked(db: State, key: GroupKey, details: GroupDetails) -> NamedGroup {
   }
 
   NamedGroup { name: details.name, position: details.position }
+}
+
+// Whether it reads as an unnamed group's name. This isn't part of GroupName, since an earlier
+// release may have saved such a name.
+fn is_reserved(name: Str) -> Bool {
+  key = unicode.name_key(name)
+  unicode.words(key) is ["unnamed", number] and number.chars.all(unicode.is_digit)
 }

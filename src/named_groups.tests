@@ -64,6 +64,52 @@ test "no two named groups in a survey share a name or a spot, whether one is add
   })
 }
 
+test is_reserved {
+  "Unnamed 1"      => true
+  "uNNAMED 007"    => true
+  " Unnamed 1 "    => true
+  "Unnamed  1"     => true
+  "Unnamed\u{a0}1" => true
+  "Unnamed"        => false
+  "Unnamed "       => false
+  "Unnamed1"       => false
+  "Unnamed -1"     => false
+  "Unnamed 1a"     => false
+  "Unnamed 1 2"    => false
+  "Old unnamed 1"  => false
+}
+
+test "an unnamed group's name is refused, whether a group is entered or renamed" {
+  play(() => {
+    (leader, fig) = (signed_in("admin"), group_at("Fig", 100, 200))
+    id = survey_with(leader, [fig])
+    fig_id = copy named_in(leader, id)[0].id
+    reason = "Names like that are kept for unnamed groups. Choose another."
+    for details in [group_at("Unnamed 1", 9, 9), group_at("unnamed 27", 9, 9)] {
+      changing = Server.named_groups.change(id, fig_id, Edit.of(fig, details))
+      expect leader.send(changing) fails e and e.message == reason
+      expect leader.send(Server.named_groups.add(id, details)) fails e and e.message == reason
+    }
+
+    expect named_in(leader, id).map(it => it.details) == [fig]
+    (bare, longer) = (group_at("Unnamed", 9, 9), group_at("Unnamed 1 ridge", 8, 8))
+    _ = leader.send(Server.named_groups.change(id, fig_id, Edit.of(fig, bare)))
+    leader.send(Server.named_groups.add(id, longer))
+    expect named_in(leader, id).map(it => it.details) == [bare, longer]
+  })
+}
+
+test "a group that was saved as Unnamed 1 keeps that name until it's next edited" {
+  key: GroupKey = ("march", "1")
+  earlier = group_at("Unnamed 1", 500, 200)
+  var db = State {}
+  db.named_groups.insert(key, NamedGroup { name: earlier.name, position: earlier.position })
+  expect shown_groups(db, "march").map(it => it.details) == [earlier]
+  expect checked(db, ("march", "2"), group_at("Fig", 100, 200)) succeeds
+  expect checked(db, key, group_at("Unnamed 1", 501, 200)) fails _
+  expect checked(db, key, group_at("Ridge", 500, 200)) succeeds
+}
+
 test "of three groups that are entered at once as the 50th, just one is" {
   play(() => {
     leader = signed_in("admin")

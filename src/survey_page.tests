@@ -189,6 +189,9 @@ test "a leader names an unnamed group, moves it, enters another and removes one"
     tab.type(css("dialog input[autofocus]"), "Ridge")
     tab.click("Add group")
     expect tab.is_visible("Another group already has that name.")
+    tab.type(css("dialog input[autofocus]"), "unnamed 27")
+    tab.click("Add group")
+    expect tab.is_visible("Names like that are kept for unnamed groups. Choose another.")
     tab.type(css("dialog input[autofocus]"), "Fig")
     tab.click("Add group")
     tab.click("Edit Ridge")
