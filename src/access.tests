@@ -106,6 +106,7 @@ fn set_up_users(name: Str) -> Customer {
       "/_calls/people/*", "/_calls/mornings/plan", "/_calls/mornings/change",
       "/_calls/mornings/delete", "/_calls/mornings/close", "/_calls/posts/*", "/_calls/set_aside/*",
       "/_calls/surveys/*", "/_calls/survey_results/*", "/_calls/named_groups/*",
+      "/_calls/known_groups/*",
     ],
     refused: [(signed_out, "/_calls/account/my_name"), (clerk, only_for_admins)],
     leavers: [(leaver, admin.new_call(Server.people.set_disabled(leaver_id, true)))],

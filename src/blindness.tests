@@ -12,6 +12,7 @@ import ./people { id_of }
 import ./set_aside { BearingId }
 import ./survey_results { survey_of }
 import ./team { Team, post_at }
+import ./known_groups
 
 with scenarios
 
@@ -125,6 +126,10 @@ fn guess(team: Team, outsider: TestClient, anns: OwnBearing) {
     Server.posts.change(id, west.id, Edit.of(west.details, post_at("West", 0, 0)))
   )
   _ = outsider.post_call(Server.posts.remove(id, west.id, Seen.of(west.details)))
+
+  for survey in team.leader.send(Server.surveys.list()) {
+    _ = outsider.post_call(Server.known_groups.in_survey(survey.id, id))
+  }
 
   // West refuses those even from a leader, and `two_worlds` needs to see each call work.
   team.leader.send(Server.posts.add(id, post_at("Spare", 7, 7)))

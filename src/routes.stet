@@ -4,6 +4,7 @@ import server/http
 import ./account
 import ./account_mail
 import ./bearings
+import ./known_groups
 import ./mornings
 import ./named_groups
 import ./people
@@ -26,6 +27,7 @@ pub fn config() -> http.Config {
 pub fn add(edit router: backend.Router) {
   account.add_routes(edit router)
   bearings.add_routes(edit router)
+  known_groups.add_routes(edit router)
   mornings.add_routes(edit router)
   named_groups.add_routes(edit router)
   people.add_routes(edit router)

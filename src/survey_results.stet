@@ -58,7 +58,7 @@ pub fn closed_in_order(db: State, morning_ids: MorningIds) -> List<Text> {
   })
 }
 
-fn saved_morning(db: State, id: Str) -> Morning {
+pub fn saved_morning(db: State, id: Str) -> Morning {
   db.mornings.get(id) else panic("a closed morning is never deleted")
 }
 

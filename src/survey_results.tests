@@ -35,6 +35,11 @@ pub fn listen_on(team: Team, day: Int, songs: [Sung]) -> Team {
   morning
 }
 
+pub fn from_north(morning: Team, degrees: Degrees) -> BearingId {
+  song = morning.bearings_of(morning.cy).first_where(it => it.bearing.degrees == degrees) else never
+  BearingId { morning_id: morning.morning_id, post_id: morning.post("North").id, id: song.id }
+}
+
 pub data Surveyed { team: Team, id: Text, mornings: List<Team> }
 
 pub fn survey_of(team: Team, mornings: [Team]) -> Surveyed {
@@ -67,7 +72,7 @@ fn Surveyed.lines(self) -> List<Text> {
   })
 }
 
-fn Surveyed.change(self, change: fn(edit SurveyDetails)) {
+pub fn Surveyed.change(self, change: fn(edit SurveyDetails)) {
   before = @overview().details
   var after = copy before
   change(edit after)
@@ -80,6 +85,12 @@ pub fn Surveyed.add(self, morning: Team) {
 
 pub fn Surveyed.enter(self, details: GroupDetails) {
   @team.leader.send(Server.named_groups.add(@id, details))
+}
+
+// Renames or moves its first named group.
+pub fn Surveyed.replace_named(self, details: GroupDetails) {
+  group = copy @overview().named_groups[0]
+  _ = @team.leader.send(Server.named_groups.change(@id, group.id, Edit.of(group.details, details)))
 }
 
 const two_groups: List<Text> = [
@@ -115,14 +126,12 @@ test "a reach of 120 m gives the same, and 119 m gives three groups" {
 
 test "a named group stays put, and comes before a nearer unnamed one" {
   play(() => {
-    (survey, ridge) = (march_survey(), group_at("Ridge", 500, 200))
-    survey.enter(ridge)
+    survey = march_survey()
+    survey.enter(group_at("Ridge", 500, 200))
     expect survey.lines()
       == ["Ridge (500, 200) confirmed 3 1#1 2#1", "Unnamed 1 (816, 388) heard_once 1 2#2"]
 
-    (id, moving) =
-      (copy survey.overview().named_groups[0].id, Edit.of(ridge, group_at("Ridge", 501, 200)))
-    _ = survey.team.leader.send(Server.named_groups.change(survey.id, id, moving))
+    survey.replace_named(group_at("Ridge", 501, 200))
     expect survey.lines() == [
       "Ridge (501, 200) heard_once 1 2#1",
       "Unnamed 1 (200, 200) heard_once 2 1#1",
@@ -148,13 +157,7 @@ test "a survey follows a bearing that's set aside or restored, and a corrected d
   play(() => {
     survey = march_survey()
     (leader, second) = (survey.team.leader, survey.mornings[1])
-    song = second.bearings_of(second.cy).first_where(it => it.bearing.degrees == 163) else never
-    bearing = BearingId {
-      morning_id: second.morning_id,
-      post_id: second.post("North").id,
-      id: song.id,
-    }
-
+    bearing = from_north(second, 163)
     leader.send(Server.set_aside.add(bearing, "An echo"))
     expect survey.lines()
       == ["Unnamed 1 (200, 200) heard_once 2 1#1", "Unnamed 2 (816, 388) heard_once 1 2#1"]
