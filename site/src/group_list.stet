@@ -1,9 +1,10 @@
 // Lists the likely groups, each with a button for every song that placed it.
 import ../../share/survey { Minute, group_radius }
 import ../../src/groups { Group }
+import ./survey_lines { MorningSurveys, SurveyLines }
 import ./words
 
-pub view GroupList(groups: [Group], on.pick: Minute) {
+pub view GroupList(groups: [Group], surveys: MorningSurveys, on.pick: Minute) {
   <section class="stack" aria-label="Likely groups">
     <h2>{groups.size.with_noun("likely group", "likely groups")}</h2>
     if groups.is_empty() {
@@ -24,10 +25,12 @@ pub view GroupList(groups: [Group], on.pick: Minute) {
                   </button>
                 }
               </small>
+              <SurveyLines surveys={surveys} number={i + 1} group={group}/>
             </div>
           </li>
         }
       </ul>
+      if surveys.is_merging() { <p class="muted" role="status">"Merging its surveys…"</p> }
       <small class="muted">
         "Songs within {words.meters(group_radius)} count as one group. Only those that three posts agree on are used."
       </small>

@@ -7,9 +7,10 @@ import ./chorus_picker { ChorusPicker }
 import ./crossing_card { BearingLine, CrossingCard }
 import ./group_list { GroupList }
 import ./song_map { SongMap, is_supported }
+import ./survey_lines { MorningSurveys }
 
 // `chosen` is a position in the list of crossings.
-pub view MapPanel(results: Results, edit chosen: Int?) {
+pub view MapPanel(results: Results, surveys: MorningSurveys, edit chosen: Int?) {
   var picked: Minute? = none  // a minute of the chorus that's shown
   live choruses = find_choruses(results.bearings.map(it => it.bearing.minute()))
   live shown =
@@ -45,7 +46,7 @@ pub view MapPanel(results: Results, edit chosen: Int?) {
         if @chosen is some(number) and results.crossings.get(number) is some(crossing) {
           <CrossingCard results={results} crossing={crossing} on.close={@chosen = none}/>
         } else if @shown == whole_morning {
-          <GroupList groups={results.groups} on.pick={show(value)}/>
+          <GroupList groups={results.groups} surveys={surveys} on.pick={show(value)}/>
         } else {
           <ChorusBearings results={results} shown={@shown}/>
         }

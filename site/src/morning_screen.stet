@@ -12,6 +12,7 @@ import ./listening_panel { ListeningPanel }
 import ./map_panel { MapPanel }
 import ./mornings_screen { StatusBadge }
 import ./posts_panel { PostsPanel }
+import ./survey_lines { FollowSurveys, MorningSurveys }
 
 table Tab   | label: Str {
   listen    | "Your post"
@@ -53,6 +54,8 @@ view ClosedMorning(morning: Overview, edit tab: Tab?) {
   live results = Server.results.of(morning.id)
   live shown: Tab = if @tab == :listen { :map } else { @tab else :map }
   var chosen: Int? = none  // a position in the list of crossings
+  var surveys = MorningSurveys {}
+  live shown_surveys = if morning.may_lead { @surveys } else { MorningSurveys {} }
 
   // After a correction, that position may be some other crossing's.
   task forget_choice {
@@ -61,6 +64,10 @@ view ClosedMorning(morning: Overview, edit tab: Tab?) {
     @chosen = none
   }
 
+  // This waits for the results, so that no merge competes with them.
+  if morning.may_lead and @results is not none {
+    <FollowSurveys morning_id={morning.id} surveys={edit @surveys}/>
+  }
   <Heading morning={morning}>
     if @results is some(results) {
       <DownloadMenu details={morning.details} results={results}/>
@@ -79,7 +86,11 @@ view ClosedMorning(morning: Overview, edit tab: Tab?) {
         on.choose={(@chosen, @tab) = (value, :map)}
       />
       (:bearings, some(results)) => <BearingsTable morning={morning} results={results}/>
-      (_, some(results)) => <MapPanel results={results} chosen={edit @chosen}/>
+      (_, some(results)) => <MapPanel
+        results={results}
+        surveys={@shown_surveys}
+        chosen={edit @chosen}
+      />
     }
   </TabRow>
 }

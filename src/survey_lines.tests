@@ -1,0 +1,138 @@
+// The lines under a morning's likely groups, through the page.
+import calls { Edit, Seen }
+import test_tabs { BrowserTab, becomes_true, css, wait }
+import server/scenarios
+import ./main { play }
+import ./named_groups { group_at }
+import ./people { id_of }
+import ./survey_results { Surveyed, from_north, listen_on, survey_of }
+import ./surveys { SurveyDetails }
+import ./team { Team }
+import ./set_aside
+
+with scenarios
+
+// March 1 has a likely group at (200, 200). March 2 has one at (290, 280) and one at (816, 388).
+fn two_mornings() -> Surveyed {
+  team = Team()
+  mornings = [
+    listen_on(team, 1, [(540, 45, 315, 180), (640, 45, 315, 180)]),
+    listen_on(team, 2, [(550, 46, 337, 163), (610, 63, 49, 109)]),
+  ]
+
+  for morning in mornings { morning.close() }
+  survey_of(team, mornings)
+}
+
+fn opened(morning: Team) -> BrowserTab { morning.leader.open_tab("/mornings/{morning.morning_id}") }
+
+// Each likely group's lines, from top to bottom.
+fn lines(tab: BrowserTab) -> List<Text> {
+  List.filled_by(tab.count(css(".groups li")), i => {
+    tab.texts(css(".groups li:nth-child({i + 1}) .known")).join(" / ")
+  })
+}
+
+fn comes_to(tab: BrowserTab, expected: [Text]) -> Bool {
+  becomes_true(15s, () => lines(tab) == expected)
+}
+
+const at_first: List<Text> = ["Unnamed 1, Confirmed, in March", "Unnamed 2, Heard once, in March"]
+
+test "each likely group has its survey's name and status for it, and a link" with test_tabs {
+  group = each(1, 2)
+  play(() => {
+    march = two_mornings()
+    tab = opened(march.mornings[1])
+    expect lines(tab) == at_first
+    tab.click(css(".groups li:nth-child({group}) a", text: "March"))
+    expect tab.address().ends_with("/surveys/{march.id}") and tab.texts(css("h1")) == ["March"]
+  })
+}
+
+test "the lines follow a named group that's entered and moved, and a new name for the survey"
+    with test_tabs {
+  play(() => {
+    march = two_mornings()
+    tab = opened(march.mornings[1])
+    march.enter(group_at("Ridge", 501, 200))
+    expect comes_to(tab, ["Ridge, Heard once, in March", "Unnamed 2, Heard once, in March"])
+    march.replace_named(group_at("Ridge", 500, 200))
+    expect comes_to(tab, ["Ridge, Confirmed, in March", "Unnamed 1, Heard once, in March"])
+    march.change(it => { it.name = "Spring" })
+    expect comes_to(tab, ["Ridge, Confirmed, in Spring", "Unnamed 1, Heard once, in Spring"])
+  })
+}
+
+test "there's a line for each survey, newest first, until the morning is in none" with test_tabs {
+  play(() => {
+    march = two_mornings()
+    leader = march.team.leader
+    details = SurveyDetails { ..march.overview().details, name: "Close look", reach: 119 }
+    id = leader.send(Server.surveys.create(details))
+    tab = opened(march.mornings[1])
+    expect lines(tab) == [
+      "Unnamed 2, Heard once, in Close look / Unnamed 1, Confirmed, in March",
+      "Unnamed 3, Heard once, in Close look / Unnamed 2, Heard once, in March",
+    ]
+
+    leader.send(Server.surveys.delete(id, Seen.of(details)))
+    expect comes_to(tab, at_first)
+    march.change(it => { it.morning_ids = [march.mornings[0].morning_id] })
+    expect comes_to(tab, ["", ""]) and not tab.screen().contains("survey")
+  })
+}
+
+test "the lines follow a bearing that's set aside, in this morning or another" with test_tabs {
+  play(() => {
+    march = two_mornings()
+    [first, second] = march.mornings else never
+    (first_tab, second_tab) = (opened(first), opened(second))
+    second.leader.send(Server.set_aside.add(from_north(second, 163), "An echo"))
+    expect comes_to(second_tab, ["Unnamed 2, Heard once, in March"])
+    expect second_tab.texts(css(".group-number, .groups b")) == ["1", "816 m E, 388 m N"]
+    expect comes_to(first_tab, ["Unnamed 1, Heard once, in March"])
+  })
+}
+
+test "two likely groups that merged have the same line" with test_tabs {
+  play(() => {
+    team = Team()
+    morning = listen_on(team, 1, [(540, 45, 315, 180), (640, 24, 336, 180)])
+    morning.close()
+    survey_of(team, [morning]).change(it => { it.name = "Single" })
+    tab = opened(morning)
+    expect tab.texts(css(".groups b")) == ["200 m E, 200 m N", "200 m E, 449 m N"]
+    expect lines(tab) == ["Unnamed 1, Heard once, in Single", "Unnamed 1, Heard once, in Single"]
+  })
+}
+
+test "a listener gets no lines, and a leader who's made a listener loses them" with test_tabs {
+  play(() => {
+    march = two_mornings()
+    (leader, ann) = (march.team.leader, march.team.ann)
+    tab = ann.open_tab("/mornings/{march.mornings[1].morning_id}")
+    wait(15s)
+    expect lines(tab) == ["", ""] and not tab.received_text().contains("Unnamed")
+    expect tab.count(css("[role=alert]")) == 0 and not tab.screen().contains("survey")
+
+    leader.send(Server.people.set_role(id_of(leader, "ann"), :leader))
+    expect comes_to(tab, at_first)
+    leader.send(Server.people.set_role(id_of(leader, "ann"), :listener))
+    expect comes_to(tab, ["", ""])
+  })
+}
+
+test "long names wrap on a phone" with test_tabs {
+  play(() => {
+    march = two_mornings()
+    march.enter(group_at("W".repeat(24), 500, 200))
+    march.change(it => { it.name = "M".repeat(60) })
+    tab = opened(march.mornings[1])
+    tab.resize(360, 740)
+    boxes = tab.bounding_boxes(css(".known, .known a"))
+    expect boxes.size == 4 and boxes.all(it => it.x + it.width <= 360.0)
+    expect not tab.overflows_horizontally(css("html"))
+      and not tab.overflows_horizontally(css(".groups li:first-child .known"))
+  })
+}
