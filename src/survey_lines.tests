@@ -1,5 +1,6 @@
 // The lines under a morning's likely groups, through the page.
 import calls { Edit, Seen }
+import test_server
 import test_tabs { BrowserTab, becomes_true, css, wait }
 import server/scenarios
 import ./main { play }
@@ -134,5 +135,70 @@ test "long names wrap on a phone" with test_tabs {
     expect boxes.size == 4 and boxes.all(it => it.x + it.width <= 360.0)
     expect not tab.overflows_horizontally(css("html"))
       and not tab.overflows_horizontally(css(".groups li:first-child .known"))
+  })
+}
+
+const merging = "known_groups/in_survey"
+const waiting = "Merging its surveys…"
+
+test "the map and the tables don't wait for a merge, and no line is left over from before it"
+    with test_tabs {
+  play(() => {
+    march = two_mornings()
+    second = march.mornings[1]
+    tab = second.leader.open_tab("/")
+    tab.set_network(:lost_reply(test_server.every_time), only: merging)
+    tab.visit("/mornings/{second.morning_id}")
+    expect lines(tab) == ["", ""] and tab.is_visible(waiting) and tab.count(css(".ray")) == 6
+    tab.click("Bearings")
+    expect tab.count(css("tbody tr")) == 6
+    tab.click("Map")
+    tab.set_network(:ok)
+    expect comes_to(tab, at_first) and not tab.is_visible(waiting)
+
+    // Group 2 becomes group 1, and mustn't take over that one's line.
+    tab.set_network(:lost_reply(test_server.every_time), only: merging)
+    second.leader.send(Server.set_aside.add(from_north(second, 163), "An echo"))
+    expect becomes_true(15s, () => tab.count(css(".ray")) == 5)
+    wait(1m)
+    expect lines(tab) == [""] and tab.is_visible(waiting)
+    tab.set_network(:ok)
+    expect comes_to(tab, ["Unnamed 2, Heard once, in March"])
+  })
+}
+
+// A hidden tab follows no changes, so it never hears that Ridge moved and moved back.
+test "a merge that caught a passing change is never shown, and is asked for again" with test_tabs {
+  play(() => {
+    march = two_mornings()
+    tab = opened(march.mornings[1])
+    tab.set_network(:lost_request(test_server.every_time), only: merging)
+    march.enter(group_at("Ridge", 501, 200))
+    expect becomes_true(15s, () => tab.is_visible(waiting))
+    tab.hide()
+    march.replace_named(group_at("Ridge", 500, 200))
+    tab.set_network(:ok)
+    expect becomes_true(
+      15s,
+      () => tab.received_text().contains(`"name":"Ridge","status":"confirmed"`),
+    )
+    expect lines(tab) == ["", ""]
+
+    march.replace_named(group_at("Ridge", 501, 200))
+    tab.show()
+    expect comes_to(tab, ["Ridge, Heard once, in March", "Unnamed 2, Heard once, in March"])
+  })
+}
+
+test "a save that can't change a survey, or a look at a table, doesn't merge it again"
+    with test_tabs {
+  play(() => {
+    march = two_mornings()
+    tab = opened(march.mornings[1])
+    tab.set_network(:lost_reply(test_server.every_time), only: merging, optional: true)
+    march.add(listen_on(march.team, 4, [(540, 63, 49, 109)]))
+    for label in ["Crossings", "Map"] { tab.click(label) }
+    wait(15s)
+    expect lines(tab) == at_first
   })
 }

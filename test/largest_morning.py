@@ -115,6 +115,14 @@ def run_survey(leader, listeners):
     assert groups[50]["song_count"] == 1000
     assert math.dist(place_of(groups[50]), GROUPS[1]) < 30, groups[50]
 
+    start = time.monotonic()
+    [listed] = leader.call("known_groups/surveys_with", morning_id=morning_ids[0])
+    listed_at = time.monotonic()
+    known = leader.call("known_groups/in_survey", survey_id=survey_id, morning_id=morning_ids[0])
+    print(f"a morning's surveys in {listed_at - start:.2f} s, and its lines in {time.monotonic() - listed_at:.2f} s")
+    assert known["sources"] == listed["sources"]
+    assert [(it["name"], it["status"]) for it in known["groups"]] == [("Unnamed 1", "confirmed")]
+
 
 def run_all(read_log):
     leader = Person("leader@example.com")
