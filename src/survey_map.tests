@@ -99,3 +99,18 @@ test "on a phone, the page fits, and no name covers a group or another name" wit
     }
   })
 }
+
+test "a post that's at camp is drawn on camp's triangle, which shows all round it" with test_tabs {
+  play(() => {
+    survey = march_survey()
+    tab = survey.team.leader.open_tab("/surveys/{survey.id}")
+    expect tab.count(css("g.camp ~ .survey-post")) == 3  // What's drawn later is on top.
+    for width in [360, 1280] {
+      tab.resize(width, 740)
+      (camp, west) =
+        (tab.bounding_box(css("g.camp path")), tab.bounding_boxes(css(".survey-post rect"))[0])
+      expect camp.x + 4.0 < west.x and west.x + west.width + 4.0 < camp.x + camp.width
+      expect camp.y + 4.0 < west.y and west.y + west.height < camp.y + camp.height
+    }
+  })
+}

@@ -7,27 +7,31 @@ import ./room { Patch }
 import ./words
 
 pub const camp = Point { east: 0, north: 0 }
-pub const camp_shape = "M-8 6 0-8 8 6Z"
 
 // The children are drawn over the lines and under the posts. `legend` says what they mean.
 pub view Grid(label: Str, frame: Frame, posts: [ShownPost], children: view(), legend: view()) {
+  <Paper label={label} frame={frame}>
+    view legend() { legend() }
+    <Lines frame={frame}/>
+    children()
+    <Camp frame={frame} shape="M-8 6 0-8 8 6Z"/>
+    for post in posts {
+      <Mark frame={frame} at={post.details.position.point()} class="post post-{post.number}">
+        <rect x="-6" y="-6" width="12" height="12" rx="2"/>
+        <text y="-12">{post.details.name}</text>
+      </Mark>
+    }
+  </Paper>
+}
+
+// A blank drawing that can be zoomed, with its legend.
+pub view Paper(label: Str, frame: Frame, children: view(), legend: view()) {
   var zoom = Zoom.new()
 
   <figure class="grid-figure">
     <Zoomable label={label} zoom={edit @zoom}>
       <svg class="grid-map" viewBox="0 0 {width} {height}" style.--zoom={@zoom.scale}>
-        <Lines frame={frame}/>
         children()
-        <Mark frame={frame} at={camp} class="camp">
-          <path d={camp_shape}/>
-          <text y="20">"Camp"</text>
-        </Mark>
-        for post in posts {
-          <Mark frame={frame} at={post.details.position.point()} class="post post-{post.number}">
-            <rect x="-6" y="-6" width="12" height="12" rx="2"/>
-            <text y="-12">{post.details.name}</text>
-          </Mark>
-        }
       </svg>
     </Zoomable>
     <figcaption>
@@ -37,8 +41,12 @@ pub view Grid(label: Str, frame: Frame, posts: [ShownPost], children: view(), le
   </figure>
 }
 
+pub view Camp(frame: Frame, shape: Str) {
+  <Mark frame={frame} at={camp} class="camp"><path d={shape}/><text y="20">"Camp"</text></Mark>
+}
+
 // A line that's too near a corner has no label, since it would be cut off or overlap another.
-view Lines(frame: Frame) {
+pub view Lines(frame: Frame) {
   <g class="lines" aria-hidden="true">
     for east in frame.east_lines() {
       x = frame.x(east)

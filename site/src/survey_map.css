@@ -1,7 +1,7 @@
 .confirmed { fill: var(--success-mark); stroke: var(--card); stroke-width: 1.5px }
 .heard-once { fill: var(--card); stroke: light-dark(#b45309, #fbbf24); stroke-width: 2px }
 .not-heard { stroke: var(--foreground); stroke-width: 2.5px; stroke-linecap: round }
-.post-shape { fill: light-dark(#1d63d8, #6cabfb) }
+.post-shape { fill: light-dark(#1d63d8, #6cabfb); stroke: var(--card); stroke-width: 2px; paint-order: stroke }
 .camp { fill: var(--muted-foreground) }
 
 .survey-group { cursor: pointer; outline: none }

@@ -4,10 +4,13 @@ import ../../share/survey { Point }
 import ../../src/merging { Status }
 import ../../src/survey_results { SurveyGroup, SurveyResults }
 import ./frame { Frame }
-import ./grid { Grid, Mark }
+import ./grid { Camp, Lines, Mark, Paper }
 import ./labels { Name }
 import ./room
 import ./words
+
+// This shows all round a post that's drawn on it, and still leaves room for that post's name.
+const camp_shape = "M-12 8 0-12 12 8Z"
 
 // `picked` is a position in the list of groups.
 pub view SurveyMap(results: SurveyResults, picked: Size?, on.pick: SurveyGroup) {
@@ -17,8 +20,10 @@ pub view SurveyMap(results: SurveyResults, picked: Size?, on.pick: SurveyGroup) 
   live frame = Frame.around([grid.camp] + @marks + results.groups.flat_map(placements))
   live picked_group = if picked is some(place) { results.groups.get(place) } else { none }
 
-  <Grid label="Map of the survey" frame={@frame} posts={[]}>
+  <Paper label="Map of the survey" frame={@frame}>
     view legend() { <Legend/> }
+    <Lines frame={@frame}/>
+    <Camp frame={@frame} shape={camp_shape}/>
     for i, post in results.posts key i {
       <Mark frame={@frame} at={post.position.point()} class="survey-post"><PostShape/></Mark>
     }
@@ -45,7 +50,7 @@ pub view SurveyMap(results: SurveyResults, picked: Size?, on.pick: SurveyGroup) 
       marks={@marks}
       dots={@picked_group.map(placements) else []}
     />
-  </Grid>
+  </Paper>
 }
 
 fn placements(group: SurveyGroup) -> List<Point> { group.joined.map(it => it.point) }
@@ -120,7 +125,7 @@ view Captions(frame: Frame, captions: [Caption], marks: [Point], dots: [Point]) 
 view Legend() {
   for status in Status.all { <StatusKey status={status}/> }
   <Key meaning="Post"><PostShape/></Key>
-  <Key meaning="Camp"><path class="camp" d={grid.camp_shape}/></Key>
+  <Key meaning="Camp"><path class="camp" d={camp_shape} transform="scale(.75)"/></Key>
   <Key meaning="Picked group"><circle class="picked-ring" r="8"/></Key>
   <Key meaning="Where a morning placed it">
     <line class="tie" x1="-10" x2="4"/><g transform="translate(4 0)"><PlacementShape/></g>
