@@ -118,3 +118,4 @@
 - A survey's map labels an unnamed group with just its number. A name or a date that has no room
   appears as the map is zoomed in, if that makes room.
 - On a survey's map, camp's mark hides no post, and no grid line runs through a number along the top.
+  Where those numbers would touch, every other one waits for a wider screen or a closer zoom.

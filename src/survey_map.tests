@@ -114,3 +114,41 @@ test "a post that's at camp is drawn on camp's triangle, which shows all round i
     }
   })
 }
+
+// A meter is 0.4 units, so the line for 1,000 m north is 20 units down, level with the minus signs.
+test "on a phone, the numbers along the top are on a strip that covers every grid line"
+    with test_tabs {
+  play(() => {
+    survey = march_survey()
+    survey.enter(group_at("Stream", -584, 130))
+    tab = survey.team.leader.open_tab("/surveys/{survey.id}")
+    tab.resize(360, 740)
+    expect tab.count(css(".lines line[y1='20']")) == 1
+    expect tab.texts(css(".lines text[y='0']"))
+      == ["-600", "-400", "-200", "0", "200", "400", "600", "800"]
+    expect tab.count(css(".strip ~ text")) == 8 and tab.count(css(".top-numbers ~ .lines")) == 0
+
+    strip = tab.bounding_box(css(".strip"))
+    for number in tab.bounding_boxes(css(".top-numbers text")) {
+      expect strip.y <= number.y and number.y + number.height <= strip.y + strip.height
+    }
+  })
+}
+
+test "on a phone, long numbers along the top have room when every other one is left out"
+    with test_tabs {
+  play(() => {
+    survey = march_survey()
+    survey.enter(group_at("Stream", -17_500, 130))
+    tab = survey.team.leader.open_tab("/surveys/{survey.id}")
+    tab.resize(360, 740)
+    kept = css(".top-numbers text:not(.in-between)")
+    expect tab.texts(kept) == ["-16,000", "-12,000", "-8,000", "-4,000", "0"]
+    boxes = tab.bounding_boxes(kept)
+    for i, box in boxes { expect boxes[..i].all(it => are_apart(it, box)) }
+
+    // The lines are 61.15 units apart, and "-20,000" needs 42.94 at its own size.
+    style = tab.attribute(css(".in-between", text: "-14,000"), "style") else ""
+    expect style.contains("--fits-at: 1.42")
+  })
+}

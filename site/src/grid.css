@@ -7,7 +7,7 @@ figcaption { display: flex; flex-wrap: wrap; gap: .25rem 1rem; padding: .6rem .9
 
 /* Marks and lines are sized in --px, which stays near one pixel at any zoom and on any screen.
    room.stet has the largest --enlarge too. */
-.grid-map { --enlarge: 1; --size: calc(var(--enlarge) / var(--zoom)); --px: calc(1px * var(--size)); display: block; width: 100%; background: light-dark(#fbfaf3, #171b17) }
+.grid-map { --enlarge: 1; --size: calc(var(--enlarge) / var(--zoom)); --px: calc(1px * var(--size)); display: block; width: 100%; --paper: light-dark(#fbfaf3, #171b17); background: var(--paper) }
 @container (width < 560px) { .grid-map { --enlarge: 1.4 } }
 @container (width < 420px) { .grid-map { --enlarge: 1.8 } }
 .steady { transform: scale(var(--size)) }
@@ -15,6 +15,8 @@ figcaption { display: flex; flex-wrap: wrap; gap: .25rem 1rem; padding: .6rem .9
 .lines line { stroke: light-dark(#e1e0d0, #2a302a); stroke-width: var(--px) }
 .lines .axis { stroke: light-dark(#b5b5a0, #4a534a) }
 .lines text { font-size: calc(11 * var(--px)); fill: var(--muted-foreground) }
+.strip { fill: var(--paper); transform: scaleY(var(--size)) }
+.in-between { opacity: calc(1 + 1000 * (var(--fits-at) - var(--size))) }
 
 .ray { stroke: var(--post); stroke-width: calc(2 * var(--px)); pointer-events: none }
 .ray.faint { stroke-width: var(--px); opacity: .45 }

@@ -46,12 +46,12 @@ pub view Camp(frame: Frame, shape: Str) {
 }
 
 // A line that's too near a corner has no label, since it would be cut off or overlap another.
-pub view Lines(frame: Frame) {
+pub view Lines(frame: Frame, has_top_numbers: Bool = true) {
   <g class="lines" aria-hidden="true">
     for east in frame.east_lines() {
       x = frame.x(east)
       <line x1={x} x2={x} y1="0" y2={height} class.axis={east == 0}/>
-      if 40.0 < x < width - 40.0 {
+      if has_top_numbers and 40.0 < x < width - 40.0 {
         <text x={x} y="0" dy="1.4em" text-anchor="middle">{east.with_commas()}</text>
       }
     }
@@ -62,6 +62,35 @@ pub view Lines(frame: Frame) {
     }
   </g>
 }
+
+// The numbers along the top, on a blank strip that covers the lines, which could hide a minus sign.
+// So could the next number, so every other one waits until there's room for the longest.
+pub view TopNumbers(frame: Frame) {
+  live longest = frame.east_lines().map(number_width).max() else 0.0
+  live spacing = F64(frame.step()) * frame.units_per_meter
+
+  <g class="lines top-numbers" aria-hidden="true">
+    <rect class="strip" width={width} height="20"/>
+    for east in frame.east_lines() {
+      (x, half) = (frame.x(east), number_width(east) * room.phone_size / 2.0)
+      if half < x < width - half {
+        <text
+          class.in-between={east / frame.step() % 2 != 0}
+          style.--fits-at={@spacing / @longest}
+          x={x}
+          y="0"
+          dy="1.4em"
+          text-anchor="middle"
+        >
+          {east.with_commas()}
+        </text>
+      }
+    }
+  </g>
+}
+
+// Its font is 11px, where a name's is 13px.
+fn number_width(meters: Int) -> F64 { room.text_width(meters.with_commas()) * 11.0 / 13.0 }
 
 // A ray runs from its post to beyond the edge of the grid.
 pub view RayLine(frame: Frame, post: ShownPost, heading: Int, is_faint: Bool = false) {

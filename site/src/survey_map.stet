@@ -4,7 +4,7 @@ import ../../share/survey { Point }
 import ../../src/merging { Status }
 import ../../src/survey_results { SurveyGroup, SurveyResults }
 import ./frame { Frame }
-import ./grid { Camp, Lines, Mark, Paper }
+import ./grid { Camp, Lines, Mark, Paper, TopNumbers }
 import ./labels { Name }
 import ./room
 import ./words
@@ -22,7 +22,8 @@ pub view SurveyMap(results: SurveyResults, picked: Size?, on.pick: SurveyGroup) 
 
   <Paper label="Map of the survey" frame={@frame}>
     view legend() { <Legend/> }
-    <Lines frame={@frame}/>
+    <Lines frame={@frame} has_top_numbers={false}/>
+    <TopNumbers frame={@frame}/>
     <Camp frame={@frame} shape={camp_shape}/>
     for i, post in results.posts key i {
       <Mark frame={@frame} at={post.position.point()} class="survey-post"><PostShape/></Mark>
