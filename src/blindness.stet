@@ -5,6 +5,7 @@
 import server/backend { Staff, User }
 import ./access
 import ./bearings
+import ./known_groups
 import ./mornings
 import ./posts { ShownPost }
 import ./results
@@ -119,6 +120,28 @@ pub fn survey_results_are_blind(a: State, b: State, leader: Staff, id: Text) -> 
 
   first = outcome(() => survey_results.of(leader, a, id))
   second = outcome(() => survey_results.of(leader, b, id))
+  proof_only(identical(first, second))
+}
+
+pub fn known_groups_are_blind(
+  a: State,
+  b: State,
+  leader: Staff,
+  survey_id: Text,
+  morning_id: Text,
+) -> ProofOnly<Bool> fails nothing {
+  proved require differ_only_in_open_mornings(a, b) and User.of_staff(leader).role >= 1
+  claim result
+
+  _ = survey_results_are_blind(a, b, leader, survey_id)
+  first = (
+    outcome(() => known_groups.surveys_with(leader, a, morning_id)),
+    outcome(() => known_groups.in_survey(leader, a, survey_id, morning_id)),
+  )
+  second = (
+    outcome(() => known_groups.surveys_with(leader, b, morning_id)),
+    outcome(() => known_groups.in_survey(leader, b, survey_id, morning_id)),
+  )
   proof_only(identical(first, second))
 }
 
