@@ -11,14 +11,14 @@ import ./team { Team, post_at }
 
 with scenarios
 
-fn report_by_form(tab: BrowserTab, began: Str, degrees: Str) {
+pub fn report_by_form(tab: BrowserTab, began: Str, degrees: Str) {
   tab.type("Song began at", began)
   tab.type("Compass bearing (°)", degrees)
   tab.click("Report song")
 }
 
-fn tap_west_on_dial(tab: BrowserTab) {
-  tab.point_at(css(".dial"), -50.0, 0.0)
+pub fn tap_west_on_dial(tab: BrowserTab, form: Str = ".report") {
+  tab.point_at(css("{form} .dial"), -50.0, 0.0)
   tab.pointer_down()
   tab.pointer_up()
 }
