@@ -1,5 +1,5 @@
 // Nothing changes a song or a correction while it's being sent.
-import test_tabs { BrowserTab, css, wait }
+import test_tabs { BrowserTab, becomes_true, css, wait }
 import server/scenarios
 import ../share/bearing { Bearing, heard }
 import ./listening { report_by_form, tap_west_on_dial }
@@ -56,5 +56,83 @@ test "with a slow reply, taps are refused until the song or its correction is sa
     expect entered(tab, "dialog") == ["05:40", "54"]
     wait(10s)
     expect saved(team) == [heard(540, 54)] and tab.is_visible(refusal)
+  })
+}
+
+// This doesn't name the controls, so it also tries any that's added later.
+fn tap_all_over(tab: BrowserTab, form: Str) {
+  box = tab.bounding_box(css(form))
+  for y in 10..box.height.to_int_clamped() by 36 {
+    for x in 10..box.width.to_int_clamped() by 54 {
+      tab.point_at(css(form), F64(x), F64(y))
+      tab.pointer_down()
+      tab.pointer_up()
+    }
+  }
+}
+
+test "wherever a form is tapped while it's being sent, its song is saved as it was entered" {
+  set_time_limit(2m)
+  is_correction = each(false, true)
+  play(() => {
+    team = Team()
+    if is_correction { team.report(team.ann, heard(530, 10)) }
+    tab = team.ann.open_tab("/mornings/{team.morning_id}")
+    if is_correction { tab.click("Correct 05:30 at 010°") }
+    form = if is_correction { "dialog form" } else { ".report" }
+    tab.type(css("{form} [type=time]"), "05:40")
+    tab.type(css("{form} [inputmode=numeric]"), "45")
+    tab.set_network(:offline)
+    tab.click(css("{form} .primary"))
+    tap_all_over(tab, form)
+    wait(1m)
+    tab.set_network(:ok)
+    tab.click(css("{form} .primary"))
+    expect saved(team) == [heard(540, 45)]
+  })
+}
+
+type Gesture = dial | click | finger | enter | space
+
+// All but the first are ways to press Just now.
+fn Gesture.make(self, tab: BrowserTab) {
+  match self {
+    :dial => tap_west_on_dial(tab)
+    :click => tab.click("Just now")
+    :finger => tab.tap("Just now")
+    :enter | :space => tab.press_in("Just now", @name)
+  }
+}
+
+type Ending = saved | unreachable | refused | saved_after_long_silence
+
+test "however a tap is made, it's refused in words until the sending ends, and then works" {
+  set_time_limit(2m)
+  (gesture, ending) = (each(Gesture.all), each(Ending.all))
+  play(() => {
+    team = Team()
+    if ending is :refused { team.report(team.ann, heard(540, 45)) }
+    tab = team.ann.open_tab("/mornings/{team.morning_id}")
+    match ending {
+      :saved | :refused => tab.set_network(:late_reply(3s))
+      :unreachable => tab.set_network(:offline)
+      :saved_after_long_silence => tab.set_network(:lost_reply(1_000), only: "/_calls/")
+    }
+
+    report_by_form(tab, "05:40", "45")
+
+    // After 30 s, Stet lets a busy form's buttons be pressed again.
+    if ending is :saved_after_long_silence { wait(45s) }
+    gesture.make(tab)
+    expect entered(tab) == ["05:40", "45"] and tab.is_visible(refusal)
+    if ending is :unreachable { wait(40s) }
+    tab.set_network(:ok)
+    expect becomes_true(1m, () => tab.count(css(".report[aria-busy]")) == 0)
+    expect saved(team) == if ending is :unreachable { [] } else { [heard(540, 45)] }
+
+    tab.click("OK")
+    gesture.make(tab)
+    expect if gesture is :dial { entered(tab)[1] == "270" } else { entered(tab)[0] >= "09:00" }
+    expect not tab.is_visible(refusal)
   })
 }
