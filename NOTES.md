@@ -23,6 +23,11 @@
 - A closed morning keeps its posts and their listeners. If a leader corrects its details or a post's
   position, the morning says so.
 
+### What a listener enters
+- A song is saved just as its listener entered it. While a song or a correction is being sent,
+  nothing changes it. Typing, a tap on the dial and Just now are refused in words until the sending
+  has ended, saved or not.
+
 ### Crossings
 - A crossing needs two different posts.
 - Its two songs began within two minutes of each other. 05:40 and 05:42 count, and 05:43 doesn't.

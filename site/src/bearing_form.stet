@@ -14,12 +14,20 @@ import ./layout { Field }
 
 pub view ReportForm(morning_id: Text, post_id: Text) {
   var draft = Draft<Bearing>.blank()
+  var is_sending = false
+
+  fn enter_this_minute() {
+    if @is_sending { return refuse_tap() }
+    if this_minute() is some(now) { @draft.began.set(now) }
+  }
 
   <form
     class="report"
     edits={edit @draft}
     key={post_id}
     on.submit={
+      @is_sending = true
+      on_exit(() => @is_sending = false)
       await Server.bearings.report(morning_id, post_id, form)
       form.reset()
       toasts.show("Song reported", kind: :success, duration: 2s)
@@ -28,16 +36,32 @@ pub view ReportForm(morning_id: Text, post_id: Text) {
     // The time comes first, since finding the direction can take longer than the minute.
     <div class="field-pair began">
       <Field label="Song began at" type="time" value={edit @draft.began} required/>
-      <button type="button" on.click={if this_minute() is some(now) { @draft.began.set(now) }}>
+
+      // Stet drops a busy form's clicks without a word, so this also listens to what leads to one.
+      <button
+        type="button"
+        on.click={enter_this_minute()}
+        on.pointerup={if @is_sending { refuse_tap() }}
+        on.keyup={if @is_sending and event.key is "Enter" | " " { refuse_tap() }}
+      >
         <Icon name={icons.clock}/>"Just now"
       </button>
     </div>
-    <DirectionFields bearing={edit @draft}/>
+    <DirectionFields bearing={edit @draft} is_sending={@is_sending}/>
 
     // The page by itself keeps only typing, and not what Just now or the dial has entered.
     <drafts.Autosave name="song at {post_id}"/>
     <button class="primary">"Report song"</button>
   </form>
+}
+
+// While a form is being sent, Stet refuses its typing in words, and this does the same for a tap.
+// A listener may not look at the screen for a while, so the words stay until they're dismissed.
+action refuse_tap() {
+  restart if running
+
+  message = "The form was busy, so it didn't take your tap."
+  _ = await toasts.show_with_button(message, "OK", kind: :warning, duration: 0s)
 }
 
 // By the device's own clock and time zone.
@@ -49,6 +73,7 @@ fn this_minute() -> StartTime? {
 
 pub view CorrectionDialog(morning_id: Text, song: OwnBearing, on.close) {
   var draft = Draft.of(song.bearing)
+  var is_sending = false
   live decision = calls.deciding_on(song)
 
   <dialog.Dialog aria-label="Correct a song" on.close={on.close()}>
@@ -56,13 +81,15 @@ pub view CorrectionDialog(morning_id: Text, song: OwnBearing, on.close) {
       edits={edit @draft}
       key={song.id}
       on.submit={
+        @is_sending = true
+        on_exit(() => @is_sending = false)
         await Server.bearings.correct(morning_id, song.id, form)
         on.close()
       }
     >
       <h2>"Correct a song"</h2>
       <Field label="Song began at" type="time" value={edit @draft.began} required/>
-      <DirectionFields bearing={edit @draft}/>
+      <DirectionFields bearing={edit @draft} is_sending={@is_sending}/>
       <footer>
         <button
           type="button"
@@ -78,7 +105,7 @@ pub view CorrectionDialog(morning_id: Text, song: OwnBearing, on.close) {
   </dialog.Dialog>
 }
 
-view DirectionFields(edit bearing: Draft<Bearing>) {
+view DirectionFields(edit bearing: Draft<Bearing>, is_sending: Bool) {
   <div class="field-pair direction">
     <div class="stack">
       <Field
@@ -93,7 +120,7 @@ view DirectionFields(edit bearing: Draft<Bearing>) {
     </div>
     <Dial
       degrees={@bearing.degrees.value().map(it => Int(it))}
-      on.turn={@bearing.degrees.set(value)}
+      on.turn={if is_sending { refuse_tap() } else { @bearing.degrees.set(value) }}
     />
   </div>
 }
