@@ -3,7 +3,7 @@ import calls { Edit, Seen }
 import test_tabs { BrowserTab, becomes_true, css, open_blank_tab, wait }
 import server/scenarios
 import ../share/bearing { heard }
-import ./account { sign_in_by_form }
+import ./account { sign_in_by_form, signed_in }
 import ./bearings
 import ./main { play }
 import ./posts
@@ -280,5 +280,23 @@ test "signing out takes an unsent song off the device" with test_tabs {
     sign_in_by_form(tab, "ann", "a-password")
     tab.click("Maromizaha")
     expect tab.value("Compass bearing (°)") == ""
+  })
+}
+
+test "a song is back after a password change on another device, a reload and a sign-in"
+    with test_tabs {
+  play(() => {
+    team = Team()
+    tab = team.ann.open_tab("/mornings/{team.morning_id}")
+    tab.type("Song began at", "05:40")
+    tab.type("Compass bearing (°)", "45")
+    tab.type("Note", "duet")
+    signed_in("ann").send(Server.account.change_password("a-password", "another-password"))
+    tab.reload()
+    sign_in_by_form(tab, "ann", "another-password")
+    expect ["Song began at", "Compass bearing (°)", "Note"].map(it => tab.value(it))
+      == ["05:40", "45", "duet"]
+    tab.click("Report song")
+    expect tab.texts(css(".songs li")) == ["05:40 045° duet"]
   })
 }
