@@ -16,7 +16,7 @@
 
 ### Listening blind
 - Until a morning is closed, nobody sees a bearing but the listener who reported it. That includes
-  the leader.
+  the leader, and anyone who uses a device that has someone else's unsent song.
 - Nobody listens at two posts in one morning.
 - A post that has bearings keeps its listener, and can't be removed.
 - Once a morning is closed, no bearing is added to it, changed or withdrawn, and it never reopens.
@@ -27,6 +27,8 @@
 - A song is saved just as its listener entered it. While a song or a correction is being sent,
   nothing changes it. Typing, a tap on the dial and Just now are refused in words until the sending
   has ended, saved or not.
+- A song that hasn't been sent stays on its listener's device until they send it, discard it or sign
+  out. However else their session ends, it's back when they sign in there again.
 
 ### Crossings
 - A crossing needs two different posts.
@@ -82,8 +84,10 @@
 - An account has no limit on its calls.
 - A song, or saying that they've finished, is refused if the listener has been moved from the post
   that their screen showed.
-- A song that hasn't been sent stays on its listener's device until they send it, discard it or sign
-  out. If its post or its morning no longer takes it, it can only be read.
+- If an unsent song's post or its morning no longer takes it, it can only be read. Stet erases one
+  that nobody has opened for six months.
+- Only the Sign out button erases an unsent song. Choosing a password from a mailed link also ends
+  the session on that device, and keeps the song.
 - A song with the same minute, bearing and note as another from that post is refused.
 - Rays that meet at a listener's own spot, to the nearest meter, make no crossing.
 - A song joins the nearest group whose middle, from its songs so far, is within 200 m. That's a guess

@@ -11,8 +11,7 @@ view AccountScreen() at "/account" in Shell {
   <title>"Your account"</title>
   <header>
     <h1>"Your account"</h1>
-    // This waits for unfinished saves itself, and holds even if the tab is closed meanwhile.
-    <button on.click={Server.sign_out("/")}>"Sign out"</button>
+    <button on.click={sign_out()}>"Sign out"</button>
   </header>
   <NameForm name={@name}/>
   <form
@@ -43,6 +42,16 @@ view AccountScreen() at "/account" in Shell {
       if @is_changed { "Your password has been changed." }
     </p>
   </form>
+}
+
+// Listeners share a laptop at camp, so one's unsent song mustn't stay on it once they sign out.
+// Stet's `erase_unsent_at_sign_out` would also erase it when a session just ends, and
+// `drafts.discard` would leave one that's being sent. These keys are this account's alone.
+fn sign_out() {
+  for key in Storage.keys(:unsent) { _ = Storage.set(:unsent, key, none) }
+
+  // This waits for unfinished saves itself, and holds even if the tab is closed meanwhile.
+  Server.sign_out("/")
 }
 
 view NameForm(name: UserName) {

@@ -1,7 +1,6 @@
 // The page. Each screen is a view with an address, in one of the files that's imported here.
 import calls { CallError }
 import drafts
-import site
 import ./layout { Entrance, Layout }
 import ./account_screen
 import ./method_screen
@@ -13,9 +12,6 @@ import ./sign_in { SignInForm }
 import ./sketch { Sketch }
 import ./survey_screen
 import ./surveys_screen
-
-// Listeners share a laptop at camp, so one's unsent bearing mustn't stay on it for the next.
-const config = site.Config { erase_unsent_at_sign_out: true }
 
 // This takes a screen's place if there's no such address, or if a query that the screen awaits is
 // refused.
