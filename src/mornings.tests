@@ -1,11 +1,11 @@
-import test_tabs { css }
+import test_tabs { BrowserTab, css, wait }
 import server/scenarios { anonymous }
 import ../share/bearing { heard }
 import ../share/survey { Offset }
 import ./account { joined, signed_in }
 import ./main { play }
 import ./people { id_of }
-import ./team { Team }
+import ./team { Team, post_at }
 
 with scenarios
 
@@ -51,6 +51,70 @@ test "the next morning starts with the last one's posts, and none of its songs" 
     expect tab.texts(css(".posts td:nth-child(3)")) == ["0 m", "400 m", "200 m"]
     expect tab.texts(css(".posts td:nth-child(5)")) == ["0", "0", "0"]
     expect tab.texts(css(".posts .status")) == ["Listening", "Listening"]
+  })
+}
+
+fn on_march(day: Int, site: Str, declination: Declination = 0) -> Details {
+  Details { date: time.Date { year: 2027, month: 3, day }, site, declination }
+}
+
+// Plans it from another device, with one post, Ridge.
+fn plan_elsewhere(team: Team, details: Details) -> Text {
+  id = team.leader.send(Server.mornings.plan(details))
+  team.leader.send(Server.posts.add(id, post_at("Ridge", 50, 50)))
+  id
+}
+
+fn delete_elsewhere(team: Team, id: Str) {
+  details = team.leader.send(Server.mornings.overview(id)).details
+  team.leader.send(Server.mornings.delete(id, Seen.of(details)))
+}
+
+fn planning(team: Team) -> BrowserTab {
+  tab = team.leader.open_tab("/")
+  tab.click("Plan a morning")
+  tab
+}
+
+const posts_choice = "Posts and listeners"
+const deleted_notice = "The morning that you chose has been deleted. Choose again."
+
+test "a morning that's planned elsewhere doesn't change whose posts a new one gets" with test_tabs {
+  play(() => {
+    team = Team()
+    tab = planning(team)
+    tab.type("Date", "2027-03-09")
+    _ = plan_elsewhere(team, on_march(6, "Mantadia"))
+    wait(5s)
+    expect tab.has_text(css(".mornings"), "Mantadia") and tab.value(posts_choice) == team.morning_id
+    tab.click("Create morning")
+    expect tab.texts(css(".posts .post-name")) == ["West", "East", "North"]
+  })
+}
+
+test "if the chosen morning is deleted, the leader is told, and has to choose again"
+    with test_tabs {
+  has_heard = each(true, false)
+  play(() => {
+    team = Team()
+    tab = planning(team)
+    tab.type("Date", "2027-03-09")
+    if not has_heard { tab.set_network(:hold_streams) }
+    delete_elsewhere(team, team.morning_id)
+    wait(5s)
+    expect tab.screen().contains(deleted_notice) == has_heard
+    for _ in 0..2 {
+      tab.click("Create morning")
+      wait(1s)
+      expect tab.has_text(css("dialog"), deleted_notice)
+      expect team.leader.send(Server.mornings.list()).is_empty()
+    }
+
+    tab.type(posts_choice, "Start with none")
+    expect not tab.screen().contains(deleted_notice)
+    tab.click("Create morning")
+    expect team.leader.send(Server.mornings.list()).map(it => (it.details, it.post_count))
+      == [(on_march(9, "Maromizaha"), 0)]
   })
 }
 
