@@ -99,13 +99,14 @@ test "if the chosen morning is deleted, the leader is told, and has to choose ag
     team = Team()
     tab = planning(team)
     tab.type("Date", "2027-03-09")
-    if not has_heard { tab.set_network(:hold_streams) }
+    if not has_heard { tab.set_network(:offline) }
     delete_elsewhere(team, team.morning_id)
     wait(5s)
     expect tab.screen().contains(deleted_notice) == has_heard
     for _ in 0..2 {
       tab.click("Create morning")
-      wait(1s)
+      tab.set_network(:ok)
+      wait(10s)
       expect tab.has_text(css("dialog"), deleted_notice)
       expect team.leader.send(Server.mornings.list()).is_empty()
     }
@@ -115,6 +116,63 @@ test "if the chosen morning is deleted, the leader is told, and has to choose ag
     tab.click("Create morning")
     expect team.leader.send(Server.mornings.list()).map(it => (it.details, it.post_count))
       == [(on_march(9, "Maromizaha"), 0)]
+  })
+}
+
+fn planned_so_far(tab: BrowserTab) -> List<Text> {
+  // With no morning to copy, there's no choice to make.
+  choice = if tab.count(css("dialog select")) == 0 { "" } else { tab.value(posts_choice) }
+  ["Site", "Date", "Compass declination (°)"].map(it => tab.value(it)) + [choice]
+}
+
+// `at` counts round the list of mornings.
+type Elsewhere = plan(day: Day) | correct(at: u8, day: Day) | delete(at: u8)
+type Day = Int where 1 <= it <= 8
+
+fn Elsewhere.happen(self, team: Team) {
+  listed = team.leader.send(Server.mornings.list())
+  match self {
+    :plan(day) => _ = plan_elsewhere(team, on_march(day, "Mantadia", -15))
+    :correct(at, day) if not listed.is_empty() => {
+      morning = listed[at % listed.size]
+      change = Edit.of(morning.details, on_march(day, "Anjozorobe", 7))
+      _ = team.leader.send(Server.mornings.change(morning.id, change))
+    }
+    :delete(at) if not listed.is_empty() => delete_elsewhere(team, listed[at % listed.size].id)
+    else => {}
+  }
+}
+
+type Start = no_mornings | untouched | dated | chosen_by_hand
+
+test "whatever happens elsewhere, only the leader changes an open plan" (
+  start: Start,
+  events: [Elsewhere; 3],
+) with test_tabs {
+  set_time_limit(2m)
+  play(() => {
+    team = Team()
+    if start is :no_mornings { delete_elsewhere(team, team.morning_id) }
+    if start is :chosen_by_hand { _ = plan_elsewhere(team, on_march(4, "Mantadia")) }
+    tab = planning(team)
+    if start is :dated { tab.type("Date", "2027-03-09") }
+    if start is :chosen_by_hand { tab.type(posts_choice, "As on Mar 1, 2027, at Maromizaha") }
+    before = planned_so_far(tab)
+    for event in events {
+      event.happen(team)
+      wait(5s)
+      expect planned_so_far(tab) == before
+    }
+
+    is_gone = start is not :no_mornings
+      and team.leader.send(Server.mornings.list()).all(it => it.id != team.morning_id)
+    tab.type("Site", "Ankafobe")
+    tab.type("Date", "2027-03-09")
+    tab.click("Create morning")
+    expect tab.screen().contains(deleted_notice) == is_gone
+    created = team.leader.send(Server.mornings.list()).filter(it => it.details.site == "Ankafobe")
+    expect created.map(it => it.post_count)
+      == if is_gone { [] } else if start is :no_mornings { [0] } else { [3] }
   })
 }
 
