@@ -105,6 +105,9 @@
   table and the download, and can be restored. Both count as corrections.
 - A morning can be deleted only while it's open and has no bearings.
 - A new morning can copy an earlier one's posts and listeners, leaving out anyone who is disabled.
+- Plan a morning starts from the morning that's latest as it opens. After that, only the leader
+  changes its site, its declination or whose posts it copies. If that morning is deleted, they're
+  told, and nothing is created until they choose again.
 - An invitation can't be deleted while that person has a post in any morning.
 - A survey has a name of up to 60 characters, up to 10 mornings, and a reach of 50 to 1,000 whole
   meters, which starts at 300. Two surveys may share a name or a morning. The newest is listed first.

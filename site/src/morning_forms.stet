@@ -8,13 +8,20 @@ import ../../src/mornings { Details, ListedMorning, Overview }
 import ./layout { Field }
 
 // A team listens from the same posts for several days, so this starts from their latest morning.
+// That's the latest as the form opens, since `earlier` follows other people's changes.
 pub view NewMorningDialog(earlier: [ListedMorning], on.close) {
+  var first_offered = earlier.first().map(it => copy it.details)
+  var posts_from = copy (earlier.first()?.id else "")
   var draft = Draft<Details>.blank().preset((edit new) => {
-    if earlier.first() is some(latest) {
-      new.site.set(latest.details.site)
-      new.declination.set(latest.details.declination)
+    if @first_offered is some(latest) {
+      new.site.set(latest.site)
+      new.declination.set(latest.declination)
     }
   })
+
+  // The choice stays on a morning that has been deleted, which the server refuses to copy.
+  live is_deleted = @posts_from != "" and not earlier.any(it => it.id == @posts_from)
+  live has_choice = @first_offered is not none or @is_deleted or not earlier.is_empty()
 
   <dialog.Dialog aria-label="Plan a morning" on.close={on.close()}>
     <form
@@ -27,11 +34,12 @@ pub view NewMorningDialog(earlier: [ListedMorning], on.close) {
     >
       <h2>"Plan a morning"</h2>
       <DetailsFields details={edit @draft}/>
-      if earlier.first() is some(latest) {
+      if @has_choice {
         <label>
           "Posts and listeners"
-          <select name="posts_from" value={latest.id}>
+          <select name="posts_from" value={edit @posts_from}>
             <option value="">"Start with none"</option>
+            if @is_deleted { <option value={@posts_from}>"A deleted morning"</option> }
             for morning in earlier {
               <option value={morning.id}>
                 "As on {locale.date(morning.details.date)}, at {morning.details.site}"
@@ -39,6 +47,11 @@ pub view NewMorningDialog(earlier: [ListedMorning], on.close) {
             }
           </select>
         </label>
+      }
+      if @is_deleted {
+        <p class="alert warning" role="alert">
+          "The morning that you chose has been deleted. Choose again."
+        </p>
       }
       <footer>
         <button type="button" on.click={on.close()}>"Cancel"</button>
