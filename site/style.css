@@ -14,6 +14,9 @@
 .field-pair { display: grid; grid-template-columns: 1fr 1fr; gap: 1rem }
 footer > .apart { margin-inline-end: auto }
 
+/* A warning goes at the top, since on a phone "Waiting for the server" would cover it at the foot. */
+.toasts:has([data-kind=warning]) { --toasts-inset: 3.5rem 1rem auto auto }
+
 .sealed { display: flex; gap: .5rem; color: var(--muted-foreground) }
 .sealed svg { flex: none; margin-top: .15em }
 

@@ -59,6 +59,21 @@ test "with a slow reply, taps are refused until the song or its correction is sa
   })
 }
 
+test "on a phone, nothing covers the refusal while the page waits for the server" {
+  play(() => {
+    team = Team()
+    tab = team.ann.open_tab("/mornings/{team.morning_id}")
+    tab.resize(390, 800)
+    tab.set_network(:offline)
+    report_by_form(tab, "05:40", "45")
+    wait(10s)
+    tap_west_on_dial(tab)
+    expect tab.has_text(css("#notices"), "Waiting for the server")
+    toast = tab.bounding_box(css(".toast", showing: refusal))
+    expect not tab.bounding_boxes(css("#notices, .report")).any(it => it.overlaps(toast))
+  })
+}
+
 // This doesn't name the controls, so it also tries any that's added later.
 fn tap_all_over(tab: BrowserTab, form: Str) {
   box = tab.bounding_box(css(form))
