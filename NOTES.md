@@ -73,6 +73,11 @@
 
 ## Other rules
 - A post has one listener. Its name and its spot differ from every other post's in that morning.
+- When the names of posts or groups are compared, any run of white space counts as one space. Capitals,
+  spaces at the ends and characters that show nothing don't count. Those are the control characters
+  and the ones that Unicode calls ignorable, such as a zero-width space. A name is saved as it's typed.
+- Two saved names that read the same both stay. Their posts or groups can still be edited, and a new
+  morning copies both posts. A name is only compared when it's new or changed.
 - Distances are whole meters, up to 50 km from camp each way. Bearings are whole degrees, and north
   is 0 or 360.
 - A morning's declination is added to every bearing before it's drawn or crossed.
@@ -116,9 +121,8 @@
 - A survey has up to 50 named groups. Like a post, each has a name of up to 24 characters and a spot
   within 50 km of camp each way, and shares neither with another in that survey. So an unnamed group
   that's farther out can't be named where it is.
-- A named group can't be called "Unnamed", a space and digits, in any capitals. As when two names are
-  compared, spaces at the ends don't count, and nor do extra ones in the middle, which a page doesn't
-  show. One that was saved before this rule keeps its name, but can't be moved without a new one.
+- A named group can't have a name that reads as "Unnamed", a space and digits. One that was saved
+  with such a name keeps it, but can't be moved without a new one.
 - A morning's map and tables never wait for a survey. Its lines come as each survey is merged, and
   when a change could alter a survey's groups, its lines go until it has been merged again.
 - Naming an unnamed group merges the survey afresh, so other unnamed groups may be renumbered, and

@@ -2,6 +2,7 @@
 import calls { Edit, Seen }
 import unicode
 import server/backend { Staff, Tx }
+import ../share/naming { reading }
 import ../share/survey { Position, max_named_groups }
 import ./access
 import ./state { GroupKey, GroupName, NamedGroup, State }
@@ -88,9 +89,11 @@ fn checked(db: State, key: GroupKey, details: GroupDetails) -> NamedGroup {
     )
   }
 
+  // An earlier release may have saved two names that read the same, and each can stay.
+  is_new_name = db.named_groups.get(key)?.name != details.name
   for other in shown_groups(db, key.0) {
     if other.id == key.1 { continue }
-    if unicode.name_key(other.details.name) == unicode.name_key(details.name) {
+    if is_new_name and reading(other.details.name) == reading(details.name) {
       fail calls.invalid("Another group already has that name.", field: "name")
     }
 
@@ -105,6 +108,6 @@ fn checked(db: State, key: GroupKey, details: GroupDetails) -> NamedGroup {
 // Whether it reads as an unnamed group's name. This isn't part of GroupName, since an earlier
 // release may have saved such a name.
 fn is_reserved(name: Str) -> Bool {
-  key = unicode.name_key(name)
+  key = reading(name)
   unicode.words(key) is ["unnamed", number] and number.chars.all(unicode.is_digit)
 }

@@ -165,7 +165,7 @@ EarlierState is saved_state.Stored {
 
 const look_alikes: List<Text> = ["North Ridge", "North  Ridge"]
 
-// Saves a morning and a survey, each under the id "0".
+// Saves a morning and a survey, each under the id "0". Its ids all sort before any new one.
 fn save_look_alikes() {
   earlier = saved_state.Database<EarlierState>.new()
   with saved_state.Store = earlier.open() {
@@ -174,8 +174,8 @@ fn save_look_alikes() {
       db.surveys.put("0", Survey { name: "Old", reach: 300, morning_ids: ["0"] })
       for i, name in look_alikes {
         position = Position { east: 400 * i, north: 0 }
-        db.posts.put(("0", "{i}"), Post { name, position })
-        db.named_groups.put(("0", "{i}"), NamedGroup { name, position })
+        db.posts.put(("0", "00{i}"), Post { name, position })
+        db.named_groups.put(("0", "00{i}"), NamedGroup { name, position })
       }
     })
   }

@@ -1,7 +1,7 @@
 // A leader enters a morning's listening posts, and chooses who listens at each.
 import calls { Edit, Seen }
-import unicode
 import server/backend { Staff, Tx, User }
+import ../share/naming { reading }
 import ../share/survey { Position, max_posts }
 import ./access
 import ./account
@@ -185,12 +185,14 @@ fn check_has_room(db: State, morning_id: Str) {
   }
 }
 
-// No two of a morning's posts share a name, a spot or a listener.
+// No two of a morning's posts share a name, a spot or a listener. A post can always keep its name,
+// since an earlier release may have saved two that read the same.
 fn check_distinct(db: State, key: PostKey, details: PostDetails) {
+  is_new_name = db.posts.get(key)?.name != details.name
   for row in db.posts.all().under(key.0) {
     if row.key() == key { continue }
     other = row.value()
-    if unicode.name_key(other.name) == unicode.name_key(details.name) {
+    if is_new_name and reading(other.name) == reading(details.name) {
       fail calls.invalid("Another post already has that name.", field: "name")
     }
 
