@@ -1,6 +1,7 @@
 // The tests that `State.rules` makes of every change. Each looks only at the rows that changed, and
 // gets none for a row that's being added or removed.
 import server/private_rows { Reader }
+import ../share/naming { reading }
 import ./state { BearingKey, Post, SavedBearing, State }
 
 pub fn only_own_name(before: State, after: State, user_id: Str) -> Bool {
@@ -83,6 +84,24 @@ pub fn posts_have_mornings(before: State, after: State) -> Bool {
     and after.mornings.all_changes(before.mornings, (id, _, morning) => {
       morning is not none or after.posts.count_under(id) == 0
     })
+}
+
+// A new morning is let off, since it copies an earlier one's posts as they were saved.
+pub fn post_names_differ(before: State, after: State) -> Bool {
+  after.posts.all_changes(before.posts, (key, old_post, new_post) => {
+    post = new_post else return true
+    if old_post?.name == post.name or not before.mornings.has(key.0) { return true }
+    after.posts.all().under(key.0).values().count(it => reading(it.name) == reading(post.name)) == 1
+  })
+}
+
+pub fn group_names_differ(before: State, after: State) -> Bool {
+  after.named_groups.all_changes(before.named_groups, (key, old_group, new_group) => {
+    group = new_group else return true
+    if old_group?.name == group.name { return true }
+    in_survey = after.named_groups.all().under(key.0).values()
+    in_survey.count(it => reading(it.name) == reading(group.name)) == 1
+  })
 }
 
 // The limits are written out, so that a changed constant can't slip by.

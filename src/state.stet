@@ -69,7 +69,8 @@ pub fn sealed(owner: Str, bearing: Bearing) -> Private<SavedBearing> {
 pub type PostKey = (Text, Text)           // the ids of the morning and the post
 pub type BearingKey = (Text, Text, Text)  // those, and then the bearing's
 
-// Each key is unique, so no two of a morning's posts can share a listener, a name or a spot.
+// Each key is unique, so no two of a morning's posts can share a listener, a name or a spot. Names
+// that only read the same are left to a rule, since an index would refuse those already saved.
 pub data PostIndexes {
   listener: store.Index<(Text, Text)>,  // by user id and morning id
   name: store.Index<(Text, Text)>,      // by morning id and name
@@ -237,6 +238,9 @@ pub State is saved_state.Stored {
     kept_group_limit =
       tx.keeps_rule("a survey has up to 50 named groups", rules.few_named_groups(before, after))
     proved require kept_group_limit
+
+    tx.guard_rule("a post's new name reads as no other", rules.post_names_differ(before, after))
+    tx.guard_rule("a group's new name reads as no other", rules.group_names_differ(before, after))
 
     // This only opens the caller's own bearings, which are the only ones that they can change.
     reader = private_rows.read_as(user_id)

@@ -36,7 +36,8 @@ fn named(name: GroupName, east: Int) -> NamedGroup {
 }
 
 fn post_for(listener_id: Str) -> Post {
-  Post { name: "Ridge", position: Position { east: 0, north: 0 }, listener_id: Text(listener_id) }
+  position = Position { east: 0, north: 0 }
+  Post { name: "Ridge of {listener_id}", position, listener_id: Text(listener_id) }
 }
 
 // Returns whether the rules let `user_id` make this edit to the sample. Lea is the only leader.
@@ -151,7 +152,7 @@ test "a morning has up to 12 posts" {
   is_kept = is_allowed("lea", db => {
     for n in 3..=total {
       db.posts.put(("open", "{n}"), Post {
-        name: "Spare",
+        name: "Spare {n}",
         position: Position { east: n, north: 0 },
       })
     }
@@ -209,13 +210,30 @@ test "the store refuses two posts in a morning with one name, spot or listener" 
   new = Post { name: "Camp", position: Position { east: 0, north: 9 }, listener_id: "cy" }
   expect not db.posts.has_conflict(("open", "new"), new)
   clash = each(
-    Post { ..new, name: " RIDGE" },
+    Post { ..new, name: " RIDGE OF ANN" },
     Post { ..new, position: post_for("ann").position },
     Post { ..new, listener_id: "ann" },
   )
 
   expect db.posts.has_conflict(("open", "new"), clash)
   expect not db.posts.has_conflict(("another", "new"), clash)
+}
+
+test "a post's new name reads as no other, unless a new morning has copied it" {
+  (id, name) = (each("river", "new"), each("Ridge  of ann", "Ridge ofann"))
+  post = Post { ..post_for("cy"), name }
+  expect is_allowed("lea", db => db.posts.put(("open", id), post)) == (name == "Ridge ofann")
+  expect is_allowed("lea", db => {
+    db.mornings.put("next", Morning { date: day, site: "Maromizaha" })
+    db.posts.put(("next", "1"), post_for("ann"))
+    db.posts.put(("next", "2"), post)
+  })
+}
+
+test "a group's new name reads as no other" {
+  name = each("Rid\u{200b}ge", "Rid ge")
+  is_kept = is_allowed("lea", db => db.named_groups.put(("march", "new"), named(name, 9)))
+  expect is_kept == (name == "Rid ge")
 }
 
 test "only a leader can change a survey" {
