@@ -1,11 +1,11 @@
 // A survey's map, through the page.
-import test_tabs { BrowserTab, becomes_true, css }
+import test_tabs { BrowserTab, becomes_true, css, wait }
 import server/scenarios
 import ./main { play }
 import ./map { are_apart }
 import ./named_groups { group_at }
-import ./survey_results { Surveyed, listen_on, march_survey }
-import ./team { post_at }
+import ./survey_results { Surveyed, listen_on, march_survey, survey_of }
+import ./team { Team, post_at }
 import ./posts
 
 with scenarios
@@ -79,6 +79,36 @@ test "picking a group, on the map or in the list, shows where each morning place
     expect tab.texts(css(".group-card small")) == ["816 m E, 388 m N"]
     tab.click("Close this group")
     expect tab.count(css(".picked, .placement, .group-card")) == 0
+  })
+}
+
+const about_numbers = "A number is an unnamed group's."
+
+// Its likely groups are at (200, 200) and (816, 388).
+fn two_songs(team: Team) -> Team {
+  listen_on(team, 1, [(540, 45, 315, 180), (610, 63, 49, 109)])
+}
+
+test "while a group is named 1, an unnamed one is labeled in full" with test_tabs {
+  play(() => {
+    morning = two_songs(Team())
+    morning.close()
+    survey = survey_of(morning, [morning])
+    (tab, labels) = (morning.leader.open_tab("/surveys/{survey.id}"), css(".of-group"))
+    expect tab.texts(labels) == ["1", "2"] and tab.has_text(css("figcaption"), about_numbers)
+
+    survey.enter(group_at("1", 816, 388))
+    wait(5s)
+    expect tab.texts(labels) == ["1", "Unnamed 1"]
+    expect place_of(tab, css(".of-group", text: "Unnamed 1"))
+      == place_of(tab, "Unnamed 1, Heard once, at 200 m E, 200 m N")
+    expect not tab.has_text(css("figcaption"), about_numbers)
+    expect tab.has_text(css("figcaption"), "Zoom in for names that don't fit.")
+
+    tab.click("Edit 1")
+    tab.type("Name", "1A")
+    tab.click("Save")
+    expect tab.texts(labels) == ["1A", "1"] and tab.has_text(css("figcaption"), about_numbers)
   })
 }
 
