@@ -112,6 +112,42 @@ test "while a group is named 1, an unnamed one is labeled in full" with test_tab
   })
 }
 
+type Bearer = group | post | post_of_open_morning
+
+table Naming  | text: Str   | is_number: Bool {
+  plain       | "2"         | true
+  unused      | "007"       | true
+  padded      | " 1\u{a0}"  | true
+  hidden_part | "1\u{200b}" | true
+  wide        | "\u{ff11}"  | true
+  lettered    | "1A"        | false
+  two_numbers | "1 2"       | false
+  unseen      | "\u{7}"     | false
+}
+
+test "a bare number on the map is an unnamed group's, or else none of them has one" with test_tabs {
+  set_time_limit(2m)
+  (bearer, naming) = (each(Bearer.all), each(Naming.all))
+  play(() => {
+    morning = two_songs(Team())
+    waiting = listen_on(morning, 2, [])
+    if bearer is not :group {
+      id = if bearer is :post { morning.morning_id } else { waiting.morning_id }
+      morning.leader.send(Server.posts.add(id, post_at(naming.text, 600, 700)))
+    }
+
+    morning.close()
+    survey = survey_of(morning, [morning, waiting])
+    if bearer is :group { survey.enter(group_at(naming.text, 600, 900)) }
+    tab = morning.leader.open_tab("/surveys/{survey.id}")
+    is_in_full = naming.is_number and bearer is not :post_of_open_morning
+    labels = tab.texts(css(".of-group"))
+    expect labels[labels.size - 2..]
+      == if is_in_full { ["Unnamed 1", "Unnamed 2"] } else { ["1", "2"] }
+    expect tab.has_text(css("figcaption"), about_numbers) != is_in_full
+  })
+}
+
 test "on a phone, the page fits, and no name covers a group or another name" with test_tabs {
   play(() => {
     survey = mixed_survey()
