@@ -131,7 +131,8 @@
   order. The last column has each date once, earliest first, with spaces between.
 - On a morning's map, a group's ring is its true 200 m, and its number never hides a crossing. The
   number goes on a clear side of the ring. If there's none, the crossings are drawn over it.
-- A survey's map labels an unnamed group with just its number. A name or a date that has no room
-  appears as the map is zoomed in, if that makes room.
+- A survey's map labels an unnamed group with just its number, and its legend says so. But if a named
+  group or a post on that map has a name that reads as only digits, it labels them all in full, as
+  "Unnamed 1". A name or a date that has no room appears as the map is zoomed in, if that makes room.
 - On a survey's map, camp's mark hides no post, and no grid line runs through a number along the top.
   Where those numbers would touch, every other one waits for a wider screen or a closer zoom.

@@ -12,6 +12,12 @@ pub fn reading(name: Str) -> Text {
   unicode.name_key(unicode.words(shown).join(" "))
 }
 
+// Whether it reads as digits and nothing else.
+pub fn is_number(name: Str) -> Bool {
+  shown = reading(name)
+  not shown.is_empty() and shown.chars.all(unicode.is_digit)
+}
+
 fn shows_nothing(c: Char) -> Bool {
   unicode.is_default_ignorable(c) or (unicode.category(c) is :control and not c.is_space())
 }

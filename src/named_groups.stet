@@ -1,8 +1,7 @@
 // A leader enters the groups that a survey's team already knows, and where each of them lives.
 import calls { Edit, Seen }
-import unicode
 import server/backend { Staff, Tx }
-import ../share/naming { reading }
+import ../share/naming { is_number, reading }
 import ../share/survey { Position, max_named_groups }
 import ./access
 import ./state { GroupKey, GroupName, NamedGroup, State }
@@ -109,5 +108,5 @@ fn checked(db: State, key: GroupKey, details: GroupDetails) -> NamedGroup {
 // release may have saved such a name.
 fn is_reserved(name: Str) -> Bool {
   key = reading(name)
-  unicode.words(key) is ["unnamed", number] and number.chars.all(unicode.is_digit)
+  key.strip_prefix("unnamed ") is some(rest) and is_number(rest)
 }

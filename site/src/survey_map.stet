@@ -1,5 +1,6 @@
 // Draws a survey's groups on the grid, with its closed mornings' posts.
 import locale
+import ../../share/naming
 import ../../share/survey { Point }
 import ../../src/merging { Status }
 import ../../src/survey_results { SurveyGroup, SurveyResults }
@@ -20,8 +21,13 @@ pub view SurveyMap(results: SurveyResults, picked: Size?, on.pick: SurveyGroup) 
   live frame = Frame.around([grid.camp] + @marks + results.groups.flat_map(placements))
   live picked_group = if picked is some(place) { results.groups.get(place) } else { none }
 
+  // An unnamed group is labeled with just its number, unless a name could be taken for one.
+  live uses_numbers =
+    not results.groups.any(it => naming.is_number(it.name))
+      and not results.posts.any(it => naming.is_number(it.name))
+
   <Paper label="Map of the survey" frame={@frame}>
-    view legend() { <Legend/> }
+    view legend() { <Legend uses_numbers={@uses_numbers}/> }
     <Lines frame={@frame} has_top_numbers={false}/>
     <TopNumbers frame={@frame}/>
     <Camp frame={@frame} shape={camp_shape}/>
@@ -47,7 +53,7 @@ pub view SurveyMap(results: SurveyResults, picked: Size?, on.pick: SurveyGroup) 
     if @picked_group is some(group) { <Placements frame={@frame} group={group}/> }
     <Captions
       frame={@frame}
-      captions={captions(results, picked)}
+      captions={captions(results, picked, @uses_numbers)}
       marks={@marks}
       dots={@picked_group.map(placements) else []}
     />
@@ -77,11 +83,12 @@ type Kind = group | date | post
 data Caption { text: Text, at: Point, kind: Kind }
 
 // Those that matter most come first, since they get the first choice of room.
-fn captions(results: SurveyResults, picked: Size?) -> List<Caption> {
+fn captions(results: SurveyResults, picked: Size?, uses_numbers: Bool) -> List<Caption> {
   named_count = results.groups.count(it => it.named_id is not none)
   var first = List<Caption>(), rest = List<Caption>()
   for place, group in results.groups {
-    text = if place < named_count { copy group.name } else { "{place - named_count + 1}" }
+    is_numbered = uses_numbers and place >= named_count
+    text = if is_numbered { "{place - named_count + 1}" } else { copy group.name }
     edit list = if picked == place { first } else { rest }
     list.push(Caption { text, at: group.point, kind: :group })
     if picked == place {
@@ -123,7 +130,7 @@ view Captions(frame: Frame, captions: [Caption], marks: [Point], dots: [Point]) 
   }
 }
 
-view Legend() {
+view Legend(uses_numbers: Bool) {
   for status in Status.all { <StatusKey status={status}/> }
   <Key meaning="Post"><PostShape/></Key>
   <Key meaning="Camp"><path class="camp" d={camp_shape} transform="scale(.75)"/></Key>
@@ -131,7 +138,10 @@ view Legend() {
   <Key meaning="Where a morning placed it">
     <line class="tie" x1="-10" x2="4"/><g transform="translate(4 0)"><PlacementShape/></g>
   </Key>
-  <span>"A number is an unnamed group's. Zoom in for names that don't fit."</span>
+  <span>
+    if uses_numbers { "A number is an unnamed group's. " }
+    "Zoom in for names that don't fit."
+  </span>
 }
 
 pub view StatusKey(status: Status) {
