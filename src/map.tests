@@ -4,7 +4,8 @@ import server/scenarios
 import ../share/bearing { heard }
 import ./account { joined }
 import ./main { play }
-import ./team { Team }
+import ./posts
+import ./team { Team, post_at }
 
 with scenarios
 
@@ -142,6 +143,29 @@ test "a number keeps clear of a crossing that's in its usual place, on any scree
       tab.resize(width, 900)
       (tag, dots) = (tab.bounding_box(css(".tag")), tab.bounding_boxes(css(".dot")))
       expect dots.size == 4 and dots.all(dot => are_apart(dot, tag))
+    }
+  })
+}
+
+// The plan of the posts and a listener's own rays are on the same grid as the map.
+test "on a phone, a morning's grid lines keep off the numbers along the top" with test_tabs {
+  part = each("listen", "posts", "map")
+  play(() => {
+    team = Team()
+    team.leader.send(Server.posts.add(team.morning_id, post_at("Far west", -800, 100)))
+    team.report(team.ann, heard(540, 45))
+    if part == "map" { team.close() }
+    tab = team.ann.open_tab("/mornings/{team.morning_id}?tab={part}")
+    tab.resize(390, 800)
+    expect tab.texts(css(".lines text[y='0']"))
+      == ["-800", "-600", "-400", "-200", "0", "200", "400"]
+
+    // What's drawn later is on top.
+    expect tab.count(css(".strip ~ text")) == 7 and tab.count(css(".top-numbers ~ .lines")) == 0
+    (strip, numbers) = (tab.bounding_box(css(".strip")), tab.bounding_boxes(css(".strip ~ text")))
+    for i, number in numbers {
+      expect strip.y <= number.y and number.y + number.height <= strip.y + strip.height
+      expect numbers[..i].all(it => are_apart(it, number))
     }
   })
 }
