@@ -1,8 +1,7 @@
 # Notes
 
 ## Open questions
-- Should a morning's map keep its grid lines off the numbers along the top, as a survey's does? A line
-  can hide a minus sign there too, but the ticket said that the morning's map stays as it is.
+None.
 
 ## Rules that must always hold
 ### Who may do what
@@ -134,5 +133,6 @@
 - A survey's map labels an unnamed group with just its number, and its legend says so. But if a named
   group or a post on that map has a name that reads as only digits, it labels them all in full, as
   "Unnamed 1". A name or a date that has no room appears as the map is zoomed in, if that makes room.
-- On a survey's map, camp's mark hides no post, and no grid line runs through a number along the top.
-  Where those numbers would touch, every other one waits for a wider screen or a closer zoom.
+- On a survey's map, camp's mark hides no post.
+- On every map, no grid line, ray or ring runs through a number along the top. Where those numbers
+  would touch, every other one waits for a wider screen or a closer zoom.

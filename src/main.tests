@@ -3,7 +3,9 @@ import server/scenarios
 import ./account { joined }  // so that stet eval has it
 
 // Starts the server and runs a scene. Put any settings that the server needs here, as in "LIMIT=5".
-pub fn play(scene: fn()) { play_after(() => {}, scene) }
+pub fn play(scene: fn()) {
+  play_after(() => {}, scene)
+}
 
 // `prepare` runs just before the server starts, and may save what an earlier release would have.
 pub fn play_after(prepare: concurrent fn(), scene: fn()) {
@@ -15,5 +17,8 @@ pub fn play_after(prepare: concurrent fn(), scene: fn()) {
     "SITE_URL=https://app.example",
   ]
 
-  scenarios.run(() => { prepare(); main() }, settings: settings, scene)
+  scenarios.run(() => {
+    prepare()
+    main()
+  }, settings: settings, scene)
 }

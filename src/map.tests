@@ -148,7 +148,8 @@ test "a number keeps clear of a crossing that's in its usual place, on any scree
 }
 
 // The plan of the posts and a listener's own rays are on the same grid as the map.
-test "on a phone, a morning's grid lines keep off the numbers along the top" with test_tabs {
+test "on a phone, a morning's grid lines and rays keep off the numbers along the top"
+    with test_tabs {
   part = each("listen", "posts", "map")
   play(() => {
     team = Team()
@@ -161,7 +162,9 @@ test "on a phone, a morning's grid lines keep off the numbers along the top" wit
       == ["-800", "-600", "-400", "-200", "0", "200", "400"]
 
     // What's drawn later is on top.
-    expect tab.count(css(".strip ~ text")) == 7 and tab.count(css(".top-numbers ~ .lines")) == 0
+    expect tab.count(css(".strip ~ text")) == 7
+    expect tab.count(css(".ray")) == Int(part != "posts")
+    expect tab.count(css(".top-numbers ~ :is(.lines, .ray, .ring)")) == 0
     (strip, numbers) = (tab.bounding_box(css(".strip")), tab.bounding_boxes(css(".strip ~ text")))
     for i, number in numbers {
       expect strip.y <= number.y and number.y + number.height <= strip.y + strip.height

@@ -8,12 +8,20 @@ import ./words
 
 pub const camp = Point { east: 0, north: 0 }
 
-// The children are drawn over the lines and under the posts. `legend` says what they mean.
-pub view Grid(label: Str, frame: Frame, posts: [ShownPost], children: view(), legend: view()) {
+// The children are rays and rings, which stop at the numbers along the top, as the lines do.
+// `marks` are drawn over those and under the posts. `legend` says what they all mean.
+pub view Grid(
+  label: Str,
+  frame: Frame,
+  posts: [ShownPost],
+  children: view(),
+  marks: view(),
+  legend: view(),
+) {
   <Paper label={label} frame={frame}>
     view legend() { legend() }
-    <Lines frame={frame}/>
-    children()
+    <Lines frame={frame}>children()</Lines>
+    marks()
     <Camp frame={frame} shape="M-8 6 0-8 8 6Z"/>
     for post in posts {
       <Mark frame={frame} at={post.details.position.point()} class="post post-{post.number}">
@@ -46,14 +54,11 @@ pub view Camp(frame: Frame, shape: Str) {
 }
 
 // A line that's too near a corner has no label, since it would be cut off or overlap another.
-pub view Lines(frame: Frame, has_top_numbers: Bool = true) {
+pub view Lines(frame: Frame, children: view()) {
   <g class="lines" aria-hidden="true">
     for east in frame.east_lines() {
       x = frame.x(east)
       <line x1={x} x2={x} y1="0" y2={height} class.axis={east == 0}/>
-      if has_top_numbers and 40.0 < x < width - 40.0 {
-        <text x={x} y="0" dy="1.4em" text-anchor="middle">{east.with_commas()}</text>
-      }
     }
     for north in frame.north_lines() {
       y = frame.y(north)
@@ -61,11 +66,13 @@ pub view Lines(frame: Frame, has_top_numbers: Bool = true) {
       if 60.0 < y < height - 10.0 { <text x="6" y={y - 4.0}>{north.with_commas()}</text> }
     }
   </g>
+  children()
+  <TopNumbers frame={frame}/>
 }
 
 // The numbers along the top, on a blank strip that covers the lines, which could hide a minus sign.
 // So could the next number, so every other one waits until there's room for the longest.
-pub view TopNumbers(frame: Frame) {
+view TopNumbers(frame: Frame) {
   live longest = frame.east_lines().map(number_width).max() else 0.0
   live spacing = F64(frame.step()) * frame.units_per_meter
 

@@ -55,34 +55,36 @@ pub view SongMap(results: Results, shown: Chorus, edit chosen: Int?) {
       />
     }
 
-    // The numbers are under the crossings, so they hide none even where there's no clear place.
-    for i, group in results.groups key i {
-      if group.songs.any(song => shown.has(song.minute)) {
-        <GroupTag frame={@frame} at={group.point} number={i + 1} heading={@tag_headings[i]}/>
-      }
-    }
-
-    // The supported crossings come last, so that no other hides one.
-    for has_support in [false, true] key has_support {
-      for number, crossing in results.crossings key number {
-        if is_supported(crossing) != has_support or not shown.has(minute_of(results, crossing)) {
-          continue
+    view marks() {
+      // The numbers are under the crossings, so they hide none even where there's no clear place.
+      for i, group in results.groups key i {
+        if group.songs.any(song => shown.has(song.minute)) {
+          <GroupTag frame={@frame} at={group.point} number={i + 1} heading={@tag_headings[i]}/>
         }
-        <Mark
-          frame={@frame}
-          at={crossing.point}
-          class="crossing"
-          class.supported={has_support}
-          class.chosen={@chosen == number}
-          aria-label="Crossing at {words.place(crossing.point)}"
-          role="button"
-          tabindex="0"
-          on.click={@chosen = number}
-          on.keydown.enter={@chosen = number}
-        >
-          <circle class="halo" r="9"/>
-          <circle class="dot" r={if has_support { 5.5 } else { 4.0 }}/>
-        </Mark>
+      }
+
+      // The supported crossings come last, so that no other hides one.
+      for has_support in [false, true] key has_support {
+        for number, crossing in results.crossings key number {
+          if is_supported(crossing) != has_support or not shown.has(minute_of(results, crossing)) {
+            continue
+          }
+          <Mark
+            frame={@frame}
+            at={crossing.point}
+            class="crossing"
+            class.supported={has_support}
+            class.chosen={@chosen == number}
+            aria-label="Crossing at {words.place(crossing.point)}"
+            role="button"
+            tabindex="0"
+            on.click={@chosen = number}
+            on.keydown.enter={@chosen = number}
+          >
+            <circle class="halo" r="9"/>
+            <circle class="dot" r={if has_support { 5.5 } else { 4.0 }}/>
+          </Mark>
+        }
       }
     }
   </Grid>

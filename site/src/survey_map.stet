@@ -5,7 +5,7 @@ import ../../share/survey { Point }
 import ../../src/merging { Status }
 import ../../src/survey_results { SurveyGroup, SurveyResults }
 import ./frame { Frame }
-import ./grid { Camp, Lines, Mark, Paper, TopNumbers }
+import ./grid { Camp, Lines, Mark, Paper }
 import ./labels { Name }
 import ./room
 import ./words
@@ -22,14 +22,12 @@ pub view SurveyMap(results: SurveyResults, picked: Size?, on.pick: SurveyGroup) 
   live picked_group = if picked is some(place) { results.groups.get(place) } else { none }
 
   // An unnamed group is labeled with just its number, unless a name could be taken for one.
-  live uses_numbers =
-    not results.groups.any(it => naming.is_number(it.name))
-      and not results.posts.any(it => naming.is_number(it.name))
+  live uses_numbers = not results.groups.any(it => naming.is_number(it.name))
+    and not results.posts.any(it => naming.is_number(it.name))
 
   <Paper label="Map of the survey" frame={@frame}>
     view legend() { <Legend uses_numbers={@uses_numbers}/> }
-    <Lines frame={@frame} has_top_numbers={false}/>
-    <TopNumbers frame={@frame}/>
+    <Lines frame={@frame}/>
     <Camp frame={@frame} shape={camp_shape}/>
     for i, post in results.posts key i {
       <Mark frame={@frame} at={post.position.point()} class="survey-post"><PostShape/></Mark>
