@@ -208,7 +208,9 @@ test "a listener can read the conditions for a crossing" with test_tabs {
 test "a listener can read how close songs are matched, and when that goes wrong" with test_tabs {
   play(() => {
     tab = Team().ann.open_tab("/method")
-    expect tab.has_text(css("main"), "matched by their start times first, and then by direction")
+    expect tab.has_text(css("main"), "the match with the most posts wins")
+    expect tab.has_text(css("main"), "even with good watches, groups that sing within two minutes")
+    expect tab.has_text(css("main"), "can be lost or misplaced")
     expect tab.has_text(css("main"), "a watch that's a minute or two off can favor the wrong match")
     expect tab.has_text(css("main"), "in the same minute are told apart by direction alone")
   })

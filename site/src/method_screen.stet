@@ -59,7 +59,7 @@ view MethodScreen() at "/method" in Shell {
         "The crossings of a song that three posts agree on are averaged, and each bearing counts toward one song. A song within {words.meters(group_radius)} of a group is taken to be that group's. This is a guide to where to look, and not a count: close neighbors can merge, and a group that moves can show twice."
       </p>
       <p>
-        "When songs are close together, bearings are matched by their start times first, and then by direction. That can't always be right: a watch that's a minute or two off can favor the wrong match, and groups that begin in the same minute are told apart by direction alone."
+        "When songs are close together, the match with the most posts wins. Start times, and then directions, only choose between matches with as many posts. That can't always be right: even with good watches, groups that sing within two minutes of each other can be lost or misplaced. Also, a watch that's a minute or two off can favor the wrong match, and groups that begin in the same minute are told apart by direction alone."
       </p>
     </div>
   </div>
