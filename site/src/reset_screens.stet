@@ -38,7 +38,8 @@ view ChoosePassword() at "/reset" in Layout {
     <h1>"Choose a password"</h1>
     if @is_set and router.fragment().is_empty() {
       <p role="status">"Your password has been set."</p>
-      // Someone else may be signed in on this browser. Nobody asked to sign out, so unsent songs stay.
+      // Someone else may be signed in on this browser. They haven't asked to sign out, so their
+      // unsent song stays.
       <button class="primary" autofocus on.click={Server.sign_out("/")}>"Sign in with it"</button>
     } else {
       <form
