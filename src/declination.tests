@@ -3,9 +3,9 @@ import calls { Edit }
 import test_tabs { BrowserTab, css }
 import server/scenarios
 import ../share/bearing { heard }
+import ./helpers/page { morning_csv }
 import ./main { play }
 import ./mornings { Details }
-import ./tables { downloaded }
 import ./team { Team }
 
 with scenarios
@@ -48,6 +48,6 @@ test "the map, a crossing's card and the download allow for the declination" wit
     expect tab.texts(css(".crossing-card li"))[2] == "North at 05:42, 199° 4° off"
     tab.click("Show 07:00")
     expect bold_ray(tab) == due_east
-    expect downloaded(tab, "Bearings")[1] == "05:40,West,0,0,60,45,,"
+    expect morning_csv(tab, "Bearings")[1] == "05:40,West,0,0,60,45,,"
   })
 }

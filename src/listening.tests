@@ -1,27 +1,16 @@
 // A listener at their post, through the page.
 import calls { Edit, Seen }
-import test_tabs { BrowserTab, becomes_true, css, open_blank_tab, wait }
+import test_tabs { becomes_true, css, open_blank_tab, wait }
 import server/scenarios
 import ../share/bearing { heard }
 import ./account { sign_in_by_form, signed_in }
 import ./bearings
+import ./helpers/page { report_by_form, tap_west_on_dial }
 import ./main { play }
 import ./posts
 import ./team { Team, post_at }
 
 with scenarios
-
-pub fn report_by_form(tab: BrowserTab, began: Str, degrees: Str) {
-  tab.type("Song began at", began)
-  tab.type("Compass bearing (°)", degrees)
-  tab.click("Report song")
-}
-
-pub fn tap_west_on_dial(tab: BrowserTab, form: Str = ".report") {
-  tab.point_at(css("{form} .dial"), -50.0, 0.0)
-  tab.pointer_down()
-  tab.pointer_up()
-}
 
 test "a listener reports songs, corrects one and withdraws another" with test_tabs {
   play(() => {

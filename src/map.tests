@@ -1,8 +1,9 @@
 // A closed morning's map, through the page.
-import test_tabs { BoundingBox, BrowserTab, becomes_true, css, wait }
+import test_tabs { becomes_true, css, wait }
 import server/scenarios
 import ../share/bearing { heard }
 import ./account { joined }
+import ./helpers/page { place_of }
 import ./main { play }
 import ./posts
 import ./team { Team, post_at }
@@ -29,8 +30,6 @@ pub fn closed_morning() -> Team {
   team.close()
   team
 }
-
-fn place_of(tab: BrowserTab, mark: Str) -> Text { tab.attribute(mark, "transform") else "" }
 
 // A meter is 440 / 600 units, and (200, 300) is drawn at (360, 300).
 test "the map has every ray, and marks the crossings with and without support" with test_tabs {
@@ -125,10 +124,6 @@ test "a group's ring is its true 200 m and is in the legend, and its number hide
   })
 }
 
-pub fn are_apart(a: BoundingBox, b: BoundingBox) -> Bool {
-  a.x + a.width <= b.x or b.x + b.width <= a.x or a.y + a.height <= b.y or b.y + b.height <= a.y
-}
-
 // The group is at (200, 200), and at 06:10 West and East cross at (370, 370), to its northeast.
 test "a number keeps clear of a crossing that's in its usual place, on any screen" with test_tabs {
   play(() => {
@@ -142,7 +137,7 @@ test "a number keeps clear of a crossing that's in its usual place, on any scree
     for width in [390, 1280] {
       tab.resize(width, 900)
       (tag, dots) = (tab.bounding_box(css(".tag")), tab.bounding_boxes(css(".dot")))
-      expect dots.size == 4 and dots.all(dot => are_apart(dot, tag))
+      expect dots.size == 4 and not dots.any(dot => dot.overlaps(tag))
     }
   })
 }
@@ -168,7 +163,7 @@ test "on a phone, a morning's grid lines and rays keep off the numbers along the
     (strip, numbers) = (tab.bounding_box(css(".strip")), tab.bounding_boxes(css(".strip ~ text")))
     for i, number in numbers {
       expect strip.y <= number.y and number.y + number.height <= strip.y + strip.height
-      expect numbers[..i].all(it => are_apart(it, number))
+      expect not numbers[..i].any(it => it.overlaps(number))
     }
   })
 }

@@ -2,7 +2,7 @@
 import test_tabs { BrowserTab, becomes_true, css, wait }
 import server/scenarios
 import ../share/bearing { Bearing, heard }
-import ./listening { report_by_form, tap_west_on_dial }
+import ./helpers/page { report_by_form, tap_west_on_dial }
 import ./main { play }
 import ./team { Team }
 

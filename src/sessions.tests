@@ -2,7 +2,7 @@
 import test_tabs { BrowserTab, css, wait }
 import server/scenarios { anonymous, checkpoint, day, move_clock }
 import ./account { mailed_code, sign_in_by_form, signed_in }
-import ./listening { tap_west_on_dial }
+import ./helpers/page { tap_west_on_dial }
 import ./main { play }
 import ./people { id_of }
 import ./reset

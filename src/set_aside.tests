@@ -1,9 +1,9 @@
 import test_tabs { becomes_true, css }
 import server/scenarios
 import ../share/bearing { heard }
+import ./helpers/page { morning_csv }
 import ./main { play }
 import ./map { closed_morning }
-import ./tables { downloaded }
 import ./team { Team }
 
 with scenarios
@@ -27,7 +27,7 @@ test "a bearing that's set aside leaves the map, stays on record, and can be res
     expect west.has_text(css(".badge"), "Corrected")
     west.click("Bearings")
     expect west.is_visible("Set aside: An echo") and west.count(css("tbody button")) == 0
-    expect downloaded(west, "Bearings")[3] == "05:42,North,200,600,184,184,,An echo"
+    expect morning_csv(west, "Bearings")[3] == "05:42,North,200,600,184,184,,An echo"
 
     camp.click("Restore North at 05:42, 184°")
     camp.click("Map")

@@ -1,12 +1,12 @@
 // A survey's map, through the page.
-import test_tabs { BrowserTab, becomes_true, css, wait }
+import test_tabs { becomes_true, css, wait }
 import server/scenarios
+import ./helpers/page { place_of }
 import ./main { play }
-import ./map { are_apart }
 import ./named_groups { group_at }
+import ./posts
 import ./survey_results { Surveyed, listen_on, march_survey, survey_of }
 import ./team { Team, post_at }
-import ./posts
 
 with scenarios
 
@@ -23,8 +23,6 @@ fn mixed_survey() -> Surveyed {
 const confirmed = "Unnamed 1, Confirmed, at 230 m E, 227 m N"
 const heard_once = "Unnamed 2, Heard once, at 816 m E, 388 m N"
 const not_heard = "Stream, Not heard, at 184 m W, 500 m N"
-
-fn place_of(tab: BrowserTab, mark: Str) -> Text { tab.attribute(mark, "transform") else "" }
 
 // A meter is 0.56 units, and (316, 300) is drawn at (360, 300).
 test "the map has camp, the closed mornings' posts and each group, and a legend for them all"
@@ -161,7 +159,7 @@ test "on a phone, the page fits, and no name covers a group or another name" wit
     marks = tab.bounding_boxes(css(".survey-group :is(.confirmed, .heard-once, .not-heard)"))
     expect names.size == 7 and marks.size == 4 and not tab.overflows_horizontally(css("html"))
     for i, name in names {
-      expect name.height >= 11.0 and (marks + names[..i]).all(it => are_apart(it, name))
+      expect name.height >= 11.0 and not (marks + names[..i]).any(it => it.overlaps(name))
     }
   })
 }
@@ -211,7 +209,7 @@ test "on a phone, long numbers along the top have room when every other one is l
     kept = css(".top-numbers text:not(.in-between)")
     expect tab.texts(kept) == ["-16,000", "-12,000", "-8,000", "-4,000", "0"]
     boxes = tab.bounding_boxes(kept)
-    for i, box in boxes { expect boxes[..i].all(it => are_apart(it, box)) }
+    for i, box in boxes { expect not boxes[..i].any(it => it.overlaps(box)) }
 
     // The lines are 61.15 units apart, and "-20,000" needs 42.94 at its own size.
     style = tab.attribute(css(".in-between", text: "-14,000"), "style") else ""

@@ -2,28 +2,19 @@
 import calls { Edit, Seen }
 import test_tabs { BrowserTab, becomes_true, css }
 import server/scenarios
+import ./helpers/page { column, survey_csv }
 import ./main { play }
 import ./mornings
 import ./named_groups { group_at }
+import ./posts
 import ./survey_results { Surveyed, listen_on, march_survey, survey_of }
 import ./team { Team, post_at }
-import ./posts
 
 with scenarios
 
 fn opened(survey: Surveyed) -> BrowserTab { survey.team.leader.open_tab("/surveys/{survey.id}") }
 
 fn totals(tab: BrowserTab) -> List<Text> { tab.texts(css(".stats dd")) }
-
-fn column(tab: BrowserTab, number: Int) -> List<Text> {
-  tab.texts(css("tbody td:nth-child({number})"))
-}
-
-fn downloaded(tab: BrowserTab) -> List<Text> {
-  tab.click("Download CSV")
-  file = copy (tab.downloads().last() else panic("nothing was downloaded"))
-  file.text().replace("\u{feff}", "").lines().map(line => Text(line))
-}
 
 fn choose_morning(tab: BrowserTab, label: Str) {
   tab.type(css("#survey-mornings"), label)
@@ -118,7 +109,7 @@ test "the list and the download have each group's figures, and the list leads to
   play(() => {
     survey = march_survey()
     tab = opened(survey)
-    expect downloaded(tab) == [
+    expect survey_csv(tab) == [
       "group,east_m,north_m,status,songs,heard_on",
       "Unnamed 1,230,227,Confirmed,3,2026-03-01 2026-03-02",
       "Unnamed 2,816,388,Heard once,1,2026-03-02",
@@ -140,7 +131,7 @@ test "the list and the download have each group's figures, and the list leads to
       == ["Mar 1, 2026, group 1", "Mar 2, 2026, group 1"]
 
     // As in a morning's downloads, a row that has a sign in it is quoted.
-    expect downloaded(tab)[1..3]
+    expect survey_csv(tab)[1..3]
       == [`"Stream","-900","100","Not heard","0",""`, `"'=Fig","0","-900","Not heard","0",""`]
 
     tab.click("Mar 2, 2026, group 2")
@@ -156,7 +147,7 @@ test "the download has a date once, however many mornings or likely groups share
     (first, second) = (survey.mornings[0], survey.mornings[1])
     change = Edit.of(second.overview().details, first.overview().details)
     _ = second.leader.send(Server.mornings.change(second.morning_id, change))
-    expect downloaded(opened(survey))[1] == "Unnamed 1,230,227,Heard once,3,2026-03-01"
+    expect survey_csv(opened(survey))[1] == "Unnamed 1,230,227,Heard once,3,2026-03-01"
   })
 }
 

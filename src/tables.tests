@@ -1,23 +1,13 @@
 // A closed morning's tables and downloads, through the page. map.tests works out their figures.
-import test_tabs { BrowserTab, css }
+import test_tabs { css }
 import server/scenarios
 import ../share/bearing { heard }
+import ./helpers/page { column, morning_csv }
 import ./main { play }
 import ./map { closed_morning }
 import ./team { Team }
 
 with scenarios
-
-fn column(tab: BrowserTab, number: Int) -> List<Text> {
-  tab.texts(css("tbody td:nth-child({number})"))
-}
-
-pub fn downloaded(tab: BrowserTab, label: Str) -> List<Text> {
-  tab.click("Download")
-  tab.click("{label} (CSV)")
-  file = copy (tab.downloads().last() else panic("nothing was downloaded"))
-  file.text().replace("\u{feff}", "").replace("\"", "").lines().map(line => Text(line))
-}
 
 test "the table of crossings has each one's figures, and leads to the map" with test_tabs {
   play(() => {
@@ -52,10 +42,10 @@ test "the downloads have what the screens show" with test_tabs {
   play(() => {
     team = closed_morning()
     tab = team.bo.open_tab("/mornings/{team.morning_id}")
-    expect downloaded(tab, "Likely groups") == ["group,east_m,north_m,sang_at", "1,186,201,05:40"]
-    expect downloaded(tab, "Crossings")[3..]
+    expect morning_csv(tab, "Likely groups") == ["group,east_m,north_m,sang_at", "1,186,201,05:40"]
+    expect morning_csv(tab, "Crossings")[3..]
       == ["05:41,East × North,174,226,49,West", "06:10,West × East,0,400,45,"]
-    expect downloaded(tab, "Bearings")[1..3]
+    expect morning_csv(tab, "Bearings")[1..3]
       == ["05:40,West,0,0,45,45,duet,", "05:41,East,400,0,315,315,,"]
     expect tab.downloads()[0].name == "Maromizaha 2027-03-01 groups.csv"
   })
@@ -72,7 +62,7 @@ test "songs two minutes apart keep their own times, in the list and in the downl
     tab = team.bo.open_tab("/mornings/{team.morning_id}")
     expect tab.texts(css(".groups small")) == ["Sang at 05:40, 05:42"]
     expect tab.texts(css(".groups b")) == ["198 m E, 197 m N"]
-    expect downloaded(tab, "Likely groups")[1..] == ["1,198,197,05:40 05:42"]
+    expect morning_csv(tab, "Likely groups")[1..] == ["1,198,197,05:40 05:42"]
   })
 }
 
@@ -84,7 +74,9 @@ test "a download keeps a negative distance as a number, and a note from being a 
     team.report(team.cy, heard(540, 225))
     team.close()
     tab = team.bo.open_tab("/mornings/{team.morning_id}")
-    expect downloaded(tab, "Crossings")[1] == "05:40,West × North,-400,0,45,"
-    expect downloaded(tab, "Bearings")[1] == "05:40,West,0,0,270,270,'=1+1,"
+
+    // A row that has a sign in it is quoted.
+    expect morning_csv(tab, "Crossings")[1] == `"05:40","West × North","-400","0","45",""`
+    expect morning_csv(tab, "Bearings")[1] == `"05:40","West","0","0","270","270","'=1+1",""`
   })
 }
