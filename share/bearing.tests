@@ -1,11 +1,4 @@
-// `began` is written as on a watch, so 540 is 05:40.
-pub fn heard(began: Int, degrees: Degrees, note: Note = "") -> Bearing {
-  Bearing {
-    began: time.TimeOfDay { hour: began / 100, minute: began % 100, second: 0, ms: 0 },
-    degrees,
-    note,
-  }
-}
+import ../src/helpers/hearings { heard }
 
 expect heard(601, 0).minute() - heard(559, 0).minute() == 2
 

@@ -3,19 +3,21 @@ import server/access_test { Customer }
 import server/request_search
 import server/scenarios { TestClient, anonymous, checkpoint }
 import server/two_worlds
-import ../share/bearing { heard }
 import ./account { joined, mailed_code, signed_in }
+import ./bearings
+import ./helpers/hearings { heard }
+import ./helpers/outsiders { use_accounts }
+import ./helpers/team { Team, morning_details, post_at }
+import ./helpers/test_survey { group_at }
 import ./main { play }
-import ./named_groups { group_at }
+import ./mornings
+import ./named_groups
 import ./people { id_of, invited }
+import ./posts
+import ./reset
 import ./results
 import ./set_aside { BearingId }
 import ./surveys { SurveyDetails }
-import ./team { Team, morning_details, post_at }
-import ./mornings
-import ./posts
-import ./bearings
-import ./reset
 
 // This fails if a user can see or change what's another's, or use what's only for leaders. It finds
 // each export by itself.
@@ -56,21 +58,6 @@ test "only leaders can tell what a listener's email address is" with scenarios {
 
     use_accounts(team.leader, [copy team.bo, anonymous()])
   })
-}
-
-// `two_worlds` can't make up these calls, so each outsider sends them in the scene.
-pub fn use_accounts(leader: TestClient, outsiders: [TestClient]) {
-  for number, outsider in outsiders {
-    name = outsider.send(Server.account.my_name()) catch _ { "Nobody" }
-    _ = outsider.post_call(Server.account.rename(Edit.of(name, "di@example.com")))
-
-    since = checkpoint()
-    _ = leader.send(Server.people.invite("Guest", "guest{number}@example.com", :listener))
-    outsider.send(Server.reset.set_password(mailed_code("guest{number}", since), "a-password"))
-
-    spare_id = leader.send(Server.people.invite("Spare", "spare{number}@example.com", :listener))
-    _ = outsider.post_call(Server.people.withdraw(spare_id))
-  }
 }
 
 // It can't follow a mailed code, so it only gets refusals from reset/set_password.

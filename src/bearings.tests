@@ -1,13 +1,13 @@
 import tasks
 import time
 import server/scenarios { kill, start, wait }
-import ../share/bearing { heard }
 import ./account { joined }
+import ./helpers/hearings { heard }
+import ./helpers/team { Team, post_at }
 import ./main { play }
 import ./mornings { Details }
 import ./people { id_of }
 import ./posts
-import ./team { Team, post_at }
 
 with scenarios
 

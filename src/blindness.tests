@@ -3,16 +3,17 @@
 import calls { Edit, Seen }
 import server/scenarios { Reply, TestClient, anonymous }
 import server/two_worlds
-import ../share/bearing { Bearing, heard }
-import ./access { use_accounts }
+import ../share/bearing { Bearing }
 import ./account { joined }
 import ./bearings { OwnBearing }
+import ./helpers/hearings { heard }
+import ./helpers/outsiders { use_accounts }
+import ./helpers/team { Team, post_at }
+import ./helpers/test_survey { survey_of }
+import ./known_groups
 import ./main { play }
 import ./people { id_of }
 import ./set_aside { BearingId }
-import ./survey_results { survey_of }
-import ./team { Team, post_at }
-import ./known_groups
 
 with scenarios
 

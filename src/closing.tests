@@ -3,13 +3,13 @@ import calls { Edit, Seen }
 import tasks
 import test_tabs { becomes_true, css }
 import server/scenarios { kill, start }
-import ../share/bearing { heard }
 import ./bearings
+import ./helpers/hearings { heard }
+import ./helpers/team { Team, post_at }
 import ./main { play }
 import ./mornings
 import ./people { id_of }
 import ./posts
-import ./team { Team, post_at }
 
 with scenarios
 

@@ -1,19 +1,4 @@
-import ../share/survey { Heading }
-import ./geometry { ray }
-
-// These three posts would hear a group that's 200 m east and 200 m north of camp at 45°, 315° and
-// 180°.
-pub fn west(minute: Minute, heading: Heading = 45) -> Hearing {
-  Hearing { post: 0, minute, ray: ray(0, 0, heading) }
-}
-
-pub fn east(minute: Minute, heading: Heading = 315) -> Hearing {
-  Hearing { post: 1, minute, ray: ray(400, 0, heading) }
-}
-
-pub fn north(minute: Minute, heading: Heading = 180) -> Hearing {
-  Hearing { post: 2, minute, ray: ray(200, 600, heading) }
-}
+import ./helpers/hearings { east, north, ray, west }
 
 const group = Point { east: 200, north: 200 }
 

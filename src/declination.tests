@@ -2,15 +2,15 @@
 import calls { Edit }
 import test_tabs { BrowserTab, css }
 import server/scenarios
-import ../share/bearing { heard }
+import ./helpers/hearings { heard }
 import ./helpers/page { morning_csv }
+import ./helpers/team { Team }
 import ./main { play }
 import ./mornings { Details }
-import ./team { Team }
 
 with scenarios
 
-// On the grid, the first three are the song at 05:40 in map.tests, and the last points due east.
+// On the grid, the first three are `closed_morning`'s song at 05:40, and the last points due east.
 fn turned_morning() -> Team {
   team = Team()
   details = team.overview().details

@@ -1,8 +1,5 @@
 import ../share/survey { Offset }
-
-pub fn ray(east: Offset, north: Offset, heading: Heading) -> Ray {
-  Ray { origin: Position { east, north }, heading }
-}
+import ./helpers/hearings { ray }
 
 test "each direction is the sine and cosine of its heading" {
   for heading in 0..360 {

@@ -1,6 +1,6 @@
 import ../share/survey { Heading, Offset }
-import ./crossings { east, find_crossings, north, west }
-import ./geometry { ray }
+import ./crossings { find_crossings }
+import ./helpers/hearings { east, north, ray, west }
 
 fn groups_in(hearings: [Hearing]) -> List<Group> { find_groups(hearings, find_crossings(hearings)) }
 

@@ -1,10 +1,10 @@
 import calls { Edit, Seen }
 import server/scenarios
+import ./helpers/sample_mornings { from_north, listen_on }
+import ./helpers/team { Team, post_at }
+import ./helpers/test_survey { Surveyed, group_at, march_survey, survey_of }
 import ./main { play }
 import ./mornings { Details }
-import ./named_groups { group_at }
-import ./survey_results { Surveyed, from_north, listen_on, march_survey, survey_of }
-import ./team { Team, post_at }
 import ./posts
 import ./set_aside
 

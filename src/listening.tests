@@ -2,13 +2,13 @@
 import calls { Edit, Seen }
 import test_tabs { becomes_true, css, open_blank_tab, wait }
 import server/scenarios
-import ../share/bearing { heard }
 import ./account { sign_in_by_form, signed_in }
 import ./bearings
+import ./helpers/hearings { heard }
 import ./helpers/page { report_by_form, tap_west_on_dial }
+import ./helpers/team { Team, post_at }
 import ./main { play }
 import ./posts
-import ./team { Team, post_at }
 
 with scenarios
 

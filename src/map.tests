@@ -1,35 +1,15 @@
 // A closed morning's map, through the page.
 import test_tabs { becomes_true, css, wait }
 import server/scenarios
-import ../share/bearing { heard }
 import ./account { joined }
+import ./helpers/hearings { heard }
 import ./helpers/page { place_of }
+import ./helpers/sample_mornings { closed_morning }
+import ./helpers/team { Team, post_at }
 import ./main { play }
 import ./posts
-import ./team { Team, post_at }
 
 with scenarios
-
-// Worked out by hand:
-// - From 05:40 to 05:42, all three hear one group. West and East cross at (200, 200). North is 4°
-//   out, so it crosses West at (170, 170) and East at (174, 226). All three are supported.
-// - At 06:10, West and East cross at (0, 400), and North faces away.
-// - At 06:30 and 06:33, West and East would cross, but they're three minutes apart.
-// - At 07:00, West and East are only 10° from parallel.
-pub fn closed_morning() -> Team {
-  team = Team()
-  for bearing in [heard(540, 45, "duet"), heard(610, 0), heard(630, 45), heard(700, 5)] {
-    team.report(team.ann, bearing)
-  }
-
-  for bearing in [heard(541, 315), heard(610, 315), heard(633, 315), heard(700, 355)] {
-    team.report(team.bo, bearing)
-  }
-
-  for bearing in [heard(542, 184), heard(611, 90)] { team.report(team.cy, bearing) }
-  team.close()
-  team
-}
 
 // A meter is 440 / 600 units, and (200, 300) is drawn at (360, 300).
 test "the map has every ray, and marks the crossings with and without support" with test_tabs {

@@ -2,7 +2,7 @@ import ../share/survey { Coordinate }
 
 fn at(east: Coordinate, north: Coordinate) -> Point { Point { east, north } }
 
-fn on_march(day: Int, point: Point, song_count: SongCount = 1) -> LikelyGroup {
+fn likely_on(day: Int, point: Point, song_count: SongCount = 1) -> LikelyGroup {
   date = time.Date { year: 2026, month: 3, day }
   LikelyGroup { morning_id: "{day}", date, number: 1, point, song_count }
 }
@@ -14,34 +14,34 @@ fn sizes(groups: [MergedGroup]) -> List<Int> { groups.map(it => Int(it.joined.si
 test "exactly the reach counts, to the nearest meter" {
   // These are 300, 300.56 and 300.48 m from camp.
   (point, joins) = each((at(180, 240), true), (at(-227, 197), false), (at(300, 17), true))
-  expect sizes(merge([at(0, 0)], 300, [on_march(1, point)])) == if joins { [1] } else { [0, 1] }
-  expect merge([], 300, [on_march(1, at(0, 0)), on_march(2, point)]).size == 2 - Int(joins)
+  expect sizes(merge([at(0, 0)], 300, [likely_on(1, point)])) == if joins { [1] } else { [0, 1] }
+  expect merge([], 300, [likely_on(1, at(0, 0)), likely_on(2, point)]).size == 2 - Int(joins)
 }
 
 test "a tie goes to the group that's listed first, even if the other is a fraction nearer" {
-  (first, second, between) = (at(100, 9), at(-100, 0), on_march(3, at(0, 0)))
+  (first, second, between) = (at(100, 9), at(-100, 0), likely_on(3, at(0, 0)))
   expect sizes(merge([first, second], 150, [between])) == [1, 0]
-  expect sizes(merge([], 150, [on_march(1, first), on_march(2, second), between])) == [2, 1]
+  expect sizes(merge([], 150, [likely_on(1, first), likely_on(2, second), between])) == [2, 1]
 }
 
 test "an unnamed group is met where it has been placed so far" {
-  drifting = [on_march(1, at(0, 0)), on_march(2, at(300, 0), 2)]
-  expect places(merge([], 300, drifting + [on_march(3, at(500, 0))])) == [at(275, 0)]
-  expect places(merge([], 300, drifting + [on_march(3, at(-101, 0))])) == [at(200, 0), at(-101, 0)]
+  drifting = [likely_on(1, at(0, 0)), likely_on(2, at(300, 0), 2)]
+  expect places(merge([], 300, drifting + [likely_on(3, at(500, 0))])) == [at(275, 0)]
+  expect places(merge([], 300, drifting + [likely_on(3, at(-101, 0))])) == [at(200, 0), at(-101, 0)]
 }
 
 test "a half rounds away from zero, and isn't carried into the next average" {
-  halves = [on_march(1, at(0, 0)), on_march(2, at(1, -1))]
+  halves = [likely_on(1, at(0, 0)), likely_on(2, at(1, -1))]
   expect places(merge([], 50, halves)) == [at(1, -1)]
-  expect places(merge([], 50, halves + [on_march(3, at(0, 0))])) == [at(0, 0)]
+  expect places(merge([], 50, halves + [likely_on(3, at(0, 0))])) == [at(0, 0)]
 }
 
 test "only two different dates confirm a group" {
   statuses = merge([at(0, 0), at(900, 0), at(0, 900)], 50, [
-    on_march(1, at(0, 0), 5),
-    on_march(1, at(0, 0)),
-    on_march(1, at(900, 0)),
-    on_march(2, at(900, 0)),
+    likely_on(1, at(0, 0), 5),
+    likely_on(1, at(0, 0)),
+    likely_on(1, at(900, 0)),
+    likely_on(2, at(900, 0)),
   ]).map(it => it.status())
 
   expect statuses == [Status.heard_once, :confirmed, :not_heard]
@@ -95,7 +95,7 @@ test "merging agrees with a plain model" (
   size: Few,
 ) {
   points = named[..min(named.size, 3)].map(((east, north)) => at(25 * east, 25 * north))
-  likely = drawn.map(it => on_march(it.day, at(25 * it.east, 25 * it.north), it.song_count))
+  likely = drawn.map(it => likely_on(it.day, at(25 * it.east, 25 * it.north), it.song_count))
   reach = 25 + 25 * size
   expect merge(points, reach, likely) == plain_merge(points, reach, likely)
 }

@@ -1,11 +1,11 @@
 import test_tabs { BrowserTab, css, wait }
 import server/scenarios { anonymous }
-import ../share/bearing { heard }
 import ../share/survey { Offset }
 import ./account { joined, signed_in }
+import ./helpers/hearings { heard }
+import ./helpers/team { Team, morning_on, post_at }
 import ./main { play }
 import ./people { id_of }
-import ./team { Team, post_at }
 
 with scenarios
 
@@ -54,10 +54,6 @@ test "the next morning starts with the last one's posts, and none of its songs" 
   })
 }
 
-fn on_march(day: Int, site: Str, declination: Declination = 0) -> Details {
-  Details { date: time.Date { year: 2027, month: 3, day }, site, declination }
-}
-
 // Plans it from another device, with one post, Ridge.
 fn plan_elsewhere(team: Team, details: Details) -> Text {
   id = team.leader.send(Server.mornings.plan(details))
@@ -84,7 +80,7 @@ test "a morning that's planned elsewhere doesn't change whose posts a new one ge
     team = Team()
     tab = planning(team)
     tab.type("Date", "2027-03-09")
-    _ = plan_elsewhere(team, on_march(6, "Mantadia"))
+    _ = plan_elsewhere(team, morning_on("2027-03-06", "Mantadia"))
     wait(5s)
     expect tab.has_text(css(".mornings"), "Mantadia") and tab.value(posts_choice) == team.morning_id
     tab.click("Create morning")
@@ -115,7 +111,7 @@ test "if the chosen morning is deleted, the leader is told, and has to choose ag
     expect not tab.screen().contains(deleted_notice)
     tab.click("Create morning")
     expect team.leader.send(Server.mornings.list()).map(it => (it.details, it.post_count))
-      == [(on_march(9, "Maromizaha"), 0)]
+      == [(morning_on("2027-03-09", "Maromizaha"), 0)]
   })
 }
 
@@ -132,10 +128,10 @@ type Day = Int where 1 <= it <= 8
 fn Elsewhere.happen(self, team: Team) {
   listed = team.leader.send(Server.mornings.list())
   match self {
-    :plan(day) => _ = plan_elsewhere(team, on_march(day, "Mantadia", -15))
+    :plan(day) => _ = plan_elsewhere(team, morning_on("2027-03-0{day}", "Mantadia", -15))
     :correct(at, day) if not listed.is_empty() => {
       morning = listed[at % listed.size]
-      change = Edit.of(morning.details, on_march(day, "Anjozorobe", 7))
+      change = Edit.of(morning.details, morning_on("2027-03-0{day}", "Anjozorobe", 7))
       _ = team.leader.send(Server.mornings.change(morning.id, change))
     }
     :delete(at) if not listed.is_empty() => delete_elsewhere(team, listed[at % listed.size].id)
@@ -153,7 +149,10 @@ test "whatever happens elsewhere, only the leader changes an open plan" (
   play(() => {
     team = Team()
     if start is :no_mornings { delete_elsewhere(team, team.morning_id) }
-    if start is :chosen_by_hand { _ = plan_elsewhere(team, on_march(4, "Mantadia")) }
+    if start is :chosen_by_hand {
+      _ = plan_elsewhere(team, morning_on("2027-03-04", "Mantadia"))
+    }
+
     tab = planning(team)
     if start is :dated { tab.type("Date", "2027-03-09") }
     if start is :chosen_by_hand { tab.type(posts_choice, "As on Mar 1, 2027, at Maromizaha") }

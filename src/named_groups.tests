@@ -1,15 +1,11 @@
 import tasks
 import server/scenarios { TestClient }
-import ../share/survey { Offset }
 import ./account { joined, signed_in }
+import ./helpers/test_survey { group_at }
 import ./main { play }
 import ./surveys { SurveyDetails }
 
 with scenarios
-
-pub fn group_at(name: Str, east: Offset, north: Offset) -> GroupDetails {
-  GroupDetails { name, position: Position { east, north } }
-}
 
 // Returns the id of a new survey that has these named groups.
 fn survey_with(leader: TestClient, groups: [GroupDetails]) -> Text {

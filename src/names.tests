@@ -4,18 +4,19 @@ import server/rules
 import server/saved_state
 import server/scenarios
 import server/store
-import ../share/bearing { heard }
 import ../share/survey { Position }
+import ./helpers/hearings { heard }
+import ./helpers/team { Team, morning_details, post_at }
+import ./helpers/test_survey { group_at }
 import ./main { play, play_after }
-import ./named_groups { group_at }
+import ./mornings
+import ./named_groups
 import ./people { id_of }
 import ./posts { PostDetails }
 import ./results
 import ./state { GroupKey, Morning, NamedGroup, Post, PostKey, Survey }
 import ./survey_results
 import ./surveys { SurveyDetails }
-import ./team { Team, morning_details, post_at }
-import ./mornings
 
 with scenarios
 

@@ -1,12 +1,12 @@
 import tasks
 import test_tabs { becomes_true, css, wait }
 import server/scenarios
-import ../share/bearing { heard }
 import ./account { joined }
+import ./helpers/hearings { heard }
+import ./helpers/team { Team, morning_details, post_at }
 import ./main { play }
-import ./people { id_of, invited }
-import ./team { Team, morning_details, post_at }
 import ./mornings
+import ./people { id_of, invited }
 
 with scenarios
 

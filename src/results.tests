@@ -1,10 +1,10 @@
 import server/scenarios
-import ../share/bearing { heard }
 import ./account { joined }
+import ./helpers/hearings { heard }
+import ./helpers/team { Team, morning_details }
 import ./main { play }
 import ./mornings { Details }
 import ./set_aside { BearingId }
-import ./team { Team, morning_details }
 
 with scenarios
 

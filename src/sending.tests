@@ -1,10 +1,11 @@
 // Nothing changes a song or a correction while it's being sent.
 import test_tabs { BrowserTab, becomes_true, css, wait }
 import server/scenarios
-import ../share/bearing { Bearing, heard }
+import ../share/bearing { Bearing }
+import ./helpers/hearings { heard }
 import ./helpers/page { report_by_form, tap_west_on_dial }
+import ./helpers/team { Team }
 import ./main { play }
-import ./team { Team }
 
 with scenarios, test_tabs
 

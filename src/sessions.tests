@@ -3,10 +3,10 @@ import test_tabs { BrowserTab, css, wait }
 import server/scenarios { anonymous, checkpoint, day, move_clock }
 import ./account { mailed_code, sign_in_by_form, signed_in }
 import ./helpers/page { tap_west_on_dial }
+import ./helpers/team { Team }
 import ./main { play }
 import ./people { id_of }
 import ./reset
-import ./team { Team }
 
 with scenarios, test_tabs
 

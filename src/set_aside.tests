@@ -1,10 +1,10 @@
 import test_tabs { becomes_true, css }
 import server/scenarios
-import ../share/bearing { heard }
+import ./helpers/hearings { heard }
 import ./helpers/page { morning_csv }
+import ./helpers/sample_mornings { closed_morning }
+import ./helpers/team { Team }
 import ./main { play }
-import ./map { closed_morning }
-import ./team { Team }
 
 with scenarios
 

@@ -3,13 +3,13 @@ import calls { Edit, Seen }
 import test_server
 import test_tabs { BrowserTab, becomes_true, css, wait }
 import server/scenarios
+import ./helpers/sample_mornings { from_north, listen_on }
+import ./helpers/team { Team }
+import ./helpers/test_survey { Surveyed, group_at, survey_of }
 import ./main { play }
-import ./named_groups { group_at }
 import ./people { id_of }
-import ./survey_results { Surveyed, from_north, listen_on, survey_of }
-import ./surveys { SurveyDetails }
-import ./team { Team }
 import ./set_aside
+import ./surveys { SurveyDetails }
 
 with scenarios
 

@@ -2,11 +2,11 @@
 import test_tabs { becomes_true, css, wait }
 import server/scenarios
 import ./helpers/page { place_of }
+import ./helpers/sample_mornings { listen_on }
+import ./helpers/team { Team, post_at }
+import ./helpers/test_survey { Surveyed, group_at, march_survey, survey_of }
 import ./main { play }
-import ./named_groups { group_at }
 import ./posts
-import ./survey_results { Surveyed, listen_on, march_survey, survey_of }
-import ./team { Team, post_at }
 
 with scenarios
 

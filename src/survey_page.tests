@@ -3,12 +3,12 @@ import calls { Edit, Seen }
 import test_tabs { BrowserTab, becomes_true, css }
 import server/scenarios
 import ./helpers/page { column, survey_csv }
+import ./helpers/sample_mornings { listen_on }
+import ./helpers/team { Team, post_at }
+import ./helpers/test_survey { Surveyed, group_at, march_survey, survey_of }
 import ./main { play }
 import ./mornings
-import ./named_groups { group_at }
 import ./posts
-import ./survey_results { Surveyed, listen_on, march_survey, survey_of }
-import ./team { Team, post_at }
 
 with scenarios
 

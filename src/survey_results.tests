@@ -1,96 +1,28 @@
-// The ticket's cases, and the order in which mornings are merged.
+// How a survey merges its mornings' likely groups, and in what order.
 import calls { Edit, Seen }
-import time
 import server/scenarios
-import ../share/bearing { Degrees, heard }
+import ./helpers/sample_mornings { from_north, last_march, listen_on }
+import ./helpers/team { Team }
+import ./helpers/test_survey {
+  Surveyed, first_songs, group_at, march_survey, survey_of, three_open_mornings,
+}
 import ./main { play }
-import ./mornings { Details }
-import ./named_groups { GroupDetails, group_at }
-import ./set_aside { BearingId }
-import ./surveys { SurveyDetails, SurveyOverview }
-import ./team { Team }
+import ./mornings
+import ./set_aside
+import ./surveys
 
 with scenarios
 
-// When a song began, and its bearings from West, East and North.
-pub type Sung = (Int, Degrees, Degrees, Degrees)
-
-const first_songs: List<Sung> = [(540, 45, 315, 180), (640, 45, 315, 180)]
-const second_songs: List<Sung> = [(550, 46, 337, 163), (610, 63, 49, 109)]
-
-fn on_march(day: Int) -> Details {
-  Details { date: time.Date { year: 2026, month: 3, day }, site: "Maromizaha" }
+fn results_of(survey: Surveyed) -> SurveyResults {
+  survey.team.leader.send(Server.survey_results.of(survey.id))
 }
-
-// The same team, in a new morning that's still open.
-pub fn listen_on(team: Team, day: Int, songs: [Sung]) -> Team {
-  morning_id = team.leader.send(Server.mornings.plan(on_march(day), team.morning_id))
-  morning = Team { ..team, morning_id }
-  for (began, west, east, north) in songs {
-    morning.report(team.ann, heard(began, west))
-    morning.report(team.bo, heard(began, east))
-    morning.report(team.cy, heard(began, north))
-  }
-
-  morning
-}
-
-pub fn from_north(morning: Team, degrees: Degrees) -> BearingId {
-  song = morning.bearings_of(morning.cy).first_where(it => it.bearing.degrees == degrees) else never
-  BearingId { morning_id: morning.morning_id, post_id: morning.post("North").id, id: song.id }
-}
-
-pub data Surveyed { team: Team, id: Text, mornings: List<Team> }
-
-pub fn survey_of(team: Team, mornings: [Team]) -> Surveyed {
-  details = SurveyDetails { name: "March", morning_ids: mornings.map(it => it.morning_id) }
-  Surveyed { team, id: team.leader.send(Server.surveys.create(details)), mornings }
-}
-
-fn three_open_mornings(team: Team) -> List<Team> {
-  [listen_on(team, 1, first_songs), listen_on(team, 2, second_songs), listen_on(team, 3, [])]
-}
-
-// March 1 has a likely group at (200, 200), with two songs. March 2 has one at (290, 280) and one
-// at (816, 388), and March 3 has none.
-pub fn march_survey() -> Surveyed {
-  team = Team()
-  mornings = three_open_mornings(team)
-  for morning in mornings { morning.close() }
-  survey_of(team, mornings)
-}
-
-pub fn Surveyed.overview(self) -> SurveyOverview { @team.leader.send(Server.surveys.overview(@id)) }
-
-fn Surveyed.results(self) -> SurveyResults { @team.leader.send(Server.survey_results.of(@id)) }
 
 // Each group's line ends with the day and the number of each likely group that joined it.
-fn Surveyed.lines(self) -> List<Text> {
-  @results().groups.map(group => {
+fn lines(survey: Surveyed) -> List<Text> {
+  results_of(survey).groups.map(group => {
     joined = group.joined.map(it => " {it.date.day}#{it.number}").join("")
     "{group.name} ({group.point.east}, {group.point.north}) {group.status.name} {group.song_count}{joined}"
   })
-}
-
-pub fn Surveyed.change(self, change: fn(edit SurveyDetails)) {
-  before = @overview().details
-  var after = copy before
-  change(edit after)
-  _ = @team.leader.send(Server.surveys.change(@id, Edit.of(before, after)))
-}
-
-pub fn Surveyed.add(self, morning: Team) {
-  @change(it => { it.morning_ids = it.morning_ids + [morning.morning_id] })
-}
-
-pub fn Surveyed.enter(self, details: GroupDetails) {
-  @team.leader.send(Server.named_groups.add(@id, details))
-}
-
-// Renames or moves its first named group.
-pub fn Surveyed.replace_named(self, details: GroupDetails) {
-  group = copy @overview().named_groups[0]
-  _ = @team.leader.send(Server.named_groups.change(@id, group.id, Edit.of(group.details, details)))
 }
 
 const two_groups: List<Text> = [
@@ -105,8 +37,8 @@ test "there are two groups, whatever order the mornings were added or closed in"
     mornings = three_open_mornings(team)
     survey = survey_of(team, adding.map(i => mornings[i]))
     for i in closing { mornings[i].close() }
-    expect survey.lines() == two_groups
-    expect survey.results().posts.map(it => it.name) == ["West", "East", "North"]
+    expect lines(survey) == two_groups
+    expect results_of(survey).posts.map(it => it.name) == ["West", "East", "North"]
   })
 }
 
@@ -114,9 +46,9 @@ test "a reach of 120 m gives the same, and 119 m gives three groups" {
   play(() => {
     survey = march_survey()
     survey.change(it => { it.reach = 120 })
-    expect survey.lines() == two_groups
+    expect lines(survey) == two_groups
     survey.change(it => { it.reach = 119 })
-    expect survey.lines() == [
+    expect lines(survey) == [
       "Unnamed 1 (200, 200) heard_once 2 1#1",
       "Unnamed 2 (290, 280) heard_once 1 2#1",
       "Unnamed 3 (816, 388) heard_once 1 2#2",
@@ -128,11 +60,11 @@ test "a named group stays put, and comes before a nearer unnamed one" {
   play(() => {
     survey = march_survey()
     survey.enter(group_at("Ridge", 500, 200))
-    expect survey.lines()
+    expect lines(survey)
       == ["Ridge (500, 200) confirmed 3 1#1 2#1", "Unnamed 1 (816, 388) heard_once 1 2#2"]
 
     survey.replace_named(group_at("Ridge", 501, 200))
-    expect survey.lines() == [
+    expect lines(survey) == [
       "Ridge (501, 200) heard_once 1 2#1",
       "Unnamed 1 (200, 200) heard_once 2 1#1",
       "Unnamed 2 (816, 388) heard_once 1 2#2",
@@ -145,7 +77,7 @@ test "a tie goes to the named group that was entered first" {
     survey = march_survey()
     survey.enter(group_at("Stream", 200, 100))
     survey.enter(group_at("Fig", 100, 200))
-    expect survey.lines() == [
+    expect lines(survey) == [
       "Stream (200, 100) confirmed 3 1#1 2#1",
       "Fig (100, 200) not_heard 0",
       "Unnamed 1 (816, 388) heard_once 1 2#2",
@@ -159,12 +91,14 @@ test "a survey follows a bearing that's set aside or restored, and a corrected d
     (leader, second) = (survey.team.leader, survey.mornings[1])
     bearing = from_north(second, 163)
     leader.send(Server.set_aside.add(bearing, "An echo"))
-    expect survey.lines()
+    expect lines(survey)
       == ["Unnamed 1 (200, 200) heard_once 2 1#1", "Unnamed 2 (816, 388) heard_once 1 2#1"]
 
     leader.send(Server.set_aside.restore(bearing))
-    _ = leader.send(Server.mornings.change(second.morning_id, Edit.of(on_march(2), on_march(1))))
-    expect survey.lines()
+    _ = leader.send(
+      Server.mornings.change(second.morning_id, Edit.of(last_march(2), last_march(1)))
+    )
+    expect lines(survey)
       == ["Unnamed 1 (230, 227) heard_once 3 1#1 1#1", "Unnamed 2 (816, 388) heard_once 1 1#2"]
   })
 }
@@ -174,13 +108,13 @@ test "an open morning adds nothing until it's closed, and a survey changes no mo
     survey = march_survey()
     (leader, fourth) = (survey.team.leader, listen_on(survey.team, 4, [(540, 63, 49, 109)]))
     survey.add(fourth)
-    expect survey.lines() == two_groups
+    expect lines(survey) == two_groups
     fourth.close()
-    expect survey.lines() == [two_groups[0], "Unnamed 2 (816, 388) confirmed 2 2#2 4#1"]
+    expect lines(survey) == [two_groups[0], "Unnamed 2 (816, 388) confirmed 2 2#2 4#1"]
 
     (before, silent) = (survey.overview().details, listen_on(survey.team, 5, []))
     survey.add(silent)
-    leader.send(Server.mornings.delete(silent.morning_id, Seen.of(on_march(5))))
+    leader.send(Server.mornings.delete(silent.morning_id, Seen.of(last_march(5))))
     expect survey.overview().details == before
 
     closed = survey.mornings + [fourth]
@@ -197,7 +131,7 @@ test "two likely groups from one morning can merge, and that morning still lists
     team = Team()
     morning = listen_on(team, 1, [(540, 45, 315, 180), (640, 24, 336, 180)])
     morning.close()
-    expect survey_of(team, [morning]).lines() == ["Unnamed 1 (200, 325) heard_once 2 1#1 1#2"]
+    expect lines(survey_of(team, [morning])) == ["Unnamed 1 (200, 325) heard_once 2 1#1 1#2"]
     expect team.leader.send(Server.results.of(morning.morning_id)).groups.map(it => it.point)
       == [Point { east: 200, north: 200 }, Point { east: 200, north: 449 }]
   })
@@ -210,9 +144,9 @@ test "mornings of one date go in the order that they were closed, and not planne
     survey = survey_of(team, [near, far])
     far.close()
     near.close()
-    expect survey.lines()
+    expect lines(survey)
       == ["Unnamed 1 (816, 388) heard_once 1 1#1", "Unnamed 2 (200, 200) heard_once 2 1#1"]
-    expect survey.results().groups.map(it => it.joined[0].morning_id)
+    expect results_of(survey).groups.map(it => it.joined[0].morning_id)
       == [far.morning_id, near.morning_id]
   })
 }
@@ -222,6 +156,6 @@ test "a survey with no closed morning has only its named groups, and no posts" {
     team = Team()
     survey = survey_of(team, [listen_on(team, 1, first_songs)])
     survey.enter(group_at("Ridge", 200, 200))
-    expect survey.lines() == ["Ridge (200, 200) not_heard 0"] and survey.results().posts.is_empty()
+    expect lines(survey) == ["Ridge (200, 200) not_heard 0"] and results_of(survey).posts.is_empty()
   })
 }

@@ -1,9 +1,9 @@
 import tasks
 import server/scenarios { Reply, kill, start }
+import ./helpers/team { Team, morning_details }
 import ./main { play }
 import ./mornings
 import ./people { invited }
-import ./team { Team, morning_details }
 import ./survey_results
 
 with scenarios

@@ -1,11 +1,11 @@
-// A closed morning's tables and downloads, through the page. map.tests works out their figures.
+// A closed morning's tables and downloads, through the page. `closed_morning` has the figures.
 import test_tabs { css }
 import server/scenarios
-import ../share/bearing { heard }
+import ./helpers/hearings { heard }
 import ./helpers/page { column, morning_csv }
+import ./helpers/sample_mornings { closed_morning }
+import ./helpers/team { Team }
 import ./main { play }
-import ./map { closed_morning }
-import ./team { Team }
 
 with scenarios
 

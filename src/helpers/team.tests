@@ -2,13 +2,13 @@
 import calls { Seen }
 import time
 import server/scenarios { TestClient }
-import ../share/bearing { Bearing }
-import ../share/survey { Offset, Position }
-import ./account { joined, signed_in }
-import ./bearings { OwnBearing }
-import ./mornings { Details, Overview }
-import ./people { id_of }
-import ./posts { PostDetails, ShownPost }
+import ../../share/bearing { Bearing, Declination }
+import ../../share/survey { Offset, Position }
+import ../account { joined, signed_in }
+import ../bearings { OwnBearing }
+import ../mornings { Details, Overview }
+import ../people { id_of }
+import ../posts { PostDetails, ShownPost }
 
 // Ann listens at West, Bo at East and Cy at North. They'd hear a group that's 200 m east and 200 m
 // north of camp at 45°, 315° and 180°.
@@ -57,10 +57,12 @@ pub fn Team.close(self) {
   @leader.send(Server.mornings.close(@morning_id, Seen.of(@overview().still_listening)))
 }
 
-// The date is the one on which scenes start.
-pub fn morning_details(site: Str) -> Details {
-  Details { date: time.Date { year: 2027, month: 3, day: 1 }, site }
+pub fn morning_on(date: Str, site: Str, declination: Declination = 0) -> Details {
+  Details { date: time.Date.parse(date) else panic("that isn't a date"), site, declination }
 }
+
+// The date is the one on which scenes start.
+pub fn morning_details(site: Str) -> Details { morning_on("2027-03-01", site) }
 
 pub fn post_at(name: Str, east: Offset, north: Offset, listener_id: Text? = none) -> PostDetails {
   PostDetails { name, position: Position { east, north }, listener_id }
