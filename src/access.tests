@@ -7,7 +7,8 @@ import ./account { joined, mailed_code, signed_in }
 import ./bearings
 import ./helpers/hearings { heard }
 import ./helpers/outsiders { use_accounts }
-import ./helpers/team { Team, morning_details, post_at }
+import ./helpers/team { Team }
+import ./helpers/test_morning { TestMorning, morning_details, post_at }
 import ./helpers/test_survey { group_at }
 import ./main { play }
 import ./mornings
@@ -35,6 +36,7 @@ test "only leaders can tell what a listener's email address is" with scenarios {
   set_time_limit(5m)
   two_worlds.run(play, worlds => {
     team = Team()
+    morning = TestMorning(team)
     _ = worlds.secretly_either(
       owner: team.leader,
       outsiders: [team.bo, anonymous()],
@@ -43,9 +45,9 @@ test "only leaders can tell what a listener's email address is" with scenarios {
     )
 
     di = team.leader.send(Server.people.list()).first_where(it => it.name == "Di") else never
-    team.leader.send(Server.posts.add(team.morning_id, post_at("South", 9, 9, di.id)))
-    team.report(team.bo, heard(540, 315))
-    (id, south, song) = (team.morning_id, team.post("South"), copy team.bearings_of(team.bo)[0])
+    team.leader.send(Server.posts.add(morning.id, post_at("South", 9, 9, di.id)))
+    morning.report(team.bo, heard(540, 315))
+    (id, south, song) = (morning.id, morning.post("South"), copy morning.bearings_of(team.bo)[0])
     for outsider in [copy team.bo, anonymous()] {
       _ = outsider.post_call(
         Server.bearings.correct(id, song.id, Edit.of(song.bearing, heard(541, 9, "di@example.com")))

@@ -5,22 +5,23 @@ import server/scenarios
 import ./helpers/hearings { heard }
 import ./helpers/page { morning_csv }
 import ./helpers/team { Team }
+import ./helpers/test_morning { TestMorning }
 import ./main { play }
 import ./mornings { Details }
 
 with scenarios
 
 // On the grid, the first three are `closed_morning`'s song at 05:40, and the last points due east.
-fn turned_morning() -> Team {
-  team = Team()
-  details = team.overview().details
+fn turned_morning(team: Team) -> TestMorning {
+  morning = TestMorning(team)
+  details = morning.overview().details
   change = Edit.of(details, Details { ..details, declination: -15 })
-  _ = team.leader.send(Server.mornings.change(team.morning_id, change))
-  team.report(team.ann, heard(540, 60))
-  team.report(team.bo, heard(541, 330))
-  team.report(team.cy, heard(542, 199))
-  team.report(team.ann, heard(700, 105))
-  team
+  _ = team.leader.send(Server.mornings.change(morning.id, change))
+  morning.report(team.ann, heard(540, 60))
+  morning.report(team.bo, heard(541, 330))
+  morning.report(team.cy, heard(542, 199))
+  morning.report(team.ann, heard(700, 105))
+  morning
 }
 
 // It starts at West, and goes 1,320 units to the right.
@@ -32,8 +33,9 @@ fn bold_ray(tab: BrowserTab) -> List<Text> {
 
 test "a listener's latest song is the bold ray, turned by the declination" with test_tabs {
   play(() => {
-    team = turned_morning()
-    tab = team.ann.open_tab("/mornings/{team.morning_id}")
+    team = Team()
+    morning = turned_morning(team)
+    tab = team.ann.open_tab("/mornings/{morning.id}")
     expect tab.texts(css(".songs .reading")) == ["07:00 105°", "05:40 060°"]
     expect bold_ray(tab) == due_east
   })
@@ -41,9 +43,10 @@ test "a listener's latest song is the bold ray, turned by the declination" with 
 
 test "the map, a crossing's card and the download allow for the declination" with test_tabs {
   play(() => {
-    team = turned_morning()
-    team.close()
-    tab = team.ann.open_tab("/mornings/{team.morning_id}")
+    team = Team()
+    morning = turned_morning(team)
+    morning.close()
+    tab = team.ann.open_tab("/mornings/{morning.id}")
     tab.click("Crossing at 200 m E, 200 m N")
     expect tab.texts(css(".crossing-card li"))[2] == "North at 05:42, 199° 4° off"
     tab.click("Show 07:00")

@@ -1,8 +1,8 @@
 import calls { Edit, Seen }
 import server/scenarios
-import ./helpers/sample_mornings { from_north, listen_on }
-import ./helpers/team { Team, post_at }
-import ./helpers/test_survey { Surveyed, group_at, march_survey, survey_of }
+import ./helpers/sample_mornings { from_north }
+import ./helpers/test_morning { TestMorning, post_at }
+import ./helpers/test_survey { TestSurvey, group_at, march_survey, survey_of }
 import ./main { play }
 import ./mornings { Details }
 import ./posts
@@ -10,15 +10,15 @@ import ./set_aside
 
 with scenarios
 
-fn surveys_of(morning: Team) -> List<MorningSurvey> {
-  morning.leader.send(Server.known_groups.surveys_with(morning.morning_id))
+fn surveys_of(morning: TestMorning) -> List<MorningSurvey> {
+  morning.team.leader.send(Server.known_groups.surveys_with(morning.id))
 }
 
-fn known_in(survey: Surveyed, morning: Team) -> KnownGroups {
-  morning.leader.send(Server.known_groups.in_survey(survey.id, morning.morning_id))
+fn known_in(survey: TestSurvey, morning: TestMorning) -> KnownGroups {
+  morning.team.leader.send(Server.known_groups.in_survey(survey.id, morning.id))
 }
 
-fn lines(survey: Surveyed, morning: Team) -> List<Text> {
+fn lines(survey: TestSurvey, morning: TestMorning) -> List<Text> {
   known_in(survey, morning).groups.map(it => "{it.likely.number}: {it.name} {it.status.name}")
 }
 
@@ -28,7 +28,8 @@ test "a morning's surveys come newest first, and each has just that morning's li
     [first, second, silent] = march.mornings else never
     later = survey_of(march.team, [second])
     expect surveys_of(second).map(it => it.id) == [later.id, march.id]
-    expect surveys_of(first).map(it => it.id) == [march.id] and surveys_of(march.team).is_empty()
+    expect surveys_of(first).map(it => it.id) == [march.id]
+    expect surveys_of(march.listen_on(4, [])).is_empty()
 
     expect lines(march, first) == ["1: Unnamed 1 confirmed"]
     expect lines(march, second) == ["1: Unnamed 1 confirmed", "2: Unnamed 2 heard_once"]
@@ -42,7 +43,7 @@ test "a survey's sources change with everything that can change its groups" {
   play(() => {
     survey = march_survey()
     (leader, first, second) = (survey.team.leader, survey.mornings[0], survey.mornings[1])
-    fourth = listen_on(survey.team, 4, [(540, 63, 49, 109)])
+    fourth = survey.listen_on(4, [(540, 63, 49, 109)])
     survey.add(fourth)
     (details, west) = (first.overview().details, first.post("West"))
     (turned, moved) =
@@ -59,18 +60,16 @@ test "a survey's sources change with everything that can change its groups" {
         3 => survey.replace_named(group_at("Fig", 501, 200))
         4 => fourth.close()
         5 => {
-          _ = leader.send(Server.mornings.change(first.morning_id, Edit.of(details, turned)))
+          _ = leader.send(Server.mornings.change(first.id, Edit.of(details, turned)))
         }
         6 => {
-          _ = leader.send(Server.mornings.change(first.morning_id, Edit.of(turned, redated)))
+          _ = leader.send(Server.mornings.change(first.id, Edit.of(turned, redated)))
         }
         7 => {
-          _ = leader.send(
-            Server.posts.change(first.morning_id, west.id, Edit.of(west.details, moved))
-          )
+          _ = leader.send(Server.posts.change(first.id, west.id, Edit.of(west.details, moved)))
         }
         8 => leader.send(Server.set_aside.add(from_north(second, 163), "An echo"))
-        else => survey.change(it => { it.morning_ids = [second.morning_id] })
+        else => survey.change(it => { it.morning_ids = [second.id] })
       }
 
       now = copy surveys_of(second)[0].sources

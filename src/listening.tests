@@ -6,7 +6,8 @@ import ./account { sign_in_by_form, signed_in }
 import ./bearings
 import ./helpers/hearings { heard }
 import ./helpers/page { report_by_form, tap_west_on_dial }
-import ./helpers/team { Team, post_at }
+import ./helpers/team { Team }
+import ./helpers/test_morning { TestMorning, post_at }
 import ./main { play }
 import ./posts
 
@@ -15,8 +16,9 @@ with scenarios
 test "a listener reports songs, corrects one and withdraws another" with test_tabs {
   play(() => {
     team = Team()
-    team.report(team.bo, heard(540, 315))
-    tab = team.ann.open_tab("/mornings/{team.morning_id}")
+    morning = TestMorning(team)
+    morning.report(team.bo, heard(540, 315))
+    tab = team.ann.open_tab("/mornings/{morning.id}")
     expect tab.is_visible("0 songs reported")
     tab.type("Note", "faint duet")
     report_by_form(tab, "05:40", "045")
@@ -31,15 +33,16 @@ test "a listener reports songs, corrects one and withdraws another" with test_ta
     tab.click("Correct 06:02 at 200°")
     tab.click("Withdraw")
     expect tab.texts(css(".songs .reading")) == ["05:40 054°"]
-    expect team.bearings_of(team.ann).map(it => it.bearing) == [heard(540, 54, "faint duet")]
+    expect morning.bearings_of(team.ann).map(it => it.bearing) == [heard(540, 54, "faint duet")]
   })
 }
 
 test "Just now enters the minute by the listener's own clock" with test_tabs {
   play(() => {
     (team, tab) = (Team(), open_blank_tab())
+    morning = TestMorning(team)
     tab.set_time_zone("Indian/Antananarivo")
-    tab.visit("/mornings/{team.morning_id}")
+    tab.visit("/mornings/{morning.id}")
     sign_in_by_form(tab, "ann", "a-password")
     wait(7m)
     tab.click("Just now")
@@ -53,7 +56,8 @@ test "Just now enters the minute by the listener's own clock" with test_tabs {
 test "the dial follows what's typed, and a tap on it enters a bearing" with test_tabs {
   play(() => {
     team = Team()
-    tab = team.ann.open_tab("/mornings/{team.morning_id}")
+    morning = TestMorning(team)
+    tab = team.ann.open_tab("/mornings/{morning.id}")
     tab.type("Compass bearing (°)", "200")
     expect tab.attribute(css(".needle"), "transform") == "rotate(200)"
     tap_west_on_dial(tab)
@@ -64,9 +68,10 @@ test "the dial follows what's typed, and a tap on it enters a bearing" with test
 test "a listener's grid has their own rays, and no other post's" with test_tabs {
   play(() => {
     team = Team()
-    team.report(team.ann, heard(540, 45))
-    team.report(team.bo, heard(540, 270))
-    tab = team.bo.open_tab("/mornings/{team.morning_id}")
+    morning = TestMorning(team)
+    morning.report(team.ann, heard(540, 45))
+    morning.report(team.bo, heard(540, 270))
+    tab = team.bo.open_tab("/mornings/{morning.id}")
 
     // This starts at East, and goes 1,320 units to the left.
     expect tab.count(css(".ray")) == 1
@@ -78,19 +83,21 @@ test "a listener's grid has their own rays, and no other post's" with test_tabs 
 test "a bearing that no compass shows is explained, and the time stays" with test_tabs {
   play(() => {
     team = Team()
-    tab = team.ann.open_tab("/mornings/{team.morning_id}")
+    morning = TestMorning(team)
+    tab = team.ann.open_tab("/mornings/{morning.id}")
     for degrees in ["361", "-1"] {
       report_by_form(tab, "05:40", degrees)
       expect tab.is_visible("Enter whole degrees from 0 to 360.")
     }
 
-    expect tab.value("Song began at") == "05:40" and team.bearings_of(team.ann).is_empty()
+    expect tab.value("Song began at") == "05:40" and morning.bearings_of(team.ann).is_empty()
   })
 }
 
 test "a page that's left open overnight warns that its morning isn't today's" with test_tabs {
   play(() => {
     team = Team()
+    _ = TestMorning(team)
     tab = team.ann.open_tab("/")
     expect tab.count(css(".today")) == 1
     tab.click("Maromizaha")
@@ -108,7 +115,8 @@ test "a page that's left open overnight warns that its morning isn't today's" wi
 test "a song is reported once, whatever the network does" with test_tabs {
   play(() => {
     team = Team()
-    tab = team.ann.open_tab("/mornings/{team.morning_id}")
+    morning = TestMorning(team)
+    tab = team.ann.open_tab("/mornings/{morning.id}")
     tab.set_network(each(:lost_request(1), :lost_reply(1), :repeat(5s)))
     report_by_form(tab, "05:40", "45")
     wait(45s)
@@ -120,39 +128,41 @@ test "a song is reported once, whatever the network does" with test_tabs {
 test "with no signal, a listener is told, and can send the same song later" with test_tabs {
   play(() => {
     team = Team()
-    tab = team.ann.open_tab("/mornings/{team.morning_id}")
+    morning = TestMorning(team)
+    tab = team.ann.open_tab("/mornings/{morning.id}")
     tab.set_network(:offline)
     report_by_form(tab, "05:40", "45")
     wait(1m)
     expect tab.has_text(css("body"), "The server can't be reached")
     tab.set_network(:ok)
     tab.click("Report song")
-    expect team.bearings_of(team.ann).map(it => it.bearing) == [heard(540, 45)]
+    expect morning.bearings_of(team.ann).map(it => it.bearing) == [heard(540, 45)]
   })
 }
 
 test "a correction doesn't silently undo one from another device" with test_tabs {
   play(() => {
     team = Team()
-    team.report(team.ann, heard(540, 45))
-    tab = team.ann.open_tab("/mornings/{team.morning_id}")
+    morning = TestMorning(team)
+    morning.report(team.ann, heard(540, 45))
+    tab = team.ann.open_tab("/mornings/{morning.id}")
     tab.click("Correct 05:40 at 045°")
     tab.type(css("dialog [inputmode=numeric]"), "54")
-    (id, change) = (team.bearings_of(team.ann)[0].id, Edit.of(heard(540, 45), heard(540, 48)))
-    _ = team.ann.send(Server.bearings.correct(team.morning_id, id, change))
+    (id, change) = (morning.bearings_of(team.ann)[0].id, Edit.of(heard(540, 45), heard(540, 48)))
+    _ = team.ann.send(Server.bearings.correct(morning.id, id, change))
     tab.click("Save")
     expect tab.has_text(css("dialog"), "while you were editing")
-    expect team.bearings_of(team.ann)[0].bearing.degrees == 48
+    expect morning.bearings_of(team.ann)[0].bearing.degrees == 48
   })
 }
 
 // Takes Ann off West, and gives her a new post that's 5 km away.
-fn move_ann(team: Team) {
-  (id, west) = (team.morning_id, team.post("West"))
-  _ = team.leader.send(
+fn move_ann(morning: TestMorning) {
+  (id, west) = (morning.id, morning.post("West"))
+  _ = morning.team.leader.send(
     Server.posts.change(id, west.id, Edit.of(west.details, post_at("West", 0, 0)))
   )
-  team.leader.send(Server.posts.add(id, post_at("Far", 5000, 0, west.details.listener_id)))
+  morning.team.leader.send(Server.posts.add(id, post_at("Far", 5000, 0, west.details.listener_id)))
 }
 
 test "a song or a tick that's on its way when its listener is moved doesn't go to their new post"
@@ -160,7 +170,8 @@ test "a song or a tick that's on its way when its listener is moved doesn't go t
   is_song = each(true, false)
   play(() => {
     team = Team()
-    tab = team.ann.open_tab("/mornings/{team.morning_id}")
+    morning = TestMorning(team)
+    tab = team.ann.open_tab("/mornings/{morning.id}")
     tab.set_network(:late_request(1s))
     if is_song {
       report_by_form(tab, "05:40", "45")
@@ -168,9 +179,9 @@ test "a song or a tick that's on its way when its listener is moved doesn't go t
       tab.click("I've reported everything I heard")
     }
 
-    move_ann(team)
+    move_ann(morning)
     wait(15s)
-    expect team.post("Far").song_count == 0 and not team.post("Far").is_finished
+    expect morning.post("Far").song_count == 0 and not morning.post("Far").is_finished
     expect tab.has_text(css("body"), "The leader has moved you to Far")
   })
 }
@@ -181,7 +192,8 @@ test "a song or a tick that's on its way when its listener is moved doesn't go t
 test "the minute from Just now outlasts a reload" with test_tabs {
   play(() => {
     team = Team()
-    tab = team.ann.open_tab("/mornings/{team.morning_id}")
+    morning = TestMorning(team)
+    tab = team.ann.open_tab("/mornings/{morning.id}")
     tab.click("Just now")
     wait(3m)
     tab.reload()
@@ -197,7 +209,8 @@ test "however a song was entered, it can still be sent after an interruption" wi
   interruption = each(Interruption.reload, :another_tab, :another_screen, :a_failed_send)
   play(() => {
     team = Team()
-    tab = team.ann.open_tab("/mornings/{team.morning_id}")
+    morning = TestMorning(team)
+    tab = team.ann.open_tab("/mornings/{morning.id}")
     if is_typed {
       tab.type("Song began at", "09:00")
       tab.type("Compass bearing (°)", "270")
@@ -228,7 +241,7 @@ test "however a song was entered, it can still be sent after an interruption" wi
 
     wait(2s)
     tab.click("Report song")
-    expect team.bearings_of(team.ann).map(it => it.bearing) == [heard(900, 270, "duet")]
+    expect morning.bearings_of(team.ann).map(it => it.bearing) == [heard(900, 270, "duet")]
 
     // Once it's sent, it doesn't come back.
     tab.reload()
@@ -239,9 +252,10 @@ test "however a song was entered, it can still be sent after an interruption" wi
 test "a song that was begun at one post can be read, but isn't entered at the next" with test_tabs {
   play(() => {
     team = Team()
-    tab = team.ann.open_tab("/mornings/{team.morning_id}")
+    morning = TestMorning(team)
+    tab = team.ann.open_tab("/mornings/{morning.id}")
     tab.click("Just now")
-    move_ann(team)
+    move_ann(morning)
     expect becomes_true(15s, () => tab.is_visible("5,000 m E, 0 m N of camp"))
     expect tab.value("Song began at") == ""
     expect tab.has_text(css("main"), "09:00")
@@ -251,9 +265,10 @@ test "a song that was begun at one post can be read, but isn't entered at the ne
 test "a song that was begun can still be read once its post has been removed" with test_tabs {
   play(() => {
     team = Team()
-    (tab, west) = (team.ann.open_tab("/mornings/{team.morning_id}"), team.post("West"))
+    morning = TestMorning(team)
+    (tab, west) = (team.ann.open_tab("/mornings/{morning.id}"), morning.post("West"))
     tab.click("Just now")
-    team.leader.send(Server.posts.remove(team.morning_id, west.id, Seen.of(west.details)))
+    team.leader.send(Server.posts.remove(morning.id, west.id, Seen.of(west.details)))
     expect becomes_true(15s, () => tab.is_visible("Go to the mornings"))
     expect tab.has_text(css("main"), "09:00")
   })
@@ -262,7 +277,8 @@ test "a song that was begun can still be read once its post has been removed" wi
 test "signing out takes an unsent song off the device" with test_tabs {
   play(() => {
     team = Team()
-    tab = team.ann.open_tab("/mornings/{team.morning_id}")
+    morning = TestMorning(team)
+    tab = team.ann.open_tab("/mornings/{morning.id}")
     tab.type("Compass bearing (°)", "45")
     tab.click("Your account, ann")
     tab.click("Sign out")
@@ -276,7 +292,8 @@ test "a song is back after a password change on another device, a reload and a s
     with test_tabs {
   play(() => {
     team = Team()
-    tab = team.ann.open_tab("/mornings/{team.morning_id}")
+    morning = TestMorning(team)
+    tab = team.ann.open_tab("/mornings/{morning.id}")
     tab.type("Song began at", "05:40")
     tab.type("Compass bearing (°)", "45")
     tab.type("Note", "duet")

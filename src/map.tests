@@ -5,7 +5,8 @@ import ./account { joined }
 import ./helpers/hearings { heard }
 import ./helpers/page { place_of }
 import ./helpers/sample_mornings { closed_morning }
-import ./helpers/team { Team, post_at }
+import ./helpers/team { Team }
+import ./helpers/test_morning { TestMorning, post_at }
 import ./main { play }
 import ./posts
 
@@ -14,8 +15,9 @@ with scenarios
 // A meter is 440 / 600 units, and (200, 300) is drawn at (360, 300).
 test "the map has every ray, and marks the crossings with and without support" with test_tabs {
   play(() => {
-    team = closed_morning()
-    tab = team.cy.open_tab("/mornings/{team.morning_id}")
+    team = Team()
+    morning = closed_morning(team)
+    tab = team.cy.open_tab("/mornings/{morning.id}")
     expect tab.texts(css(".stats dd")) == ["10", "4", "3"]
     expect [0, 1, 2].map(post => tab.count(css(".ray.post-{post}"))) == [4, 4, 2]
     expect tab.count(css(".crossing.supported")) == 3
@@ -28,8 +30,9 @@ test "the map has every ray, and marks the crossings with and without support" w
 
 test "choosing a crossing shows the bearings that made it and support it" with test_tabs {
   play(() => {
-    team = closed_morning()
-    tab = team.ann.open_tab("/mornings/{team.morning_id}")
+    team = Team()
+    morning = closed_morning(team)
+    tab = team.ann.open_tab("/mornings/{morning.id}")
     tab.click("Crossing at 200 m E, 200 m N")
     expect tab.texts(css(".crossing-card li")) == [
       "West at 05:40, 045° duet 283 m away",
@@ -52,8 +55,9 @@ test "choosing a crossing shows the bearings that made it and support it" with t
 
 test "the map steps through the morning, one chorus at a time" with test_tabs {
   play(() => {
-    team = closed_morning()
-    tab = team.ann.open_tab("/mornings/{team.morning_id}")
+    team = Team()
+    morning = closed_morning(team)
+    tab = team.ann.open_tab("/mornings/{morning.id}")
     expect tab.texts(css(".choruses button"))
       == ["Whole morning", "05:40", "06:10", "06:30", "06:33", "07:00"]
     expect tab.count(css(".choruses .heard")) == 3 + 3 + 1 + 1 + 2
@@ -75,8 +79,9 @@ test "the map steps through the morning, one chorus at a time" with test_tabs {
 // groups.tests works out where this group is.
 test "a likely group is listed and ringed, and leads to its song" with test_tabs {
   play(() => {
-    team = closed_morning()
-    tab = team.ann.open_tab("/mornings/{team.morning_id}")
+    team = Team()
+    morning = closed_morning(team)
+    tab = team.ann.open_tab("/mornings/{morning.id}")
     expect tab.is_visible("1 likely group") and tab.texts(css(".groups b")) == ["186 m E, 201 m N"]
     expect place_of(tab, css(".group")) == "translate(349.73 372.6)"
     expect tab.texts(css(".group, .group-number")) == ["1", "1"]
@@ -89,8 +94,9 @@ test "a likely group is listed and ringed, and leads to its song" with test_tabs
 test "a group's ring is its true 200 m and is in the legend, and its number hides no crossing"
     with test_tabs {
   play(() => {
-    team = closed_morning()
-    tab = team.ann.open_tab("/mornings/{team.morning_id}")
+    team = Team()
+    morning = closed_morning(team)
+    tab = team.ann.open_tab("/mornings/{morning.id}")
     expect ["cx", "cy", "r"].map(name => tab.attribute(css(".ring"), name) else "")
       == ["349.73", "372.6", "146.67"]
     expect tab.has_text(css("figcaption"), "Within 200 m of a likely group")
@@ -108,11 +114,12 @@ test "a group's ring is its true 200 m and is in the legend, and its number hide
 test "a number keeps clear of a crossing that's in its usual place, on any screen" with test_tabs {
   play(() => {
     team = Team()
-    for bearing in [heard(540, 45), heard(610, 45)] { team.report(team.ann, bearing) }
-    for bearing in [heard(540, 315), heard(610, 355)] { team.report(team.bo, bearing) }
-    team.report(team.cy, heard(540, 180))
-    team.close()
-    tab = team.ann.open_tab("/mornings/{team.morning_id}")
+    morning = TestMorning(team)
+    for bearing in [heard(540, 45), heard(610, 45)] { morning.report(team.ann, bearing) }
+    for bearing in [heard(540, 315), heard(610, 355)] { morning.report(team.bo, bearing) }
+    morning.report(team.cy, heard(540, 180))
+    morning.close()
+    tab = team.ann.open_tab("/mornings/{morning.id}")
     expect place_of(tab, css(".group > g")) == "translate(-103.71 -103.71)"
     for width in [390, 1280] {
       tab.resize(width, 900)
@@ -128,10 +135,11 @@ test "on a phone, a morning's grid lines and rays keep off the numbers along the
   part = each("listen", "posts", "map")
   play(() => {
     team = Team()
-    team.leader.send(Server.posts.add(team.morning_id, post_at("Far west", -800, 100)))
-    team.report(team.ann, heard(540, 45))
-    if part == "map" { team.close() }
-    tab = team.ann.open_tab("/mornings/{team.morning_id}?tab={part}")
+    morning = TestMorning(team)
+    team.leader.send(Server.posts.add(morning.id, post_at("Far west", -800, 100)))
+    morning.report(team.ann, heard(540, 45))
+    if part == "map" { morning.close() }
+    tab = team.ann.open_tab("/mornings/{morning.id}?tab={part}")
     tab.resize(390, 800)
     expect tab.texts(css(".lines text[y='0']"))
       == ["-800", "-600", "-400", "-200", "0", "200", "400"]
@@ -151,11 +159,12 @@ test "on a phone, a morning's grid lines and rays keep off the numbers along the
 test "a listener's screen turns into the map when the leader closes the morning" with test_tabs {
   play(() => {
     team = Team()
-    team.report(team.ann, heard(540, 45))
-    team.report(team.bo, heard(540, 315))
-    tab = team.ann.open_tab("/mornings/{team.morning_id}?tab=map")
+    morning = TestMorning(team)
+    morning.report(team.ann, heard(540, 45))
+    morning.report(team.bo, heard(540, 315))
+    tab = team.ann.open_tab("/mornings/{morning.id}?tab=map")
     expect tab.count(css(".ray")) == 1 and tab.count(css(".crossing")) == 0
-    team.close()
+    morning.close()
     expect becomes_true(15s, () => tab.count(css(".ray")) == 2 and tab.count(css(".crossing")) == 1)
   })
 }
@@ -163,8 +172,9 @@ test "a listener's screen turns into the map when the leader closes the morning"
 test "a morning with no songs says so" with test_tabs {
   play(() => {
     team = Team()
-    team.close()
-    expect team.ann.open_tab("/mornings/{team.morning_id}").is_visible("A silent morning")
+    morning = TestMorning(team)
+    morning.close()
+    expect team.ann.open_tab("/mornings/{morning.id}").is_visible("A silent morning")
   })
 }
 

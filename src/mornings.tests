@@ -3,7 +3,8 @@ import server/scenarios { anonymous }
 import ../share/survey { Offset }
 import ./account { joined, signed_in }
 import ./helpers/hearings { heard }
-import ./helpers/team { Team, morning_on, post_at }
+import ./helpers/team { Team }
+import ./helpers/test_morning { TestMorning, morning_on, post_at }
 import ./main { play }
 import ./people { id_of }
 
@@ -39,14 +40,15 @@ test "a listener or a visitor can't plan a morning" with test_tabs {
 test "the next morning starts with the last one's posts, and none of its songs" with test_tabs {
   play(() => {
     team = Team()
-    team.report(team.ann, heard(540, 45))
-    team.finish(team.ann)
+    morning = TestMorning(team)
+    morning.report(team.ann, heard(540, 45))
+    morning.finish(team.ann)
     team.leader.send(Server.people.set_disabled(id_of(team.leader, "bo"), true))
     tab = team.leader.open_tab("/")
     tab.click("Plan a morning")
     tab.type("Date", "2027-03-02")
     tab.click("Create morning")
-    expect tab.texts(css("h1")) == ["Maromizaha"] and tab.address() != "/mornings/{team.morning_id}"
+    expect tab.texts(css("h1")) == ["Maromizaha"] and tab.address() != "/mornings/{morning.id}"
     expect tab.texts(css(".posts td:nth-child(2)")) == ["ann", "Nobody yet", "cy"]
     expect tab.texts(css(".posts td:nth-child(3)")) == ["0 m", "400 m", "200 m"]
     expect tab.texts(css(".posts td:nth-child(5)")) == ["0", "0", "0"]
@@ -78,11 +80,12 @@ const deleted_notice = "The morning that you chose has been deleted. Choose agai
 test "a morning that's planned elsewhere doesn't change whose posts a new one gets" with test_tabs {
   play(() => {
     team = Team()
+    morning = TestMorning(team)
     tab = planning(team)
     tab.type("Date", "2027-03-09")
     _ = plan_elsewhere(team, morning_on("2027-03-06", "Mantadia"))
     wait(5s)
-    expect tab.has_text(css(".mornings"), "Mantadia") and tab.value(posts_choice) == team.morning_id
+    expect tab.has_text(css(".mornings"), "Mantadia") and tab.value(posts_choice) == morning.id
     tab.click("Create morning")
     expect tab.texts(css(".posts .post-name")) == ["West", "East", "North"]
   })
@@ -93,10 +96,11 @@ test "if the chosen morning is deleted, the leader is told, and has to choose ag
   has_heard = each(true, false)
   play(() => {
     team = Team()
+    morning = TestMorning(team)
     tab = planning(team)
     tab.type("Date", "2027-03-09")
     if not has_heard { tab.set_network(:offline) }
-    delete_elsewhere(team, team.morning_id)
+    delete_elsewhere(team, morning.id)
     wait(5s)
     expect tab.screen().contains(deleted_notice) == has_heard
     for _ in 0..2 {
@@ -148,7 +152,8 @@ test "whatever happens elsewhere, only the leader changes an open plan" (
   set_time_limit(2m)
   play(() => {
     team = Team()
-    if start is :no_mornings { delete_elsewhere(team, team.morning_id) }
+    morning = TestMorning(team)
+    if start is :no_mornings { delete_elsewhere(team, morning.id) }
     if start is :chosen_by_hand {
       _ = plan_elsewhere(team, morning_on("2027-03-04", "Mantadia"))
     }
@@ -164,7 +169,7 @@ test "whatever happens elsewhere, only the leader changes an open plan" (
     }
 
     is_gone = start is not :no_mornings
-      and team.leader.send(Server.mornings.list()).all(it => it.id != team.morning_id)
+      and team.leader.send(Server.mornings.list()).all(it => it.id != morning.id)
     tab.type("Site", "Ankafobe")
     tab.type("Date", "2027-03-09")
     tab.click("Create morning")
@@ -178,10 +183,11 @@ test "whatever happens elsewhere, only the leader changes an open plan" (
 test "correcting a closed morning's declination moves its crossings, and shows" with test_tabs {
   play(() => {
     team = Team()
-    team.report(team.ann, heard(540, 60))
-    team.report(team.bo, heard(540, 330))
-    team.close()
-    tab = team.leader.open_tab("/mornings/{team.morning_id}")
+    morning = TestMorning(team)
+    morning.report(team.ann, heard(540, 60))
+    morning.report(team.bo, heard(540, 330))
+    morning.close()
+    tab = team.leader.open_tab("/mornings/{morning.id}")
     expect tab.is_visible("Crossing at 300 m E, 173 m N")
     tab.click("Edit the morning")
     expect not tab.is_visible("Delete morning")
@@ -198,11 +204,12 @@ test "correcting a closed morning's declination moves its crossings, and shows" 
 test "a morning's date, site and declination can all be corrected" {
   play(() => {
     team = Team()
+    morning = TestMorning(team)
     date = time.Date { year: 2027, month: 2, day: 28 }
     corrected = Details { date, site: "Mantadia", declination: -15 }
-    change = Edit.of(team.overview().details, corrected)
-    _ = team.leader.send(Server.mornings.change(team.morning_id, change))
-    expect team.overview().details == corrected
+    change = Edit.of(morning.overview().details, corrected)
+    _ = team.leader.send(Server.mornings.change(morning.id, change))
+    expect morning.overview().details == corrected
     expect team.ann.send(Server.mornings.list()).map(it => it.details) == [corrected]
   })
 }
@@ -210,32 +217,36 @@ test "a morning's date, site and declination can all be corrected" {
 test "moving a post only counts as a correction once the morning is closed" {
   play(() => {
     team = Team()
-    move_west(team, 10)
-    team.close()
-    move_west(team, 10)
-    expect team.overview().corrected_at is none
-    move_west(team, 20)
-    expect team.overview().corrected_at is not none
+    morning = TestMorning(team)
+    move_west(morning, 10)
+    morning.close()
+    move_west(morning, 10)
+    expect morning.overview().corrected_at is none
+    move_west(morning, 20)
+    expect morning.overview().corrected_at is not none
   })
 }
 
-fn move_west(team: Team, east: Offset) {
-  west = team.post("West")
+fn move_west(morning: TestMorning, east: Offset) {
+  west = morning.post("West")
   var moved = copy west.details
   moved.position.east = east
-  _ = team.leader.send(Server.posts.change(team.morning_id, west.id, Edit.of(west.details, moved)))
+  _ = morning.team.leader.send(
+    Server.posts.change(morning.id, west.id, Edit.of(west.details, moved))
+  )
 }
 
 test "a leader deletes a morning that isn't needed" with test_tabs {
   play(() => {
     team = Team()
-    tab = team.leader.open_tab("/mornings/{team.morning_id}")
+    morning = TestMorning(team)
+    tab = team.leader.open_tab("/mornings/{morning.id}")
     tab.click("Edit the morning")
     tab.click("Delete morning")
     tab.click("Delete")
     expect tab.address() == "/" and tab.is_visible("No mornings yet")
     expect team.ann.send(Server.mornings.list()).is_empty()
-    expect team.report(team.ann, heard(540, 45)) fails e
+    expect morning.report(team.ann, heard(540, 45)) fails e
       and e.message == "You have no post in that morning."
   })
 }
@@ -243,15 +254,16 @@ test "a leader deletes a morning that isn't needed" with test_tabs {
 test "a morning isn't deleted or changed by a listener, or deleted once it has songs or is closed" {
   play(() => {
     team = Team()
-    (id, details) = (team.morning_id, team.overview().details)
+    morning = TestMorning(team)
+    (id, details) = (morning.id, morning.overview().details)
     deleting = Server.mornings.delete(id, Seen.of(details))
     changing = Server.mornings.change(id, Edit.of(details, Details { ..details, declination: 5 }))
     expect team.ann.send(deleting) fails e and e.kind is :forbidden
     expect team.ann.send(changing) fails e and e.kind is :forbidden
 
-    team.report(team.ann, heard(540, 45))
+    morning.report(team.ann, heard(540, 45))
     expect team.leader.send(deleting) fails e and e.message.starts_with("Songs have been reported")
-    team.close()
+    morning.close()
     expect team.leader.send(deleting) fails e and e.message.starts_with("This morning is closed")
   })
 }

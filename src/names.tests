@@ -6,7 +6,8 @@ import server/scenarios
 import server/store
 import ../share/survey { Position }
 import ./helpers/hearings { heard }
-import ./helpers/team { Team, morning_details, post_at }
+import ./helpers/team { Team }
+import ./helpers/test_morning { TestMorning, morning_details, post_at }
 import ./helpers/test_survey { group_at }
 import ./main { play, play_after }
 import ./mornings
@@ -22,13 +23,17 @@ with scenarios
 
 type Named = post | group
 
-// Where the names go, which is the team's morning or a survey.
+// Where the names go, which is a morning or a survey.
 data Roster { team: Team, kind: Named, id: Text }
 
 fn Roster.new(kind: Named) -> Roster {
   team = Team()
-  survey_id = team.leader.send(Server.surveys.create(SurveyDetails { name: "March" }))
-  Roster { team, kind, id: if kind is :post { copy team.morning_id } else { survey_id } }
+  id = match kind {
+    :post => TestMorning(team).id
+    :group => team.leader.send(Server.surveys.create(SurveyDetails { name: "March" }))
+  }
+
+  Roster { team, kind, id }
 }
 
 // It's `east` meters along a line that has nothing else on it.
@@ -188,16 +193,17 @@ fn play_on_look_alikes(scene: fn()) {
 
 test "a morning with two such posts still takes listeners and songs, closes, and can be copied" {
   play_on_look_alikes(() => {
-    team = Team { ..Team(), morning_id: "0" }
-    for i, post in team.overview().posts {
+    team = Team()
+    morning = TestMorning { team, id: "0" }
+    for i, post in morning.overview().posts {
       listener_id = id_of(team.leader, ["ann", "bo"][i])
       change = Edit.of(post.details, PostDetails { ..post.details, listener_id })
       _ = team.leader.send(Server.posts.change("0", post.id, change))
     }
 
-    team.report(team.ann, heard(540, 45))
-    team.report(team.bo, heard(540, 315))
-    team.close()
+    morning.report(team.ann, heard(540, 45))
+    morning.report(team.bo, heard(540, 315))
+    morning.close()
     expect team.ann.send(Server.results.of("0")).crossings.size == 1
     next_id = team.leader.send(Server.mornings.plan(morning_details("Old"), "0"))
     for id in ["0", next_id] {

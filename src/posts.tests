@@ -3,7 +3,8 @@ import test_tabs { becomes_true, css, wait }
 import server/scenarios
 import ./account { joined }
 import ./helpers/hearings { heard }
-import ./helpers/team { Team, morning_details, post_at }
+import ./helpers/team { Team }
+import ./helpers/test_morning { TestMorning, morning_details, post_at }
 import ./main { play }
 import ./mornings
 import ./people { id_of, invited }
@@ -13,14 +14,15 @@ with scenarios
 test "a listener sees a morning only while they have a post in it" {
   play(() => {
     (team, stranger) = (Team(), joined("mal"))
-    overview = Server.mornings.overview(team.morning_id)
+    morning = TestMorning(team)
+    overview = Server.mornings.overview(morning.id)
     expect team.ann.send(overview).posts.map(it => it.listener else "") == ["ann", "bo", "cy"]
     expect team.ann.send(Server.mornings.list())[0].my_post == "West"
     expect stranger.send(Server.mornings.list()).is_empty()
     expect stranger.send(overview) fails e and e.kind is :not_found
 
-    west = team.post("West")
-    team.leader.send(Server.posts.remove(team.morning_id, west.id, Seen.of(west.details)))
+    west = morning.post("West")
+    team.leader.send(Server.posts.remove(morning.id, west.id, Seen.of(west.details)))
     expect team.ann.send(overview) fails e and e.kind is :not_found
   })
 }
@@ -28,7 +30,8 @@ test "a listener sees a morning only while they have a post in it" {
 test "no two posts share a name, a spot or a listener, whether one is added or changed" {
   play(() => {
     team = Team()
-    north = team.post("North")
+    morning = TestMorning(team)
+    north = morning.post("North")
     clashes = [
       (post_at(" WEST", 9, 9), "Another post already has that name."),
       (post_at("South", 400, 0), "East is already at that spot."),
@@ -36,9 +39,9 @@ test "no two posts share a name, a spot or a listener, whether one is added or c
     ]
 
     for (details, message) in clashes {
-      changing = Server.posts.change(team.morning_id, north.id, Edit.of(north.details, details))
+      changing = Server.posts.change(morning.id, north.id, Edit.of(north.details, details))
       expect team.leader.send(changing) fails e and e.message == message
-      expect team.leader.send(Server.posts.add(team.morning_id, details)) fails e
+      expect team.leader.send(Server.posts.add(morning.id, details)) fails e
         and e.message == message
     }
   })
@@ -47,9 +50,10 @@ test "no two posts share a name, a spot or a listener, whether one is added or c
 test "a post can't be given to someone who has been disabled, or doesn't exist" {
   play(() => {
     (team, (_, leaver_id)) = (Team(), invited("di"))
+    morning = TestMorning(team)
     team.leader.send(Server.people.set_disabled(leaver_id, true))
     for id in [leaver_id, "nobody"] {
-      expect team.leader.send(Server.posts.add(team.morning_id, post_at("South", 9, 9, id))) fails e
+      expect team.leader.send(Server.posts.add(morning.id, post_at("South", 9, 9, id))) fails e
         and e.message.contains("disabled or removed")
     }
   })
@@ -58,14 +62,15 @@ test "a post can't be given to someone who has been disabled, or doesn't exist" 
 test "an invitee can be given a post, and isn't deleted from under it" {
   play(() => {
     team = Team()
+    morning = TestMorning(team)
     _ = team.leader.send(Server.people.invite("di", "di@example.com", :listener))
     di_id = id_of(team.leader, "di")
-    team.leader.send(Server.posts.add(team.morning_id, post_at("South", 9, 9, di_id)))
+    team.leader.send(Server.posts.add(morning.id, post_at("South", 9, 9, di_id)))
     expect team.leader.send(Server.people.withdraw(di_id)) fails e
       and e.message.starts_with("They have a post in a morning.")
 
-    south = team.post("South")
-    team.leader.send(Server.posts.remove(team.morning_id, south.id, Seen.of(south.details)))
+    south = morning.post("South")
+    team.leader.send(Server.posts.remove(morning.id, south.id, Seen.of(south.details)))
     team.leader.send(Server.people.withdraw(di_id))
   })
 }
@@ -73,14 +78,15 @@ test "an invitee can be given a post, and isn't deleted from under it" {
 test "a morning takes twelve posts, and no more" {
   play(() => {
     team = Team()
+    morning = TestMorning(team)
     for n in 4..=12 {
-      team.leader.send(Server.posts.add(team.morning_id, post_at("{n}", n, n)))
+      team.leader.send(Server.posts.add(morning.id, post_at("{n}", n, n)))
     }
 
-    expect team.leader.send(Server.posts.add(team.morning_id, post_at("13", 13, 13))) fails e
+    expect team.leader.send(Server.posts.add(morning.id, post_at("13", 13, 13))) fails e
       and e.message == "A morning can have up to 12 posts."
 
-    next = team.leader.send(Server.mornings.plan(morning_details("Mantadia"), team.morning_id))
+    next = team.leader.send(Server.mornings.plan(morning_details("Mantadia"), morning.id))
     expect team.leader.send(Server.mornings.overview(next)).posts.size == 12
   })
 }
@@ -88,9 +94,10 @@ test "a morning takes twelve posts, and no more" {
 test "of three posts that are given to one listener at once, just one is" {
   play(() => {
     (team, (_, di_id)) = (Team(), invited("di"))
+    morning = TestMorning(team)
     simulate(only: [], () => {
       replies = tasks.map_index(3, n => {
-        team.leader.post_call(Server.posts.add(team.morning_id, post_at("{n}", n, 9, di_id)))
+        team.leader.post_call(Server.posts.add(morning.id, post_at("{n}", n, 9, di_id)))
       })
 
       expect replies.count(reply => reply.status() == 200) == 1
@@ -102,16 +109,15 @@ test "of three posts that are given to one listener at once, just one is" {
 test "a post that another leader has changed isn't changed or removed from an old screen" {
   play(() => {
     team = Team()
-    west = team.post("West")
-    moving =
-      Server.posts.change(team.morning_id, west.id, Edit.of(west.details, post_at("W", 1, 1)))
+    morning = TestMorning(team)
+    west = morning.post("West")
+    moving = Server.posts.change(morning.id, west.id, Edit.of(west.details, post_at("W", 1, 1)))
     _ = team.leader.send(moving)
     stale = Edit.of(west.details, post_at("West", 2, 2))
-    expect team.leader.send(Server.posts.change(team.morning_id, west.id, stale)) fails e
+    expect team.leader.send(Server.posts.change(morning.id, west.id, stale)) fails e
       and e.code == "changed_elsewhere"
-    expect team.leader.send(
-      Server.posts.remove(team.morning_id, west.id, Seen.of(west.details))
-    ) fails e and e.code == "changed_elsewhere"
+    expect team.leader.send(Server.posts.remove(morning.id, west.id, Seen.of(west.details))) fails e
+      and e.code == "changed_elsewhere"
   })
 }
 
@@ -120,7 +126,8 @@ test "a post that another leader has changed isn't changed or removed from an ol
 test "a leader adds a post, corrects it and removes it" with test_tabs {
   play(() => {
     (team, _) = (Team(), joined("di"))
-    tab = team.leader.open_tab("/mornings/{team.morning_id}")
+    morning = TestMorning(team)
+    tab = team.leader.open_tab("/mornings/{morning.id}")
     tab.click("Add a post")
     tab.type("Name", "South")
     tab.type("East of camp (m)", "-1250")
@@ -145,7 +152,8 @@ test "a leader adds a post, corrects it and removes it" with test_tabs {
 test "the plan draws each post where it is, and camp" with test_tabs {
   play(() => {
     team = Team()
-    tab = team.leader.open_tab("/mornings/{team.morning_id}")
+    morning = TestMorning(team)
+    tab = team.leader.open_tab("/mornings/{morning.id}")
     place = "transform"
     expect tab.attribute(css(".grid-map .camp"), place) == "translate(213.33 520)"
     expect tab.attribute(css(".grid-map .post", text: "East"), place) == "translate(506.67 520)"
@@ -159,7 +167,8 @@ test "the plan draws each post where it is, and camp" with test_tabs {
 test "a mistake in a post is explained, and what was typed stays" with test_tabs {
   play(() => {
     team = Team()
-    tab = team.leader.open_tab("/mornings/{team.morning_id}")
+    morning = TestMorning(team)
+    tab = team.leader.open_tab("/mornings/{morning.id}")
     tab.click("Edit North")
     tab.type("East of camp (m)", "60000")
     tab.click("Save")
@@ -176,15 +185,17 @@ test "a post whose first song comes as its listener is being changed can still b
     with test_tabs {
   play(() => {
     team = Team()
-    tab = team.leader.open_tab("/mornings/{team.morning_id}")
+    morning = TestMorning(team)
+    tab = team.leader.open_tab("/mornings/{morning.id}")
     tab.click("Edit West")
     tab.type("Listener", "Nobody yet")
     tab.type("East of camp (m)", "-50")
-    team.report(team.ann, heard(540, 45))
+    morning.report(team.ann, heard(540, 45))
     expect becomes_true(15s, () => tab.is_disabled(css("dialog select")))
     wait(1s)
     tab.click("Save")
-    expect team.post("West").details.position.east == -50 and team.post("West").listener == "ann"
+    expect morning.post("West").details.position.east == -50
+      and morning.post("West").listener == "ann"
   })
 }
 
@@ -194,17 +205,16 @@ test "a locked listener is always the saved one, and the rest of the form saves"
   is_handed_over_first = each(false, true)
   play(() => {
     team = Team()
-    (tab, west) = (team.leader.open_tab("/mornings/{team.morning_id}"), team.post("West"))
+    morning = TestMorning(team)
+    (tab, west) = (team.leader.open_tab("/mornings/{morning.id}"), morning.post("West"))
     tab.click("Edit West")
     tab.type("Listener", choice)
     tab.type("Name", "Ridge")
 
     (name, listener) = if is_handed_over_first { ("di", joined("di")) } else { ("ann", team.ann) }
     saved = post_at("West", 0, 0, id_of(team.leader, name))
-    _ = team.leader.send(
-      Server.posts.change(team.morning_id, west.id, Edit.of(west.details, saved))
-    )
-    team.report(listener, heard(540, 45))
+    _ = team.leader.send(Server.posts.change(morning.id, west.id, Edit.of(west.details, saved)))
+    morning.report(listener, heard(540, 45))
     wait(5s)
     expect tab.is_disabled(css("dialog select"))
     expect tab.value(css("dialog select")) == saved.listener_id
@@ -212,13 +222,14 @@ test "a locked listener is always the saved one, and the rest of the form saves"
     // The first press only points out someone else's change.
     if is_handed_over_first { tab.click("Save") }
     tab.click("Save")
-    expect team.post("Ridge").listener == name
+    expect morning.post("Ridge").listener == name
   })
 }
 
 test "a listener finds their morning, and can't edit its posts" with test_tabs {
   play(() => {
     team = Team()
+    morning = TestMorning(team)
     tab = team.bo.open_tab("/")
     expect tab.texts(css(".summary p")) == ["Mar 1, 2027 · 3 posts", "Your post: East"]
     tab.click("Maromizaha")
@@ -226,7 +237,7 @@ test "a listener finds their morning, and can't edit its posts" with test_tabs {
     expect tab.texts(css(".posts .post-name")) == ["West", "East", "North"]
     expect not tab.is_visible("Add a post") and not tab.is_visible("Edit East")
 
-    (id, east) = (team.morning_id, team.post("East"))
+    (id, east) = (morning.id, morning.post("East"))
     moved = post_at("East", 9, 9)
     expect team.bo.send(Server.posts.add(id, moved)) fails e and e.kind is :forbidden
     expect team.bo.send(Server.posts.change(id, east.id, Edit.of(east.details, moved))) fails e

@@ -1,7 +1,8 @@
 import server/scenarios
 import ./account { joined }
 import ./helpers/hearings { heard }
-import ./helpers/team { Team, morning_details }
+import ./helpers/team { Team }
+import ./helpers/test_morning { TestMorning, morning_details }
 import ./main { play }
 import ./mornings { Details }
 import ./set_aside { BearingId }
@@ -11,15 +12,16 @@ with scenarios
 test "nobody gets the results until the morning is closed, and a stranger never does" {
   play(() => {
     (team, stranger) = (Team(), joined("mal"))
-    team.report(team.ann, heard(540, 45))
-    asking = Server.results.of(team.morning_id)
+    morning = TestMorning(team)
+    morning.report(team.ann, heard(540, 45))
+    asking = Server.results.of(morning.id)
     for person in [copy team.leader, copy team.ann, copy team.bo] {
       expect person.send(asking) fails e
         and e.message == "The bearings are hidden until the leader closes the morning."
     }
 
     expect stranger.send(asking) fails e and e.kind is :not_found
-    team.close()
+    morning.close()
     expect stranger.send(asking) fails e and e.kind is :not_found
     for person in [copy team.leader, copy team.ann, copy team.bo] {
       expect person.send(asking).bearings.map(it => it.bearing) == [heard(540, 45)]
@@ -30,12 +32,13 @@ test "nobody gets the results until the morning is closed, and a stranger never 
 test "bearings are crossed from their own posts, across the turn of the hour" {
   play(() => {
     team = Team()
-    team.report(team.cy, heard(700, 180))
-    team.report(team.ann, heard(601, 0))
-    team.report(team.bo, heard(559, 315))
-    team.close()
+    morning = TestMorning(team)
+    morning.report(team.cy, heard(700, 180))
+    morning.report(team.ann, heard(601, 0))
+    morning.report(team.bo, heard(559, 315))
+    morning.close()
 
-    results = team.cy.send(Server.results.of(team.morning_id))
+    results = team.cy.send(Server.results.of(morning.id))
     expect results.bearings.map(it => results.posts[it.post].details.name)
       == ["East", "West", "North"]
     point = Point { east: 0, north: 400 }
@@ -46,21 +49,22 @@ test "bearings are crossed from their own posts, across the turn of the hour" {
 
 test "a morning's declination turns its bearings, which never cross another morning's" {
   play(() => {
-    first = Team()
-    first.report(first.cy, heard(540, 180))
+    team = Team()
+    first = TestMorning(team)
+    first.report(team.cy, heard(540, 180))
     first.close()
 
     details = Details { ..morning_details("Mantadia"), declination: -15 }
-    second = Team { ..first, morning_id: first.leader.send(Server.mornings.plan(details)) }
+    second = TestMorning { team, id: team.leader.send(Server.mornings.plan(details)) }
     for post in first.overview().posts {
-      first.leader.send(Server.posts.add(second.morning_id, post.details))
+      team.leader.send(Server.posts.add(second.id, post.details))
     }
 
-    second.report(second.ann, heard(540, 60))
-    second.report(second.bo, heard(540, 330))
+    second.report(team.ann, heard(540, 60))
+    second.report(team.bo, heard(540, 330))
     second.close()
     point = Point { east: 200, north: 200 }
-    expect second.ann.send(Server.results.of(second.morning_id)).crossings
+    expect team.ann.send(Server.results.of(second.id)).crossings
       == [PlottedCrossing { first: 0, second: 1, support: [], point, angle: 90 }]
   })
 }
@@ -68,16 +72,17 @@ test "a morning's declination turns its bearings, which never cross another morn
 test "once the earliest bearing is set aside, a crossing still names its own bearings" {
   play(() => {
     team = Team()
-    team.report(team.cy, heard(542, 180))
-    team.report(team.cy, heard(539, 200))
-    team.report(team.bo, heard(540, 315))
-    team.report(team.ann, heard(541, 45))
-    echo = team.bearings_of(team.cy)[1].id
-    team.close()
-    doubted = BearingId { morning_id: team.morning_id, post_id: team.post("North").id, id: echo }
+    morning = TestMorning(team)
+    morning.report(team.cy, heard(542, 180))
+    morning.report(team.cy, heard(539, 200))
+    morning.report(team.bo, heard(540, 315))
+    morning.report(team.ann, heard(541, 45))
+    echo = morning.bearings_of(team.cy)[1].id
+    morning.close()
+    doubted = BearingId { morning_id: morning.id, post_id: morning.post("North").id, id: echo }
     team.leader.send(Server.set_aside.add(doubted, "An echo"))
 
-    results = team.ann.send(Server.results.of(team.morning_id))
+    results = team.ann.send(Server.results.of(morning.id))
     expect results.set_aside.map(it => it.bearing) == [heard(539, 200)]
     expect results.bearings.map(it => it.bearing)
       == [heard(540, 315), heard(541, 45), heard(542, 180)]

@@ -5,6 +5,7 @@ import ../share/bearing { Bearing }
 import ./helpers/hearings { heard }
 import ./helpers/page { report_by_form, tap_west_on_dial }
 import ./helpers/team { Team }
+import ./helpers/test_morning { TestMorning }
 import ./main { play }
 
 with scenarios, test_tabs
@@ -16,12 +17,15 @@ fn entered(tab: BrowserTab, form: Str = ".report") -> [Text; 2] {
   [tab.value(css("{form} [type=time]")), tab.value(css("{form} [inputmode=numeric]"))]
 }
 
-fn saved(team: Team) -> List<Bearing> { team.bearings_of(team.ann).map(it => it.bearing) }
+fn saved(morning: TestMorning) -> List<Bearing> {
+  morning.bearings_of(morning.team.ann).map(it => it.bearing)
+}
 
 test "with no signal, taps are refused in words, and the next try saves the song as it was" {
   play(() => {
     team = Team()
-    tab = team.ann.open_tab("/mornings/{team.morning_id}")
+    morning = TestMorning(team)
+    tab = team.ann.open_tab("/mornings/{morning.id}")
     tab.set_network(:offline)
     report_by_form(tab, "05:40", "45")
     tab.click("Just now")
@@ -30,21 +34,22 @@ test "with no signal, taps are refused in words, and the next try saves the song
     expect entered(tab) == ["05:40", "45"] and tab.is_visible(refusal)
     tab.set_network(:ok)
     tab.click("Report song")
-    expect saved(team) == [heard(540, 45)]
+    expect saved(morning) == [heard(540, 45)]
   })
 }
 
 test "with a slow reply, taps are refused until the song or its correction is saved" {
   play(() => {
     team = Team()
-    tab = team.ann.open_tab("/mornings/{team.morning_id}")
+    morning = TestMorning(team)
+    tab = team.ann.open_tab("/mornings/{morning.id}")
     tab.set_network(:late_reply(3s))
     report_by_form(tab, "05:40", "45")
     tab.click("Just now")
     tap_west_on_dial(tab)
     expect entered(tab) == ["05:40", "45"] and tab.is_visible(refusal)
     wait(10s)
-    expect saved(team) == [heard(540, 45)]
+    expect saved(morning) == [heard(540, 45)]
     tab.click("OK")
     tap_west_on_dial(tab)
     expect entered(tab) == ["", "270"] and not tab.is_visible(refusal)
@@ -56,14 +61,15 @@ test "with a slow reply, taps are refused until the song or its correction is sa
     tap_west_on_dial(tab, "dialog")
     expect entered(tab, "dialog") == ["05:40", "54"]
     wait(10s)
-    expect saved(team) == [heard(540, 54)] and tab.is_visible(refusal)
+    expect saved(morning) == [heard(540, 54)] and tab.is_visible(refusal)
   })
 }
 
 test "on a phone, nothing covers the refusal while the page waits for the server" {
   play(() => {
     team = Team()
-    tab = team.ann.open_tab("/mornings/{team.morning_id}")
+    morning = TestMorning(team)
+    tab = team.ann.open_tab("/mornings/{morning.id}")
     tab.resize(390, 800)
     tab.set_network(:offline)
     report_by_form(tab, "05:40", "45")
@@ -92,8 +98,9 @@ test "wherever a form is tapped while it's being sent, its song is saved as it w
   is_correction = each(false, true)
   play(() => {
     team = Team()
-    if is_correction { team.report(team.ann, heard(530, 10)) }
-    tab = team.ann.open_tab("/mornings/{team.morning_id}")
+    morning = TestMorning(team)
+    if is_correction { morning.report(team.ann, heard(530, 10)) }
+    tab = team.ann.open_tab("/mornings/{morning.id}")
     if is_correction { tab.click("Correct 05:30 at 010°") }
     form = if is_correction { "dialog form" } else { ".report" }
     tab.type(css("{form} [type=time]"), "05:40")
@@ -104,7 +111,7 @@ test "wherever a form is tapped while it's being sent, its song is saved as it w
     wait(1m)
     tab.set_network(:ok)
     tab.click(css("{form} .primary"))
-    expect saved(team) == [heard(540, 45)]
+    expect saved(morning) == [heard(540, 45)]
   })
 }
 
@@ -127,8 +134,9 @@ test "however a tap is made, it's refused in words until the sending ends, and t
   (gesture, ending) = (each(Gesture.all), each(Ending.all))
   play(() => {
     team = Team()
-    if ending is :refused { team.report(team.ann, heard(540, 45)) }
-    tab = team.ann.open_tab("/mornings/{team.morning_id}")
+    morning = TestMorning(team)
+    if ending is :refused { morning.report(team.ann, heard(540, 45)) }
+    tab = team.ann.open_tab("/mornings/{morning.id}")
     match ending {
       :saved | :refused => tab.set_network(:late_reply(3s))
       :unreachable => tab.set_network(:offline)
@@ -144,7 +152,7 @@ test "however a tap is made, it's refused in words until the sending ends, and t
     if ending is :unreachable { wait(40s) }
     tab.set_network(:ok)
     expect becomes_true(1m, () => tab.count(css(".report[aria-busy]")) == 0)
-    expect saved(team) == if ending is :unreachable { [] } else { [heard(540, 45)] }
+    expect saved(morning) == if ending is :unreachable { [] } else { [heard(540, 45)] }
 
     tab.click("OK")
     gesture.make(tab)

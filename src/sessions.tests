@@ -4,14 +4,15 @@ import server/scenarios { anonymous, checkpoint, day, move_clock }
 import ./account { mailed_code, sign_in_by_form, signed_in }
 import ./helpers/page { tap_west_on_dial }
 import ./helpers/team { Team }
+import ./helpers/test_morning { TestMorning }
 import ./main { play }
 import ./people { id_of }
 import ./reset
 
 with scenarios, test_tabs
 
-fn with_unsent_song(team: Team) -> BrowserTab {
-  tab = team.ann.open_tab("/mornings/{team.morning_id}")
+fn with_unsent_song(morning: TestMorning) -> BrowserTab {
+  tab = morning.team.ann.open_tab("/mornings/{morning.id}")
   tab.type("Song began at", "05:47")
   tab.type("Compass bearing (°)", "273")
   tab.type("Note", "duet")
@@ -62,7 +63,8 @@ test "however a session ends, its song is back for its listener, and nobody else
   (ending, meanwhile) = (each(Ending.all), each(Meanwhile.all))
   play(() => {
     team = Team()
-    (first, address) = (with_unsent_song(team), "/mornings/{team.morning_id}")
+    morning = TestMorning(team)
+    (first, address) = (with_unsent_song(morning), "/mornings/{morning.id}")
     expect shows_the_song(first)
     password = ending.bring_about(team, first)
     first.close()
@@ -90,7 +92,8 @@ test "a song from Just now and the dial is back too" {
   ending = each(Ending.password_change, :thirty_days)
   play(() => {
     team = Team()
-    tab = team.ann.open_tab("/mornings/{team.morning_id}")
+    morning = TestMorning(team)
+    tab = team.ann.open_tab("/mornings/{morning.id}")
     tab.click("Just now")
     tap_west_on_dial(tab)
     password = ending.bring_about(team, tab)
@@ -104,7 +107,8 @@ test "a song from Just now and the dial is back too" {
 test "a song that finds its session ended isn't shown to someone who signs in over it" {
   play(() => {
     team = Team()
-    tab = with_unsent_song(team)
+    morning = TestMorning(team)
+    tab = with_unsent_song(morning)
     tab.set_network(:late_request(1s))
     tab.click("Report song")
     password = Ending.password_change.bring_about(team, tab)
@@ -131,7 +135,8 @@ test "signing out takes an unsent song off the device, wherever it is" {
   whereabouts = each(Whereabouts.all)
   play(() => {
     team = Team()
-    first = with_unsent_song(team)
+    morning = TestMorning(team)
+    first = with_unsent_song(morning)
     is_elsewhere = whereabouts is :another_tab | :closed_tab | :being_sent
     tab = if is_elsewhere { team.ann.open_tab("/account") } else { first }
     if whereabouts is :being_sent | :in_doubt {
@@ -146,7 +151,7 @@ test "signing out takes an unsent song off the device, wherever it is" {
     tab.click("Sign out")
     wait(1m)
     tab.set_network(:ok)
-    tab.visit("/mornings/{team.morning_id}")
+    tab.visit("/mornings/{morning.id}")
     sign_in_by_form(tab, "ann", "a-password")
     wait(10s)
     expect tab.is_visible("0 songs reported") and not shows_the_song(tab)

@@ -4,6 +4,7 @@ import ./helpers/hearings { heard }
 import ./helpers/page { morning_csv }
 import ./helpers/sample_mornings { closed_morning }
 import ./helpers/team { Team }
+import ./helpers/test_morning { TestMorning }
 import ./main { play }
 
 with scenarios
@@ -11,9 +12,10 @@ with scenarios
 test "a bearing that's set aside leaves the map, stays on record, and can be restored"
     with test_tabs {
   play(() => {
-    team = closed_morning()
-    camp = team.leader.open_tab("/mornings/{team.morning_id}?tab=bearings")
-    west = team.ann.open_tab("/mornings/{team.morning_id}")
+    team = Team()
+    morning = closed_morning(team)
+    camp = team.leader.open_tab("/mornings/{morning.id}?tab=bearings")
+    west = team.ann.open_tab("/mornings/{morning.id}")
     west.click("Crossing at 170 m E, 170 m N")
     camp.click("Set aside North at 05:42, 184°")
     camp.type("Reason", "An echo")
@@ -38,14 +40,15 @@ test "a bearing that's set aside leaves the map, stays on record, and can be res
 test "a bearing is set aside by a leader, after closing, and once" {
   play(() => {
     team = Team()
-    team.report(team.ann, heard(540, 45))
-    id = team.bearings_of(team.ann)[0].id
-    bearing = BearingId { morning_id: team.morning_id, post_id: team.post("West").id, id }
+    morning = TestMorning(team)
+    morning.report(team.ann, heard(540, 45))
+    id = morning.bearings_of(team.ann)[0].id
+    bearing = BearingId { morning_id: morning.id, post_id: morning.post("West").id, id }
     setting_aside = Server.set_aside.add(bearing, "An echo")
     expect team.leader.send(setting_aside) fails e
       and e.message.ends_with("once the morning is closed.")
 
-    team.close()
+    morning.close()
     expect team.ann.send(setting_aside) fails e and e.kind is :forbidden
     team.leader.send(setting_aside)
     expect team.leader.send(setting_aside) fails e

@@ -5,7 +5,8 @@ import test_tabs { BrowserTab, becomes_true, css, wait }
 import server/scenarios
 import ./helpers/sample_mornings { from_north, listen_on }
 import ./helpers/team { Team }
-import ./helpers/test_survey { Surveyed, group_at, survey_of }
+import ./helpers/test_morning { TestMorning }
+import ./helpers/test_survey { TestSurvey, group_at, survey_of }
 import ./main { play }
 import ./people { id_of }
 import ./set_aside
@@ -14,18 +15,21 @@ import ./surveys { SurveyDetails }
 with scenarios
 
 // March 1 has a likely group at (200, 200). March 2 has one at (290, 280) and one at (816, 388).
-fn two_mornings() -> Surveyed {
+fn two_mornings() -> TestSurvey {
   team = Team()
+  today = TestMorning(team)
   mornings = [
-    listen_on(team, 1, [(540, 45, 315, 180), (640, 45, 315, 180)]),
-    listen_on(team, 2, [(550, 46, 337, 163), (610, 63, 49, 109)]),
+    listen_on(today, 1, [(540, 45, 315, 180), (640, 45, 315, 180)]),
+    listen_on(today, 2, [(550, 46, 337, 163), (610, 63, 49, 109)]),
   ]
 
   for morning in mornings { morning.close() }
   survey_of(team, mornings)
 }
 
-fn opened(morning: Team) -> BrowserTab { morning.leader.open_tab("/mornings/{morning.morning_id}") }
+fn opened(morning: TestMorning) -> BrowserTab {
+  morning.team.leader.open_tab("/mornings/{morning.id}")
+}
 
 // Each likely group's lines, from top to bottom.
 fn lines(tab: BrowserTab) -> List<Text> {
@@ -79,7 +83,7 @@ test "there's a line for each survey, newest first, until the morning is in none
 
     leader.send(Server.surveys.delete(id, Seen.of(details)))
     expect comes_to(tab, at_first)
-    march.change(it => { it.morning_ids = [march.mornings[0].morning_id] })
+    march.change(it => { it.morning_ids = [march.mornings[0].id] })
     expect comes_to(tab, ["", ""]) and not tab.screen().contains("survey")
   })
 }
@@ -89,7 +93,7 @@ test "the lines follow a bearing that's set aside, in this morning or another" w
     march = two_mornings()
     [first, second] = march.mornings else never
     (first_tab, second_tab) = (opened(first), opened(second))
-    second.leader.send(Server.set_aside.add(from_north(second, 163), "An echo"))
+    second.team.leader.send(Server.set_aside.add(from_north(second, 163), "An echo"))
     expect comes_to(second_tab, ["Unnamed 2, Heard once, in March"])
     expect second_tab.texts(css(".group-number, .groups b")) == ["1", "816 m E, 388 m N"]
     expect comes_to(first_tab, ["Unnamed 1, Heard once, in March"])
@@ -99,7 +103,7 @@ test "the lines follow a bearing that's set aside, in this morning or another" w
 test "two likely groups that merged have the same line" with test_tabs {
   play(() => {
     team = Team()
-    morning = listen_on(team, 1, [(540, 45, 315, 180), (640, 24, 336, 180)])
+    morning = listen_on(TestMorning(team), 1, [(540, 45, 315, 180), (640, 24, 336, 180)])
     morning.close()
     survey_of(team, [morning]).change(it => { it.name = "Single" })
     tab = opened(morning)
@@ -112,7 +116,7 @@ test "a listener gets no lines, and a leader who's made a listener loses them" w
   play(() => {
     march = two_mornings()
     (leader, ann) = (march.team.leader, march.team.ann)
-    tab = ann.open_tab("/mornings/{march.mornings[1].morning_id}")
+    tab = ann.open_tab("/mornings/{march.mornings[1].id}")
     wait(15s)
     expect lines(tab) == ["", ""] and not tab.received_text().contains("Unnamed")
     expect tab.count(css("[role=alert]")) == 0 and not tab.screen().contains("survey")
@@ -146,9 +150,9 @@ test "the map and the tables don't wait for a merge, and no line is left over fr
   play(() => {
     march = two_mornings()
     second = march.mornings[1]
-    tab = second.leader.open_tab("/")
+    tab = second.team.leader.open_tab("/")
     tab.set_network(:lost_reply(test_server.every_time), only: merging)
-    tab.visit("/mornings/{second.morning_id}")
+    tab.visit("/mornings/{second.id}")
     expect lines(tab) == ["", ""] and tab.is_visible(waiting) and tab.count(css(".ray")) == 6
     tab.click("Bearings")
     expect tab.count(css("tbody tr")) == 6
@@ -158,7 +162,7 @@ test "the map and the tables don't wait for a merge, and no line is left over fr
 
     // Group 2 becomes group 1, and mustn't take over that one's line.
     tab.set_network(:lost_reply(test_server.every_time), only: merging)
-    second.leader.send(Server.set_aside.add(from_north(second, 163), "An echo"))
+    second.team.leader.send(Server.set_aside.add(from_north(second, 163), "An echo"))
     expect becomes_true(15s, () => tab.count(css(".ray")) == 5)
     wait(1m)
     expect lines(tab) == [""] and tab.is_visible(waiting)
@@ -196,7 +200,7 @@ test "a save that can't change a survey, or a look at a table, doesn't merge it 
     march = two_mornings()
     tab = opened(march.mornings[1])
     tab.set_network(:lost_reply(test_server.every_time), only: merging, optional: true)
-    march.add(listen_on(march.team, 4, [(540, 63, 49, 109)]))
+    march.add(march.listen_on(4, [(540, 63, 49, 109)]))
     for label in ["Crossings", "Map"] { tab.click(label) }
     wait(15s)
     expect lines(tab) == at_first

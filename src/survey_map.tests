@@ -3,19 +3,20 @@ import test_tabs { becomes_true, css, wait }
 import server/scenarios
 import ./helpers/page { place_of }
 import ./helpers/sample_mornings { listen_on }
-import ./helpers/team { Team, post_at }
-import ./helpers/test_survey { Surveyed, group_at, march_survey, survey_of }
+import ./helpers/team { Team }
+import ./helpers/test_morning { TestMorning, post_at }
+import ./helpers/test_survey { TestSurvey, group_at, march_survey, survey_of }
 import ./main { play }
 import ./posts
 
 with scenarios
 
 // It has a group of each status, and an open morning with a post of its own.
-fn mixed_survey() -> Surveyed {
+fn mixed_survey() -> TestSurvey {
   survey = march_survey()
   survey.enter(group_at("Stream", -184, 500))
-  waiting = listen_on(survey.team, 4, [(540, 63, 49, 109)])
-  waiting.leader.send(Server.posts.add(waiting.morning_id, post_at("South", 0, -900)))
+  waiting = survey.listen_on(4, [(540, 63, 49, 109)])
+  waiting.team.leader.send(Server.posts.add(waiting.id, post_at("South", 0, -900)))
   survey.add(waiting)
   survey
 }
@@ -83,16 +84,16 @@ test "picking a group, on the map or in the list, shows where each morning place
 const about_numbers = "A number is an unnamed group's."
 
 // Its likely groups are at (200, 200) and (816, 388).
-fn two_songs(team: Team) -> Team {
-  listen_on(team, 1, [(540, 45, 315, 180), (610, 63, 49, 109)])
+fn two_songs(team: Team) -> TestMorning {
+  listen_on(TestMorning(team), 1, [(540, 45, 315, 180), (610, 63, 49, 109)])
 }
 
 test "while a group is named 1, an unnamed one is labeled in full" with test_tabs {
   play(() => {
     morning = two_songs(Team())
     morning.close()
-    survey = survey_of(morning, [morning])
-    (tab, labels) = (morning.leader.open_tab("/surveys/{survey.id}"), css(".of-group"))
+    survey = survey_of(morning.team, [morning])
+    (tab, labels) = (morning.team.leader.open_tab("/surveys/{survey.id}"), css(".of-group"))
     expect tab.texts(labels) == ["1", "2"] and tab.has_text(css("figcaption"), about_numbers)
 
     survey.enter(group_at("1", 816, 388))
@@ -130,14 +131,14 @@ test "a bare number on the map is an unnamed group's, or else none of them has o
     morning = two_songs(Team())
     waiting = listen_on(morning, 2, [])
     if bearer is not :group {
-      id = if bearer is :post { morning.morning_id } else { waiting.morning_id }
-      morning.leader.send(Server.posts.add(id, post_at(naming.text, 600, 700)))
+      id = if bearer is :post { morning.id } else { waiting.id }
+      morning.team.leader.send(Server.posts.add(id, post_at(naming.text, 600, 700)))
     }
 
     morning.close()
-    survey = survey_of(morning, [morning, waiting])
+    survey = survey_of(morning.team, [morning, waiting])
     if bearer is :group { survey.enter(group_at(naming.text, 600, 900)) }
-    tab = morning.leader.open_tab("/surveys/{survey.id}")
+    tab = morning.team.leader.open_tab("/surveys/{survey.id}")
     is_in_full = naming.is_number and bearer is not :post_of_open_morning
     labels = tab.texts(css(".of-group"))
     expect labels[labels.size - 2..]

@@ -4,15 +4,16 @@ import test_tabs { BrowserTab, becomes_true, css }
 import server/scenarios
 import ./helpers/page { column, survey_csv }
 import ./helpers/sample_mornings { listen_on }
-import ./helpers/team { Team, post_at }
-import ./helpers/test_survey { Surveyed, group_at, march_survey, survey_of }
+import ./helpers/team { Team }
+import ./helpers/test_morning { TestMorning, post_at }
+import ./helpers/test_survey { TestSurvey, group_at, march_survey, survey_of }
 import ./main { play }
 import ./mornings
 import ./posts
 
 with scenarios
 
-fn opened(survey: Surveyed) -> BrowserTab { survey.team.leader.open_tab("/surveys/{survey.id}") }
+fn opened(survey: TestSurvey) -> BrowserTab { survey.team.leader.open_tab("/surveys/{survey.id}") }
 
 fn totals(tab: BrowserTab) -> List<Text> { tab.texts(css(".stats dd")) }
 
@@ -53,8 +54,8 @@ test "a leader creates a survey, changes it and deletes it" with test_tabs {
 test "the form gives a reason for an 11th morning or a reach that's out of range" with test_tabs {
   play(() => {
     survey = march_survey()
-    for day in 4..=10 { survey.add(listen_on(survey.team, day, [])) }
-    _ = listen_on(survey.team, 11, [])
+    for day in 4..=10 { survey.add(survey.listen_on(day, [])) }
+    _ = survey.listen_on(11, [])
     (tab, before) = (opened(survey), survey.overview())
     tab.click("Edit the survey")
     for reach in ["49", "1001"] {
@@ -74,8 +75,7 @@ test "the form gives a reason for an 11th morning or a reach that's out of range
 test "an open morning is shown as waiting, until it's closed or deleted" with test_tabs {
   play(() => {
     survey = march_survey()
-    (fourth, fifth) =
-      (listen_on(survey.team, 4, [(540, 63, 49, 109)]), listen_on(survey.team, 5, []))
+    (fourth, fifth) = (survey.listen_on(4, [(540, 63, 49, 109)]), survey.listen_on(5, []))
     for morning in [fourth, fifth] { survey.add(morning) }
     (tab, rows) = (opened(survey), css(".survey-mornings li"))
     expect tab.texts(rows)[2..] == [
@@ -86,7 +86,7 @@ test "an open morning is shown as waiting, until it's closed or deleted" with te
     expect totals(tab) == ["1", "1", "0"]
 
     fourth.close()
-    fifth.leader.send(Server.mornings.delete(fifth.morning_id, Seen.of(fifth.overview().details)))
+    fifth.team.leader.send(Server.mornings.delete(fifth.id, Seen.of(fifth.overview().details)))
     expect becomes_true(15s, () => tab.texts(rows)[3..] == ["Mar 4, 2026 Maromizaha"])
     expect becomes_true(15s, () => totals(tab) == ["2", "0", "0"])
   })
@@ -135,7 +135,7 @@ test "the list and the download have each group's figures, and the list leads to
       == [`"Stream","-900","100","Not heard","0",""`, `"'=Fig","0","-900","Not heard","0",""`]
 
     tab.click("Mar 2, 2026, group 2")
-    expect tab.address().ends_with("/mornings/{survey.mornings[1].morning_id}")
+    expect tab.address().ends_with("/mornings/{survey.mornings[1].id}")
     expect tab.texts(css(".groups b")) == ["290 m E, 280 m N", "816 m E, 388 m N"]
   })
 }
@@ -146,7 +146,7 @@ test "the download has a date once, however many mornings or likely groups share
     survey = march_survey()
     (first, second) = (survey.mornings[0], survey.mornings[1])
     change = Edit.of(second.overview().details, first.overview().details)
-    _ = second.leader.send(Server.mornings.change(second.morning_id, change))
+    _ = second.team.leader.send(Server.mornings.change(second.id, change))
     expect survey_csv(opened(survey))[1] == "Unnamed 1,230,227,Heard once,3,2026-03-01"
   })
 }
@@ -196,12 +196,12 @@ test "a group that's over 50 km from camp is listed, and the form says why it ca
     with test_tabs {
   play(() => {
     team = Team()
-    morning = listen_on(team, 1, [(610, 63, 49, 109)])
+    morning = listen_on(TestMorning(team), 1, [(610, 63, 49, 109)])
     for post in morning.overview().posts {
       (name, at) = (post.details.name, post.details.position)
       moving =
         Edit.of(post.details, post_at(name, at.east + 49_500, at.north, post.details.listener_id))
-      _ = team.leader.send(Server.posts.change(morning.morning_id, post.id, moving))
+      _ = team.leader.send(Server.posts.change(morning.id, post.id, moving))
     }
 
     morning.close()
@@ -226,13 +226,11 @@ test "a morning that's deleted after it was chosen is refused, and can be taken 
     with test_tabs {
   play(() => {
     survey = march_survey()
-    (tab, fourth) = (opened(survey), listen_on(survey.team, 4, []))
+    (tab, fourth) = (opened(survey), survey.listen_on(4, []))
     before = survey.overview()
     tab.click("Edit the survey")
     choose_morning(tab, "Mar 4, 2026")
-    fourth.leader.send(
-      Server.mornings.delete(fourth.morning_id, Seen.of(fourth.overview().details))
-    )
+    fourth.team.leader.send(Server.mornings.delete(fourth.id, Seen.of(fourth.overview().details)))
     expect becomes_true(15s, () => tab.has_text(css(".multi-select"), "A deleted morning"))
     tab.click("Save")
     expect tab.is_visible("That morning has been deleted.") and survey.overview() == before
@@ -250,7 +248,7 @@ test "a morning that another leader adds isn't lost when an open form changes th
     tab = opened(survey)
     tab.click("Edit the survey")
     tab.type("Reach (m)", "119")
-    survey.add(listen_on(survey.team, 4, []))
+    survey.add(survey.listen_on(4, []))
     expect becomes_true(15s, () => tab.count(css(".chip")) == 4)
 
     // The first press only points out their change.

@@ -1,6 +1,7 @@
 import tasks
 import server/scenarios { Reply, kill, start }
-import ./helpers/team { Team, morning_details }
+import ./helpers/team { Team }
+import ./helpers/test_morning { TestMorning, morning_details }
 import ./main { play }
 import ./mornings
 import ./people { invited }
@@ -19,12 +20,13 @@ fn listed(team: Team) -> List<SurveyDetails> {
 test "any leader can change and delete a survey, which outlasts a restart" {
   play(() => {
     (team, (other, _)) = (Team(), invited("lea", :leader))
+    morning = TestMorning(team)
     (march, april) = (SurveyDetails { name: "March" }, SurveyDetails { name: "April" })
     id = team.leader.send(Server.surveys.create(march))
     _ = team.leader.send(Server.surveys.create(april))
     expect listed(team) == [april, march] and listed(team)[1].reach == 300
 
-    changed = SurveyDetails { name: "Spring", reach: 120, morning_ids: [team.morning_id] }
+    changed = SurveyDetails { name: "Spring", reach: 120, morning_ids: [morning.id] }
     _ = other.send(Server.surveys.change(id, Edit.of(march, changed)))
     kill()
     start([])
@@ -71,7 +73,8 @@ test "a survey that's outside its limits is refused with a reason, and isn't sav
 test "a morning that's deleted leaves each of its surveys" {
   play(() => {
     team = Team()
-    (kept, deleted) = (team.morning_id, plan(team))
+    morning = TestMorning(team)
+    (kept, deleted) = (morning.id, plan(team))
     choices: List<MorningIds> = [[deleted, kept], [kept], [deleted]]
     for morning_ids in choices {
       _ = team.leader.send(Server.surveys.create(SurveyDetails { name: "March", morning_ids }))
@@ -107,8 +110,9 @@ test "a morning that's deleted while it's being added is in no survey afterward"
 test "a listener can't list, open or change a survey, even with a post in all of its mornings" {
   play(() => {
     team = Team()
-    team.close()
-    details = SurveyDetails { name: "March", morning_ids: [team.morning_id] }
+    morning = TestMorning(team)
+    morning.close()
+    details = SurveyDetails { name: "March", morning_ids: [morning.id] }
     id = team.leader.send(Server.surveys.create(details))
     replies = [
       team.ann.post_call(Server.surveys.list()),

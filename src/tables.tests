@@ -5,14 +5,16 @@ import ./helpers/hearings { heard }
 import ./helpers/page { column, morning_csv }
 import ./helpers/sample_mornings { closed_morning }
 import ./helpers/team { Team }
+import ./helpers/test_morning { TestMorning }
 import ./main { play }
 
 with scenarios
 
 test "the table of crossings has each one's figures, and leads to the map" with test_tabs {
   play(() => {
-    team = closed_morning()
-    tab = team.ann.open_tab("/mornings/{team.morning_id}?tab=crossings")
+    team = Team()
+    morning = closed_morning(team)
+    tab = team.ann.open_tab("/mornings/{morning.id}?tab=crossings")
     expect column(tab, 1) == ["05:40", "05:40", "05:41", "06:10"]
     expect column(tab, 2) == ["West × East", "West × North", "East × North", "West × East"]
     expect column(tab, 3) == ["200 m", "170 m", "174 m", "0 m"]
@@ -28,8 +30,9 @@ test "the table of crossings has each one's figures, and leads to the map" with 
 
 test "the table of bearings counts each one's crossings" with test_tabs {
   play(() => {
-    team = closed_morning()
-    tab = team.ann.open_tab("/mornings/{team.morning_id}")
+    team = Team()
+    morning = closed_morning(team)
+    tab = team.ann.open_tab("/mornings/{morning.id}")
     tab.click("Bearings")
     expect column(tab, 1)[..6] == ["05:40", "05:41", "05:42", "06:10", "06:10", "06:11"]
     expect column(tab, 2)[..6] == ["West", "East", "North", "West", "East", "North"]
@@ -40,8 +43,9 @@ test "the table of bearings counts each one's crossings" with test_tabs {
 
 test "the downloads have what the screens show" with test_tabs {
   play(() => {
-    team = closed_morning()
-    tab = team.bo.open_tab("/mornings/{team.morning_id}")
+    team = Team()
+    morning = closed_morning(team)
+    tab = team.bo.open_tab("/mornings/{morning.id}")
     expect morning_csv(tab, "Likely groups") == ["group,east_m,north_m,sang_at", "1,186,201,05:40"]
     expect morning_csv(tab, "Crossings")[3..]
       == ["05:41,East × North,174,226,49,West", "06:10,West × East,0,400,45,"]
@@ -55,11 +59,12 @@ test "songs two minutes apart keep their own times, in the list and in the downl
     with test_tabs {
   play(() => {
     team = Team()
-    for bearing in [heard(540, 45), heard(542, 47)] { team.report(team.ann, bearing) }
-    for bearing in [heard(540, 315), heard(542, 315)] { team.report(team.bo, bearing) }
-    for bearing in [heard(540, 182), heard(542, 180)] { team.report(team.cy, bearing) }
-    team.close()
-    tab = team.bo.open_tab("/mornings/{team.morning_id}")
+    morning = TestMorning(team)
+    for bearing in [heard(540, 45), heard(542, 47)] { morning.report(team.ann, bearing) }
+    for bearing in [heard(540, 315), heard(542, 315)] { morning.report(team.bo, bearing) }
+    for bearing in [heard(540, 182), heard(542, 180)] { morning.report(team.cy, bearing) }
+    morning.close()
+    tab = team.bo.open_tab("/mornings/{morning.id}")
     expect tab.texts(css(".groups small")) == ["Sang at 05:40, 05:42"]
     expect tab.texts(css(".groups b")) == ["198 m E, 197 m N"]
     expect morning_csv(tab, "Likely groups")[1..] == ["1,198,197,05:40 05:42"]
@@ -70,10 +75,11 @@ test "a download keeps a negative distance as a number, and a note from being a 
     with test_tabs {
   play(() => {
     team = Team()
-    team.report(team.ann, heard(540, 270, "=1+1"))
-    team.report(team.cy, heard(540, 225))
-    team.close()
-    tab = team.bo.open_tab("/mornings/{team.morning_id}")
+    morning = TestMorning(team)
+    morning.report(team.ann, heard(540, 270, "=1+1"))
+    morning.report(team.cy, heard(540, 225))
+    morning.close()
+    tab = team.bo.open_tab("/mornings/{morning.id}")
 
     // A row that has a sign in it is quoted.
     expect morning_csv(tab, "Crossings")[1] == `"05:40","West × North","-400","0","45",""`

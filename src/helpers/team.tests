@@ -1,69 +1,9 @@
-// The team that most scenes start from.
-import calls { Seen }
-import time
+// The people in most scenes.
 import server/scenarios { TestClient }
-import ../../share/bearing { Bearing, Declination }
-import ../../share/survey { Offset, Position }
 import ../account { joined, signed_in }
-import ../bearings { OwnBearing }
-import ../mornings { Details, Overview }
-import ../people { id_of }
-import ../posts { PostDetails, ShownPost }
 
-// Ann listens at West, Bo at East and Cy at North. They'd hear a group that's 200 m east and 200 m
-// north of camp at 45°, 315° and 180°.
-pub data Team {
-  leader: TestClient,
-  ann: TestClient,
-  bo: TestClient,
-  cy: TestClient,
-  morning_id: Text,
-}
+pub data Team { leader: TestClient, ann: TestClient, bo: TestClient, cy: TestClient }
 
 pub fn Team.new() -> Team {
-  (leader, ann, bo, cy) = (signed_in("admin"), joined("ann"), joined("bo"), joined("cy"))
-  morning_id = leader.send(Server.mornings.plan(morning_details("Maromizaha")))
-  leader.send(Server.posts.add(morning_id, post_at("West", 0, 0, id_of(leader, "ann"))))
-  leader.send(Server.posts.add(morning_id, post_at("East", 400, 0, id_of(leader, "bo"))))
-  leader.send(Server.posts.add(morning_id, post_at("North", 200, 600, id_of(leader, "cy"))))
-  Team { leader, ann, bo, cy, morning_id }
-}
-
-pub fn Team.overview(self) -> Overview { @leader.send(Server.mornings.overview(@morning_id)) }
-
-pub fn Team.post(self, name: Str) -> ShownPost {
-  copy (@overview().posts.first_where(post => post.details.name == name) else panic("no such post"))
-}
-
-// The id of the post that their screen would show, which is blank if they have none.
-pub fn Team.post_id(self, person: TestClient) -> Text {
-  own = person.send(Server.mornings.overview(@morning_id)).my_post catch _ { none }
-  copy (own?.id else "")
-}
-
-pub fn Team.report(self, listener: TestClient, bearing: Bearing) {
-  listener.send(Server.bearings.report(@morning_id, @post_id(listener), bearing))
-}
-
-pub fn Team.finish(self, listener: TestClient) {
-  listener.send(Server.bearings.set_finished(@morning_id, @post_id(listener), true))
-}
-
-pub fn Team.bearings_of(self, listener: TestClient) -> List<OwnBearing> {
-  listener.send(Server.bearings.mine(@morning_id))
-}
-
-pub fn Team.close(self) {
-  @leader.send(Server.mornings.close(@morning_id, Seen.of(@overview().still_listening)))
-}
-
-pub fn morning_on(date: Str, site: Str, declination: Declination = 0) -> Details {
-  Details { date: time.Date.parse(date) else panic("that isn't a date"), site, declination }
-}
-
-// The date is the one on which scenes start.
-pub fn morning_details(site: Str) -> Details { morning_on("2027-03-01", site) }
-
-pub fn post_at(name: Str, east: Offset, north: Offset, listener_id: Text? = none) -> PostDetails {
-  PostDetails { name, position: Position { east, north }, listener_id }
+  Team { leader: signed_in("admin"), ann: joined("ann"), bo: joined("bo"), cy: joined("cy") }
 }

@@ -5,33 +5,41 @@ import ../named_groups { GroupDetails }
 import ../surveys { SurveyDetails, SurveyOverview }
 import ./sample_mornings { Sung, listen_on }
 import ./team { Team }
+import ./test_morning { TestMorning }
 
-pub data Surveyed { team: Team, id: Text, mornings: List<Team> }
+pub data TestSurvey { team: Team, id: Text, mornings: List<TestMorning> }
 
-pub fn survey_of(team: Team, mornings: [Team]) -> Surveyed {
-  details = SurveyDetails { name: "March", morning_ids: mornings.map(it => it.morning_id) }
-  Surveyed { team, id: team.leader.send(Server.surveys.create(details)), mornings }
+pub fn survey_of(team: Team, mornings: [TestMorning]) -> TestSurvey {
+  details = SurveyDetails { name: "March", morning_ids: mornings.map(it => it.id) }
+  TestSurvey { team, id: team.leader.send(Server.surveys.create(details)), mornings }
 }
 
-pub fn Surveyed.overview(self) -> SurveyOverview { @team.leader.send(Server.surveys.overview(@id)) }
+pub fn TestSurvey.overview(self) -> SurveyOverview {
+  @team.leader.send(Server.surveys.overview(@id))
+}
 
-pub fn Surveyed.change(self, change: fn(edit SurveyDetails)) {
+pub fn TestSurvey.change(self, change: fn(edit SurveyDetails)) {
   before = @overview().details
   var after = copy before
   change(edit after)
   _ = @team.leader.send(Server.surveys.change(@id, Edit.of(before, after)))
 }
 
-pub fn Surveyed.add(self, morning: Team) {
-  @change(it => { it.morning_ids = it.morning_ids + [morning.morning_id] })
+// A new open morning at the same posts, which isn't yet in the survey.
+pub fn TestSurvey.listen_on(self, day: Int, songs: [Sung]) -> TestMorning {
+  listen_on(@mornings[0], day, songs)
 }
 
-pub fn Surveyed.enter(self, details: GroupDetails) {
+pub fn TestSurvey.add(self, morning: TestMorning) {
+  @change(it => { it.morning_ids = it.morning_ids + [morning.id] })
+}
+
+pub fn TestSurvey.enter(self, details: GroupDetails) {
   @team.leader.send(Server.named_groups.add(@id, details))
 }
 
 // Renames or moves its first named group.
-pub fn Surveyed.replace_named(self, details: GroupDetails) {
+pub fn TestSurvey.replace_named(self, details: GroupDetails) {
   group = copy @overview().named_groups[0]
   _ = @team.leader.send(Server.named_groups.change(@id, group.id, Edit.of(group.details, details)))
 }
@@ -43,13 +51,14 @@ pub fn group_at(name: Str, east: Offset, north: Offset) -> GroupDetails {
 pub const first_songs: List<Sung> = [(540, 45, 315, 180), (640, 45, 315, 180)]
 pub const second_songs: List<Sung> = [(550, 46, 337, 163), (610, 63, 49, 109)]
 
-pub fn three_open_mornings(team: Team) -> List<Team> {
-  [listen_on(team, 1, first_songs), listen_on(team, 2, second_songs), listen_on(team, 3, [])]
+pub fn three_open_mornings(team: Team) -> List<TestMorning> {
+  today = TestMorning(team)
+  [listen_on(today, 1, first_songs), listen_on(today, 2, second_songs), listen_on(today, 3, [])]
 }
 
 // March 1 has a likely group at (200, 200), with two songs. March 2 has one at (290, 280) and one
 // at (816, 388), and March 3 has none.
-pub fn march_survey() -> Surveyed {
+pub fn march_survey() -> TestSurvey {
   team = Team()
   mornings = three_open_mornings(team)
   for morning in mornings { morning.close() }
