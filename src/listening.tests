@@ -1,15 +1,14 @@
 // A listener at their post, through the page.
-import calls { Edit, Seen }
+import calls { Edit }
 import test_tabs { becomes_true, css, open_blank_tab, wait }
 import server/scenarios
-import ./account { sign_in_by_form, signed_in }
+import ./account { sign_in_by_form }
 import ./bearings
 import ./helpers/hearings { heard }
 import ./helpers/page { report_by_form, tap_west_on_dial }
 import ./helpers/team { Team }
-import ./helpers/test_morning { TestMorning, post_at }
+import ./helpers/test_morning { TestMorning }
 import ./main { play }
-import ./posts
 
 with scenarios
 
@@ -156,15 +155,6 @@ test "a correction doesn't silently undo one from another device" with test_tabs
   })
 }
 
-// Takes Ann off West, and gives her a new post that's 5 km away.
-fn move_ann(morning: TestMorning) {
-  (id, west) = (morning.id, morning.post("West"))
-  _ = morning.team.leader.send(
-    Server.posts.change(id, west.id, Edit.of(west.details, post_at("West", 0, 0)))
-  )
-  morning.team.leader.send(Server.posts.add(id, post_at("Far", 5000, 0, west.details.listener_id)))
-}
-
 test "a song or a tick that's on its way when its listener is moved doesn't go to their new post"
     with test_tabs {
   is_song = each(true, false)
@@ -179,130 +169,9 @@ test "a song or a tick that's on its way when its listener is moved doesn't go t
       tab.click("I've reported everything I heard")
     }
 
-    move_ann(morning)
+    morning.move_ann()
     wait(15s)
     expect morning.post("Far").song_count == 0 and not morning.post("Far").is_finished
     expect tab.has_text(css("body"), "The leader has moved you to Far")
-  })
-}
-
-// ## A song that hasn't been sent yet
-
-// A phone may discard the page while its listener is using a compass app.
-test "the minute from Just now outlasts a reload" with test_tabs {
-  play(() => {
-    team = Team()
-    morning = TestMorning(team)
-    tab = team.ann.open_tab("/mornings/{morning.id}")
-    tab.click("Just now")
-    wait(3m)
-    tab.reload()
-    expect tab.value("Song began at") == "09:00"
-  })
-}
-
-type Interruption = reload | another_tab | another_screen | a_failed_send
-
-test "however a song was entered, it can still be sent after an interruption" with test_tabs {
-  set_time_limit(2m)
-  is_typed = each(true, false)
-  interruption = each(Interruption.reload, :another_tab, :another_screen, :a_failed_send)
-  play(() => {
-    team = Team()
-    morning = TestMorning(team)
-    tab = team.ann.open_tab("/mornings/{morning.id}")
-    if is_typed {
-      tab.type("Song began at", "09:00")
-      tab.type("Compass bearing (°)", "270")
-    } else {
-      tab.click("Just now")
-      tap_west_on_dial(tab)
-    }
-
-    tab.type("Note", "duet")
-    match interruption {
-      :reload => tab.reload()
-      :another_tab => {
-        tab.click("All posts")
-        tab.click("Your post")
-      }
-      :another_screen => {
-        tab.click("Mornings")
-        tab.click("Maromizaha")
-      }
-      :a_failed_send => {
-        tab.set_network(:offline)
-        tab.click("Report song")
-        wait(1m)
-        tab.set_network(:ok)
-        tab.reload()
-      }
-    }
-
-    wait(2s)
-    tab.click("Report song")
-    expect morning.bearings_of(team.ann).map(it => it.bearing) == [heard(900, 270, "duet")]
-
-    // Once it's sent, it doesn't come back.
-    tab.reload()
-    expect ["Song began at", "Compass bearing (°)", "Note"].all(it => tab.value(it) == "")
-  })
-}
-
-test "a song that was begun at one post can be read, but isn't entered at the next" with test_tabs {
-  play(() => {
-    team = Team()
-    morning = TestMorning(team)
-    tab = team.ann.open_tab("/mornings/{morning.id}")
-    tab.click("Just now")
-    move_ann(morning)
-    expect becomes_true(15s, () => tab.is_visible("5,000 m E, 0 m N of camp"))
-    expect tab.value("Song began at") == ""
-    expect tab.has_text(css("main"), "09:00")
-  })
-}
-
-test "a song that was begun can still be read once its post has been removed" with test_tabs {
-  play(() => {
-    team = Team()
-    morning = TestMorning(team)
-    (tab, west) = (team.ann.open_tab("/mornings/{morning.id}"), morning.post("West"))
-    tab.click("Just now")
-    team.leader.send(Server.posts.remove(morning.id, west.id, Seen.of(west.details)))
-    expect becomes_true(15s, () => tab.is_visible("Go to the mornings"))
-    expect tab.has_text(css("main"), "09:00")
-  })
-}
-
-test "signing out takes an unsent song off the device" with test_tabs {
-  play(() => {
-    team = Team()
-    morning = TestMorning(team)
-    tab = team.ann.open_tab("/mornings/{morning.id}")
-    tab.type("Compass bearing (°)", "45")
-    tab.click("Your account, ann")
-    tab.click("Sign out")
-    sign_in_by_form(tab, "ann", "a-password")
-    tab.click("Maromizaha")
-    expect tab.value("Compass bearing (°)") == ""
-  })
-}
-
-test "a song is back after a password change on another device, a reload and a sign-in"
-    with test_tabs {
-  play(() => {
-    team = Team()
-    morning = TestMorning(team)
-    tab = team.ann.open_tab("/mornings/{morning.id}")
-    tab.type("Song began at", "05:40")
-    tab.type("Compass bearing (°)", "45")
-    tab.type("Note", "duet")
-    signed_in("ann").send(Server.account.change_password("a-password", "another-password"))
-    tab.reload()
-    sign_in_by_form(tab, "ann", "another-password")
-    expect ["Song began at", "Compass bearing (°)", "Note"].map(it => tab.value(it))
-      == ["05:40", "45", "duet"]
-    tab.click("Report song")
-    expect tab.texts(css(".songs li")) == ["05:40 045° duet"]
   })
 }

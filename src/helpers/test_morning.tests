@@ -1,5 +1,5 @@
 // A morning, and what scenes do in it.
-import calls { Seen }
+import calls { Edit, Seen }
 import time
 import server/scenarios { TestClient }
 import ../../share/bearing { Bearing, Declination }
@@ -45,6 +45,15 @@ pub fn TestMorning.finish(self, listener: TestClient) {
 
 pub fn TestMorning.bearings_of(self, listener: TestClient) -> List<OwnBearing> {
   listener.send(Server.bearings.mine(@id))
+}
+
+// Takes Ann off West, and gives her a new post that's 5 km away.
+pub fn TestMorning.move_ann(self) {
+  (id, west) = (@id, @post("West"))
+  _ = @team.leader.send(
+    Server.posts.change(id, west.id, Edit.of(west.details, post_at("West", 0, 0)))
+  )
+  @team.leader.send(Server.posts.add(id, post_at("Far", 5000, 0, west.details.listener_id)))
 }
 
 pub fn TestMorning.close(self) {

@@ -1,12 +1,15 @@
-// What becomes of an unsent song when its listener's session ends.
-import test_tabs { BrowserTab, css, wait }
+// A song that hasn't been sent stays on its listener's device until they sign out.
+import calls { Seen }
+import test_tabs { BrowserTab, becomes_true, css, wait }
 import server/scenarios { anonymous, checkpoint, day, move_clock }
 import ./account { mailed_code, sign_in_by_form, signed_in }
+import ./helpers/hearings { heard }
 import ./helpers/page { tap_west_on_dial }
 import ./helpers/team { Team }
 import ./helpers/test_morning { TestMorning }
 import ./main { play }
 import ./people { id_of }
+import ./posts
 import ./reset
 
 with scenarios, test_tabs
@@ -23,6 +26,104 @@ fn with_unsent_song(morning: TestMorning) -> BrowserTab {
 fn shows_the_song(tab: BrowserTab) -> Bool {
   tab.screen().lines()[1..].any(line => ["05:47", "273", "duet"].any(it => line.contains(it)))
 }
+
+// Enters 09:00 and 270°, by typing them or else with Just now and the dial.
+fn enter_song(tab: BrowserTab, is_typed: Bool) {
+  if is_typed {
+    tab.type("Song began at", "09:00")
+    tab.type("Compass bearing (°)", "270")
+  } else {
+    tab.click("Just now")
+    tap_west_on_dial(tab)
+  }
+}
+
+fn in_the_form(tab: BrowserTab) -> List<Text> {
+  ["Song began at", "Compass bearing (°)", "Note"].map(it => tab.value(it))
+}
+
+// ## While its listener is signed in
+
+// A phone may discard the page while its listener is using a compass app.
+test "the minute from Just now outlasts a reload" {
+  play(() => {
+    team = Team()
+    morning = TestMorning(team)
+    tab = team.ann.open_tab("/mornings/{morning.id}")
+    tab.click("Just now")
+    wait(3m)
+    tab.reload()
+    expect tab.value("Song began at") == "09:00"
+  })
+}
+
+type Interruption = reload | another_tab | another_screen | a_failed_send
+
+test "however a song was entered, it can still be sent after an interruption" {
+  set_time_limit(2m)
+  is_typed = each(true, false)
+  interruption = each(Interruption.reload, :another_tab, :another_screen, :a_failed_send)
+  play(() => {
+    team = Team()
+    morning = TestMorning(team)
+    tab = team.ann.open_tab("/mornings/{morning.id}")
+    enter_song(tab, is_typed)
+    tab.type("Note", "duet")
+    match interruption {
+      :reload => tab.reload()
+      :another_tab => {
+        tab.click("All posts")
+        tab.click("Your post")
+      }
+      :another_screen => {
+        tab.click("Mornings")
+        tab.click("Maromizaha")
+      }
+      :a_failed_send => {
+        tab.set_network(:offline)
+        tab.click("Report song")
+        wait(1m)
+        tab.set_network(:ok)
+        tab.reload()
+      }
+    }
+
+    wait(2s)
+    tab.click("Report song")
+    expect morning.bearings_of(team.ann).map(it => it.bearing) == [heard(900, 270, "duet")]
+
+    // Once it's sent, it doesn't come back.
+    tab.reload()
+    expect in_the_form(tab) == ["", "", ""]
+  })
+}
+
+test "a song that was begun at one post can be read, but isn't entered at the next" {
+  play(() => {
+    team = Team()
+    morning = TestMorning(team)
+    tab = team.ann.open_tab("/mornings/{morning.id}")
+    tab.click("Just now")
+    morning.move_ann()
+    expect becomes_true(15s, () => tab.is_visible("5,000 m E, 0 m N of camp"))
+    expect tab.value("Song began at") == ""
+    expect tab.has_text(css("main"), "09:00")
+  })
+}
+
+test "a song that was begun can still be read once its post has been removed" {
+  play(() => {
+    team = Team()
+    morning = TestMorning(team)
+    (tab, west) = (team.ann.open_tab("/mornings/{morning.id}"), morning.post("West"))
+    tab.click("Just now")
+    team.leader.send(Server.posts.remove(morning.id, west.id, Seen.of(west.details)))
+    expect becomes_true(15s, () => tab.is_visible("Go to the mornings"))
+    expect tab.has_text(css("main"), "09:00")
+  })
+}
+
+// ## When the session ends
 
 type Ending = password_change | reset_elsewhere | reset_here | disabled | thirty_days
 
@@ -88,19 +189,21 @@ test "however a session ends, its song is back for its listener, and nobody else
   })
 }
 
-test "a song from Just now and the dial is back too" {
-  ending = each(Ending.password_change, :thirty_days)
+test "however a song was entered, it's back after a reload and a sign-in" {
+  set_time_limit(2m)
+  (is_typed, ending) = (each(true, false), each(Ending.password_change, :thirty_days))
   play(() => {
     team = Team()
     morning = TestMorning(team)
     tab = team.ann.open_tab("/mornings/{morning.id}")
-    tab.click("Just now")
-    tap_west_on_dial(tab)
+    enter_song(tab, is_typed)
+    if is_typed { tab.type("Note", "duet") }
     password = ending.bring_about(team, tab)
     tab.reload()
     sign_in_by_form(tab, "ann", password)
+    expect in_the_form(tab) == ["09:00", "270", if is_typed { "duet" } else { "" }]
     tab.click("Report song")
-    expect tab.texts(css(".songs li")) == ["09:00 270°"]
+    expect tab.texts(css(".songs li")) == [if is_typed { "09:00 270° duet" } else { "09:00 270°" }]
   })
 }
 
@@ -127,8 +230,17 @@ test "a song that finds its session ended isn't shown to someone who signs in ov
   })
 }
 
-// Where the song is when Ann signs out.
-type Whereabouts = this_tab | no_signal | another_tab | closed_tab | being_sent | in_doubt
+// ## When its listener signs out
+
+// Where the song is by then. A half-entered one is in this tab, and has no time.
+type Whereabouts =
+  | this_tab
+  | half_entered
+  | no_signal
+  | another_tab
+  | closed_tab
+  | being_sent
+  | in_doubt
 
 test "signing out takes an unsent song off the device, wherever it is" {
   set_time_limit(2m)
@@ -137,6 +249,7 @@ test "signing out takes an unsent song off the device, wherever it is" {
     team = Team()
     morning = TestMorning(team)
     first = with_unsent_song(morning)
+    if whereabouts is :half_entered { first.type("Song began at", "") }
     is_elsewhere = whereabouts is :another_tab | :closed_tab | :being_sent
     tab = if is_elsewhere { team.ann.open_tab("/account") } else { first }
     if whereabouts is :being_sent | :in_doubt {
@@ -155,6 +268,6 @@ test "signing out takes an unsent song off the device, wherever it is" {
     sign_in_by_form(tab, "ann", "a-password")
     wait(10s)
     expect tab.is_visible("0 songs reported") and not shows_the_song(tab)
-    expect tab.stored_keys(:unsent).is_empty()
+    expect in_the_form(tab) == ["", "", ""] and tab.stored_keys(:unsent).is_empty()
   })
 }
