@@ -1,12 +1,13 @@
 // A closed morning's map, through the page.
-import test_tabs { becomes_true, css, wait }
+import test_tabs { BrowserTab, becomes_true, css, wait }
 import server/scenarios
 import ./account { joined }
 import ./helpers/hearings { heard }
 import ./helpers/page { place_of }
-import ./helpers/sample_mornings { closed_morning }
+import ./helpers/sample_mornings { closed_morning, listen_on }
 import ./helpers/team { Team }
 import ./helpers/test_morning { TestMorning, post_at }
+import ./helpers/test_survey { survey_of }
 import ./main { play }
 import ./posts
 
@@ -153,6 +154,45 @@ test "on a phone, a morning's grid lines and rays keep off the numbers along the
       expect strip.y <= number.y and number.y + number.height <= strip.y + strip.height
       expect not numbers[..i].any(it => it.overlaps(number))
     }
+  })
+}
+
+// The size of a grid's squares, and whether camp is within its 720 units from west to east.
+fn view_of(tab: BrowserTab) -> (Text, Bool) {
+  (x, _) = place_of(tab, css("g.camp")).replace("translate(", "").cut(' ')
+  (copy tab.texts(css("figcaption .end"))[0], 0.0 <= (x.to_float() else never) <= 720.0)
+}
+
+test "when the posts are far from camp, only their plan and a survey's map take it in"
+    with test_tabs {
+  play(() => {
+    team = Team()
+    morning = listen_on(TestMorning(team), 1, [(540, 45, 315, 180)])
+    morning.move_posts_east(5000)
+    (wide, close) = ("North is up. Each square is 1,000 m.", "North is up. Each square is 100 m.")
+    tab = team.ann.open_tab("/mornings/{morning.id}")
+    expect view_of(tab) == (close, false)
+    tab.click("All posts")
+    expect view_of(tab) == (wide, true)
+
+    morning.close()
+    tab.visit("/mornings/{morning.id}")
+    expect view_of(tab) == (close, false) and tab.texts(css(".groups b")) == ["5,200 m E, 200 m N"]
+    survey = survey_of(team, [morning])
+    expect view_of(team.leader.open_tab("/surveys/{survey.id}")) == (wide, true)
+  })
+}
+
+test "songs at 23:59 and 00:00 are a day apart, and don't cross" with test_tabs {
+  play(() => {
+    team = Team()
+    morning = listen_on(TestMorning(team), 1, [])
+    morning.report(team.ann, heard(2359, 45))
+    morning.report(team.bo, heard(0, 315))
+    morning.close()
+    tab = team.ann.open_tab("/mornings/{morning.id}")
+    expect tab.texts(css(".stats dd")) == ["2", "0", "0"]
+    expect tab.texts(css(".choruses button")) == ["Whole morning", "00:00", "23:59"]
   })
 }
 

@@ -91,6 +91,18 @@ test "a morning that's planned elsewhere doesn't change whose posts a new one ge
   })
 }
 
+test "the first morning, if it's planned elsewhere, is offered but isn't chosen" with test_tabs {
+  play(() => {
+    team = Team()
+    tab = planning(team)
+    expect not tab.screen().contains(posts_choice)
+    _ = plan_elsewhere(team, morning_on("2027-03-01", "Mantadia"))
+    wait(5s)
+    expect tab.texts(css("dialog option")) == ["Start with none", "As on Mar 1, 2027, at Mantadia"]
+    expect tab.value(posts_choice) == "" and tab.value("Site") == ""
+  })
+}
+
 test "if the chosen morning is deleted, the leader is told, and has to choose again"
     with test_tabs {
   has_heard = each(true, false)
@@ -113,6 +125,7 @@ test "if the chosen morning is deleted, the leader is told, and has to choose ag
 
     tab.type(posts_choice, "Start with none")
     expect not tab.screen().contains(deleted_notice)
+    expect tab.texts(css("dialog option")) == ["Start with none"]
     tab.click("Create morning")
     expect team.leader.send(Server.mornings.list()).map(it => (it.details, it.post_count))
       == [(morning_on("2027-03-09", "Maromizaha"), 0)]

@@ -129,6 +129,8 @@ test "a leader adds a post, corrects it and removes it" with test_tabs {
     morning = TestMorning(team)
     tab = team.leader.open_tab("/mornings/{morning.id}")
     tab.click("Add a post")
+    expect tab.texts(css("dialog .hint"))
+      == ["For a post that's west or south of camp, enter a negative distance."]
     tab.type("Name", "South")
     tab.type("East of camp (m)", "-1250")
     tab.type("North of camp (m)", "30")

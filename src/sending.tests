@@ -65,6 +65,25 @@ test "with a slow reply, taps are refused until the song or its correction is sa
   })
 }
 
+test "a correction takes a tap while another song is being sent" {
+  play(() => {
+    team = Team()
+    morning = TestMorning(team)
+    morning.report(team.ann, heard(530, 10))
+    tab = team.ann.open_tab("/mornings/{morning.id}")
+    tab.set_network(:late_reply(10s))
+    report_by_form(tab, "05:40", "45")
+    tab.click("Correct 05:30 at 010°")
+    tap_west_on_dial(tab, "dialog")
+    expect entered(tab, "dialog") == ["05:30", "270"] and entered(tab) == ["05:40", "45"]
+    expect tab.count(css(".report[aria-busy]")) == 1 and not tab.screen().contains(refusal)
+
+    tab.click("Save")
+    wait(1m)
+    expect tab.texts(css(".songs .reading")) == ["05:40 045°", "05:30 270°"]
+  })
+}
+
 test "on a phone, nothing covers the refusal while the page waits for the server" {
   play(() => {
     team = Team()

@@ -2,7 +2,7 @@ import test_tabs { becomes_true, css }
 import server/scenarios
 import ./helpers/hearings { heard }
 import ./helpers/page { morning_csv }
-import ./helpers/sample_mornings { closed_morning }
+import ./helpers/sample_mornings { closed_morning, listen_on }
 import ./helpers/team { Team }
 import ./helpers/test_morning { TestMorning }
 import ./main { play }
@@ -34,6 +34,27 @@ test "a bearing that's set aside leaves the map, stays on record, and can be res
     camp.click("Restore North at 05:42, 184°")
     camp.click("Map")
     expect camp.texts(css(".stats dd")) == ["10", "4", "3"]
+  })
+}
+
+test "a morning whose bearings are all set aside still has its map, and isn't called silent"
+    with test_tabs {
+  play(() => {
+    team = Team()
+    morning = listen_on(TestMorning(team), 1, [(540, 45, 315, 180)])
+    morning.close()
+    for listener in [copy team.ann, copy team.bo, copy team.cy] {
+      (post_id, id) = (morning.post_id(listener), copy morning.bearings_of(listener)[0].id)
+      team.leader.send(
+        Server.set_aside.add(BearingId { morning_id: morning.id, post_id, id }, "An echo")
+      )
+    }
+
+    tab = team.leader.open_tab("/mornings/{morning.id}")
+    expect tab.count(css(".grid-map .post")) == 3 and tab.count(css(".ray")) == 0
+    expect tab.texts(css(".stats dd")) == ["0", "0", "0"] and tab.is_visible("0 likely groups")
+    expect tab.is_visible("The map leaves out 3 bearings that a leader set aside.")
+    expect not tab.is_visible("A silent morning")
   })
 }
 

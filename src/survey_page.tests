@@ -5,11 +5,10 @@ import server/scenarios
 import ./helpers/page { column, survey_csv }
 import ./helpers/sample_mornings { listen_on }
 import ./helpers/team { Team }
-import ./helpers/test_morning { TestMorning, post_at }
+import ./helpers/test_morning { TestMorning }
 import ./helpers/test_survey { TestSurvey, group_at, march_survey, survey_of }
 import ./main { play }
 import ./mornings
-import ./posts
 
 with scenarios
 
@@ -151,6 +150,21 @@ test "the download has a date once, however many mornings or likely groups share
   })
 }
 
+test "the map, the list and the download each give a group's name in their own way" with test_tabs {
+  play(() => {
+    team = Team()
+    morning = listen_on(TestMorning(team), 1, [(540, 45, 315, 180), (610, 63, 49, 109)])
+    morning.close()
+    survey = survey_of(team, [morning])
+    survey.enter(group_at(`Fig, "old"`, 200, 200))
+    survey.enter(group_at("Stream", -400, 600))
+    tab = opened(survey)
+    expect tab.texts(css(".of-group")) == [`Fig, "old"`, "Stream", "1"]
+    expect column(tab, 1) == [`Fig, "old"`, "Stream", "Unnamed 1"]
+    expect survey_csv(tab)[1] == `"Fig, ""old""",200,200,Heard once,1,2026-03-01`
+  })
+}
+
 fn position_in_form(tab: BrowserTab) -> List<Text> {
   ["East of camp (m)", "North of camp (m)"].map(label => tab.value(label))
 }
@@ -192,18 +206,30 @@ test "a leader names an unnamed group, moves it, enters another and removes one"
   })
 }
 
+test "a named group can be 50 km south of camp, and no farther" with test_tabs {
+  play(() => {
+    tab = opened(survey_of(Team(), []))
+    tab.click("Add a named group")
+    expect tab.texts(css("dialog .hint")) == [
+      "For a group that's west or south of camp, enter a negative distance. It stays where you put it.",
+    ]
+    tab.type("Name", "Far south")
+    tab.type("East of camp (m)", "0")
+    tab.type("North of camp (m)", "-50001")
+    tab.click("Add group")
+    expect tab.is_visible("Enter whole meters, from -50,000 to 50,000.")
+    tab.type("North of camp (m)", "-50000")
+    tab.click("Add group")
+    expect column(tab, 3) == ["-50,000 m"]
+  })
+}
+
 test "a group that's over 50 km from camp is listed, and the form says why it can't be named there"
     with test_tabs {
   play(() => {
     team = Team()
     morning = listen_on(TestMorning(team), 1, [(610, 63, 49, 109)])
-    for post in morning.overview().posts {
-      (name, at) = (post.details.name, post.details.position)
-      moving =
-        Edit.of(post.details, post_at(name, at.east + 49_500, at.north, post.details.listener_id))
-      _ = team.leader.send(Server.posts.change(morning.id, post.id, moving))
-    }
-
+    morning.move_posts_east(49_500)
     morning.close()
     tab = opened(survey_of(team, [morning]))
     tab.click("Name Unnamed 1")

@@ -1,9 +1,9 @@
 // A closed morning's tables and downloads, through the page. `closed_morning` has the figures.
-import test_tabs { css }
+import test_tabs { BrowserTab, css, wait }
 import server/scenarios
 import ./helpers/hearings { heard }
 import ./helpers/page { column, morning_csv }
-import ./helpers/sample_mornings { closed_morning }
+import ./helpers/sample_mornings { closed_morning, listen_on }
 import ./helpers/team { Team }
 import ./helpers/test_morning { TestMorning }
 import ./main { play }
@@ -38,6 +38,34 @@ test "the table of bearings counts each one's crossings" with test_tabs {
     expect column(tab, 2)[..6] == ["West", "East", "North", "West", "East", "North"]
     expect column(tab, 3)[..6] == ["045°", "315°", "184°", "000°", "315°", "090°"]
     expect column(tab, 5) == ["2", "2", "2", "1", "1", "0", "0", "0", "0", "0"]
+  })
+}
+
+// The time and the post or posts of each row that a search leaves.
+fn found(tab: BrowserTab, search: Str) -> List<Text> {
+  tab.type(css("[type=search]"), search)
+  wait(1s)
+  tab.texts(css("tbody tr:has(td:nth-child(2)) td:nth-child(-n+2)"))
+}
+
+test "a search finds a plain number, a note, a time or a supporting post" with test_tabs {
+  play(() => {
+    team = Team()
+    morning = listen_on(TestMorning(team), 1, [(540, 45, 315, 180)])
+    morning.report(team.ann, heard(610, 0, "Faint duet"))
+    morning.report(team.bo, heard(610, 315))
+    morning.close()
+    tab = team.ann.open_tab("/mornings/{morning.id}?tab=bearings")
+    expect found(tab, "315") == ["05:40", "East", "06:10", "East"]
+    expect found(tab, "45") == ["05:40", "West"]
+    expect found(tab, "duet") == ["06:10", "West"]
+    expect found(tab, "045").is_empty() and found(tab, "45°").is_empty()
+
+    tab.click(css("[role=tab]", text: "Crossings"))
+    expect found(tab, "06:10") == ["06:10", "West × East"]
+    expect column(tab, 3) == ["0 m"] and column(tab, 4) == ["400 m"]
+    expect found(tab, "North")
+      == ["05:40", "West × East", "05:40", "West × North", "05:40", "East × North"]
   })
 }
 

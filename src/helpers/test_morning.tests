@@ -56,6 +56,14 @@ pub fn TestMorning.move_ann(self) {
   @team.leader.send(Server.posts.add(id, post_at("Far", 5000, 0, west.details.listener_id)))
 }
 
+pub fn TestMorning.move_posts_east(self, meters: Int) {
+  for post in @overview().posts {
+    var moved = copy post.details
+    moved.position.east += meters
+    _ = @team.leader.send(Server.posts.change(@id, post.id, Edit.of(post.details, moved)))
+  }
+}
+
 pub fn TestMorning.close(self) {
   @team.leader.send(Server.mornings.close(@id, Seen.of(@overview().still_listening)))
 }
