@@ -1,6 +1,6 @@
 // What a listener reports about a song.
 import time
-import ./survey { Heading, Minute }
+import ./units { Heading, Minute }
 
 // A form shows the message that follows each `where`.
 pub type StartTime = time.TimeOfDay

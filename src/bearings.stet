@@ -3,7 +3,7 @@
 import calls { Edit, Seen }
 import server/backend { Tx, User }
 import ../share/bearing { Bearing }
-import ../share/survey { max_bearings_in_five_minutes, max_bearings_per_post }
+import ../share/morning_limits { max_bearings_in_five_minutes, max_bearings_per_post }
 import ./access
 import ./state { BearingKey, Morning, Post, PostKey, State }
 

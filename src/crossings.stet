@@ -1,5 +1,6 @@
 // Crosses a morning's bearings, and finds the third posts that support each crossing.
-import ../share/survey { Minute, Point, max_minutes_apart }
+import ../share/thresholds { max_minutes_apart }
+import ../share/units { Minute, Point }
 import ./geometry { Ray, meeting_point }
 
 // A bearing on the grid: which post heard a song begin, when, and along which ray.

@@ -1,3 +1,4 @@
+import ../share/units { Point }
 import ./helpers/hearings { east, north, ray, west }
 
 const group = Point { east: 200, north: 200 }

@@ -1,6 +1,7 @@
 // Rays on a flat grid. All of it is in whole numbers, so that nothing at the edge of a rule depends
 // on how a float was rounded, and so that it can be proved.
-import ../share/survey { Heading, Point, Position, max_support_miss, min_crossing_angle }
+import ../share/thresholds { max_support_miss, min_crossing_angle }
+import ../share/units { Heading, Point, Position }
 
 // The length of a direction's vector.
 const unit = 1_000_000

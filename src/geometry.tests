@@ -1,4 +1,4 @@
-import ../share/survey { Offset }
+import ../share/units { Offset, Point }
 import ./helpers/hearings { ray }
 
 test "each direction is the sine and cosine of its heading" {

@@ -1,6 +1,7 @@
 // Estimates where the singing groups are. Three posts that hear one song make three crossings, and
 // a group may sing several times, so crossings are gathered into songs, and songs into groups.
-import ../share/survey { Minute, Point, group_radius }
+import ../share/thresholds { group_radius }
+import ../share/units { Minute, Point }
 import ./crossings { Crossing, Hearing }
 import ./geometry
 

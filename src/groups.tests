@@ -1,4 +1,4 @@
-import ../share/survey { Heading, Offset }
+import ../share/units { Heading, Minute, Offset, Point }
 import ./crossings { find_crossings }
 import ./helpers/hearings { east, north, ray, west }
 

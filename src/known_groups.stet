@@ -4,7 +4,8 @@
 import time
 import server/backend { Staff, User }
 import ../share/bearing { Declination }
-import ../share/survey { Position, Reach }
+import ../share/survey { Reach }
+import ../share/units { Position }
 import ./access
 import ./merging { LikelyGroup, Status, times }
 import ./named_groups { GroupDetails }

@@ -1,6 +1,6 @@
 // Merges the likely groups of a survey's mornings into one list.
 import time
-import ../share/survey { Point }
+import ../share/units { Point }
 
 // One of a morning's likely groups. `number` is the one that its morning shows, from 1.
 pub data LikelyGroup {

@@ -1,4 +1,4 @@
-import ../share/survey { Coordinate }
+import ../share/units { Coordinate, Point }
 
 fn at(east: Coordinate, north: Coordinate) -> Point { Point { east, north } }
 

@@ -1,6 +1,6 @@
 import test_tabs { BrowserTab, css, wait }
 import server/scenarios { anonymous }
-import ../share/survey { Offset }
+import ../share/units { Offset }
 import ./account { joined, signed_in }
 import ./helpers/hearings { heard }
 import ./helpers/team { Team }

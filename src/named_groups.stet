@@ -2,7 +2,8 @@
 import calls { Edit, Seen }
 import server/backend { Staff, Tx }
 import ../share/naming { is_number, reading }
-import ../share/survey { Position, max_named_groups }
+import ../share/survey { max_named_groups }
+import ../share/units { Position }
 import ./access
 import ./state { GroupKey, GroupName, NamedGroup, State }
 

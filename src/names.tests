@@ -4,7 +4,7 @@ import server/rules
 import server/saved_state
 import server/scenarios
 import server/store
-import ../share/survey { Position }
+import ../share/units { Position }
 import ./helpers/hearings { heard }
 import ./helpers/team { Team }
 import ./helpers/test_morning { TestMorning, morning_details, post_at }

@@ -1,8 +1,9 @@
 // A leader enters a morning's listening posts, and chooses who listens at each.
 import calls { Edit, Seen }
 import server/backend { Staff, Tx, User }
+import ../share/morning_limits { max_posts }
 import ../share/naming { reading }
-import ../share/survey { Position, max_posts }
+import ../share/units { Position }
 import ./access
 import ./account
 import ./state { Post, PostKey, PostName, State }

@@ -2,7 +2,7 @@
 // from the bearings each time, so there's no saved answer to go out of date.
 import server/backend { User }
 import ../share/bearing { Bearing }
-import ../share/survey { Heading, Point }
+import ../share/units { Heading, Point }
 import ./access
 import ./crossings { Crossing, Hearing }
 import ./geometry { Ray }

@@ -1,4 +1,5 @@
 import server/scenarios
+import ../share/units { Point }
 import ./account { joined }
 import ./helpers/hearings { heard }
 import ./helpers/team { Team }

@@ -7,7 +7,8 @@ import server/private_rows { Private }
 import server/saved_state
 import server/store
 import ../share/bearing { Bearing, Declination, Degrees, Note, StartTime }
-import ../share/survey { Position, Reach, max_survey_mornings }
+import ../share/survey { Reach, max_survey_mornings }
+import ../share/units { Position }
 import ./roles { Role }
 import ./rules
 

@@ -1,5 +1,6 @@
 // These tests break each rule in `State.rules` on purpose. The mutations never do, so nothing else
 // would notice if a rule were weakened or removed.
+import ../share/units { Position }
 import ./helpers/hearings { heard }
 
 const day = time.Date { year: 2027, month: 3, day: 1 }

@@ -1,7 +1,7 @@
 // What a survey shows: its closed mornings' likely groups, merged into one list. Like a morning's
 // results, it's worked out afresh each time, so it follows every correction.
 import server/backend { Staff, User }
-import ../share/survey { Point, Position }
+import ../share/units { Point, Position }
 import ./access
 import ./merging { LikelyGroup, MergedGroup, Status, times }
 import ./named_groups { ShownGroup }

@@ -1,6 +1,7 @@
 // How a survey merges its mornings' likely groups, and in what order.
 import calls { Edit, Seen }
 import server/scenarios
+import ../share/units { Point }
 import ./helpers/sample_mornings { from_north, last_march, listen_on }
 import ./helpers/team { Team }
 import ./helpers/test_morning { TestMorning }

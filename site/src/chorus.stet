@@ -1,6 +1,7 @@
 // A chorus is a run of songs with no gap of over two minutes. No crossing joins two choruses, so
 // the map can show them one at a time.
-import ../../share/survey { Minute, max_minutes_apart }
+import ../../share/thresholds { max_minutes_apart }
+import ../../share/units { Minute }
 import ./words
 
 pub data Chorus { key from: Minute, to: Minute }

@@ -1,6 +1,6 @@
 // Says which bearings made a crossing, and which support it.
 import icons { Icon }
-import ../../share/survey { Point }
+import ../../share/units { Point }
 import ../../src/results { PlottedBearing, PlottedCrossing, Results }
 import ./posts_panel { PostName }
 import ./words

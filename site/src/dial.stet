@@ -1,5 +1,5 @@
 // A compass card, which shows the bearing that's been typed and sets one when it's tapped.
-import ../../share/survey { Heading }
+import ../../share/units { Heading }
 import ./frame { Spot }
 
 const middle = Spot { x: 0.0, y: 0.0 }

@@ -1,5 +1,5 @@
 // The part of the forest that a grid shows, and where each point of it is drawn.
-import ../../share/survey { Point }
+import ../../share/units { Point }
 
 // The drawing's size, in its own units.
 pub const width = 720.0

@@ -1,3 +1,5 @@
+import ../../share/units { Point }
+
 test "east is to the right and north is up, at one scale" {
   frame = Frame.around([Point { east: -100, north: 0 }, Point { east: 300, north: 880 }])
   expect frame.spot(Point { east: -100, north: 0 }) == Spot { x: 260.0, y: 520.0 }

@@ -1,6 +1,6 @@
 // The plain grid on which posts, rays and crossings are drawn.
 import extra/zoomable { Zoom, Zoomable }
-import ../../share/survey { Point }
+import ../../share/units { Point }
 import ../../src/posts { ShownPost }
 import ./frame { Frame, Spot, height, width }
 import ./room { Patch }

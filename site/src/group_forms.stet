@@ -2,7 +2,7 @@
 import calls
 import editing { Draft }
 import widgets/dialog
-import ../../share/survey { Point }
+import ../../share/units { Point }
 import ../../src/named_groups { GroupDetails, ShownGroup }
 import ./layout { Field }
 

@@ -1,5 +1,6 @@
 // Lists the likely groups, each with a button for every song that placed it.
-import ../../share/survey { Minute, group_radius }
+import ../../share/thresholds { group_radius }
+import ../../share/units { Minute }
 import ../../src/groups { Group }
 import ./survey_lines { MorningSurveys, SurveyLines }
 import ./words

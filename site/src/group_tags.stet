@@ -1,5 +1,6 @@
 // Where each likely group's number goes on a morning's map. It's just outside the group's ring.
-import ../../share/survey { Point, group_radius }
+import ../../share/thresholds { group_radius }
+import ../../share/units { Point }
 import ./frame { Frame, Spot }
 import ./room { Patch, phone_size }
 

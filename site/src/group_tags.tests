@@ -1,3 +1,5 @@
+import ../../share/units { Point }
+
 fn at(east: Int, north: Int) -> Point { Point { east, north } }
 
 // A meter is half a unit, so a ring's radius is 100, and the grid shows 720 m east and west.

@@ -1,6 +1,6 @@
 // A closed morning's map, with what it adds up to beside it.
 import icons { Icon }
-import ../../share/survey { Minute }
+import ../../share/units { Minute }
 import ../../src/results { Results }
 import ./chorus { Chorus, find_choruses, whole_morning }
 import ./chorus_picker { ChorusPicker }

@@ -1,6 +1,7 @@
-// Explains the survey, with the thresholds that the server uses.
-import ../../share/survey {
-  default_reach, group_radius, max_minutes_apart, max_support_miss, min_crossing_angle,
+// Explains how groups are found, with the thresholds that the server uses.
+import ../../share/survey { default_reach }
+import ../../share/thresholds {
+  group_radius, max_minutes_apart, max_support_miss, min_crossing_angle,
 }
 import ./layout { Shell }
 import ./sketch { Sketch }

@@ -2,7 +2,7 @@
 import fields
 import icons { Icon }
 import extra/data_table
-import ../../share/survey { Point }
+import ../../share/units { Point }
 import ../../src/mornings { Overview }
 import ../../src/posts { ShownPost }
 import ./frame { Frame }

@@ -1,5 +1,6 @@
 // Draws a closed morning's rays and crossings on the grid.
-import ../../share/survey { Minute, Point, group_radius }
+import ../../share/thresholds { group_radius }
+import ../../share/units { Minute, Point }
 import ../../src/results { PlottedCrossing, Results }
 import ./chorus { Chorus, whole_morning }
 import ./frame { Frame, Spot }

@@ -1,7 +1,7 @@
 // Draws a survey's groups on the grid, with its closed mornings' posts.
 import locale
 import ../../share/naming
-import ../../share/survey { Point }
+import ../../share/units { Point }
 import ../../src/merging { Status }
 import ../../src/survey_results { SurveyGroup, SurveyResults }
 import ./frame { Frame }

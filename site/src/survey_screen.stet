@@ -1,7 +1,7 @@
 // One survey, with its mornings and what they add up to.
 import icons { Icon }
 import locale
-import ../../share/survey { Point }
+import ../../share/units { Point }
 import ../../src/merging { Status }
 import ../../src/mornings { ListedMorning }
 import ../../src/survey_results { SurveyGroup, SurveyResults }

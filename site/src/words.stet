@@ -1,5 +1,5 @@
-// How the survey's numbers are written.
-import ../../share/survey { Minute, Point }
+// How distances, times, bearings and statuses are written on the page.
+import ../../share/units { Minute, Point }
 import ../../src/merging { Status }
 
 pub fn meters(count: Int) -> Text { "{count.with_commas()} m" }

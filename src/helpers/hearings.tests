@@ -1,7 +1,7 @@
 // What listeners hear, as they report it and as it's crossed.
 import time
 import ../../share/bearing { Bearing, Degrees, Note }
-import ../../share/survey { Heading, Minute, Offset, Position }
+import ../../share/units { Heading, Minute, Offset, Position }
 import ../crossings { Hearing }
 import ../geometry { Ray }
 

@@ -3,7 +3,7 @@ import calls { Edit, Seen }
 import time
 import server/scenarios { TestClient }
 import ../../share/bearing { Bearing, Declination }
-import ../../share/survey { Offset, Position }
+import ../../share/units { Offset, Position }
 import ../bearings { OwnBearing }
 import ../mornings { Details, Overview }
 import ../people { id_of }

@@ -1,6 +1,6 @@
 // A survey, and what scenes do to it as its leader.
 import calls { Edit }
-import ../../share/survey { Offset, Position }
+import ../../share/units { Offset, Position }
 import ../named_groups { GroupDetails }
 import ../surveys { SurveyDetails, SurveyOverview }
 import ./sample_mornings { Sung, listen_on }
