@@ -5,7 +5,7 @@ import ../../src/results { Results }
 import ./chorus { Chorus, find_choruses, whole_morning }
 import ./chorus_picker { ChorusPicker }
 import ./crossing_card { BearingLine, CrossingCard }
-import ./group_list { GroupList }
+import ./likely_group_list { LikelyGroupList }
 import ./song_map { SongMap, is_supported }
 import ./survey_lines { MorningSurveys }
 
@@ -46,7 +46,7 @@ pub view MapPanel(results: Results, surveys: MorningSurveys, edit chosen: Int?) 
         if @chosen is some(number) and results.crossings.get(number) is some(crossing) {
           <CrossingCard results={results} crossing={crossing} on.close={@chosen = none}/>
         } else if @shown == whole_morning {
-          <GroupList groups={results.groups} surveys={surveys} on.pick={show(value)}/>
+          <LikelyGroupList groups={results.groups} surveys={surveys} on.pick={show(value)}/>
         } else {
           <ChorusBearings results={results} shown={@shown}/>
         }

@@ -5,7 +5,7 @@ import ../../src/results { PlottedCrossing, Results }
 import ./chorus { Chorus, whole_morning }
 import ./frame { Frame, Spot }
 import ./grid { Grid, Mark, RayLine, Steady }
-import ./group_tags { ring_radius, stem_length, tag_radius }
+import ./likely_group_tags { ring_radius, stem_length, tag_radius }
 import ./room
 import ./words
 
@@ -25,7 +25,7 @@ pub view SongMap(results: Results, shown: Chorus, edit chosen: Int?) {
   }
 
   live fades_rest = shown == whole_morning or not @bold_rays.is_empty()
-  live tag_headings = group_tags.tag_headings(
+  live tag_headings = likely_group_tags.tag_headings(
     @frame,
     results.groups.map(it => it.point),
     results.crossings.map(it => it.point),

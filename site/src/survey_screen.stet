@@ -7,10 +7,10 @@ import ../../src/mornings { ListedMorning }
 import ../../src/survey_results { SurveyGroup, SurveyResults }
 import ../../src/surveys { SurveyOverview }
 import ./downloads
-import ./group_card { GroupCard }
-import ./group_forms { EditGroupDialog, NewGroupDialog }
 import ./layout { Shell }
 import ./survey_forms { EditSurveyDialog }
+import ./survey_group_card { SurveyGroupCard }
+import ./survey_group_forms { EditGroupDialog, NewGroupDialog }
 import ./survey_map { SurveyMap }
 import ./survey_table { SurveyTable }
 import ./words
@@ -65,7 +65,7 @@ view Merged(survey: SurveyOverview, mornings: [ListedMorning], results: SurveyRe
     </div>
     <div class="stack">
       if @picked is some(place) {
-        <GroupCard group={results.groups[place]} on.close={@picked_identity = none}/>
+        <SurveyGroupCard group={results.groups[place]} on.close={@picked_identity = none}/>
       }
       <SurveyMornings mornings={mornings}/>
     </div>

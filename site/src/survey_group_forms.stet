@@ -1,4 +1,4 @@
-// The forms in which a leader enters a named group, and changes or removes one.
+// The forms in which a leader enters a survey's named group, and changes or removes one.
 import calls
 import editing { Draft }
 import widgets/dialog

@@ -4,7 +4,7 @@ import ../../src/survey_results { SurveyGroup }
 import ./survey_table { MorningLink }
 import ./words
 
-pub view GroupCard(group: SurveyGroup, on.close) {
+pub view SurveyGroupCard(group: SurveyGroup, on.close) {
   <section class="card stack group-card" aria-label="Picked group">
     <div class="row">
       <hgroup>

@@ -1,11 +1,11 @@
-// Lists the likely groups, each with a button for every song that placed it.
+// Lists a morning's likely groups, each with a button for every song that placed it.
 import ../../share/thresholds { group_radius }
 import ../../share/units { Minute }
 import ../../src/groups { Group }
 import ./survey_lines { MorningSurveys, SurveyLines }
 import ./words
 
-pub view GroupList(groups: [Group], surveys: MorningSurveys, on.pick: Minute) {
+pub view LikelyGroupList(groups: [Group], surveys: MorningSurveys, on.pick: Minute) {
   <section class="stack" aria-label="Likely groups">
     <h2>{groups.size.with_noun("likely group", "likely groups")}</h2>
     if groups.is_empty() {
