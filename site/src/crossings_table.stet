@@ -3,7 +3,7 @@ import fields
 import icons { Icon }
 import extra/data_table { DataTable }
 import ../../src/results { Results }
-import ./song_map
+import ./crossing_facts { is_supported, minute_of }
 import ./words
 
 // `number` is the crossing's position in the results.
@@ -25,13 +25,13 @@ pub fn crossing_rows(results: Results) -> List<CrossingRow> {
   for number, crossing in results.crossings {
     rows.push(CrossingRow {
       number,
-      time: words.clock(song_map.minute_of(results, crossing)),
+      time: words.clock(minute_of(results, crossing)),
       posts: post_names(results, [crossing.first, crossing.second]).join(" × "),
       east: crossing.point.east,
       north: crossing.point.north,
       angle: crossing.angle,
       supported_by: post_names(results, crossing.support).join(", "),
-      support: if song_map.is_supported(crossing) { "Supported" } else { "Two posts only" },
+      support: if is_supported(crossing) { "Supported" } else { "Two posts only" },
     })
   }
 

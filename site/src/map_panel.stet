@@ -5,8 +5,9 @@ import ../../src/results { Results }
 import ./chorus { Chorus, find_choruses, whole_morning }
 import ./chorus_picker { ChorusPicker }
 import ./crossing_card { BearingLine, CrossingCard }
+import ./crossing_facts { is_supported, minute_of }
 import ./likely_group_list { LikelyGroupList }
-import ./song_map { SongMap, is_supported }
+import ./song_map { SongMap }
 import ./survey_lines { MorningSurveys }
 
 // `chosen` is a position in the list of crossings.
@@ -56,7 +57,7 @@ pub view MapPanel(results: Results, surveys: MorningSurveys, edit chosen: Int?) 
 }
 
 view Totals(results: Results, shown: Chorus) {
-  live crossings = results.crossings.filter(it => shown.has(song_map.minute_of(results, it)))
+  live crossings = results.crossings.filter(it => shown.has(minute_of(results, it)))
 
   <dl class="stats">
     <div>

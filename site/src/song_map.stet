@@ -1,20 +1,14 @@
 // Draws a closed morning's rays and crossings on the grid.
 import ../../share/thresholds { group_radius }
-import ../../share/units { Minute, Point }
-import ../../src/results { PlottedCrossing, Results }
+import ../../share/units { Point }
+import ../../src/results { Results }
 import ./chorus { Chorus, whole_morning }
+import ./crossing_facts { is_supported, minute_of }
 import ./frame { Frame, Spot }
 import ./grid { Grid, Mark, RayLine, Steady }
 import ./likely_group_tags { ring_radius, stem_length, tag_radius }
 import ./room
 import ./words
-
-pub fn is_supported(crossing: PlottedCrossing) -> Bool { not crossing.support.is_empty() }
-
-// When the earlier of its two songs began.
-pub fn minute_of(results: Results, crossing: PlottedCrossing) -> Minute {
-  results.bearings[crossing.first].bearing.minute()
-}
 
 // `chosen` is the position of the crossing whose rays stand out.
 pub view SongMap(results: Results, shown: Chorus, edit chosen: Int?) {
