@@ -18,11 +18,5 @@ figcaption { display: flex; flex-wrap: wrap; gap: .25rem 1rem; padding: .6rem .9
 .strip { fill: var(--paper); transform: scaleY(var(--size)) }
 .in-between { opacity: calc(1 + 1000 * (var(--fits-at) - var(--size))) }
 
-.ray { stroke: var(--post); stroke-width: calc(2 * var(--px)); pointer-events: none }
-.ray.faint { stroke-width: var(--px); opacity: .45 }
-
-.post, .camp { pointer-events: none; text-anchor: middle }
-.post text, .camp text { font-size: 13px; font-weight: 600; stroke: var(--card); stroke-width: 3.5px; stroke-linejoin: round; paint-order: stroke }
-.post { fill: var(--post) }
-.post rect { stroke: var(--card); stroke-width: 2px }
-.camp { fill: var(--muted-foreground) }
+.mark-name { font-size: 13px; font-weight: 600; text-anchor: middle; stroke: var(--card); stroke-width: 3.5px; stroke-linejoin: round; paint-order: stroke }
+.camp { fill: var(--muted-foreground); pointer-events: none }

@@ -1,44 +1,36 @@
-// The plain grid on which posts, rays and crossings are drawn.
+// The plain grid that every map is drawn on, and the marks that they share.
 import extra/zoomable { Zoom, Zoomable }
 import ../../share/units { Point }
-import ../../src/posts { ShownPost }
 import ./frame { Frame, Spot, height, width }
 import ./room { Patch }
 import ./words
 
 pub const camp = Point { east: 0, north: 0 }
+const camp_name = "Camp"
+const camp_name_y = 20.0
 
-// The children are rays and rings, which stop at the numbers along the top, as the lines do.
-// `marks` are drawn over those and under the posts. `legend` says what they all mean.
-pub view Grid(
-  label: Str,
-  frame: Frame,
-  posts: [ShownPost],
-  children: view(),
-  marks: view(),
-  legend: view(),
-) {
-  <Paper label={label} frame={frame}>
-    view legend() { legend() }
-    <Lines frame={frame}>children()</Lines>
-    marks()
-    <Camp frame={frame} shape="M-8 6 0-8 8 6Z"/>
-    for post in posts {
-      <Mark frame={frame} at={post.details.position.point()} class="post post-{post.number}">
-        <rect x="-6" y="-6" width="12" height="12" rx="2"/>
-        <text y="-12">{post.details.name}</text>
-      </Mark>
-    }
-  </Paper>
-}
+// grid.css has these two as well.
+const name_font_size = 13.0
+const number_font_size = 11.0
 
-// A blank drawing that can be zoomed, with its legend.
-pub view Paper(label: Str, frame: Frame, children: view(), legend: view()) {
+const name_half_height = 4.0  // from a name's baseline up to its middle
+const mark_room = 16.0        // Labels keep out of a square this wide around each mark.
+
+// What the zoom buttons take of the bottom right corner.
+const buttons_width = 42.0
+const buttons_height = 122.0
+
+// `rays` also takes rings. Like the lines, they stop at the numbers along the top. The children are
+// marks, which are drawn over all of those, and `legend` says what they mean.
+pub view Grid(label: Str, frame: Frame, rays: view(), children: view(), legend: view()) {
   var zoom = Zoom.new()
 
   <figure class="grid-figure">
     <Zoomable label={label} zoom={edit @zoom}>
       <svg class="grid-map" viewBox="0 0 {width} {height}" style.--zoom={@zoom.scale}>
+        <Lines frame={frame}/>
+        rays()
+        <TopNumbers frame={frame}/>
         children()
       </svg>
     </Zoomable>
@@ -49,12 +41,8 @@ pub view Paper(label: Str, frame: Frame, children: view(), legend: view()) {
   </figure>
 }
 
-pub view Camp(frame: Frame, shape: Str) {
-  <Mark frame={frame} at={camp} class="camp"><path d={shape}/><text y="20">"Camp"</text></Mark>
-}
-
 // A line that's too near a corner has no label, since it would be cut off or overlap another.
-pub view Lines(frame: Frame, children: view()) {
+view Lines(frame: Frame) {
   <g class="lines" aria-hidden="true">
     for east in frame.east_lines() {
       x = frame.x(east)
@@ -66,8 +54,6 @@ pub view Lines(frame: Frame, children: view()) {
       if 60.0 < y < height - 10.0 { <text x="6" y={y - 4.0}>{north.with_commas()}</text> }
     }
   </g>
-  children()
-  <TopNumbers frame={frame}/>
 }
 
 // The numbers along the top, on a blank strip that covers the lines, which could hide a minus sign.
@@ -96,22 +82,8 @@ view TopNumbers(frame: Frame) {
   </g>
 }
 
-// Its font is 11px, where a name's is 13px.
-fn number_width(meters: Int) -> F64 { room.text_width(meters.with_commas()) * 11.0 / 13.0 }
-
-// A ray runs from its post to beyond the edge of the grid.
-pub view RayLine(frame: Frame, post: ShownPost, heading: Int, is_faint: Bool = false) {
-  live start = frame.spot(post.details.position.point())
-  live end = @start.toward(heading, width + height)
-
-  <line
-    class="ray post-{post.number}"
-    class.faint={is_faint}
-    x1={@start.x}
-    y1={@start.y}
-    x2={@end.x}
-    y2={@end.y}
-  />
+fn number_width(meters: Int) -> F64 {
+  room.text_width(meters.with_commas()) * number_font_size / name_font_size
 }
 
 // Draws its children around a point, at a size that stays the same as the grid is zoomed.
@@ -123,21 +95,35 @@ pub view Mark(frame: Frame, at: Point, children: view(), ...g) {
 
 pub view Steady(children: view()) { <g class="steady">children()</g> }
 
-// What camp, the posts, their names and the zoom buttons cover, when marks are drawn at `size`.
-pub fn covered(frame: Frame, posts: [ShownPost], size: F64) -> List<Patch> {
-  marks = ([camp] + post_points(posts)).map(it => room.square(frame.spot(it), 16.0 * size))
-  names = posts.map(it => {
-    spot = frame.spot(it.details.position.point())
-    room.text_patch(it.details.name, spot, Spot { x: 0.0, y: -16.0 }, size)
-  })
+// This goes in a Mark, and has its baseline `y` below that mark's point.
+pub view MarkName(name: Str, y: F64) { <text class="mark-name" y={y}>{name}</text> }
 
-  // Three quarters of this is outside the grid.
-  buttons = Patch { middle: Spot { x: width, y: height }, width: 84.0 * size, height: 244.0 * size }
-  marks
-    + names
-    + [room.text_patch("Camp", frame.spot(camp), Spot { x: 0.0, y: 16.0 }, size), buttons]
+pub view Camp(frame: Frame, shape: Str) {
+  <Mark frame={frame} at={camp} class="camp">
+    <path d={shape}/>
+    <MarkName name={camp_name} y={camp_name_y}/>
+  </Mark>
 }
 
-pub fn post_points(posts: [ShownPost]) -> List<Point> {
-  posts.map(post => post.details.position.point())
+// ## What's covered, when marks are drawn at `size` times their own
+
+pub fn mark_patch(frame: Frame, at: Point, size: F64) -> Patch {
+  room.square(frame.spot(at), mark_room * size)
+}
+
+// For a MarkName with this `name` and `y`.
+pub fn name_patch(frame: Frame, at: Point, name: Str, y: F64, size: F64) -> Patch {
+  room.text_patch(name, frame.spot(at), Spot { x: 0.0, y: y - name_half_height }, size)
+}
+
+// These are on every map.
+pub fn camp_and_buttons(frame: Frame, size: F64) -> List<Patch> {
+  // It's centered on the corner, so a quarter of it is on the grid.
+  buttons = Patch {
+    middle: Spot { x: width, y: height },
+    width: 2.0 * buttons_width * size,
+    height: 2.0 * buttons_height * size,
+  }
+
+  [mark_patch(frame, camp, size), name_patch(frame, camp, camp_name, camp_name_y, size), buttons]
 }

@@ -6,7 +6,7 @@ import ../../src/mornings { Overview }
 import ../../src/posts { ShownPost }
 import ./bearing_form { CorrectionDialog, ReportForm }
 import ./frame { Frame }
-import ./grid { Grid, RayLine }
+import ./morning_grid { MorningGrid, RayLine }
 import ./posts_panel { PostName }
 import ./today
 import ./words
@@ -91,15 +91,17 @@ view Songs(morning_id: Text, reported: [OwnBearing]) {
 }
 
 view OwnRays(morning: Overview, post: ShownPost, reported: [OwnBearing]) {
-  live frame = Frame.around(grid.post_points(morning.posts))
+  live frame = Frame.around(morning_grid.post_points(morning.posts))
 
-  <Grid label="Your bearings" frame={@frame} posts={morning.posts}>
+  <MorningGrid label="Your bearings" frame={@frame} posts={morning.posts}>
     view legend() {
       if not reported.is_empty() { <span>"The bold ray is your latest song."</span> }
     }
-    for i, song in reported {
-      heading = song.bearing.heading(morning.details.declination)
-      <RayLine frame={@frame} post={post} heading={heading} is_faint={i > 0}/>
+    view rays() {
+      for i, song in reported {
+        heading = song.bearing.heading(morning.details.declination)
+        <RayLine frame={@frame} post={post} heading={heading} is_faint={i > 0}/>
+      }
     }
-  </Grid>
+  </MorningGrid>
 }

@@ -2,11 +2,11 @@
 import fields
 import icons { Icon }
 import extra/data_table
-import ../../share/units { Point }
 import ../../src/mornings { Overview }
 import ../../src/posts { ShownPost }
 import ./frame { Frame }
-import ./grid { Grid }
+import ./grid { camp }
+import ./morning_grid { MorningGrid }
 import ./post_form { EditPostDialog, NewPostDialog }
 import ./words
 
@@ -54,11 +54,11 @@ fn columns_for(morning: Overview) -> List<data_table.Column> {
 }
 
 pub view PostsPanel(morning: Overview) {
-  live frame = Frame.around(grid.post_points(morning.posts) + [Point { east: 0, north: 0 }])
+  live frame = Frame.around(morning_grid.post_points(morning.posts) + [camp])
 
   <div class="halves plan">
     <PostsTable morning={morning}/>
-    <Grid label="Plan of the posts" frame={@frame} posts={morning.posts}/>
+    <MorningGrid label="Plan of the posts" frame={@frame} posts={morning.posts}/>
   </div>
 }
 

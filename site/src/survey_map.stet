@@ -5,13 +5,15 @@ import ../../share/units { Point }
 import ../../src/merging { Status }
 import ../../src/survey_results { SurveyGroup, SurveyResults }
 import ./frame { Frame }
-import ./grid { Camp, Lines, Mark, Paper }
+import ./grid { Camp, Grid, Mark }
 import ./labels { Name }
 import ./room
 import ./words
 
 // This shows all round a post that's drawn on it, and still leaves room for that post's name.
 const camp_shape = "M-12 8 0-12 12 8Z"
+
+const placement_radius = 3.5
 
 // `picked` is a position in the list of groups.
 pub view SurveyMap(results: SurveyResults, picked: Size?, on.pick: SurveyGroup) {
@@ -25,9 +27,8 @@ pub view SurveyMap(results: SurveyResults, picked: Size?, on.pick: SurveyGroup) 
   live uses_numbers = not results.groups.any(it => naming.is_number(it.name))
     and not results.posts.any(it => naming.is_number(it.name))
 
-  <Paper label="Map of the survey" frame={@frame}>
+  <Grid label="Map of the survey" frame={@frame}>
     view legend() { <Legend uses_numbers={@uses_numbers}/> }
-    <Lines frame={@frame}/>
     <Camp frame={@frame} shape={camp_shape}/>
     for i, post in results.posts key i {
       <Mark frame={@frame} at={post.position.point()} class="survey-post"><PostShape/></Mark>
@@ -55,7 +56,7 @@ pub view SurveyMap(results: SurveyResults, picked: Size?, on.pick: SurveyGroup) 
       marks={@marks}
       dots={@picked_group.map(placements) else []}
     />
-  </Paper>
+  </Grid>
 }
 
 fn placements(group: SurveyGroup) -> List<Point> { group.joined.map(it => it.point) }
@@ -108,9 +109,9 @@ fn captions(results: SurveyResults, picked: Size?, uses_numbers: Bool) -> List<C
 view Captions(frame: Frame, captions: [Caption], marks: [Point], dots: [Point]) {
   live placed = labels.place(
     captions.map(it => Name { text: it.text, mark: frame.spot(it.at) }),
-    size => grid.covered(frame, [], size)
-      + marks.map(it => room.square(frame.spot(it), 16.0 * size))
-      + dots.map(it => room.square(frame.spot(it), 7.0 * size)),
+    size => grid.camp_and_buttons(frame, size)
+      + marks.map(it => grid.mark_patch(frame, it, size))
+      + dots.map(it => room.square(frame.spot(it), 2.0 * placement_radius * size)),
   )
 
   for i, caption in captions key i {
@@ -163,4 +164,4 @@ view PostShape() {
   <rect class="post-shape" x="-4.5" y="-4.5" width="9" height="9" rx="1.5"/>
 }
 
-view PlacementShape() { <circle class="placement-shape" r="3.5"/> }
+view PlacementShape() { <circle class="placement-shape" r={placement_radius}/> }
