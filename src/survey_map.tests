@@ -207,13 +207,13 @@ test "on a phone, long numbers along the top have room when every other one is l
     survey.enter(group_at("Stream", -17_500, 130))
     tab = survey.team.leader.open_tab("/surveys/{survey.id}")
     tab.resize(360, 740)
-    kept = css(".top-numbers text:not(.in-between)")
+    kept = css(".top-numbers text:not(.needs-room)")
     expect tab.texts(kept) == ["-16,000", "-12,000", "-8,000", "-4,000", "0"]
     boxes = tab.bounding_boxes(kept)
     for i, box in boxes { expect not boxes[..i].any(it => it.overlaps(box)) }
 
     // The lines are 61.15 units apart, and "-20,000" needs 42.94 at its own size.
-    style = tab.attribute(css(".in-between", text: "-14,000"), "style") else ""
+    style = tab.attribute(css(".needs-room", text: "-14,000"), "style") else ""
     expect style.contains("--fits-at: 1.42")
   })
 }

@@ -16,7 +16,10 @@ figcaption { display: flex; flex-wrap: wrap; gap: .25rem 1rem; padding: .6rem .9
 .lines .axis { stroke: light-dark(#b5b5a0, #4a534a) }
 .lines text { font-size: calc(11 * var(--px)); fill: var(--muted-foreground) }
 .strip { fill: var(--paper); transform: scaleY(var(--size)) }
-.in-between { opacity: calc(1 + 1000 * (var(--fits-at) - var(--size))) }
+
+/* Hides a label while marks are larger than its --fits-at. CSS can't compare two numbers, but it
+   holds an opacity between 0 and 1, so this is 1 up to that size, and 0 from a thousandth over. */
+.grid-map :global(.needs-room) { opacity: calc(1 + 1000 * (var(--fits-at) - var(--size))) }
 
 .mark-name { font-size: 13px; font-weight: 600; text-anchor: middle; stroke: var(--card); stroke-width: 3.5px; stroke-linejoin: round; paint-order: stroke }
 .camp { fill: var(--muted-foreground); pointer-events: none }

@@ -68,7 +68,7 @@ view TopNumbers(frame: Frame) {
       (x, half) = (frame.x(east), number_width(east) * room.phone_size / 2.0)
       if half < x < width - half {
         <text
-          class.in-between={east / frame.step() % 2 != 0}
+          class.needs-room={east / frame.step() % 2 != 0}
           style.--fits-at={@spacing / @longest}
           x={x}
           y="0"

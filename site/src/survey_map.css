@@ -14,8 +14,7 @@
 .tie { stroke: light-dark(#a21caf, #e879f9); stroke-width: calc(1.5 * var(--px, 1px)) }
 .survey-post, .picked, .placement, .tie, .caption { pointer-events: none }
 
-/* A caption is hidden while marks are larger than the size at which it has room. */
-.caption { opacity: calc(1 + 1000 * (var(--fits-at) - var(--size))); font-size: 13px; font-weight: 600; fill: var(--foreground); stroke: var(--card); stroke-width: 3.5px; stroke-linejoin: round; paint-order: stroke }
+.caption { font-size: 13px; font-weight: 600; fill: var(--foreground); stroke: var(--card); stroke-width: 3.5px; stroke-linejoin: round; paint-order: stroke }
 .caption text { dominant-baseline: central }
 .of-date { fill: light-dark(#a21caf, #e879f9) }
 .of-post { fill: light-dark(#1d63d8, #6cabfb); font-weight: 400 }

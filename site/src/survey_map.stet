@@ -120,7 +120,7 @@ view Captions(frame: Frame, captions: [Caption], marks: [Point], dots: [Point]) 
     <Mark
       frame={frame}
       at={caption.at}
-      class="caption of-{caption.kind.name}"
+      class="caption needs-room of-{caption.kind.name}"
       aria-hidden="true"
       style.--fits-at={label.fits_at}
     >
