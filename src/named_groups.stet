@@ -1,9 +1,10 @@
 // A leader enters the groups that a survey's team already knows, and where each of them lives.
 import calls { Edit, Seen }
 import server/backend { Staff, Tx }
-import ../share/naming { is_number, reading }
+import ../share/naming { reading }
 import ../share/survey { max_named_groups }
 import ../share/units { Position }
+import ../share/unnamed
 import ./access
 import ./state { GroupKey, GroupName, NamedGroup, State }
 
@@ -82,7 +83,7 @@ pub fn remove_all(edit db: State, survey_id: Str) {
 
 // No two of a survey's groups share a name, and no two named ones share a spot.
 fn checked(db: State, key: GroupKey, details: GroupDetails) -> NamedGroup {
-  if is_reserved(details.name) {
+  if unnamed.is_reserved(details.name) {
     fail calls.invalid(
       "Names like that are kept for unnamed groups. Choose another.",
       field: "name",
@@ -103,11 +104,4 @@ fn checked(db: State, key: GroupKey, details: GroupDetails) -> NamedGroup {
   }
 
   NamedGroup { name: details.name, position: details.position }
-}
-
-// Whether it reads as an unnamed group's name. This isn't part of GroupName, since an earlier
-// release may have saved such a name.
-fn is_reserved(name: Str) -> Bool {
-  key = reading(name)
-  key.strip_prefix("unnamed ") is some(rest) and is_number(rest)
 }

@@ -60,21 +60,6 @@ test "no two named groups in a survey share a name or a spot, whether one is add
   })
 }
 
-test is_reserved {
-  "Unnamed 1"      => true
-  "uNNAMED 007"    => true
-  " Unnamed 1 "    => true
-  "Unnamed  1"     => true
-  "Unnamed\u{a0}1" => true
-  "Unnamed"        => false
-  "Unnamed "       => false
-  "Unnamed1"       => false
-  "Unnamed -1"     => false
-  "Unnamed 1a"     => false
-  "Unnamed 1 2"    => false
-  "Old unnamed 1"  => false
-}
-
 test "an unnamed group's name is refused, whether a group is entered or renamed" {
   play(() => {
     (leader, fig) = (signed_in("admin"), group_at("Fig", 100, 200))

@@ -2,6 +2,7 @@
 // results, it's worked out afresh each time, so it follows every correction.
 import server/backend { Staff, User }
 import ../share/units { Point, Position }
+import ../share/unnamed
 import ./access
 import ./merging { LikelyGroup, MergedGroup, Status, times }
 import ./named_groups { ShownGroup }
@@ -116,7 +117,7 @@ fn survey_group(named: [ShownGroup], place: Size, merged: MergedGroup) -> Survey
     name: if named.get(place) is some(it) {
       Text(it.details.name)
     } else {
-      "Unnamed {place - named.size + 1}"
+      unnamed.name(place - named.size + 1)
     },
     point: merged.point,
     status: merged.status(),

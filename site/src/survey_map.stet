@@ -2,6 +2,7 @@
 import locale
 import ../../share/naming
 import ../../share/units { Point }
+import ../../share/unnamed
 import ../../src/merging { Status }
 import ../../src/survey_results { SurveyGroup, SurveyResults }
 import ./frame { Frame }
@@ -83,11 +84,10 @@ data Caption { text: Text, at: Point, kind: Kind }
 
 // Those that matter most come first, since they get the first choice of room.
 fn captions(results: SurveyResults, picked: Size?, uses_numbers: Bool) -> List<Caption> {
-  named_count = results.groups.count(it => it.named_id is not none)
   var first = List<Caption>(), rest = List<Caption>()
   for place, group in results.groups {
-    is_numbered = uses_numbers and place >= named_count
-    text = if is_numbered { "{place - named_count + 1}" } else { copy group.name }
+    is_numbered = uses_numbers and group.named_id is none
+    text = if is_numbered { unnamed.number_in(group.name) } else { copy group.name }
     edit list = if picked == place { first } else { rest }
     list.push(Caption { text, at: group.point, kind: :group })
     if picked == place {
