@@ -84,6 +84,21 @@ test "a correction takes a tap while another song is being sent" {
   })
 }
 
+test "a form that's opened afresh takes a tap while the last one's song is still being sent" {
+  play(() => {
+    team = Team()
+    morning = TestMorning(team)
+    tab = team.ann.open_tab("/mornings/{morning.id}")
+    tab.set_network(:late_reply(10s), only: "/bearings/report")
+    report_by_form(tab, "05:40", "45")
+    for label in ["All posts", "Your post"] { tab.click(label) }
+    tap_west_on_dial(tab)
+    expect entered(tab)[1] == "270" and not tab.screen().contains(refusal)
+    wait(1m)
+    expect saved(morning) == [heard(540, 45)]
+  })
+}
+
 test "on a phone, nothing covers the refusal while the page waits for the server" {
   play(() => {
     team = Team()

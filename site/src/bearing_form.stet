@@ -11,15 +11,11 @@ import ../../share/bearing { Bearing, StartTime }
 import ../../src/bearings { OwnBearing }
 import ./dial { Dial }
 import ./layout { Field }
+import ./taps { TapButton, take_tap }
 
 pub view ReportForm(morning_id: Text, post_id: Text) {
   var draft = Draft<Bearing>.blank()
   var is_sending = false
-
-  fn enter_this_minute() {
-    if @is_sending { return refuse_tap() }
-    if this_minute() is some(now) { @draft.began.set(now) }
-  }
 
   <form
     class="report"
@@ -36,16 +32,13 @@ pub view ReportForm(morning_id: Text, post_id: Text) {
     // The time comes first, since finding the direction can take longer than the minute.
     <div class="field-pair began">
       <Field label="Song began at" type="time" value={edit @draft.began} required/>
-
-      // Stet drops a busy form's clicks without a word, so this also listens to what leads to one.
-      <button
-        type="button"
-        on.click={enter_this_minute()}
-        on.pointerup={if @is_sending { refuse_tap() }}
-        on.keyup={if @is_sending and event.key is "Enter" | " " { refuse_tap() }}
+      <TapButton
+        class="just-now"
+        is_sending={@is_sending}
+        on.tap={if this_minute() is some(now) { @draft.began.set(now) }}
       >
         <Icon name={icons.clock}/>"Just now"
-      </button>
+      </TapButton>
     </div>
     <DirectionFields bearing={edit @draft} is_sending={@is_sending}/>
 
@@ -53,15 +46,6 @@ pub view ReportForm(morning_id: Text, post_id: Text) {
     <drafts.Autosave name="song at {post_id}"/>
     <button class="primary">"Report song"</button>
   </form>
-}
-
-// While a form is being sent, Stet refuses its typing in words, and this does the same for a tap.
-// A listener may not look at the screen for a while, so the words stay until they're dismissed.
-action refuse_tap() {
-  restart if running
-
-  message = "The form was busy, so it didn't take your tap."
-  _ = await toasts.show_with_button(message, "OK", kind: :warning, duration: 0s)
 }
 
 // By the device's own clock and time zone.
@@ -120,7 +104,7 @@ view DirectionFields(edit bearing: Draft<Bearing>, is_sending: Bool) {
     </div>
     <Dial
       degrees={@bearing.degrees.value().map(it => Int(it))}
-      on.turn={if is_sending { refuse_tap() } else { @bearing.degrees.set(value) }}
+      on.turn={take_tap(is_sending, () => @bearing.degrees.set(value))}
     />
   </div>
 }
