@@ -10,18 +10,13 @@ import ./layout { Field }
 // A team listens from the same posts for several days, so this starts from their latest morning.
 // That's the latest as the form opens, since `earlier` follows other people's changes.
 pub view NewMorningDialog(earlier: [ListedMorning], on.close) {
-  var first_offered = earlier.first().map(it => copy it.details)
-  var posts_from = copy (earlier.first()?.id else "")
+  var latest = earlier.first()
   var draft = Draft<Details>.blank().preset((edit new) => {
-    if @first_offered is some(latest) {
-      new.site.set(latest.site)
-      new.declination.set(latest.declination)
+    if @latest is some(latest) {
+      new.site.set(latest.details.site)
+      new.declination.set(latest.details.declination)
     }
   })
-
-  // The choice stays on a morning that has been deleted, which the server refuses to copy.
-  live is_deleted = @posts_from != "" and not earlier.any(it => it.id == @posts_from)
-  live has_choice = @first_offered is not none or @is_deleted or not earlier.is_empty()
 
   <dialog.Dialog aria-label="Plan a morning" on.close={on.close()}>
     <form
@@ -34,31 +29,40 @@ pub view NewMorningDialog(earlier: [ListedMorning], on.close) {
     >
       <h2>"Plan a morning"</h2>
       <DetailsFields details={edit @draft}/>
-      if @has_choice {
-        <label>
-          "Posts and listeners"
-          <select name="posts_from" value={edit @posts_from}>
-            <option value="">"Start with none"</option>
-            if @is_deleted { <option value={@posts_from}>"A deleted morning"</option> }
-            for morning in earlier {
-              <option value={morning.id}>
-                "As on {locale.date(morning.details.date)}, at {morning.details.site}"
-              </option>
-            }
-          </select>
-        </label>
-      }
-      if @is_deleted {
-        <p class="alert warning" role="alert">
-          "The morning that you chose has been deleted. Choose again."
-        </p>
-      }
+      <PostsChoice mornings={earlier} default_id={@latest?.id}/>
       <footer>
         <button type="button" on.click={on.close()}>"Cancel"</button>
         <button class="primary">"Create morning"</button>
       </footer>
     </form>
   </dialog.Dialog>
+}
+
+// Which morning's posts to copy, if any. The choice stays on one that's deleted, and the server
+// refuses to copy that.
+view PostsChoice(mornings: [ListedMorning], default_id: Text?) {
+  var chosen_id = default_id
+  live deleted_id = if mornings.any(it => it.id == @chosen_id) { none } else { @chosen_id }
+
+  // With nothing to copy, there's no choice, unless the form began with one or one has been made.
+  if mornings.is_empty() and default_id is none and @chosen_id is none { return }
+  <label>
+    "Posts and listeners"
+    <select name="posts_from" value={edit @chosen_id}>
+      <option value="">"Start with none"</option>
+      if @deleted_id is some(id) { <option value={id}>"A deleted morning"</option> }
+      for morning in mornings {
+        <option value={morning.id}>
+          "As on {locale.date(morning.details.date)}, at {morning.details.site}"
+        </option>
+      }
+    </select>
+  </label>
+  if @deleted_id is not none {
+    <p class="alert warning" role="alert">
+      "The morning that you chose has been deleted. Choose again."
+    </p>
+  }
 }
 
 pub view EditMorningDialog(morning: Overview, on.close) {
