@@ -2,7 +2,7 @@
 import editing { Draft }
 import widgets/toasts
 import ../../src/account { UserName }
-import ./layout { Field, Shell }
+import ./layout { Field, Shell, same_record }
 
 view AccountScreen() at "/account" in Shell {
   live name = await Server.account.my_name()
@@ -60,7 +60,7 @@ view NameForm(name: UserName) {
   <form
     class="card short-form"
     edits={edit @draft}
-    key={1}
+    key={same_record}
     on.submit={
       await Server.account.rename(form)
       toasts.show("Your name has been changed.", kind: :success)

@@ -72,3 +72,7 @@ pub view Shell(children: view()) in Layout {
 // An input and its label. If what's typed is refused, Stet puts the reason after the label, inside
 // the div.
 pub view Field(label: Str, ...input) {<div><label>{label} <input .../></label></div>}
+
+// A form that edits needs a `key`, and starts afresh when that changes. This is for a form that's
+// never given another record.
+pub const same_record = 1

@@ -5,7 +5,7 @@ import locale
 import router
 import widgets/dialog
 import ../../src/mornings { Details, ListedMorning, Overview }
-import ./layout { Field }
+import ./layout { Field, same_record }
 
 // A team listens from the same posts for several days, so this starts from their latest morning.
 // That's the latest as the form opens, since `earlier` follows other people's changes.
@@ -21,7 +21,7 @@ pub view NewMorningDialog(earlier: [ListedMorning], on.close) {
   <dialog.Dialog aria-label="Plan a morning" on.close={on.close()}>
     <form
       edits={edit @draft}
-      key={1}
+      key={same_record}
       on.submit={
         id = await Server.mornings.plan(form)
         router.push("/mornings/{id}")

@@ -6,6 +6,7 @@ import ../../src/mornings { Overview }
 import ../../src/people
 import ../../src/posts { PostDetails, ShownPost }
 import ./layout { Field }
+import ./position_fields { PositionFields }
 
 pub view NewPostDialog(morning: Overview, on.close) {
   var draft = Draft<PostDetails>.blank()
@@ -75,10 +76,7 @@ view PostFields(edit post: Draft<PostDetails>, is_settled: Bool) {
   live everyone = Server.people.list()
 
   <Field label="Name" value={edit @post.name} required autofocus autocomplete="off"/>
-  <div class="field-pair">
-    <Field label="East of camp (m)" type="number" value={edit @post.position.east} required/>
-    <Field label="North of camp (m)" type="number" value={edit @post.position.north} required/>
-  </div>
+  <PositionFields position={edit @post.position}/>
   <small class="hint">"For a post that's west or south of camp, enter a negative distance."</small>
   if @everyone is some(everyone) {
     <label>

@@ -9,7 +9,7 @@ import widgets/dialog
 import ../../share/survey { max_survey_mornings }
 import ../../src/mornings { ListedMorning }
 import ../../src/surveys { SurveyDetails, SurveyOverview }
-import ./layout { Field }
+import ./layout { Field, same_record }
 
 pub view NewSurveyDialog(on.close) {
   var draft = Draft<SurveyDetails>.blank()
@@ -17,7 +17,7 @@ pub view NewSurveyDialog(on.close) {
   <dialog.Dialog aria-label="New survey" on.close={on.close()}>
     <form
       edits={edit @draft}
-      key={1}
+      key={same_record}
       on.submit={
         id = await Server.surveys.create(form)
         router.push("/surveys/{id}")

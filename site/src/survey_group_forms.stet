@@ -5,6 +5,7 @@ import widgets/dialog
 import ../../share/units { Point }
 import ../../src/named_groups { GroupDetails, ShownGroup }
 import ./layout { Field }
+import ./position_fields { PositionFields }
 
 // `at` is the position of the unnamed group that's being named, if any.
 pub view NewGroupDialog(survey_id: Text, at: Point?, on.close) {
@@ -67,10 +68,7 @@ pub view EditGroupDialog(survey_id: Text, group: ShownGroup, on.close) {
 
 view GroupFields(edit group: Draft<GroupDetails>) {
   <Field label="Name" value={edit @group.name} required autofocus autocomplete="off"/>
-  <div class="field-pair">
-    <Field label="East of camp (m)" type="number" value={edit @group.position.east} required/>
-    <Field label="North of camp (m)" type="number" value={edit @group.position.north} required/>
-  </div>
+  <PositionFields position={edit @group.position}/>
   <small class="hint">
     "For a group that's west or south of camp, enter a negative distance. It stays where you put it."
   </small>
