@@ -10,7 +10,9 @@ pub fn take_tap(is_sending: Bool, enter: fn()) {
 
 // Stet drops a busy form's clicks without a word, so this also listens to what leads to one.
 pub view TapButton(is_sending: Bool, on.tap, children: view(), ...button) {
-  fn press() { take_tap(is_sending, () => {}) }
+  fn press() {
+    take_tap(is_sending, () => {})
+  }
 
   <button
     type="button"
