@@ -140,7 +140,9 @@ pub State is saved_state.Stored {
   staff_role = Role.leader.rank()  // The lowest rank for an export that takes `Staff`.
 
   // This runs after every change, whichever mutation, job or sign-up made it. If a rule is broken,
-  // nothing is saved. Each `proved require` says that no mutation can break its rule.
+  // nothing is saved. A `keeps_rule` is proved too: its `proved require` says that no mutation can
+  // break it. Those lines have to be in this function, since in a helper they'd be asked of any two
+  // states. Each section has its proved rules first, and rules.stet is in the same order.
   fn rules(before: State, after: State, edit tx: saved_state.Tx) {
     // A new table won't compile until it's listed here.
     State {
@@ -155,10 +157,19 @@ pub State is saved_state.Stored {
 
     (user_id, is_leader) = (copy tx.user_id, tx.role >= Role.leader.rank())
 
+    // ## People
+
+    kept_people =
+      tx.keeps_rule("someone who has a post isn't deleted", rules.listeners_exist(before, after))
+    proved require kept_people
+
+    // Only guarded, as it came with Stet's starter. No proof rests on it.
     tx.guard_rule(
       "only a leader can set someone else's name",
       is_leader or rules.only_own_name(before, after, user_id),
     )
+
+    // ## Mornings
 
     kept_mornings = tx.keeps_rule(
       "only a leader can change a morning",
@@ -166,39 +177,9 @@ pub State is saved_state.Stored {
     )
     proved require kept_mornings
 
-    kept_posts = tx.keeps_rule(
-      "only a leader can change a post, but its listener says when it has finished",
-      is_leader or rules.only_own_post_finished(before, after, user_id),
-    )
-    proved require kept_posts
-
-    kept_bearings = tx.keeps_rule(
-      "only a post's listener can change its bearings",
-      rules.only_own_bearings(before, after, user_id),
-    )
-    proved require kept_bearings
-
-    kept_listeners = tx.keeps_rule(
-      "a post that has bearings keeps its listener",
-      rules.listeners_stay(before, after),
-    )
-    proved require kept_listeners
-
     kept_closing =
       tx.keeps_rule("a closed morning never reopens", rules.stays_closed(before, after))
     proved require kept_closing
-
-    kept_closed_bearings = tx.keeps_rule(
-      "a closed morning's bearings never change",
-      rules.closed_bearings_stay(before, after),
-    )
-    proved require kept_closed_bearings
-
-    kept_closed_posts = tx.keeps_rule(
-      "a closed morning keeps its posts and their listeners",
-      rules.closed_posts_stay(before, after),
-    )
-    proved require kept_closed_posts
 
     kept_corrections = tx.keeps_rule(
       "a closed morning says when it was corrected",
@@ -206,25 +187,74 @@ pub State is saved_state.Stored {
     )
     proved require kept_corrections
 
+    // ## Posts
+
+    kept_posts = tx.keeps_rule(
+      "only a leader can change a post, but its listener says when it has finished",
+      is_leader or rules.only_own_post_finished(before, after, user_id),
+    )
+    proved require kept_posts
+
+    kept_no_strays =
+      tx.keeps_rule("every post is in a morning", rules.posts_have_mornings(before, after))
+    proved require kept_no_strays
+
+    kept_listeners = tx.keeps_rule(
+      "a post that has bearings keeps its listener",
+      rules.listeners_stay(before, after),
+    )
+    proved require kept_listeners
+
+    kept_closed_posts = tx.keeps_rule(
+      "a closed morning keeps its posts and their listeners",
+      rules.closed_posts_stay(before, after),
+    )
+    proved require kept_closed_posts
+
+    kept_post_limit = tx.keeps_rule("a morning has up to 12 posts", rules.few_posts(before, after))
+    proved require kept_post_limit
+
+    // Only guarded. A proof would need a claim about how `posts.check_distinct` compares names.
+    tx.guard_rule("a post's new name reads as no other", rules.post_names_differ(before, after))
+
+    // ## Songs
+
+    kept_bearings = tx.keeps_rule(
+      "only a post's listener can change its bearings",
+      rules.only_own_bearings(before, after, user_id),
+    )
+    proved require kept_bearings
+
+    kept_closed_bearings = tx.keeps_rule(
+      "a closed morning's bearings never change",
+      rules.closed_bearings_stay(before, after),
+    )
+    proved require kept_closed_bearings
+
     kept_set_aside = tx.keeps_rule(
       "only a leader can set a bearing aside, and only in a closed morning",
       rules.set_aside_properly(before, after, is_leader),
     )
     proved require kept_set_aside
 
-    kept_no_strays =
-      tx.keeps_rule("every post is in a morning", rules.posts_have_mornings(before, after))
-    proved require kept_no_strays
-
-    kept_post_limit = tx.keeps_rule("a morning has up to 12 posts", rules.few_posts(before, after))
-    proved require kept_post_limit
-
     kept_song_limit = tx.keeps_rule("a post has up to 100 songs", rules.few_songs(before, after))
     proved require kept_song_limit
 
-    kept_people =
-      tx.keeps_rule("someone who has a post isn't deleted", rules.listeners_exist(before, after))
-    proved require kept_people
+    // These two are only guarded. A proof would need claims that tie what `check_among_others`
+    // counts, in bearings.stet, to what's inside the saved songs. The reader only opens the
+    // caller's own, which are the only ones that they can change.
+    reader = private_rows.read_as(user_id)
+    tx.guard_rule(
+      "a post has up to 10 songs in any five minutes",
+      rules.songs_are_spread(before, after, reader),
+    )
+
+    tx.guard_rule(
+      "a post doesn't have the same song twice",
+      rules.songs_differ(before, after, reader),
+    )
+
+    // ## Surveys
 
     kept_surveys = tx.keeps_rule(
       "only a leader can change a survey or its named groups",
@@ -232,27 +262,19 @@ pub State is saved_state.Stored {
     )
     proved require kept_surveys
 
-    tx.guard_rule("a survey's mornings exist", rules.surveys_have_mornings(before, after))
-
-    tx.guard_rule("every named group is in a survey", rules.groups_have_surveys(before, after))
-
     kept_group_limit =
       tx.keeps_rule("a survey has up to 50 named groups", rules.few_named_groups(before, after))
     proved require kept_group_limit
 
-    tx.guard_rule("a post's new name reads as no other", rules.post_names_differ(before, after))
-    tx.guard_rule("a group's new name reads as no other", rules.group_names_differ(before, after))
+    // Only guarded. A proof starts from any saved rows, so it would first need to know that every
+    // survey's other mornings exist.
+    tx.guard_rule("a survey's mornings exist", rules.surveys_have_mornings(before, after))
 
-    // This only opens the caller's own bearings, which are the only ones that they can change.
-    reader = private_rows.read_as(user_id)
-    tx.guard_rule(
-      "a post has up to 10 songs in any five minutes",
-      rules.songs_are_spread(before, after, reader),
-    )
-    tx.guard_rule(
-      "a post doesn't have the same song twice",
-      rules.songs_differ(before, after, reader),
-    )
+    // Only guarded. A proof would need a claim that `named_groups.remove_all` misses none.
+    tx.guard_rule("every named group is in a survey", rules.groups_have_surveys(before, after))
+
+    // Only guarded. A proof would need a claim about how `named_groups.checked` compares names.
+    tx.guard_rule("a group's new name reads as no other", rules.group_names_differ(before, after))
   }
 }
 
