@@ -15,7 +15,7 @@ None.
 
 ### Listening blind
 - Until a morning is closed, nobody sees a bearing but the listener who reported it. That includes
-  the leader, and anyone who uses a device that has someone else's unsent song.
+  the leader.
 - Nobody listens at two posts in one morning.
 - A post that has bearings keeps its listener, and can't be removed.
 - Once a morning is closed, no bearing is added to it, changed or withdrawn, and it never reopens.
@@ -26,8 +26,11 @@ None.
 - A song is saved just as its listener entered it. While a song or a correction is being sent,
   nothing changes it. Typing, a tap on the dial and Just now are refused in words until the sending
   has ended, saved or not.
-- A song that hasn't been sent stays on its listener's device until they send it, discard it or sign
-  out. However else their session ends, it's back when they sign in there again.
+- A song that hasn't been sent stays on its listener's device until they send it, discard it or press
+  Sign out, and nobody else who uses that device is shown it. However else their session ends, even
+  by choosing a password from a mailed link there, it's back when they sign in there again. If its
+  post or its morning no longer takes it, it can only be read. Stet erases one that nobody has opened
+  for six months.
 
 ### Crossings
 - A crossing needs two different posts.
@@ -71,68 +74,62 @@ None.
   that this likely group counts in. Only a leader sees these lines.
 
 ## Other rules
-- A post has one listener. Its name and its spot differ from every other post's in that morning.
-- When the names of posts or groups are compared, any run of white space counts as one space. Capitals,
-  spaces at the ends and characters that show nothing don't count. Those are the control characters
-  and the ones that Unicode calls ignorable, such as a zero-width space. A name is saved as it's typed.
-- Two saved names that read the same both stay. Their posts or groups can still be edited, and a new
-  morning copies both posts. A name is only compared when it's new or changed.
-- Distances are whole meters, up to 50 km from camp each way. Bearings are whole degrees, and north
-  is 0 or 360.
+### Mornings and posts
+- A post has one listener. No two posts in a morning share a spot, and nor do two named groups in a
+  survey.
 - A morning's declination is added to every bearing before it's drawn or crossed.
-- Times are by the team's watches and have no time zone. A morning doesn't run past midnight.
-- A song is refused if its time hasn't yet come anywhere on Earth. A past morning takes songs until
-  it's closed.
-- A morning has up to 12 posts. Each reports up to 100 songs, and up to 10 in any five minutes. The
-  most crowded morning that this allows is served whole, at the size that README.md gives.
-- An account has no limit on its calls.
+- Plan a morning starts from the morning that's latest as it opens. After that, only the leader
+  changes its site, its declination or whose posts it copies. If that morning is deleted, they're
+  told, and nothing is created until they choose again. A copy leaves out listeners who are disabled.
+- A morning can be deleted only while it's open and has no bearings. It then leaves its surveys.
+- An invitation can't be deleted while that person has a post in any morning.
+
+### Reporting and closing
+- A song is refused if its time hasn't yet come anywhere on Earth, or if its post has another with
+  the same minute, bearing and note. A past morning takes songs until it's closed.
+- A listener can say that they've finished, and reporting another song takes that back. The leader
+  can close without waiting, but is told whom that cuts off.
 - A song, or saying that they've finished, is refused if the listener has been moved from the post
   that their screen showed.
-- If an unsent song's post or its morning no longer takes it, it can only be read. Stet erases one
-  that nobody has opened for six months.
-- Only the Sign out button erases an unsent song. Choosing a password from a mailed link also ends
-  the session on that device, and keeps the song.
-- A song with the same minute, bearing and note as another from that post is refused.
+- Listeners see every post's position and listener, and whether it has finished. Only a leader sees
+  how many songs each has before closing, and they do even if they have a post themselves.
+- A bearing can be set aside only after closing, and needs a reason. It leaves the map, stays in the
+  table and the download, and can be restored. Both count as corrections.
+
+### Likely groups
 - Rays that meet at a listener's own spot, to the nearest meter, make no crossing.
 - A song joins the nearest group whose middle, from its songs so far, is within 200 m. That's a guess
   at a territory's size, so the app says "likely group".
 - Songs join groups, and groups are numbered, in order of time. Songs from the same minute go by how
   many posts support their crossings, and then by direction. Their spread doesn't count there.
-- A likely group isn't flagged when its bearings could be matched another way.
-- A listener can say that they've finished, and reporting another song takes that back. The leader
-  can close without waiting, but is told whom that cuts off.
-- Listeners see every post's position and listener, and whether it has finished. They don't see how
-  many songs it has until the morning is closed, though they can see that a finished post has started
-  again.
-- A leader sees how many songs every post has, even if they have a post themselves.
-- A bearing can be set aside only after closing, and needs a reason. It leaves the map, stays in the
-  table and the download, and can be restored. Both count as corrections.
-- A morning can be deleted only while it's open and has no bearings.
-- A new morning can copy an earlier one's posts and listeners, leaving out anyone who is disabled.
-- Plan a morning starts from the morning that's latest as it opens. After that, only the leader
-  changes its site, its declination or whose posts it copies. If that morning is deleted, they're
-  told, and nothing is created until they choose again.
-- An invitation can't be deleted while that person has a post in any morning.
-- A survey has a name of up to 60 characters, up to 10 mornings, and a reach of 50 to 1,000 whole
-  meters, which starts at 300. Two surveys may share a name or a morning. The newest is listed first.
-- A morning that's deleted leaves its surveys. A survey that's deleted takes its named groups with it.
+- Even the most crowded morning that the limits allow is served whole.
+
+### Surveys
+- Two surveys may share a name or a morning. The newest is listed first.
 - Mornings of one date that were closed in the same millisecond go in the order that they were planned.
-- A survey has up to 50 named groups. Like a post, each has a name of up to 24 characters and a spot
-  within 50 km of camp each way, and shares neither with another in that survey. So an unnamed group
-  that's farther out can't be named where it is.
-- A named group can't have a name that reads as "Unnamed", a space and digits. One that was saved
-  with such a name keeps it, but can't be moved without a new one.
 - A morning's map and tables never wait for a survey. Its lines come as each survey is merged, and
   when a change could alter a survey's groups, its lines go until it has been merged again.
 - Naming an unnamed group merges the survey afresh, so other unnamed groups may be renumbered, and
   may lose likely groups to it.
 - A survey's download is headed `group,east_m,north_m,status,songs,heard_on`, and is in the list's
   order. The last column has each date once, earliest first, with spaces between.
-- On a morning's map, a group's ring is its true 200 m, and its number never hides a crossing. The
-  number goes on a clear side of the ring. If there's none, the crossings are drawn over it.
-- A survey's map labels an unnamed group with just its number, and its legend says so. But if a named
-  group or a post on that map has a name that reads as only digits, it labels them all in full, as
-  "Unnamed 1". A name or a date that has no room appears as the map is zoomed in, if that makes room.
-- On a survey's map, camp's mark hides no post.
+
+### Names
+- A name is saved as it's typed, and compared as it reads. Any run of white space reads as one space.
+  Capitals, spaces at the ends and characters that show nothing don't count. Those are the control
+  characters and the ones that Unicode calls ignorable, such as a zero-width space.
+- A new or changed name is refused if it reads as another post's in that morning, or another named
+  group's in that survey. Two saved names that read the same both stay. Their posts or groups can
+  still be edited, and a new morning copies both posts.
+- A named group can't have a name that reads as "Unnamed", a space and digits. One that was saved
+  with such a name keeps it, but can't be moved without a new one.
+
+### The maps' labels
 - On every map, no grid line, ray or ring runs through a number along the top. Where those numbers
   would touch, every other one waits for a wider screen or a closer zoom.
+- On a morning's map, a group's ring is its true 200 m, and its number never hides a crossing. The
+  number goes on a clear side of the ring. If there's none, the crossings are drawn over it.
+- On a survey's map, camp's mark hides no post, and a name or a date that has no room appears once
+  zooming in makes room. An unnamed group is labeled with just its number, and the legend says so.
+  But if a named group or a post on that map has a name that reads as only digits, they're all
+  labeled in full, as "Unnamed 1".
