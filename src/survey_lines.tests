@@ -6,7 +6,7 @@ import server/scenarios
 import ./helpers/sample_mornings { from_north, listen_on }
 import ./helpers/team { Team }
 import ./helpers/test_morning { TestMorning }
-import ./helpers/test_survey { TestSurvey, group_at, survey_of }
+import ./helpers/test_survey { TestSurvey, first_songs, group_at, second_songs, survey_of }
 import ./main { play }
 import ./people { id_of }
 import ./set_aside
@@ -18,11 +18,7 @@ with scenarios
 fn two_mornings() -> TestSurvey {
   team = Team()
   today = TestMorning(team)
-  mornings = [
-    listen_on(today, 1, [(540, 45, 315, 180), (640, 45, 315, 180)]),
-    listen_on(today, 2, [(550, 46, 337, 163), (610, 63, 49, 109)]),
-  ]
-
+  mornings = [listen_on(today, 1, first_songs), listen_on(today, 2, second_songs)]
   for morning in mornings { morning.close() }
   survey_of(team, mornings)
 }
