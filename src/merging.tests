@@ -47,7 +47,7 @@ test "only two different dates confirm a group" {
   expect statuses == [Status.heard_once, :confirmed, :not_heard]
 }
 
-// ## A plain model, from the ticket's words
+// ## A plain model, from the words in NOTES.md
 
 // On so coarse a grid, ties and distances of exactly the reach are common.
 type Step = Int where -4 <= it <= 4
